@@ -1,0 +1,42 @@
+// The floor is a grid of triangles. Belts run along its lines, so they only meet at its points.
+
+// `column` counts to the east, and `row` to the southeast.
+pub data Place { column: Int, row: Int }
+
+// A belt runs one way, and there's a junction at each end of it.
+pub data Belt { from: Place, to: Place }
+
+pub fn place(column: Int, row: Int) -> Place { Place { column, row } }
+
+pub fn Place.plus(self, other: Place) -> Place { place(@column + other.column, @row + other.row) }
+
+// Turns a place clockwise about the origin, by sixths of a circle.
+pub fn Place.turned(self, sixths: Size) -> Place {
+  var turned = self
+  for _ in 0..sixths { turned = place(-turned.row, turned.column + turned.row) }
+  turned
+}
+
+const steps = [place(1, 0), place(0, 1), place(-1, 1), place(-1, 0), place(0, -1), place(1, -1)]
+
+pub fn Place.neighbors(self) -> List<Place> { steps.map(step => @plus(step)) }
+
+// The fewest belts that could join two places.
+pub fn Place.steps_to(self, other: Place) -> Int {
+  (columns, rows) = (other.column - @column, other.row - @row)
+  max(max(columns.abs(), rows.abs()), (columns + rows).abs())
+}
+
+pub fn Belt.reversed(self) -> Belt { Belt { from: @to, to: @from } }
+
+// The belts that join each place to the one after it.
+pub fn belts_through(places: [Place]) -> List<Belt> {
+  var belts = List<Belt>()
+  for k in 1..places.size { belts.push(Belt { from: places[k - 1], to: places[k] }) }
+  belts
+}
+
+expect place(2, 1).turned(1) == place(-1, 3)
+expect place(2, 1).turned(6) == place(2, 1)
+expect place(3, -2).neighbors().all(near => near.steps_to(place(3, -2)) == 1)
+expect place(0, 0).steps_to(place(2, 3)) == 5 and place(0, 0).steps_to(place(2, -3)) == 3

@@ -1,0 +1,205 @@
+// The junctions' tables, which say what each color of sticker means on each belt.
+import ./grid { Belt }
+
+pub type Color = red | orange | yellow | green | blue | violet
+
+// A color says nothing by itself. It only has a meaning on a belt.
+pub data Sticker { belt: Belt, color: Color }
+
+// One line in the table of the junction at a belt's end. `next` is the exit to take and the color
+// to paste on, or none if the suitcase has arrived, and it's all that the junction reads. `route`
+// is where that leads in the end, starting with the sticker's own belt.
+pub data Meaning { next: Sticker?, route: List<Belt> }
+
+pub type Tables {
+  pub readonly belts: Set<Belt> = Set(),
+  pub readonly meanings: Map<Sticker, Meaning> = Map(),
+}
+  // A sticker only has a meaning on a belt that's there.
+  claim every sticker, _ in @meanings { @belts.has(sticker.belt) }
+  // Obeying the tables from any sticker follows that sticker's route to its end.
+  claim every sticker, meaning in @meanings { leads_on(@meanings, sticker, meaning) }
+  // Two colors never mean the same, so journeys that share their remaining path share a color.
+  claim every a, first in @meanings {
+    every b, second in @meanings { a == b or first.route != second.route }
+  }
+
+spec fn leads_on(meanings: Map<Sticker, Meaning>, sticker: Sticker, meaning: Meaning) -> Bool {
+  meaning.route.size > 0 and meaning.route[0] == sticker.belt and match meaning.next {
+    none => meaning.route.size == 1
+    some(next) => next.belt.from == sticker.belt.to
+      and meanings.get(next) is some(rest)
+      and rest.route == meaning.route[1..]
+  }
+}
+
+// Every sticker that had a meaning before still has the same one.
+pub spec fn keeps_meanings(before: Tables, after: Tables) -> Bool {
+  every sticker, meaning in before.meanings { after.meanings.get(sticker) == meaning }
+}
+
+pub fn Tables.new() -> Tables { Tables {} }
+
+// ## Belts
+
+pub fn Tables.lay(edit self, belt: Belt) {
+  claim @belts.has(belt) and identical(@meanings, old @meanings)
+
+  @belts.add(belt)
+}
+
+// A belt stays where it is for as long as any color means something on it.
+pub fn Tables.lift(edit self, belt: Belt) {
+  claim identical(@meanings, old @meanings)
+  claim @belts.has(belt) == any sticker, _ in @meanings { sticker.belt == belt }
+
+  if Color.all.all(color => not @meanings.has(Sticker { belt, color })) {
+    _ = @belts.swap_remove(belt)
+  }
+}
+
+// ## Colors
+
+pub fn Tables.is_full(self, belt: Belt) -> Bool {
+  claim result == every color: Color { @meanings.has(Sticker { belt, color }) }
+
+  Color.all.all(color => @meanings.has(Sticker { belt, color }))
+}
+
+// The sticker that already means this route, if there is one.
+pub fn Tables.sticker_for(self, route: [Belt]) -> Sticker? {
+  claim match result {
+    some(sticker) => @meanings.get(sticker) is some(meaning) and meaning.route == route
+    none => every _, meaning in @meanings { meaning.route != route }
+  }
+
+  belt = try route.first()
+  for color in Color.all {
+    sticker = Sticker { belt, color }
+    if @meanings.get(sticker) is some(meaning) and meaning.route == route { return sticker }
+  }
+
+  none
+}
+
+// Whether the first belt of this route would have to take a seventh color to carry it.
+pub fn Tables.needs_seventh_color(self, route: [Belt]) -> Bool {
+  route.size > 0 and @is_full(route[0]) and @sticker_for(route) is none
+}
+
+// Whether the route is an unbroken run of belts, with none twice, and a color to be had on each.
+pub fn Tables.can_write(self, route: [Belt]) -> Bool {
+  route.size > 0 and every k in 0..route.size {
+    @belts.has(route[k])
+      and (k == 0 or route[k - 1].to == route[k].from)
+      and not route[..k].has(route[k])
+      and not @needs_seventh_color(route[k..])
+  }
+}
+
+// Writes a route into the tables, and returns the sticker that starts it. That goes from the last
+// belt to the first, because each line has to name the sticker that comes after it.
+pub fn Tables.write(edit self, route: [Belt]) -> Sticker? {
+  claim (result is none) == not old @can_write(route)
+  claim match result {
+    some(first) => @meanings.get(first) is some(meaning) and meaning.route == route
+    none => identical(self, old self)
+  }
+
+  claim keeps_meanings(old self, self) and identical(@belts, old @belts)
+
+  if not @can_write(route) { return none }
+  var next: Sticker? = none
+  for k in reverse 0..route.size {
+    invariant keeps_meanings(old self, self) and identical(@belts, old @belts)
+    invariant match next {
+      none => k == route.size
+      some(after) => @meanings.get(after) is some(rest) and rest.route == route[k..]
+    }
+    // The belts that are still to be written have as many free colors as they had.
+    invariant every sticker, _ in @meanings {
+      (old @meanings).has(sticker) or not route[..k].has(sticker.belt)
+    }
+
+    next = @sticker_for(route[k..]) else @assign(route[k..], next)
+  }
+
+  next
+}
+
+// Gives a free color on the route's first belt the meaning of that route.
+fn Tables.assign(edit self, route: [Belt], next: Sticker?) -> Sticker {
+  proved require route.size > 0 and @belts.has(route[0]) and not @is_full(route[0])
+  proved require every _, meaning in @meanings { meaning.route != route }
+  proved require match next {
+    none => route.size == 1
+    some(after) => after.belt.from == route[0].to
+      and @meanings.get(after) is some(rest)
+      and rest.route == route[1..]
+  }
+
+  claim result.belt == route[0]
+  claim @meanings.get(result) is some(meaning) and meaning.route == route
+  claim every other: Sticker {
+    other == result or @meanings.get(other) == (old @meanings).get(other)
+  }
+
+  claim keeps_meanings(old self, self) and identical(@belts, old @belts)
+
+  sticker = @free_sticker(route[0], next)
+  @meanings[sticker] = Meaning { next, route }
+  sticker
+}
+
+// Any free color would do. The choice is scattered, and avoids the color of the next sticker, so
+// that all six get used and a suitcase is seen to change at each junction.
+fn Tables.free_sticker(self, belt: Belt, next: Sticker?) -> Sticker {
+  proved require not @is_full(belt)
+  claim result.belt == belt and not @meanings.has(result)
+
+  free = Color.all.filter(color => not @meanings.has(Sticker { belt, color }))
+  color = free.min_by(color => (color == next?.color, (Int(color) + @meanings.size * 5) % 6))
+    else panic("a belt that isn't full has a free color")
+  Sticker { belt, color }
+}
+
+// Frees each color that isn't held, and that no line of any table pastes on. So a route that's
+// been let go is unwritten from its start, by one belt at each call.
+pub fn Tables.sweep(edit self, held: Set<Sticker>) {
+  claim every sticker, meaning in old @meanings {
+    is_needed = held.has(sticker) or any _, other in old @meanings { other.next == sticker }
+    @meanings.get(sticker) == if is_needed { some(meaning) } else { none }
+  }
+
+  claim keeps_meanings(self, old self) and identical(@belts, old @belts)
+
+  @meanings = still_needed(@meanings, held)
+}
+
+fn still_needed(take meanings: Map<Sticker, Meaning>, held: Set<Sticker>) -> Map<Sticker, Meaning> {
+  claim every sticker: Sticker {
+    is_needed = held.has(sticker) or any _, other in old meanings { other.next == sticker }
+    result.get(sticker) == if is_needed { (old meanings).get(sticker) } else { none }
+  }
+
+  pasted = pasted_on(meanings)
+  meanings.retain((sticker, _) => held.has(sticker) or pasted.has(sticker))
+  meanings
+}
+
+fn pasted_on(meanings: Map<Sticker, Meaning>) -> Set<Sticker> {
+  claim every sticker: Sticker {
+    result.has(sticker) == any _, meaning in meanings { meaning.next == sticker }
+  }
+
+  var pasted = Set<Sticker>()
+  for _, meaning in meanings {
+    invariant every next: Sticker {
+      pasted.has(next) == any done, line in meanings { not _rest.has(done) and line.next == next }
+    }
+
+    if meaning.next is some(next) { pasted.add(next) }
+  }
+
+  pasted
+}
