@@ -116,6 +116,7 @@ pub fn Tables.write(edit self, route: [Belt]) -> Sticker? {
       none => k == route.size
       some(after) => @meanings.get(after) is some(rest) and rest.route == route[k..]
     }
+
     // The belts that are still to be written have as many free colors as they had.
     invariant every sticker, _ in @meanings {
       (old @meanings).has(sticker) or not route[..k].has(sticker.belt)

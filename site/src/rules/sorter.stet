@@ -1,0 +1,124 @@
+// The journeys that are open and the suitcases that are on the belts. Nothing else can change the
+// tables that they rely on, so the rules here hold whatever the viewer or the timetable asks for.
+import ./grid { Belt }
+import ./tables { Meaning, Sticker, Tables }
+
+// `layers` has every sticker that it's been given, with the top one last. `ticket` is the route
+// that it was promised at its desk, which no junction ever reads.
+pub data Suitcase { ticket: List<Belt>, layers: List<Sticker> } where layers.size > 0
+
+pub fn Suitcase.top(self) -> Sticker { @layers[@layers.size - 1] }
+
+// `starts` has the first sticker of each journey that's open, by the journey's number. Suitcases
+// are numbered in the order that they were checked in.
+pub type Sorter {
+  pub readonly tables: Tables = Tables.new(),
+  pub readonly starts: Map<Int, Sticker> = Map(),
+  pub readonly suitcases: Map<Int, Suitcase> = Map(),
+  pub readonly checked_in: Int = 0,
+  pub readonly delivered: Int = 0,
+}
+  claim every _, first in @starts { @tables.meanings.has(first) }
+  // Every suitcase has kept to its ticket so far, and its top sticker still means the rest of it.
+  claim every _, suitcase in @suitcases { is_on_course(suitcase, @tables.meanings) }
+  // No suitcase is ever lost.
+  claim @checked_in == @delivered + @suitcases.size
+  claim every number, _ in @suitcases { number < @checked_in }
+  // A color never goes straight from one meaning to another. It has to be freed in between.
+  claim every method {
+    every sticker, meaning in old @tables.meanings {
+      not @tables.meanings.has(sticker) or @tables.meanings.get(sticker) == meaning
+    }
+  }
+  // A suitcase's ticket is never rewritten, and no sticker ever comes off it.
+  claim every method {
+    every number, before in old @suitcases {
+      if @suitcases.get(number) is some(after) {
+        after.ticket == before.ticket and after.layers.starts_with(before.layers)
+      }
+    }
+  }
+
+spec fn is_on_course(suitcase: Suitcase, meanings: Map<Sticker, Meaning>) -> Bool {
+  traveled = suitcase.layers.size
+  traveled <= suitcase.ticket.size
+    and (every k in 0..traveled { suitcase.layers[k].belt == suitcase.ticket[k] })
+    and meanings.get(suitcase.layers[traveled - 1]) is some(meaning)
+    and meaning.route == suitcase.ticket[traveled - 1..]
+}
+
+pub fn Sorter.new() -> Sorter { Sorter {} }
+
+pub fn Sorter.lay(edit self, belt: Belt) { @tables.lay(belt) }
+
+pub fn Sorter.lift(edit self, belt: Belt) {
+  // A belt is never taken from under a suitcase.
+  claim every _, suitcase in @suitcases { @tables.belts.has(suitcase.top().belt) }
+
+  @tables.lift(belt)
+}
+
+// ## Journeys
+
+// The route that a journey's next suitcase will take.
+pub fn Sorter.route_of(self, journey: Int) -> read List<Belt>? {
+  @tables.meanings[try @starts.get(journey)].route
+}
+
+// Opens a journey along a route, or moves it there if it's open already. Suitcases that have
+// started keep to their old route. Returns false if the route is refused.
+pub fn Sorter.open(edit self, journey: Int, route: [Belt]) -> Bool {
+  claim result == old @tables.can_write(route)
+  claim if result { @route_of(journey) == route } else { identical(self, old self) }
+
+  @starts[journey] = @tables.write(route) else return false
+  true
+}
+
+pub fn Sorter.close(edit self, journey: Int) { _ = @starts.swap_remove(journey) }
+
+// Frees the colors that nothing depends on any more.
+pub fn Sorter.sweep(edit self) {
+  var held = Set.of(@starts.values())
+  held.extend(@suitcases.values().map(suitcase => suitcase.top()))
+  @tables.sweep(held)
+}
+
+// ## Suitcases
+
+// Puts a suitcase on a journey's first belt, and returns its number.
+pub fn Sorter.check_in(edit self, journey: Int) -> Int? {
+  claim (result is none) == not old @starts.has(journey)
+  claim if result is some(number) {
+    @suitcases.get(number) is some(suitcase) and @route_of(journey) == suitcase.ticket
+  }
+
+  first = try @starts.get(journey)
+  @suitcases[@checked_in] = Suitcase { ticket: @tables.meanings[first].route, layers: [first] }
+  @checked_in += 1
+  @checked_in - 1
+}
+
+// Takes a suitcase through the junction at the end of its belt, which reads only the top sticker.
+// Returns the suitcase if that delivered it.
+pub fn Sorter.pass_junction(edit self, number: Int) -> Suitcase? {
+  require @suitcases.has(number)
+  spec before = old @suitcases[number]
+
+  // It's delivered at the end of its ticket, and nowhere else. Until then it gains one layer.
+  claim if before.layers.size == before.ticket.size {
+    result == before and not @suitcases.has(number)
+  } else {
+    result is none
+      and @suitcases.get(number) is some(after)
+      and after.layers.size == before.layers.size + 1
+  }
+
+  if @tables.meanings[@suitcases[number].top()].next is some(next) {
+    @suitcases[number].layers.push(next)
+    return none
+  }
+
+  @delivered += 1
+  @suitcases.swap_remove(number)
+}
