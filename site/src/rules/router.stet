@@ -1,0 +1,113 @@
+// Finds routes. It only proposes them, and the tables decide whether one can be written.
+import ./grid { Belt, Place }
+import ./tables { Color, Sticker, Tables }
+
+// `full` has the belts on which the best route would have needed a seventh color.
+pub type Plan =
+  | direct(route: List<Belt>)
+  | rerouted(route: List<Belt>, full: List<Belt>)
+  | refused(full: List<Belt>)
+  | unreachable
+
+pub fn Plan.route(self) -> List<Belt>? {
+  match self {
+    :direct(route) | :rerouted(route, _) => route
+    else => none
+  }
+}
+
+// The route keeps off the belts that are `closed`.
+pub fn plan(tables: Tables, closed: Set<Belt>, from: Place, to: Place) -> Plan {
+  best = search(tables, closed, from, to, may_overfill: true) else return :unreachable
+  var full = List<Belt>()
+  for k, belt in best {
+    if tables.needs_seventh_color(best[k..]) { full.push(belt) }
+  }
+
+  if full.is_empty() { return :direct(best) }
+  detour = search(tables, closed, from, to, may_overfill: false) else return :refused(full)
+  :rerouted(detour, full)
+}
+
+// A belt costs a little less where its color can be shared, so journeys join when they can.
+const new_color_cost = 10
+const shared_color_cost = 9
+
+// A way that's been found, as far as `belt`. If it has `joined` a sticker there, that leads the
+// rest of the way. `estimate` is the least that the whole way could cost.
+type Lead { belt: Belt, joined: Sticker?, cost: Int, estimate: Int }
+
+fn is_likelier(a: Lead, b: Lead) -> Bool { a.estimate < b.estimate }
+
+// This is A*. `reached` has the belt by which each place was first reached.
+fn search(
+  tables: Tables,
+  closed: Set<Belt>,
+  from: Place,
+  to: Place,
+  may_overfill: Bool = false,
+) -> List<Belt>? {
+  var leads = Heap<Lead>(), reached = Map<Place, Belt?>()
+  var at = from, cost = 0
+  reached[from] = none
+  loop {
+    for neighbor in at.neighbors() {
+      belt = Belt { from: at, to: neighbor }
+      if not tables.belts.has(belt) or closed.has(belt) { continue }
+      for (sticker, length) in stickers_toward(tables, closed, belt, to) {
+        total = cost + length * shared_color_cost
+        leads.push(Lead { belt, joined: sticker, cost: total, estimate: total }, is_likelier)
+      }
+
+      if may_overfill or not tables.is_full(belt) {
+        so_far = cost + new_color_cost
+        estimate = so_far + neighbor.steps_to(to) * shared_color_cost
+        leads.push(Lead { belt, joined: none, cost: so_far, estimate }, is_likelier)
+      }
+    }
+
+    lead = try next_lead(edit leads, reached)
+    if lead.joined is some(sticker) {
+      return way_to(lead.belt.from, reached) + tables.meanings[sticker].route
+    }
+
+    reached[lead.belt.to] = lead.belt
+    if lead.belt.to == to { return way_to(to, reached) }
+    (at, cost) = (lead.belt.to, lead.cost)
+  }
+}
+
+fn next_lead(edit leads: Heap<Lead>, reached: Map<Place, Belt?>) -> Lead? {
+  loop {
+    lead = try leads.pop(is_likelier)
+    if lead.joined is not none or not reached.has(lead.belt.to) { return lead }
+  }
+}
+
+// The stickers on a belt that already lead to a place, each with the length of its route.
+fn stickers_toward(
+  tables: Tables,
+  closed: Set<Belt>,
+  belt: Belt,
+  to: Place,
+) -> List<(Sticker, Int)> {
+  Color.all.filter_map(color => {
+    sticker = Sticker { belt, color }
+    meaning = try tables.meanings.get(sticker)
+    if meaning.route.last()?.to != to or meaning.route.any(later => closed.has(later)) {
+      return none
+    }
+
+    (sticker, meaning.route.size)
+  })
+}
+
+fn way_to(end: Place, reached: Map<Place, Belt?>) -> List<Belt> {
+  var way = List<Belt>(), at = end
+  while reached[at] is some(belt) {
+    way.push(belt)
+    at = belt.from
+  }
+
+  way.reversed()
+}
