@@ -16,6 +16,13 @@ pub fn Plan.route(self) -> List<Belt>? {
   }
 }
 
+pub fn Plan.full_belts(self) -> List<Belt> {
+  match self {
+    :rerouted(_, full) | :refused(full) => full
+    else => []
+  }
+}
+
 // The route keeps off the belts that are `closed`.
 pub fn plan(tables: Tables, closed: Set<Belt>, from: Place, to: Place) -> Plan {
   best = search(tables, closed, from, to, may_overfill: true) else return :unreachable

@@ -1,0 +1,151 @@
+// The airport from one tick to the next. Desks send suitcases, belts carry them, and aircraft wait
+// for them.
+import ./grid { Belt }
+import ./router { Plan }
+import ./sorter { Sorter, Suitcase }
+import ./spacing { Bookings, ticks_per_belt, ticks_per_second }
+import ./terminal
+
+// `desk` and `gate` are positions in the terminal's lists. `pause` is the ticks from one suitcase
+// to the next.
+pub data Request { desk: Int, gate: Int, suitcases: Int, pause: Int, is_viewers: Bool = false }
+
+pub data Journey { request: Request, sent: Int = 0, next_at: Int }
+
+// What's known of a suitcase apart from its stickers.
+pub data Ride { journey: Int, request: Request, left_at: Int }
+
+// An aircraft stays at its gate while any journey or suitcase is `expected` there. The times are
+// those of the latest such events.
+pub data Stand {
+  expected: Int = 0,
+  is_occupied: Bool = false,
+  changed_at: Int = long_ago,
+  loaded_at: Int = long_ago,
+  refused_at: Int = long_ago,
+  was_ever_reached: Bool = false,
+}
+
+// A belt that was asked for a seventh color.
+pub data Overflow { belt: Belt, at: Int, was_refused: Bool }
+
+// The reply to a request. The journey's number is only in use if the plan has a route.
+pub data Answer { journey: Int, request: Request, plan: Plan }
+
+const long_ago = -1000
+
+// The ticks that an aircraft takes to land or to leave, and that an overflow is remembered for.
+pub const taxi_ticks = 7 * ticks_per_second
+pub const overflow_ticks = 2 * ticks_per_second
+
+// `rides` has the same keys as the sorter's suitcases, and `journeys` as its journeys.
+pub type Airport {
+  pub readonly sorter: Sorter,
+  pub readonly now: Int = 0,
+  pub readonly journeys: Map<Int, Journey> = Map(),
+  pub readonly rides: Map<Int, Ride> = Map(),
+  pub readonly stands: List<Stand> = List.filled(terminal.gates.size, Stand {}),
+  pub readonly overflows: List<Overflow> = [],
+  pub readonly rerouted: Int = 0,
+  pub readonly refused: Int = 0,
+  requests: Int = 0,
+  bookings: Bookings = Bookings(),
+}
+
+pub fn Airport.new() -> Airport {
+  var sorter = Sorter()
+  for belt in terminal.first_belts() { sorter.lay(belt) }
+  Airport { sorter }
+}
+
+// ## Journeys
+
+pub fn Airport.request(edit self, request: Request) -> Answer {
+  journey = @requests
+  @requests += 1
+  plan = @plan_for(request)
+  if plan.route() is some(route) {
+    if not @sorter.open(journey, route) { panic("the router proposed a route that won't fit") }
+    @journeys[journey] = Journey { request, next_at: @now }
+    @stands[request.gate].expected += 1
+  }
+
+  @record(request, plan)
+  Answer { journey, request, plan }
+}
+
+fn Airport.plan_for(self, request: Request) -> Plan {
+  (desk, gate) = (terminal.desks[request.desk], terminal.gates[request.gate])
+  router.plan(@sorter.tables, Set(), desk.at, gate.at)
+}
+
+fn Airport.record(edit self, request: Request, plan: Plan) {
+  was_refused = plan.route() is none
+  if plan is :rerouted(_, _) { @rerouted += 1 }
+  if was_refused {
+    @refused += 1
+    @stands[request.gate].refused_at = @now
+  }
+
+  for belt in plan.full_belts() { @overflows.push(Overflow { belt, at: @now, was_refused }) }
+}
+
+// Its desk sends no more suitcases, and those that have started still arrive.
+pub fn Airport.close(edit self, journey: Int) {
+  closed = @journeys.swap_remove(journey) else return
+  @sorter.close(journey)
+  @stands[closed.request.gate].expected -= 1
+}
+
+// ## Time
+
+// Returns the suitcases that were delivered, by their numbers.
+pub fn Airport.tick(edit self) -> ignorable Map<Int, Suitcase> {
+  @now += 1
+  delivered = @run_belts()
+
+  // The viewer's desks get the first chance at a gap in the traffic.
+  due = @journeys.keys().filter(number => @journeys[number].next_at <= @now)
+  for number in due.sorted_by(number => not @journeys[number].request.is_viewers) { @send(number) }
+
+  @sorter.sweep()
+  @move_aircraft()
+  now = @now
+  @overflows.retain(overflow => now - overflow.at < overflow_ticks)
+  delivered
+}
+
+fn Airport.run_belts(edit self) -> Map<Int, Suitcase> {
+  var delivered = Map<Int, Suitcase>()
+  for number, ride in @rides {
+    if (@now - ride.left_at) % ticks_per_belt != 0 { continue }
+    delivered[number] = @sorter.pass_junction(number) else continue
+    edit stand = @stands[ride.request.gate]
+    stand.expected -= 1
+    (stand.loaded_at, stand.was_ever_reached) = (@now, true)
+  }
+
+  for number, _ in delivered { _ = @rides.swap_remove(number) }
+  delivered
+}
+
+fn Airport.send(edit self, number: Int) {
+  route = @sorter.route_of(number) else panic("an open journey has a route")
+  if not @bookings.book(route, @now) { return }
+
+  suitcase = @sorter.check_in(number) else panic("an open journey takes suitcases")
+  Journey { request, sent, .. } = @journeys[number]
+  @rides[suitcase] = Ride { journey: number, request, left_at: @now }
+  @stands[request.gate].expected += 1
+  @journeys[number] = Journey { request, sent: sent + 1, next_at: @now + request.pause }
+  if sent + 1 >= request.suitcases { @close(number) }
+}
+
+fn Airport.move_aircraft(edit self) {
+  for edit stand in @stands {
+    is_wanted = stand.expected > 0
+    if stand.is_occupied != is_wanted and @now - stand.changed_at >= taxi_ticks {
+      (stand.is_occupied, stand.changed_at) = (is_wanted, @now)
+    }
+  }
+}

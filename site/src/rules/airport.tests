@@ -1,0 +1,43 @@
+fn run(edit airport: Airport, seconds: Int) -> List<Suitcase> {
+  var delivered = List<Suitcase>()
+  for _ in 0..seconds * ticks_per_second { delivered.extend(airport.tick().values()) }
+  delivered
+}
+
+fn three_to(desk: Int, gate: Int) -> Request { Request { desk, gate, suitcases: 3, pause: 10 } }
+
+test "a journey delivers its suitcases to its gate, and then leaves nothing behind" {
+  var airport = Airport()
+  expect airport.request(three_to(0, 10)).plan is :direct(_)
+  expect run(edit airport, 5).is_empty()
+  expect airport.stands[10].is_occupied and airport.rides.size == 3
+
+  delivered = run(edit airport, 30)
+  expect delivered.size == 3
+  expect delivered.all(suitcase => suitcase.top().belt.to == terminal.gates[10].at)
+  expect airport.journeys.is_empty() and airport.sorter.tables.meanings.is_empty()
+  expect airport.stands[10].was_ever_reached and not airport.stands[10].is_occupied
+}
+
+test "the bridge carries six destinations, refuses a seventh, and takes it once one has gone" {
+  var airport = Airport()
+  for k in 0..6 {
+    expect airport.request(three_to(k, 105 + 15 * k)).plan.route() is not none
+  }
+
+  expect airport.request(three_to(7, 200)).plan is :refused(_)
+  expect airport.refused == 1 and airport.overflows.all(overflow => overflow.was_refused)
+  expect airport.overflows.size >= 14 and airport.stands[200].refused_at == 0
+
+  // A second journey to one of those six shares its color.
+  expect airport.request(three_to(9, 120)).plan.route() is not none
+  expect run(edit airport, 70).size == 21
+  expect airport.request(three_to(7, 200)).plan is :direct(_)
+}
+
+test "a desk whose nearer belt is full reroutes a journey by its other one" {
+  var airport = Airport()
+  for gate in 0..6 { expect airport.request(three_to(2, gate)).plan is :direct(_) }
+  expect airport.request(three_to(2, 6)).plan is :rerouted(_, _)
+  expect airport.rerouted == 1 and airport.refused == 0
+}
