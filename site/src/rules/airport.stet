@@ -3,14 +3,16 @@
 import ./grid { Belt }
 import ./router { Plan }
 import ./sorter { Sorter, Suitcase }
-import ./spacing { Bookings, ticks_per_belt, ticks_per_second }
+import ./spacing { Bookings, ticks_per_belt }
 import ./terminal
 
-// `desk` and `gate` are positions in the terminal's lists. `pause` is the ticks from one suitcase
-// to the next.
+// `desk` and `gate` are positions in the terminal's lists. `pause` is the fewest ticks from one
+// suitcase to the next.
 pub data Request { desk: Int, gate: Int, suitcases: Int, pause: Int, is_viewers: Bool = false }
+  where pause >= 1
 
-pub data Journey { request: Request, sent: Int = 0, next_at: Int }
+// `departure` is the tick that's been booked for its next suitcase.
+pub data Journey { request: Request, sent: Int = 0, departure: Int }
 
 // What's known of a suitcase apart from its stickers.
 pub data Ride { journey: Int, request: Request, left_at: Int }
@@ -35,8 +37,8 @@ pub data Answer { journey: Int, request: Request, plan: Plan }
 const long_ago = -1000
 
 // The ticks that an aircraft takes to land or to leave, and that an overflow is remembered for.
-pub const taxi_ticks = 7 * ticks_per_second
-pub const overflow_ticks = 2 * ticks_per_second
+pub const taxi_ticks = 12
+pub const overflow_ticks = 4
 
 // `rides` has the same keys as the sorter's suitcases, and `journeys` as its journeys.
 pub type Airport {
@@ -66,7 +68,7 @@ pub fn Airport.request(edit self, request: Request) -> Answer {
   plan = @plan_for(request)
   if plan.route() is some(route) {
     if not @sorter.open(journey, route) { panic("the router proposed a route that won't fit") }
-    @journeys[journey] = Journey { request, next_at: @now }
+    @journeys[journey] = Journey { request, departure: @bookings.book(route, @now + 1) }
     @stands[request.gate].expected += 1
   }
 
@@ -103,14 +105,14 @@ pub fn Airport.close(edit self, journey: Int) {
 pub fn Airport.tick(edit self) -> ignorable Map<Int, Suitcase> {
   @now += 1
   delivered = @run_belts()
-
-  // The viewer's desks get the first chance at a gap in the traffic.
-  due = @journeys.keys().filter(number => @journeys[number].next_at <= @now)
-  for number in due.sorted_by(number => not @journeys[number].request.is_viewers) { @send(number) }
+  for number in @journeys.keys() {
+    if @journeys[number].departure == @now { @send(number) }
+  }
 
   @sorter.sweep()
   @move_aircraft()
   now = @now
+  @bookings.forget_before(now)
   @overflows.retain(overflow => now - overflow.at < overflow_ticks)
   delivered
 }
@@ -130,15 +132,14 @@ fn Airport.run_belts(edit self) -> Map<Int, Suitcase> {
 }
 
 fn Airport.send(edit self, number: Int) {
-  route = @sorter.route_of(number) else panic("an open journey has a route")
-  if not @bookings.book(route, @now) { return }
-
   suitcase = @sorter.check_in(number) else panic("an open journey takes suitcases")
   Journey { request, sent, .. } = @journeys[number]
   @rides[suitcase] = Ride { journey: number, request, left_at: @now }
   @stands[request.gate].expected += 1
-  @journeys[number] = Journey { request, sent: sent + 1, next_at: @now + request.pause }
-  if sent + 1 >= request.suitcases { @close(number) }
+  if sent + 1 >= request.suitcases { return @close(number) }
+
+  departure = @bookings.book(@sorter.suitcases[suitcase].ticket, @now + request.pause)
+  @journeys[number] = Journey { request, sent: sent + 1, departure }
 }
 
 fn Airport.move_aircraft(edit self) {

@@ -1,18 +1,18 @@
-fn run(edit airport: Airport, seconds: Int) -> List<Suitcase> {
+fn run(edit airport: Airport, ticks: Int) -> List<Suitcase> {
   var delivered = List<Suitcase>()
-  for _ in 0..seconds * ticks_per_second { delivered.extend(airport.tick().values()) }
+  for _ in 0..ticks { delivered.extend(airport.tick().values()) }
   delivered
 }
 
-fn three_to(desk: Int, gate: Int) -> Request { Request { desk, gate, suitcases: 3, pause: 10 } }
+fn three_to(desk: Int, gate: Int) -> Request { Request { desk, gate, suitcases: 3, pause: 2 } }
 
 test "a journey delivers its suitcases to its gate, and then leaves nothing behind" {
   var airport = Airport()
   expect airport.request(three_to(0, 10)).plan is :direct(_)
-  expect run(edit airport, 5).is_empty()
+  expect run(edit airport, 12).is_empty()
   expect airport.stands[10].is_occupied and airport.rides.size == 3
 
-  delivered = run(edit airport, 30)
+  delivered = run(edit airport, 50)
   expect delivered.size == 3
   expect delivered.all(suitcase => suitcase.top().belt.to == terminal.gates[10].at)
   expect airport.journeys.is_empty() and airport.sorter.tables.meanings.is_empty()
@@ -31,7 +31,7 @@ test "the bridge carries six destinations, refuses a seventh, and takes it once 
 
   // A second journey to one of those six shares its color.
   expect airport.request(three_to(9, 120)).plan.route() is not none
-  expect run(edit airport, 70).size == 21
+  expect run(edit airport, 120).size == 21
   expect airport.request(three_to(7, 200)).plan is :direct(_)
 }
 

@@ -1,40 +1,35 @@
 // Keeps suitcases apart. The belts never stop, so a desk knows when a suitcase would reach each
-// junction, and holds it back until all of those moments are free. That can't end in a gridlock.
+// junction, and books all of those moments before it lets one go. That can't end in a gridlock.
 import ./grid { Belt, Place }
 
-pub const ticks_per_second = 10
-pub const ticks_per_belt = 12
+// A junction handles at most one suitcase in a tick.
+pub const tick_seconds = 0.6
+pub const ticks_per_belt = 2
 
-// A junction is left this many ticks between one suitcase and the next.
-pub const headway = 5
-
-pub type Bookings { times: Map<Place, List<Int>> = Map() }
+// `taken` has the junctions that are booked for each tick.
+pub type Bookings { taken: Map<Int, Set<Place>> = Map() }
 
 pub fn Bookings.new() -> Bookings { Bookings {} }
 
-// Books a suitcase that leaves now through every junction of a route, or else through none.
-pub fn Bookings.book(edit self, route: [Belt], now: Int) -> Bool {
-  for k, belt in route {
-    if @is_taken(belt.to, arrival(now, k)) { return false }
+// Books the first departure that has a clear run, from `earliest` on. It looks as far ahead as it
+// has to, or short journeys would take every gap and a long one might never start.
+pub fn Bookings.book(edit self, route: [Belt], earliest: Int) -> Int {
+  require route.size > 0
+
+  junctions = [route[0].from] + route.map(belt => belt.to)
+  var departure = earliest
+  while not @is_clear(junctions, departure) { departure += 1 }
+  for k, junction in junctions {
+    @taken.get_or_insert(departure + k * ticks_per_belt, Set()).add(junction)
   }
 
-  if route.first() is some(first) {
-    if @is_taken(first.from, now) { return false }
-    @add(first.from, now, now)
+  departure
+}
+
+fn Bookings.is_clear(self, junctions: [Place], departure: Int) -> Bool {
+  every k in 0..junctions.size {
+    @taken.get(departure + k * ticks_per_belt)?.has(junctions[k]) != true
   }
-
-  for k, belt in route { @add(belt.to, arrival(now, k), now) }
-  true
 }
 
-fn arrival(departure: Int, belt_index: Int) -> Int { departure + (belt_index + 1) * ticks_per_belt }
-
-fn Bookings.is_taken(self, at: Place, time: Int) -> Bool {
-  @times.get(at) is some(times) and times.any(other => (other - time).abs() < headway)
-}
-
-fn Bookings.add(edit self, at: Place, time: Int, now: Int) {
-  edit times = @times.get_or_insert(at, [])
-  times.retain(other => other + headway > now)
-  times.push(time)
-}
+pub fn Bookings.forget_before(edit self, now: Int) { @taken.retain((tick, _) => tick >= now) }
