@@ -1,0 +1,54 @@
+import ./grid
+import ./spacing
+
+fn run(edit timetable: Timetable, edit airport: Airport, seconds: Int) {
+  for _ in 0..(F64(seconds) / spacing.tick_seconds).to_int_clamped() {
+    timetable.step(edit airport)
+    airport.tick()
+  }
+}
+
+test "six colors reach over a hundred gates at once, and all 210 in ten minutes" {
+  var timetable = Timetable(1)
+  var airport = timetable.open_airport()
+  expect airport.stands.count(stand => stand.expected > 0) > 100
+
+  run(edit timetable, edit airport, 600)
+  expect airport.stands.count(stand => stand.expected > 0) > 100
+  expect airport.stands.all(stand => stand.was_ever_reached)
+  expect airport.rerouted > 0 and airport.refused > 0
+}
+
+test "with no traffic, everything is delivered and every color comes free" {
+  var timetable = Timetable(2)
+  var airport = timetable.open_airport()
+  timetable.traffic = :empty
+  run(edit timetable, edit airport, 80)
+  expect airport.sorter.delivered == airport.sorter.checked_in > 500
+  expect airport.sorter.tables.meanings.is_empty() and airport.rides.is_empty()
+  expect airport.stands.all(stand => stand.expected == 0 and not stand.is_occupied)
+}
+
+test "the timetable never closes one of the viewer's journeys" {
+  var timetable = Timetable(3), airport = Airport()
+  timetable.traffic = :empty
+  _ = airport.request(Request { desk: 0, gate: 3, suitcases: 20, pause: 3, is_viewers: true })
+  run(edit timetable, edit airport, 70)
+  expect airport.sorter.delivered == 20
+}
+
+test "even in the rush, a junction never has two suitcases at once" {
+  var timetable = Timetable(4), last_passed = Map<grid.Place, Int>()
+  var airport = timetable.open_airport()
+  timetable.traffic = :rush
+  for _ in 0..100 {
+    timetable.step(edit airport)
+    airport.tick()
+    for number, ride in airport.rides {
+      if (airport.now - ride.left_at) % spacing.ticks_per_belt != 0 { continue }
+      junction = airport.sorter.suitcases[number].top().belt.from
+      expect last_passed.get(junction) != airport.now
+      last_passed[junction] = airport.now
+    }
+  }
+}
