@@ -77,6 +77,17 @@ pub fn Sorter.open(edit self, journey: Int, route: [Belt]) -> Bool {
 
 pub fn Sorter.close(edit self, journey: Int) { _ = @starts.swap_remove(journey) }
 
+// The stickers that a journey's next suitcase would be given. Any others are only draining.
+pub fn Sorter.stickers_in_service(self) -> Set<Sticker> {
+  var found = Set<Sticker>()
+  for _, first in @starts {
+    var next = some(first)
+    while next is some(sticker) and found.add(sticker) { next = @tables.meanings[sticker].next }
+  }
+
+  found
+}
+
 // Frees the colors that nothing depends on any more.
 pub fn Sorter.sweep(edit self) {
   var held = Set.of(@starts.values())

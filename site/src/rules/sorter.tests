@@ -47,6 +47,8 @@ test "a journey that moves leaves its earlier suitcases on the old route" {
   early = sorter.check_in(1) else panic("refused")
   expect sorter.open(1, joining(2))
   late = sorter.check_in(1) else panic("refused")
+  expect Set.of(sorter.stickers_in_service().keys().map(sticker => sticker.belt))
+    == Set.of(joining(2))
   sorter.lift(trunk)
   expect deliver(edit sorter, early) == branch(2)
   expect deliver(edit sorter, late) == joining(2)

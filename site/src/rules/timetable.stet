@@ -77,7 +77,7 @@ fn Timetable.pick_gate(edit self, airport: Airport) -> Int {
 
 // Most travelers find a desk on the right side of the right hall, and a few are in the wrong hall.
 fn Timetable.pick_desk(edit self, gate: terminal.Gate) -> Int {
-  if @rng.chance(0.16) { return @rng.below(terminal.desks.size) }
+  if @rng.chance(0.24) { return @rng.below(terminal.desks.size) }
   per_hall = terminal.desks.size / 2
   choices = List.filled_by(3, _ => gate.hall * per_hall + @rng.below(per_hall))
   choices.min_by(desk => terminal.desks[desk].at.steps_to(gate.at)) else panic("there are three")

@@ -22,6 +22,7 @@ test "six colors reach over a hundred gates at once, and all 210 in ten minutes"
 test "with no traffic, everything is delivered and every color comes free" {
   var timetable = Timetable(2)
   var airport = timetable.open_airport()
+  run(edit timetable, edit airport, 10)
   timetable.traffic = :empty
   run(edit timetable, edit airport, 80)
   expect airport.sorter.delivered == airport.sorter.checked_in > 500

@@ -1,0 +1,78 @@
+// Helpers for tests that look at the page. They work out where things should be for themselves, and
+// don't borrow the picture's geometry.
+import test_tabs { BrowserTab, TestColor, css, open_blank_tab, wait }
+import ./rules/airport { Airport }
+import ./rules/grid { Belt, Place }
+import ./rules/tables { Color, Sticker }
+import ./rules/timetable { Timetable }
+
+const window_width = 900
+const window_height = 560
+
+// The page opens with the point (-11, 0) in the middle of the window, at this many pixels to a
+// belt.
+const zoom = 60.0
+
+pub data Spot { x: F64, y: F64 }
+
+pub fn Spot.plus(self, right: F64, down: F64) -> Spot { Spot { x: @x + right, y: @y + down } }
+
+pub fn spot_of(at: Place) -> Spot {
+  Spot {
+    x: window_width / 2.0 + (F64(at.column) + F64(at.row) / 2.0 + 11.0) * zoom,
+    y: window_height / 2.0 + F64(at.row) * 0.8660254 * zoom,
+  }
+}
+
+// A spot that's part of the way along a belt, and some fraction of its length to the right of it.
+pub fn spot_on(belt: Belt, along: F64, right: F64 = 0.0) -> Spot {
+  (from, to) = (spot_of(belt.from), spot_of(belt.to))
+  (dx, dy) = (to.x - from.x, to.y - from.y)
+  from.plus(dx * along - dy * right, dy * along + dx * right)
+}
+
+pub fn lane_of(sticker: Sticker) -> Spot {
+  spot_on(sticker.belt, 0.5, right: (F64(Int(sticker.color)) - 2.5) * 0.047)
+}
+
+pub fn Spot.is_in_window(self) -> Bool {
+  30.0 < @x < window_width - 30.0 and 30.0 < @y < window_height - 30.0
+}
+
+// The airport as the page has it when it opens.
+pub fn first_airport() -> Airport {
+  var schedule = Timetable(1)
+  schedule.open_airport()
+}
+
+// The GPU is drawn in software, so frames are only drawn when a test asks to look.
+pub fn open_page() -> BrowserTab {
+  tab = open_blank_tab()
+  tab.add_gpu()
+  tab.resize(window_width, window_height)
+  tab.set_gpu_drawing(false)
+  tab.visit("/")
+  look(tab)
+  tab
+}
+
+pub fn look(tab: BrowserTab) {
+  tab.set_gpu_drawing(true)
+  wait(40ms)
+  tab.set_gpu_drawing(false)
+}
+
+pub fn pixel(tab: BrowserTab, spot: Spot) -> TestColor {
+  tab.color_at(css("canvas"), spot.x, spot.y)
+}
+
+pub fn brightness(seen: TestColor) -> Int { max(seen.r, max(seen.g, seen.b)) }
+
+// Which of the six colors a pixel has, or none if it's dark or gray.
+pub fn ink_of(seen: TestColor) -> Color? {
+  if brightness(seen) - min(seen.r, min(seen.g, seen.b)) < 40 { return none }
+  (r, g, b) = (F64(seen.r), F64(seen.g), F64(seen.b))
+  hue = (1.732 * (g - b)).atan2(2.0 * r - g - b) * 57.3
+  hues = [-5.0, 31.0, 52.0, 146.0, -156.0, -93.0]
+  Color.all.min_by(color => (hues[Int(color)] - hue).abs())
+}

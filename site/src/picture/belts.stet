@@ -1,0 +1,66 @@
+// The belts, and the turntable at each junction.
+import gpu
+import graphics { RenderPass }
+import shading { Quad, Rgba, Vec2, abs, fract, smoothstep, srgb }
+import ../rules/airport { Airport }
+import ../rules/grid { Place }
+import ../rules/spacing { ticks_per_belt }
+import ./shapes { Lens, position }
+
+pub const half_width: F32 = 0.17
+pub const junction_radius: F32 = 0.27
+
+const rubber = srgb(0x0d1019)
+const tread = srgb(0x1f2538)
+const rail = srgb(0x59658a)
+const turntable = srgb(0x181d2e)
+
+data Strip { from: Vec2, to: Vec2 }
+
+// `traveled` is how far the belts had moved when this tick began, less any whole belts.
+pub type Belts { strips: gpu.Buffer<Strip>, junctions: gpu.Buffer<Vec2>, traveled: F32 }
+
+pub fn Belts.new(airport: Airport) -> Belts {
+  var strips = List<Strip>(), junctions = Set<Place>()
+  for belt in airport.sorter.tables.belts {
+    strips.push(Strip { from: position(belt.from), to: position(belt.to) })
+    junctions.extend([belt.from, belt.to])
+  }
+
+  Belts {
+    strips: gpu.Buffer.of(strips),
+    junctions: gpu.Buffer.of(junctions.keys().map(position)),
+    traveled: F32(airport.now % ticks_per_belt) / ticks_per_belt,
+  }
+}
+
+pub fn Belts.draw(self, edit pass: RenderPass, lens: Lens) {
+  traveled = @traveled + lens.fraction / ticks_per_belt
+  pass.draw_quads(
+    @strips,
+    :alpha,
+    strip => Quad.stroke(strip.from, strip.to, half_width + 0.1),
+    (pixel, strip) => strip.color_at(pixel.position_2d(), traveled, lens),
+  )
+  pass.draw_quads(
+    @junctions,
+    :alpha,
+    center => Quad.square(center, junction_radius + 0.05),
+    (pixel, center) => {
+      outside = (pixel.position_2d() - center).length() - junction_radius
+      turntable.mix(rail, lens.line(outside + 0.008, 0.008) * 0.6).with_alpha(lens.cover(outside))
+    },
+  )
+}
+
+// Its treads are chevrons, so that even a paused belt shows which way it runs.
+fn Strip.color_at(self, point: Vec2, traveled: F32, lens: Lens) -> Rgba? {
+  at = shapes.seen_from(point - @from, @to - @from)
+  if at.x < 0 or at.x > 1 { return none }
+
+  outside = abs(at.y) - half_width
+  chevron = lens.line((fract((at.x - traveled + abs(at.y) * 0.7) * 4) - 0.5) / 4, 0.022)
+  surface = rubber.mix(tread, chevron).mix(rail, lens.line(outside + 0.008, 0.008) * 0.6)
+  cover = lens.cover(outside)
+  (surface * cover).with_alpha(max(cover, smoothstep(0.09, -0.05, outside) * 0.5))
+}

@@ -1,0 +1,41 @@
+// The part of the airport that the window shows.
+import shading { Camera2d, Vec2, clamp, vec2 }
+import extra/gestures { Motion }
+
+// The airport fits within this distance of the origin, across and down.
+pub const extent: Vec2 = vec2(29, 16.5)
+const closest_zoom: F32 = 260
+
+// `window` is in CSS pixels, and `zoom` is how many of them a belt is long.
+pub data Camera { center: Vec2, zoom: F32, window: Vec2 }
+
+pub fn Camera.view(self) -> Camera2d {
+  size = @window / @zoom
+  Camera2d { top_left: @center - size / 2, size }
+}
+
+pub fn Camera.point_under(self, x: F64, y: F64) -> Vec2 {
+  @view().top_left + vec2(F32(x), F32(y)) / @zoom
+}
+
+fn Camera.widest_zoom(self) -> F32 {
+  min(min(@window.x / extent.x, @window.y / extent.y) * 0.45, closest_zoom)
+}
+
+// What was under the fingers stays under them, until the airport would be lost from sight.
+pub fn Camera.follow(edit self, motion: Motion) {
+  held = @point_under(motion.x - motion.dx, motion.y - motion.dy)
+  @zoom = clamp(@zoom * F32(motion.scale), @widest_zoom(), closest_zoom)
+  @center += held - @point_under(motion.x, motion.y)
+  @center = @center.max(extent * -1).min(extent)
+}
+
+test "a zoom keeps its point under the pointer, and a drag can't lose the airport" {
+  var camera = Camera { center: vec2(-12, 0), zoom: 50, window: vec2(1000, 600) }
+  before = camera.point_under(700.0, 100.0)
+  camera.follow(Motion { x: 700.0, y: 100.0, scale: 2.0 })
+  expect camera.zoom == 100 and (camera.point_under(700.0, 100.0) - before).length() < 0.001
+
+  camera.follow(Motion { x: 0.0, y: 0.0, dx: 90000.0 })
+  expect camera.center.x == -extent.x
+}

@@ -1,0 +1,31 @@
+// All that's drawn, from the floor up. A scene is built once for each tick, and the shaders move
+// things on from there.
+import browser
+import gpu
+import graphics { Frame, Mesh }
+import shading { Vec2, black }
+import ../rules/airport { Airport }
+import ./belts { Belts }
+import ./floor
+import ./shapes { Lens }
+import ./threads { Thread }
+
+// What's made once for each GPU.
+pub type Props { ribbon: Mesh<Vec2> }
+
+pub fn Props.new() -> Props { Props { ribbon: threads.ribbon() } }
+
+pub type Scene { belts: Belts, threads: gpu.Buffer<Thread> }
+
+pub fn Scene.new(airport: Airport) -> Scene {
+  Scene { belts: Belts(airport), threads: gpu.Buffer.of(threads.all(airport.sorter)) }
+}
+
+pub fn Scene.draw(self, canvas: HTMLCanvasElement, props: Props, lens: Lens) {
+  Frame.new(canvas).render_to_screen(black, (edit pass) => {
+    pass.camera = lens.camera
+    pass.fill(pixel => floor.color_at(pixel.position_2d(), lens))
+    @belts.draw(edit pass, lens)
+    threads.draw(edit pass, props.ribbon, @threads, lens)
+  })
+}
