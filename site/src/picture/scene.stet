@@ -8,6 +8,7 @@ import ../rules/airport { Airport }
 import ./belts { Belts }
 import ./floor
 import ./shapes { Lens }
+import ./suitcases { Case }
 import ./threads { Thread }
 
 // What's made once for each GPU.
@@ -15,10 +16,14 @@ pub type Props { ribbon: Mesh<Vec2> }
 
 pub fn Props.new() -> Props { Props { ribbon: threads.ribbon() } }
 
-pub type Scene { belts: Belts, threads: gpu.Buffer<Thread> }
+pub type Scene { belts: Belts, threads: gpu.Buffer<Thread>, cases: gpu.Buffer<Case> }
 
 pub fn Scene.new(airport: Airport) -> Scene {
-  Scene { belts: Belts(airport), threads: gpu.Buffer.of(threads.all(airport.sorter)) }
+  Scene {
+    belts: Belts(airport),
+    threads: gpu.Buffer.of(threads.all(airport.sorter)),
+    cases: gpu.Buffer.of(suitcases.all(airport)),
+  }
 }
 
 pub fn Scene.draw(self, canvas: HTMLCanvasElement, props: Props, lens: Lens) {
@@ -27,5 +32,6 @@ pub fn Scene.draw(self, canvas: HTMLCanvasElement, props: Props, lens: Lens) {
     pass.fill(pixel => floor.color_at(pixel.position_2d(), lens))
     @belts.draw(edit pass, lens)
     threads.draw(edit pass, props.ribbon, @threads, lens)
+    suitcases.draw(edit pass, @cases, lens)
   })
 }

@@ -23,7 +23,7 @@ pub data Thread {
   color: u32,
   next_color: u32,
   is_draining: Bool = false,
-  strength: F32 = 0.42,
+  strength: F32 = 0.36,
   half_width: F32 = 0.014,
 }
 
@@ -43,8 +43,8 @@ pub fn Thread.new(sticker: Sticker, next: Sticker?) -> Thread {
     exit: in_lane(onward, if next is none { 1 } else { junction_radius }),
     heading: heading_of(sticker),
     next_heading: heading_of(onward),
-    color: u32(Int(sticker.color)),
-    next_color: u32(Int(onward.color)),
+    color: inks.number_of(sticker.color),
+    next_color: inks.number_of(onward.color),
   }
 }
 
