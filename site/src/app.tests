@@ -1,8 +1,10 @@
 import test_tabs { css, open_tab, wait }
 import ./looking {
-  brightness, first_airport, ink_of, lane_of, look, open_page, pixel, spot_of, spot_on,
+  brightness, first_airport, ink_of, lane_of, look, open_page, pixel, pixels_across, spot_of,
+  spot_on,
 }
 import ./rules/grid { Belt, place }
+import ./rules/terminal
 
 with test_tabs
 
@@ -12,6 +14,7 @@ test "without a GPU, the page says what it needs" {
 }
 
 test "belts lie on a lit floor, with the dark apron outside" {
+  set_time_limit(2m)
   tab = open_page()
   floor = pixel(tab, spot_of(place(-6, 0)).plus(8.0, 8.0))
   expect 60 < brightness(floor) < 110
@@ -20,6 +23,7 @@ test "belts lie on a lit floor, with the dark apron outside" {
 }
 
 test "each color that's in service has a thread in its own lane" {
+  set_time_limit(2m)
   tab = open_page()
   sorter = first_airport().sorter
   covered = sorter.suitcases.values().map(suitcase => suitcase.top().belt)
@@ -33,6 +37,7 @@ test "each color that's in service has a thread in its own lane" {
 }
 
 test "a suitcase shows its top sticker, and has the next one on after a junction" {
+  set_time_limit(2m)
   tab = open_page()
   var airport = first_airport()
   for _ in 0..2 {
@@ -51,4 +56,45 @@ test "a suitcase shows its top sticker, and has the next one on after a junction
     look(tab)
     for _ in 0..2 { airport.tick() }
   }
+}
+
+test "a desk is a bright plate with a dark letter" {
+  set_time_limit(2m)
+  tab = open_page()
+  desk = spot_of(terminal.desks[7].at)
+  expect brightness(pixel(tab, desk.plus(-13.0, 0.0))) > 180
+  expect pixels_across(tab, desk, 3).all(seen => brightness(seen) < 90)  // It's the bar of the H.
+}
+
+test "a gate's code is lit if suitcases are expected there, and gray if not" {
+  set_time_limit(2m)
+  tab = open_page()
+  airport = first_airport()
+  var kinds = Set<Bool>()
+  for k, stand in airport.stands {
+    gate = spot_of(terminal.gates[k].at)
+    if not gate.is_in_window() or airport.now - stand.refused_at < 5 { continue }
+    letter = pixels_across(tab, gate, 8).max_by(brightness) else panic("no pixels")
+    expect if stand.expected > 0 { letter.r > letter.b + 40 } else { letter.b > letter.r + 15 }
+    kinds.add(stand.expected > 0)
+  }
+
+  expect kinds.size == 2
+}
+
+test "an aircraft stands at each gate that's loading, and at no other" {
+  set_time_limit(2m)
+  tab = open_page()
+  airport = first_airport()
+  var kinds = Set<Bool>()
+  for k in 58..63 {
+    // These gates are along the north side of the west pier.
+    stand = airport.stands[k]
+    if airport.now - stand.changed_at < 12 { continue }
+    seen = pixel(tab, spot_of(terminal.gates[k].at).plus(0.0, -55.0))
+    expect if stand.is_occupied { brightness(seen) > 180 } else { brightness(seen) < 90 }
+    kinds.add(stand.is_occupied)
+  }
+
+  expect kinds.size == 2
 }

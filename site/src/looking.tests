@@ -6,12 +6,12 @@ import ./rules/grid { Belt, Place }
 import ./rules/tables { Color, Sticker }
 import ./rules/timetable { Timetable }
 
-const window_width = 900
-const window_height = 560
+const window_width = 1000
+const window_height = 640
 
-// The page opens with the point (-11, 0) in the middle of the window, at this many pixels to a
+// The page opens with the point (-13.5, 0) in the middle of the window, at this many pixels to a
 // belt.
-const zoom = 60.0
+const zoom = 56.0
 
 pub data Spot { x: F64, y: F64 }
 
@@ -19,7 +19,7 @@ pub fn Spot.plus(self, right: F64, down: F64) -> Spot { Spot { x: @x + right, y:
 
 pub fn spot_of(at: Place) -> Spot {
   Spot {
-    x: window_width / 2.0 + (F64(at.column) + F64(at.row) / 2.0 + 11.0) * zoom,
+    x: window_width / 2.0 + (F64(at.column) + F64(at.row) / 2.0 + 13.5) * zoom,
     y: window_height / 2.0 + F64(at.row) * 0.8660254 * zoom,
   }
 }
@@ -45,12 +45,11 @@ pub fn first_airport() -> Airport {
   schedule.open_airport()
 }
 
-// The GPU is drawn in software, so frames are only drawn when a test asks to look.
+// The GPU is drawn in software, so after the first frames it only draws when a test looks.
 pub fn open_page() -> BrowserTab {
   tab = open_blank_tab()
   tab.add_gpu()
   tab.resize(window_width, window_height)
-  tab.set_gpu_drawing(false)
   tab.visit("/")
   look(tab)
   tab
@@ -75,4 +74,9 @@ pub fn ink_of(seen: TestColor) -> Color? {
   hue = (1.732 * (g - b)).atan2(2.0 * r - g - b) * 57.3
   hues = [-5.0, 31.0, 52.0, 146.0, -156.0, -93.0]
   Color.all.min_by(color => (hues[Int(color)] - hue).abs())
+}
+
+// The pixels in a row that's centered on a spot.
+pub fn pixels_across(tab: BrowserTab, spot: Spot, half_width: Int) -> List<TestColor> {
+  List.filled_by(2 * half_width + 1, k => pixel(tab, spot.plus(F64(k - half_width), 0.0)))
 }

@@ -27,7 +27,8 @@ pub fn Camera.follow(edit self, motion: Motion) {
   held = @point_under(motion.x - motion.dx, motion.y - motion.dy)
   @zoom = clamp(@zoom * F32(motion.scale), @widest_zoom(), closest_zoom)
   @center += held - @point_under(motion.x, motion.y)
-  @center = @center.max(extent * -1).min(extent)
+  leeway = (extent - @view().size * 0.45).max(Vec2.zero())
+  @center = @center.max(leeway * -1).min(leeway)
 }
 
 test "a zoom keeps its point under the pointer, and a drag can't lose the airport" {
@@ -37,5 +38,5 @@ test "a zoom keeps its point under the pointer, and a drag can't lose the airpor
   expect camera.zoom == 100 and (camera.point_under(700.0, 100.0) - before).length() < 0.001
 
   camera.follow(Motion { x: 0.0, y: 0.0, dx: 90000.0 })
-  expect camera.center.x == -extent.x
+  expect camera.view().top_left.x < -extent.x < camera.center.x
 }

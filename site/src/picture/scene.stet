@@ -2,27 +2,40 @@
 // things on from there.
 import browser
 import gpu
-import graphics { Frame, Mesh }
+import graphics { Frame, Mesh, Texture }
 import shading { Vec2, black }
 import ../rules/airport { Airport }
+import ./aircraft { Aircraft }
 import ./belts { Belts }
 import ./floor
+import ./lettering
 import ./shapes { Lens }
+import ./signs { Sign }
 import ./suitcases { Case }
 import ./threads { Thread }
 
 // What's made once for each GPU.
-pub type Props { ribbon: Mesh<Vec2> }
+pub type Props { ribbon: Mesh<Vec2>, words: Texture }
 
-pub fn Props.new() -> Props { Props { ribbon: threads.ribbon() } }
+pub fn Props.new() -> Props {
+  Props { ribbon: threads.ribbon(), words: lettering.write(signs.words()) }
+}
 
-pub type Scene { belts: Belts, threads: gpu.Buffer<Thread>, cases: gpu.Buffer<Case> }
+pub type Scene {
+  belts: Belts,
+  threads: gpu.Buffer<Thread>,
+  cases: gpu.Buffer<Case>,
+  signs: gpu.Buffer<Sign>,
+  fleet: gpu.Buffer<Aircraft>,
+}
 
 pub fn Scene.new(airport: Airport) -> Scene {
   Scene {
     belts: Belts(airport),
     threads: gpu.Buffer.of(threads.all(airport.sorter)),
     cases: gpu.Buffer.of(suitcases.all(airport)),
+    signs: gpu.Buffer.of(signs.all(airport)),
+    fleet: gpu.Buffer.of(aircraft.all(airport)),
   }
 }
 
@@ -33,5 +46,7 @@ pub fn Scene.draw(self, canvas: HTMLCanvasElement, props: Props, lens: Lens) {
     @belts.draw(edit pass, lens)
     threads.draw(edit pass, props.ribbon, @threads, lens)
     suitcases.draw(edit pass, @cases, lens)
+    signs.draw(edit pass, @signs, props.words, lens)
+    aircraft.draw(edit pass, @fleet, lens)
   })
 }

@@ -100,5 +100,5 @@ fn Thread.corner(self, vertex: Vec2, lens: Lens) -> Vertex {
 fn Thread.color_at(self, at: Vec2, lens: Lens) -> Rgba {
   color = ink(@color).mix(ink(@next_color), smoothstep(0.4, 0.6, at.x))
   dashes = if @is_draining { smoothstep(0.2, 0.3, abs(fract(at.x * 4) - 0.5)) } else { 1 }
-  (color * @strength).with_alpha(lens.line(at.y, @half_width) * dashes)
+  (color * @strength).with_alpha(lens.cover(abs(at.y) - @half_width) * dashes)
 }
