@@ -2,6 +2,24 @@
 
 @palette { color: #ffd98a; gray: cool }
 
+:root {
+  --font-size: 14px;
+  --glass: rgb(13 18 32 / 0.92);
+  --edge: 1px solid rgb(133 146 184 / 0.28);
+  --lamplight: #ffe2a8;
+  --caution: #ffb020;
+  --alarm: #ff6675;
+}
+
 html, body { margin: 0; height: 100%; overflow: hidden; background: #0b1220; }
 canvas { position: fixed; inset: 0; width: 100%; height: 100%; touch-action: none; }
 .no-gpu { position: fixed; inset: 45% 0 auto; text-align: center; }
+
+/* The six stickers, as picture/inks.stet has them. One is as large as the text around it. */
+.sticker { display: inline-block; flex: none; width: 1.15em; height: 1.15em; vertical-align: -0.2em; background: var(--ink); clip-path: var(--shape); }
+.sticker-red { --ink: #ff4d5e; --shape: circle(47%); }
+.sticker-orange { --ink: #ff9a2e; --shape: polygon(50% 2%, 100% 92%, 0 92%); }
+.sticker-yellow { --ink: #ffe44d; --shape: polygon(50% 0, 68% 27%, 100% 37%, 79% 62%, 81% 96%, 50% 83%, 19% 96%, 21% 62%, 0 37%, 32% 27%); }
+.sticker-green { --ink: #3ddc84; --shape: inset(8%); }
+.sticker-blue { --ink: #3fb0ff; --shape: polygon(27% 0, 73% 0, 73% 27%, 100% 27%, 100% 73%, 73% 73%, 73% 100%, 27% 100%, 27% 73%, 0 73%, 0 27%, 27% 27%); }
+.sticker-violet { --ink: #b87bff; --shape: polygon(25% 6%, 75% 6%, 100% 50%, 75% 94%, 25% 94%, 0 50%); }

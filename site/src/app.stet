@@ -1,8 +1,14 @@
 // The page: the airport fills the window, and the controls float over it.
+import widgets/tooltips
+import ./page/heading { Heading }
 import ./page/stage { Stage }
+import ./page/toolbar { Toolbar }
 
 view Page() {
   <main class="dark">
     <Stage/>
+    <Heading/>
+    <Toolbar/>
+    <tooltips.Tooltips/>
   </main>
 }

@@ -1,8 +1,9 @@
 import test_tabs { css, open_tab, wait }
 import ./looking {
-  brightness, first_airport, ink_of, lane_of, look, open_page, pixel, pixels_across, spot_of,
-  spot_on,
+  airport_after, brightness, first_airport, ink_of, lane_of, look, open_page, pixel, pixels_across,
+  spot_of, spot_on,
 }
+import ./rules/airport { Airport }
 import ./rules/grid { Belt, place }
 import ./rules/terminal
 
@@ -97,4 +98,58 @@ test "an aircraft stands at each gate that's loading, and at no other" {
   }
 
   expect kinds.size == 2
+}
+
+test "a belt that's asked for a seventh color is outlined in red" {
+  set_time_limit(2m)
+  var ticks = 1
+  while newly_refused(ticks).is_empty() { ticks += 1 }
+  edge = spot_on(newly_refused(ticks)[0], 0.5, right: 0.22)
+
+  tab = open_page()
+  expect ink_of(pixel(tab, edge)) != :red
+  wait(600ms * ticks)
+  look(tab)
+  expect ink_of(pixel(tab, edge)) == :red
+}
+
+fn newly_refused(ticks: Int) -> List<Belt> {
+  airport = airport_after(ticks)
+  airport.overflows
+    .filter(overflow => overflow.was_refused and overflow.at == airport.now - 1)
+    .map(overflow => overflow.belt)
+    .filter(belt => spot_on(belt, 0.5).is_in_window())
+}
+
+test "the heading counts what happens, which the buttons can pause and hurry" {
+  set_time_limit(2m)
+  tab = open_page()
+  wait(1200ms)
+  expect tab.texts(css("header dd")) == counts(airport_after(2))
+  tab.click("Pause")
+  wait(1200ms)
+  expect tab.texts(css("header dd")) == counts(airport_after(2))
+  tab.click("Fast forward")
+  wait(1s)
+  expect tab.texts(css("header dd")) == counts(airport_after(7))
+}
+
+fn counts(airport: Airport) -> List<Text> {
+  gates = airport.journeys.values().map(journey => journey.request.gate)
+    + airport.rides.values().map(ride => ride.request.gate)
+  figures = [airport.rides.size, airport.sorter.delivered, airport.rerouted, airport.refused]
+  ["{Set.of(gates).size}/210"] + figures.map(figure => "{figure}")
+}
+
+test "the airport goes on from where it was when a lost GPU comes back" {
+  set_time_limit(2m)
+  tab = open_page()
+  wait(1200ms)
+  tab.click("Pause")
+  tab.lose_gpu(1s)
+  tab.set_gpu_drawing(true)
+  tab.set_frame_rate(1)
+  wait(6s)
+  expect tab.texts(css("header dd")) == counts(airport_after(2))
+  expect brightness(pixel(tab, spot_of(terminal.desks[7].at).plus(-13.0, 0.0))) > 180
 }

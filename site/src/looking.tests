@@ -40,9 +40,18 @@ pub fn Spot.is_in_window(self) -> Bool {
 }
 
 // The airport as the page has it when it opens.
-pub fn first_airport() -> Airport {
+pub fn first_airport() -> Airport { airport_after(0) }
+
+// The airport as the page has it so many ticks later, if it's left alone.
+pub fn airport_after(ticks: Int) -> Airport {
   var schedule = Timetable(1)
-  schedule.open_airport()
+  var airport = schedule.open_airport()
+  for _ in 0..ticks {
+    schedule.step(edit airport)
+    airport.tick()
+  }
+
+  airport
 }
 
 // The GPU is drawn in software, so after the first frames it only draws when a test looks.

@@ -35,12 +35,13 @@ task play {
     now = await Window.next_frame()
 
     // A hidden tab gets no frames, so the gap is limited.
-    world.advance(min(now - last_frame, 250.0) / 1000.0)
+    seconds = min(now - last_frame, 250.0) / 1000.0
     last_frame = now
+    world.advance(seconds)
     if revision != world.revision { (picture, revision) = (Scene(world.current), world.revision) }
 
     graphics.resize_to_display(canvas)
-    viewport.resize(canvas.client_width, canvas.client_height)
+    viewport.step(canvas.client_width, canvas.client_height, seconds)
     picture.draw(canvas, props, lens_for(canvas, now))
   }
 }

@@ -5,8 +5,17 @@ import ../picture/camera { Camera }
 
 pub var eye = Camera { center: vec2(-13.5, 0), zoom: 56, window: vec2(1280, 800) }
 
-pub fn resize(width: Int, height: Int) {
+// The eye glides here, unless the viewer takes over.
+var goal: Camera? = none
+
+pub fn step(width: Int, height: Int, seconds: F64) {
   @eye.window = vec2(F32(max(width, 1)), F32(max(height, 1)))
+  if @goal is some(wanted) { @eye.approach(wanted, F32(seconds)) }
 }
 
-pub fn follow(motion: Motion) { @eye.follow(motion) }
+pub fn follow(motion: Motion) {
+  @goal = none
+  @eye.follow(motion)
+}
+
+pub fn show_everything() { @goal = @eye.showing_everything() }

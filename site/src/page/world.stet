@@ -2,9 +2,17 @@
 // take.
 import ../rules/airport { Airport }
 import ../rules/spacing { tick_seconds }
-import ../rules/timetable { Timetable }
+import ../rules/timetable { Timetable, Traffic }
 
+pub table Pace | speed: F64 {
+  paused       | 0.0
+  normal       | 1.0
+  fast         | 3.0
+}
+
+pub var pace = Pace.normal
 var schedule = Timetable(1)
+pub live traffic = @schedule.traffic
 pub var current: Airport = Airport()
 
 // This counts the changes to the airport, so that the picture knows when it's out of date.
@@ -18,8 +26,14 @@ task open {
   @revision += 1
 }
 
+pub fn toggle(wanted: Pace) {
+  @pace = if @pace == wanted { :normal } else { wanted }
+}
+
+pub fn set_traffic(wanted: Traffic) { @schedule.traffic = wanted }
+
 pub fn advance(seconds: F64) {
-  @fraction += seconds / tick_seconds
+  @fraction += seconds * @pace.speed / tick_seconds
   while @fraction >= 1.0 {
     @fraction -= 1.0
     @schedule.step(edit @current)

@@ -1,5 +1,5 @@
 // The part of the airport that the window shows.
-import shading { Camera2d, Vec2, clamp, vec2 }
+import shading { Camera2d, Vec2, clamp, exp, mix, vec2 }
 import extra/gestures { Motion }
 
 // The airport fits within this distance of the origin, across and down.
@@ -29,6 +29,17 @@ pub fn Camera.follow(edit self, motion: Motion) {
   @center += held - @point_under(motion.x, motion.y)
   leeway = (extent - @view().size * 0.45).max(Vec2.zero())
   @center = @center.max(leeway * -1).min(leeway)
+}
+
+pub fn Camera.showing_everything(self) -> Camera {
+  Camera { ..self, center: Vec2.zero(), zoom: @widest_zoom() }
+}
+
+// The size of the view is eased, and not the zoom, so that every point travels in a straight line.
+pub fn Camera.approach(edit self, goal: Camera, seconds: F32) {
+  share = 1 - exp(seconds * -5)
+  @center = @center.mix(goal.center, share)
+  @zoom = 1 / mix(1 / @zoom, 1 / goal.zoom, share)
 }
 
 test "a zoom keeps its point under the pointer, and a drag can't lose the airport" {

@@ -9,6 +9,7 @@ import ./aircraft { Aircraft }
 import ./belts { Belts }
 import ./floor
 import ./lettering
+import ./marks { Mark }
 import ./shapes { Lens }
 import ./signs { Sign }
 import ./suitcases { Case }
@@ -26,6 +27,7 @@ pub type Scene {
   threads: gpu.Buffer<Thread>,
   cases: gpu.Buffer<Case>,
   signs: gpu.Buffer<Sign>,
+  overflows: gpu.Buffer<Mark>,
   fleet: gpu.Buffer<Aircraft>,
 }
 
@@ -35,6 +37,7 @@ pub fn Scene.new(airport: Airport) -> Scene {
     threads: gpu.Buffer.of(threads.all(airport.sorter)),
     cases: gpu.Buffer.of(suitcases.all(airport)),
     signs: gpu.Buffer.of(signs.all(airport)),
+    overflows: gpu.Buffer.of(marks.overflows(airport)),
     fleet: gpu.Buffer.of(aircraft.all(airport)),
   }
 }
@@ -45,6 +48,7 @@ pub fn Scene.draw(self, canvas: HTMLCanvasElement, props: Props, lens: Lens) {
     pass.fill(pixel => floor.color_at(pixel.position_2d(), lens))
     @belts.draw(edit pass, lens)
     threads.draw(edit pass, props.ribbon, @threads, lens)
+    marks.draw(edit pass, @overflows, lens)
     suitcases.draw(edit pass, @cases, lens)
     signs.draw(edit pass, @signs, props.words, lens)
     aircraft.draw(edit pass, @fleet, lens)

@@ -4,11 +4,11 @@ import ./airport { Airport, Request }
 import ./terminal
 
 // It tries to keep `journeys` open, and makes at most `requests` in a tick.
-pub table Traffic | label: Str | journeys: Int | requests: Int {
-  empty           | "Empty"    | 0             | 0
-  quiet           | "Quiet"    | 60            | 1
-  busy            | "Busy"     | 190           | 2
-  rush            | "Rush"     | 300           | 5
+pub table Traffic | label: Str   | journeys: Int | requests: Int {
+  empty           | "No traffic" | 0             | 0
+  quiet           | "Quiet"      | 60            | 1
+  busy            | "Busy"       | 190           | 2
+  rush            | "Rush"       | 300           | 5
 }
 
 // `deck` has the gates that haven't yet had their turn in this round.
