@@ -4,7 +4,7 @@
 
 :root {
   --font-size: 14px;
-  --glass: rgb(13 18 32 / 0.92);
+  --glass: rgb(13 18 32 / 0.96);
   --edge: 1px solid rgb(133 146 184 / 0.28);
   --lamplight: #ffe2a8;
   --caution: #ffb020;
@@ -23,3 +23,17 @@ canvas { position: fixed; inset: 0; width: 100%; height: 100%; touch-action: non
 .sticker-green { --ink: #3ddc84; --shape: inset(8%); }
 .sticker-blue { --ink: #3fb0ff; --shape: polygon(27% 0, 73% 0, 73% 27%, 100% 27%, 100% 73%, 73% 73%, 73% 100%, 27% 100%, 27% 73%, 0 73%, 0 27%, 27% 27%); }
 .sticker-violet { --ink: #b87bff; --shape: polygon(25% 6%, 75% 6%, 100% 50%, 75% 94%, 25% 94%, 0 50%); }
+
+/* picture/camera.stet keeps what it frames clear of the panel. */
+.panel {
+  position: fixed; top: 12px; right: 12px; width: 340px; max-height: calc(100% - 130px); overflow: auto;
+  display: flex; flex-direction: column; gap: 12px; padding: 16px;
+  background: var(--glass); border: var(--edge); border-radius: 14px;
+}
+.panel .close { position: absolute; top: 8px; right: 8px; }
+.panel h2 { margin: 0 32px 2px 0; font-size: 17px; color: var(--lamplight); }
+.panel p { margin: 0; }
+
+@media (max-width: 800px) {
+  .panel { inset: auto 8px 8px; z-index: 1; width: auto; max-height: 42%; background: #0d1220; }
+}

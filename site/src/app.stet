@@ -1,6 +1,7 @@
 // The page: the airport fills the window, and the controls float over it.
 import widgets/tooltips
 import ./page/heading { Heading }
+import ./page/panel { Panel }
 import ./page/stage { Stage }
 import ./page/toolbar { Toolbar }
 
@@ -9,6 +10,7 @@ view Page() {
     <Stage/>
     <Heading/>
     <Toolbar/>
+    <Panel/>
     <tooltips.Tooltips/>
   </main>
 }

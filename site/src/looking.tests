@@ -89,3 +89,12 @@ pub fn ink_of(seen: TestColor) -> Color? {
 pub fn pixels_across(tab: BrowserTab, spot: Spot, half_width: Int) -> List<TestColor> {
   List.filled_by(2 * half_width + 1, k => pixel(tab, spot.plus(F64(k - half_width), 0.0)))
 }
+
+pub fn tap(tab: BrowserTab, spot: Spot) {
+  tab.point_at(css("canvas"), spot.x, spot.y)
+  tab.pointer_down()
+  tab.pointer_up()
+}
+
+// A turn of the wheel that goes nowhere stops the view from gliding, so that spots stay put.
+pub fn hold_still(tab: BrowserTab) { tab.scroll_by(css("canvas"), 1.0, 0.0) }

@@ -5,12 +5,13 @@ import graphics
 import extra/gestures
 import ../picture/scene { Props, Scene }
 import ../picture/shapes { Lens }
+import ./focus
+import ./hand
 import ./viewport
 import ./world
 
 var screen: HTMLCanvasElement? = none
 var has_gpu: Bool? = none
-var pointers = gestures.Pointers.new()
 
 // A browser may take its GPU away, as after a long sleep, and then have none for a while.
 task find_gpu {
@@ -29,7 +30,7 @@ task play {
   run while @has_gpu == true and @screen is some(canvas)
 
   props = Props()
-  var picture = Scene(world.current), revision = world.revision
+  var picture = Scene(world.current, focus.lit()), revision = world.revision
   var last_frame = await Window.next_frame()
   loop {
     now = await Window.next_frame()
@@ -37,23 +38,31 @@ task play {
     // A hidden tab gets no frames, so the gap is limited.
     seconds = min(now - last_frame, 250.0) / 1000.0
     last_frame = now
-    world.advance(seconds)
-    if revision != world.revision { (picture, revision) = (Scene(world.current), world.revision) }
+    advance(seconds)
+    if revision != world.revision {
+      (picture, revision) = (Scene(world.current, focus.lit()), world.revision)
+    }
 
     graphics.resize_to_display(canvas)
     viewport.step(canvas.client_width, canvas.client_height, seconds)
-    picture.draw(canvas, props, lens_for(canvas, now))
+    picture.draw(canvas, props, lens_for(canvas))
   }
 }
 
-fn lens_for(canvas: HTMLCanvasElement, now: F64) -> Lens {
+fn advance(seconds: F64) {
+  world.pass_time(seconds * focus.slowness())
+  while world.tick() is some(delivered) { focus.catch_up(delivered) }
+  focus.step(seconds)
+}
+
+fn lens_for(canvas: HTMLCanvasElement) -> Lens {
   camera = viewport.eye.view()
   Lens {
     camera,
     pixel: camera.size.y / F32(max(canvas.height, 1)),
     fraction: F32(world.fraction),
-    // An F32 has too few digits to count the hours.
-    seconds: F32(now / 1000.0 % 600.0),
+    since_tap: F32(focus.seconds_since_tap),
+    dimming: F32(focus.dimming),
   }
 }
 
@@ -62,10 +71,10 @@ pub view Stage() {
     role="img"
     aria-label="An airport from above, with suitcases riding its belts to their gates."
     on.mount={@screen = element}
-    on.pointerdown={@pointers.press(event)}
-    on.pointermove={if @pointers.move(event) is some(motion) { viewport.follow(motion) }}
-    on.pointerup={@pointers.lift(event)}
-    on.pointercancel={@pointers.cancel(event)}
+    on.pointerdown={hand.press(event)}
+    on.pointermove={hand.move(event)}
+    on.pointerup={hand.lift(event)}
+    on.pointercancel={hand.cancel(event)}
     on.wheel.prevent={viewport.follow(gestures.wheel(event, always_zooms: true))}
   ></canvas>
   if @has_gpu == false { <p class="no-gpu" role="alert">"This page needs WebGPU."</p> }

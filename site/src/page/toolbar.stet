@@ -1,11 +1,17 @@
 // The controls along the bottom of the window.
 import icons { Icon }
 import ../rules/timetable { Traffic }
+import ./focus
 import ./viewport
 import ./world
 
 pub view Toolbar() {
   <footer>
+    <div class="bar">
+      <button class="ghost" on.click={focus.peel_the_thickest()}>
+        <Icon name={icons.luggage}/>"Peel"
+      </button>
+    </div>
     <div class="bar"><Clock/></div>
   </footer>
 }

@@ -1,5 +1,5 @@
 // Where the viewer is looking.
-import shading { vec2 }
+import shading { Vec2, vec2 }
 import extra/gestures { Motion }
 import ../picture/camera { Camera }
 
@@ -17,5 +17,7 @@ pub fn follow(motion: Motion) {
   @goal = none
   @eye.follow(motion)
 }
+
+pub fn show(points: [Vec2]) { @goal = @eye.showing(points) }
 
 pub fn show_everything() { @goal = @eye.showing_everything() }

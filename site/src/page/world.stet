@@ -1,6 +1,7 @@
 // The one airport that the page shows, and its clock. It outlives the GPU, which a browser may
 // take.
 import ../rules/airport { Airport }
+import ../rules/sorter { Suitcase }
 import ../rules/spacing { tick_seconds }
 import ../rules/timetable { Timetable, Traffic }
 
@@ -15,7 +16,7 @@ var schedule = Timetable(1)
 pub live traffic = @schedule.traffic
 pub var current: Airport = Airport()
 
-// This counts the changes to the airport, so that the picture knows when it's out of date.
+// This counts the changes to what's shown, so that the picture knows when it's out of date.
 pub var revision = 0
 
 // How much of the present tick has gone.
@@ -23,7 +24,7 @@ pub var fraction = 0.0
 
 task open {
   @current = @schedule.open_airport()
-  @revision += 1
+  touch()
 }
 
 pub fn toggle(wanted: Pace) {
@@ -32,12 +33,16 @@ pub fn toggle(wanted: Pace) {
 
 pub fn set_traffic(wanted: Traffic) { @schedule.traffic = wanted }
 
-pub fn advance(seconds: F64) {
-  @fraction += seconds * @pace.speed / tick_seconds
-  while @fraction >= 1.0 {
-    @fraction -= 1.0
-    @schedule.step(edit @current)
-    @current.tick()
-    @revision += 1
-  }
+// Says that the picture is out of date.
+pub fn touch() { @revision += 1 }
+
+pub fn pass_time(seconds: F64) { @fraction += seconds * @pace.speed / tick_seconds }
+
+// Runs a tick if one is due, and returns the suitcases that it delivered.
+pub fn tick() -> Map<Int, Suitcase>? {
+  if @fraction < 1.0 { return none }
+  @fraction -= 1.0
+  touch()
+  @schedule.step(edit @current)
+  @current.tick()
 }

@@ -35,6 +35,25 @@ pub fn Camera.showing_everything(self) -> Camera {
   Camera { ..self, center: Vec2.zero(), zoom: @widest_zoom() }
 }
 
+// A view of all these points, in the part of the window that the panel leaves clear. On a wide
+// window the panel is on the right, and on a narrow one it's at the bottom.
+pub fn Camera.showing(self, points: [Vec2]) -> Camera {
+  var low = points.first() else return self
+  var high = low
+  for point in points { (low, high) = (low.min(point), high.max(point)) }
+
+  (top_left, bottom_right) = if @window.x > 800 {
+    (vec2(0, 100), @window - vec2(364, 100))
+  } else {
+    (vec2(0, 100), @window * vec2(1, 0.56))
+  }
+
+  fit = (bottom_right - top_left) / (high - low + 2)
+  zoom = max(min(min(fit.x, fit.y), max(@zoom, 70)), @widest_zoom() / 2)
+  off_center = (top_left + bottom_right - @window) / 2
+  Camera { ..self, center: low.mix(high, 0.5) - off_center / zoom, zoom }
+}
+
 // The size of the view is eased, and not the zoom, so that every point travels in a straight line.
 pub fn Camera.approach(edit self, goal: Camera, seconds: F32) {
   share = 1 - exp(seconds * -5)
@@ -50,4 +69,12 @@ test "a zoom keeps its point under the pointer, and a drag can't lose the airpor
 
   camera.follow(Motion { x: 0.0, y: 0.0, dx: 90000.0 })
   expect camera.view().top_left.x < -extent.x < camera.center.x
+}
+
+test "what's framed is clear of the panel, on a wide window and on a phone" {
+  (west, east) = (vec2(-20, -3), vec2(14, 9))
+  wide = Camera { center: vec2(0, 0), zoom: 200, window: vec2(1200, 700) }.showing([west, east])
+  expect wide.point_under(0.0, 100.0).x < west.x and wide.point_under(836.0, 600.0).x > east.x
+  phone = Camera { ..wide, window: vec2(390, 800) }.showing([east, west])
+  expect phone.point_under(0.0, 100.0).y < west.y and phone.point_under(390.0, 450.0).y > east.y
 }

@@ -7,8 +7,9 @@ pub const row_height: F32 = 0.8660254
 pub const sixth_turn: F32 = pi / 3
 
 // What a shader needs to know of this frame. `pixel` is the size of one, in units. `fraction` is
-// how much of the present tick has gone, and `seconds` goes on even while the belts are paused.
-pub data Lens { camera: Camera2d, pixel: F32, fraction: F32, seconds: F32 }
+// how much of the present tick has gone, and `since_tap` is in seconds. `dimming` is how
+// much of all that's outside the spotlight is hidden.
+pub data Lens { camera: Camera2d, pixel: F32, fraction: F32, since_tap: F32, dimming: F32 }
 
 // How much of a pixel a shape covers, given the distance to its edge, which is negative inside.
 pub fn Lens.cover(self, distance: F32) -> F32 { saturate(0.5 - distance / @pixel) }

@@ -12,8 +12,7 @@ import ./shapes { Lens, position }
 
 const lane_width: F32 = 0.047
 
-// It runs straight from `start` to `entry`, and then curves through the junction to `exit`. One
-// that's `is_draining` has no journey any more, and is only kept for suitcases that are on the way.
+// It runs straight from `start` to `entry`, and then curves through the junction to `exit`.
 pub data Thread {
   start: Vec2,
   entry: Vec2,
@@ -22,7 +21,7 @@ pub data Thread {
   next_heading: Vec2,
   color: u32,
   next_color: u32,
-  is_draining: Bool = false,
+  is_dashed: Bool = false,
   strength: F32 = 0.36,
   half_width: F32 = 0.014,
 }
@@ -48,11 +47,12 @@ pub fn Thread.new(sticker: Sticker, next: Sticker?) -> Thread {
   }
 }
 
+// A thread is dashed if it has no journey any more, and is only kept for suitcases on the way.
 pub fn all(sorter: Sorter) -> List<Thread> {
   in_service = sorter.stickers_in_service()
   sorter.tables.meanings.map((sticker, meaning) => Thread {
     ..Thread(sticker, meaning.next),
-    is_draining: not in_service.has(sticker),
+    is_dashed: not in_service.has(sticker),
   })
 }
 
@@ -99,6 +99,6 @@ fn Thread.corner(self, vertex: Vec2, lens: Lens) -> Vertex {
 
 fn Thread.color_at(self, at: Vec2, lens: Lens) -> Rgba {
   color = ink(@color).mix(ink(@next_color), smoothstep(0.4, 0.6, at.x))
-  dashes = if @is_draining { smoothstep(0.2, 0.3, abs(fract(at.x * 4) - 0.5)) } else { 1 }
+  dashes = if @is_dashed { smoothstep(0.2, 0.3, abs(fract(at.x * 4) - 0.5)) } else { 1 }
   (color * @strength).with_alpha(lens.cover(abs(at.y) - @half_width) * dashes)
 }

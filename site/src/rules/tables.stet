@@ -82,6 +82,15 @@ pub fn Tables.sticker_for(self, route: [Belt]) -> Sticker? {
   none
 }
 
+// The stickers that a suitcase will have from this one on, if each junction obeys its table.
+pub fn Tables.stickers_from(self, first: Sticker) -> List<Sticker> {
+  require @meanings.has(first)
+
+  var stickers: List<Sticker> = [first]
+  while @meanings[stickers[stickers.size - 1]].next is some(next) { stickers.push(next) }
+  stickers
+}
+
 // Whether the first belt of this route would have to take a seventh color to carry it.
 pub fn Tables.needs_seventh_color(self, route: [Belt]) -> Bool {
   route.size > 0 and @is_full(route[0]) and @sticker_for(route) is none
@@ -159,7 +168,8 @@ fn Tables.free_sticker(self, belt: Belt, next: Sticker?) -> Sticker {
   claim result.belt == belt and not @meanings.has(result)
 
   free = Color.all.filter(color => not @meanings.has(Sticker { belt, color }))
-  color = free.min_by(color => (color == next?.color, (Int(color) + @meanings.size * 5) % 6))
+  scatter = @meanings.size % 101 * 37 % 101
+  color = free.min_by(color => (color == next?.color, (Int(color) + scatter) % 6))
     else panic("a belt that isn't full has a free color")
   Sticker { belt, color }
 }

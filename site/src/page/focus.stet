@@ -1,0 +1,79 @@
+// What the viewer has tapped, which the panel describes and the picture lights up.
+import shading { Vec2 }
+import ../picture/shapes { position }
+import ../picture/spotlight { Spotlight }
+import ../picture/suitcases { Case }
+import ../rules/sorter { Suitcase }
+import ../rules/trip { Trip }
+import ./viewport
+import ./world
+
+pub type Focus = everything | suitcase(trip: Trip, tapped_at: Vec2)
+
+pub var subject = Focus.everything
+pub var seconds_since_tap = 0.0
+
+// How dark the rest of the airport is, from 0 to 1.
+pub var dimming = 0.0
+
+fn turn_to(take next: Focus) {
+  (@subject, @seconds_since_tap) = (next, 0.0)
+  world.touch()
+}
+
+pub fn clear() { turn_to(:everything) }
+
+// ## Tapping
+
+fn where_is(number: Int) -> Vec2 { Case(world.current, number).pose(F32(world.fraction)).at }
+
+// A suitcase is small and moving, so a tap that's only near one will do.
+pub fn suitcase_near(at: Vec2) -> Int? {
+  nearest = try world.current.rides.keys().min_by(number => (where_is(number) - at).length())
+  reach = max(0.3, 14 / viewport.eye.zoom)
+  if (where_is(nearest) - at).length() < reach { nearest } else { none }
+}
+
+pub fn peel(number: Int) {
+  if not world.current.rides.has(number) { return }
+  trip = Trip(world.current, number)
+  viewport.show(
+    (trip.layers + trip.ahead)
+      .flat_map(sticker => [sticker.belt.from, sticker.belt.to])
+      .map(position)
+  )
+  turn_to(:suitcase(trip, where_is(number)))
+}
+
+pub fn peel_the_thickest() {
+  suitcases = world.current.sorter.suitcases
+  peel(suitcases.keys().max_by(number => suitcases[number].layers.size) else return)
+}
+
+// ## Time
+
+// The belts all but stop during a peel, so that the suitcase doesn't get away.
+pub fn slowness() -> F64 {
+  if @subject is :suitcase(trip, _) and @seconds_since_tap < trip.peel_seconds() {
+    0.05
+  } else {
+    1.0
+  }
+}
+
+pub fn step(seconds: F64) {
+  @seconds_since_tap += seconds
+  wanted = if @subject is :everything { 0.0 } else { 0.86 }
+  @dimming += (wanted - @dimming).clamp(seconds * -4.0, seconds * 4.0)
+}
+
+pub fn catch_up(delivered: Map<Int, Suitcase>) {
+  if edit @subject is :suitcase(trip, _) { trip.catch_up(world.current, delivered) }
+}
+
+pub fn lit() -> Spotlight {
+  match @subject {
+    :everything => Spotlight {}
+    :suitcase(trip, tapped_at) => spotlight.on_trip(world.current, trip, tapped_at)
+  }
+}

@@ -1,0 +1,18 @@
+// The panel beside the picture, which describes whatever has been tapped.
+import icons { Icon }
+import ./focus
+import ./trip_panel { TripPanel }
+
+pub view Panel() {
+  if focus.subject is not :everything {
+    <aside class="panel" aria-label="Details">
+      <button class="ghost icon close" aria-label="Close" on.click={focus.clear()}>
+        <Icon name={icons.x}/>
+      </button>
+      match focus.subject {
+        :everything => {}
+        :suitcase(trip, _) => <TripPanel key={trip.number} trip={trip}/>
+      }
+    </aside>
+  }
+}
