@@ -37,3 +37,6 @@ canvas { position: fixed; inset: 0; width: 100%; height: 100%; touch-action: non
 @media (max-width: 800px) {
   .panel { inset: auto 8px 8px; z-index: 1; width: auto; max-height: 42%; background: #0d1220; }
 }
+
+.panel table { font-size: 13px; }
+.panel :is(th, td) { height: auto; padding: 3px 5px; background: none; }

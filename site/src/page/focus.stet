@@ -3,12 +3,14 @@ import shading { Vec2 }
 import ../picture/shapes { position }
 import ../picture/spotlight { Spotlight }
 import ../picture/suitcases { Case }
+import ../rules/grid { Place }
+import ../rules/junction
 import ../rules/sorter { Suitcase }
 import ../rules/trip { Trip }
 import ./viewport
 import ./world
 
-pub type Focus = everything | suitcase(trip: Trip, tapped_at: Vec2)
+pub type Focus = everything | suitcase(trip: Trip, tapped_at: Vec2) | junction(Place)
 
 pub var subject = Focus.everything
 pub var seconds_since_tap = 0.0
@@ -50,6 +52,10 @@ pub fn peel_the_thickest() {
   peel(suitcases.keys().max_by(number => suitcases[number].layers.size) else return)
 }
 
+pub fn choose(at: Place) {
+  if junction.is_at(world.current.sorter, at) { turn_to(:junction(at)) } else { clear() }
+}
+
 // ## Time
 
 // The belts all but stop during a peel, so that the suitcase doesn't get away.
@@ -75,5 +81,6 @@ pub fn lit() -> Spotlight {
   match @subject {
     :everything => Spotlight {}
     :suitcase(trip, tapped_at) => spotlight.on_trip(world.current, trip, tapped_at)
+    :junction(at) => spotlight.on_junction(world.current, at)
   }
 }

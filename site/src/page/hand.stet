@@ -1,5 +1,6 @@
 // What the pointer does on the canvas.
 import extra/gestures
+import ../picture/shapes
 import ./focus
 import ./viewport
 
@@ -19,7 +20,8 @@ pub fn move(event: PointerEvent) {
 
 pub fn lift(event: PointerEvent) {
   if not @pointers.lift(event) { return }
-  if @touched is some(number) { focus.peel(number) } else { focus.clear() }
+  if @touched is some(number) { return focus.peel(number) }
+  focus.choose(shapes.nearest_place(viewport.eye.point_under(event.x, event.y)))
 }
 
 pub fn cancel(event: PointerEvent) { @pointers.cancel(event) }

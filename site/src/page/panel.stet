@@ -1,6 +1,7 @@
 // The panel beside the picture, which describes whatever has been tapped.
 import icons { Icon }
 import ./focus
+import ./junction_panel { JunctionPanel }
 import ./trip_panel { TripPanel }
 
 pub view Panel() {
@@ -12,6 +13,7 @@ pub view Panel() {
       match focus.subject {
         :everything => {}
         :suitcase(trip, _) => <TripPanel key={trip.number} trip={trip}/>
+        :junction(at) => <JunctionPanel at={at}/>
       }
     </aside>
   }

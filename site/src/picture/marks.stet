@@ -3,7 +3,7 @@ import gpu
 import graphics { RenderPass }
 import shading { Quad, Rgb, Rgba, Vec2, abs, exp, smoothstep, srgb, vec2 }
 import ../rules/airport { Airport, overflow_ticks }
-import ../rules/grid { Belt }
+import ../rules/grid { Belt, Place }
 import ./shapes { Lens, distance_to_segment, position }
 import ./signs { alarm }
 
@@ -15,6 +15,11 @@ pub data Mark { from: Vec2, to: Vec2, radius: F32, color: Rgb, ticks_left: F32 =
 pub fn around_belt(belt: Belt, color: Rgb) -> Mark {
   (from, to) = (position(belt.from), position(belt.to))
   Mark { from: from.mix(to, 0.26), to: from.mix(to, 0.74), radius: 0.22, color }
+}
+
+pub fn around_place(at: Place, color: Rgb) -> Mark {
+  // A stroke needs a direction, so its ends are just apart.
+  Mark { from: position(at), to: position(at) + vec2(0.001, 0), radius: 0.45, color }
 }
 
 // A belt that's asked for a seventh color flashes red for a refusal, and amber for a detour.

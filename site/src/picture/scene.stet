@@ -53,7 +53,7 @@ fn Layer.lit(airport: Airport, spotlight: Spotlight) -> Layer {
     tags: gpu.Buffer.of(spotlight.tags),
     cases: gpu.Buffer.of(spotlight.suitcases.map(number => Case {
       ..Case(airport, number),
-      is_lit: true,
+      full_size: spotlight.suitcase_size,
     })),
     signs: gpu.Buffer.of(lit_signs),
   }

@@ -1,7 +1,8 @@
 // What the viewer has picked out. The rest of the airport is dimmed, and these are drawn again.
-import shading { Vec2 }
+import shading { Vec2, white }
 import ../rules/airport { Airport }
 import ../rules/grid { Place }
+import ../rules/junction
 import ../rules/tables { Sticker }
 import ../rules/trip { Trip }
 import ./marks { Mark }
@@ -13,6 +14,7 @@ pub data Spotlight {
   threads: List<Thread> = [],
   places: Set<Place> = Set(),
   suitcases: List<Int> = [],
+  suitcase_size: F32 = 1,
   tags: List<Tag> = [],
   marks: List<Mark> = [],
 }
@@ -24,7 +26,7 @@ fn Spotlight.add(edit self, sticker: Sticker, next: Sticker?, strength: F32, hal
 
 // The way that it came is bold, and has its stickers laid along it. The way ahead is dashed.
 pub fn on_trip(airport: Airport, trip: Trip, tapped_at: Vec2) -> Spotlight {
-  var spotlight = Spotlight { tags: peel.tags(trip, tapped_at) }
+  var spotlight = Spotlight { tags: peel.tags(trip, tapped_at), suitcase_size: 1.7 }
   stickers = trip.layers + trip.ahead
   for k, sticker in stickers {
     spotlight.add(sticker, stickers.get(k + 1), 1, 0.024)
@@ -33,4 +35,24 @@ pub fn on_trip(airport: Airport, trip: Trip, tapped_at: Vec2) -> Spotlight {
 
   if airport.rides.has(trip.number) { spotlight.suitcases.push(trip.number) }
   spotlight
+}
+
+// These stickers and all that follow from them, with the suitcases that are on the way.
+fn onward(airport: Airport, firsts: [Sticker]) -> Spotlight {
+  var spotlight = Spotlight {}
+  stickers = Set.of(firsts.flat_map(first => airport.sorter.tables.stickers_from(first)))
+  for sticker in stickers {
+    spotlight.add(sticker, airport.sorter.tables.meanings[sticker].next, 0.9, 0.017)
+  }
+
+  for number, suitcase in airport.sorter.suitcases {
+    if stickers.has(suitcase.top()) { spotlight.suitcases.push(number) }
+  }
+
+  spotlight
+}
+
+pub fn on_junction(airport: Airport, at: Place) -> Spotlight {
+  firsts = junction.lines_at(airport.sorter, at).map(line => line.sticker)
+  Spotlight { ..onward(airport, firsts), marks: [marks.around_place(at, white)] }
 }

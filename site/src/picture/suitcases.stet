@@ -33,7 +33,7 @@ pub data Case {
   seed: u32,
   is_last_belt: Bool,
   is_viewers: Bool,
-  is_lit: Bool = false,
+  full_size: F32 = 1,
 }
 
 pub fn Case.new(airport: Airport, number: Int) -> Case {
@@ -116,10 +116,9 @@ pub fn draw(edit pass: RenderPass, cases: gpu.Buffer<Case>, lens: Lens) {
 // This falls from 1 as the top sticker is pasted on.
 fn Case.freshness(self, lens: Lens) -> F32 { exp(@progress(lens.fraction) * -7) }
 
-// It's larger in the spotlight, and shrinks as it goes down the chute to its aircraft.
+// It shrinks as it goes down the chute to its aircraft.
 fn Case.size(self, lens: Lens) -> F32 {
-  size: F32 = if @is_lit { 1.7 } else { 1 }
-  if @is_last_belt { mix(size, 0.5, smoothstep(0.5, 1, @progress(lens.fraction))) } else { size }
+  mix(@full_size, 0.5, if @is_last_belt { smoothstep(0.5, 1, @progress(lens.fraction)) } else { 0 })
 }
 
 fn Case.color_at(self, at: Vec2, lens: Lens) -> Rgba {
