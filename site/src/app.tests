@@ -3,7 +3,7 @@ import ./looking {
   airport_after, brightness, first_airport, hold_still, ink_of, lane_of, look, open_page, pixel,
   pixels_across, spot_of, spot_on, tap,
 }
-import ./rules/airport { Airport }
+import ./rules/airport { Airport, Answer, Request }
 import ./rules/grid { Belt, place }
 import ./rules/terminal
 
@@ -257,4 +257,79 @@ test "tapping a junction shows its table, and lights the threads that leave it" 
     seen = pixel(tab, lane_of(next))
     expect ink_of(seen) == next.color and brightness(seen) > 190
   }
+}
+
+// Plays out a request of the viewer's on a copy of the page's first airport.
+fn answer_to(desk: Int, gate: Int) -> (Airport, Answer) {
+  var airport = first_airport()
+  answer = airport.request(Request { desk, gate, suitcases: 16, pause: 3, is_viewers: true })
+  (airport, answer)
+}
+
+// The first desk and gate in view for which a request gets an answer of this kind.
+fn pair_in_view(is_wanted: fn(Answer) -> Bool) -> (Int, Int) {
+  airport = first_airport()
+  for desk in 2..9 {
+    for gate, place in terminal.gates {
+      if not spot_of(place.at).is_in_window() or spot_of(place.at).x > 600.0 { continue }
+      var trial = copy airport
+      if is_wanted(trial.request(Request { desk, gate, suitcases: 1, pause: 1 })) {
+        return (desk, gate)
+      }
+    }
+  }
+
+  panic("no request gets such an answer")
+}
+
+test "tapping a desk and a gate opens a journey, which is lit and goes round the full belts" {
+  set_time_limit(2m)
+  (desk, gate) = pair_in_view(answer => answer.plan is :rerouted(_, _) and answer.shared > 0)
+  (airport, answer) = answer_to(desk, gate)
+  stickers = airport.sorter.stickers_of(answer.journey)
+
+  tab = open_page()
+  tab.click("Pause")
+  tap(tab, spot_of(terminal.gates[gate].at))
+  expect tab.has_text(css("aside"), "Tap a desk to join them.")
+  tap(tab, spot_of(terminal.desks[desk].at))
+  hold_still(tab)
+  expect tab.has_text(css("aside"), "Rerouted.")
+  expect tab.has_text(
+    css("aside"),
+    "Of its {stickers.size} stickers, {answer.shared} could be shared",
+  )
+  expect tab.count(css("aside .sticker")) == stickers.size
+
+  wait(250ms)
+  look(tab)
+  for sticker in stickers.filter(sticker => lane_of(sticker).is_in_window()) {
+    seen = pixel(tab, lane_of(sticker))
+    expect ink_of(seen) == sticker.color and brightness(seen) > 210
+  }
+
+  edge = pixel(tab, spot_on(answer.plan.full_belts()[0], 0.5, right: 0.22))
+  expect ink_of(edge) is some(:orange | :yellow) and brightness(edge) > 200
+}
+
+test "a city can be typed, and a refusal says how many belts were full" {
+  set_time_limit(2m)
+  tokyo = terminal.gates.find_where(gate => gate.city == "Tokyo") else panic("no Tokyo")
+  desk = List.filled_by(12, k => k).first_where(k => answer_to(k, tokyo).1.plan is :refused(_))
+    else panic("every desk can reach Tokyo")
+  (airport, answer) = answer_to(desk, tokyo)
+
+  tab = open_page()
+  tab.click("Journey")
+  tab.type("Desk", "Desk {terminal.desks[desk].name}")
+  tab.type("Destination", "hnd")
+  tab.press("enter")
+  expect tab.value("Destination") == "Tokyo (HND)"
+  expect tab.has_text(
+    css("aside"),
+    "Refused. It would need a seventh color on {answer.plan.full_belts().size} belt",
+  )
+  expect tab.texts(css(".refused dd")) == ["{airport.refused}"]
+  tab.click("Ask again")
+  expect tab.texts(css(".refused dd")) == ["{airport.refused + 1}"]
 }

@@ -3,14 +3,20 @@ import shading { Vec2 }
 import ../picture/shapes { position }
 import ../picture/spotlight { Spotlight }
 import ../picture/suitcases { Case }
+import ../rules/choice { Choice }
 import ../rules/grid { Place }
 import ../rules/junction
 import ../rules/sorter { Suitcase }
+import ../rules/terminal
 import ../rules/trip { Trip }
 import ./viewport
 import ./world
 
-pub type Focus = everything | suitcase(trip: Trip, tapped_at: Vec2) | junction(Place)
+pub type Focus =
+  | everything
+  | suitcase(trip: Trip, tapped_at: Vec2)
+  | junction(Place)
+  | journey(Choice)
 
 pub var subject = Focus.everything
 pub var seconds_since_tap = 0.0
@@ -29,8 +35,15 @@ pub fn clear() { turn_to(:everything) }
 
 fn where_is(number: Int) -> Vec2 { Case(world.current, number).pose(F32(world.fraction)).at }
 
+fn is_on_a_sign(at: Vec2) -> Bool {
+  place = shapes.nearest_place(at)
+  (terminal.desk_at(place) is not none or terminal.gate_at(place) is not none)
+    and (position(place) - at).length() < 0.4
+}
+
 // A suitcase is small and moving, so a tap that's only near one will do.
 pub fn suitcase_near(at: Vec2) -> Int? {
+  if is_on_a_sign(at) { return none }
   nearest = try world.current.rides.keys().min_by(number => (where_is(number) - at).length())
   reach = max(0.3, 14 / viewport.eye.zoom)
   if (where_is(nearest) - at).length() < reach { nearest } else { none }
@@ -53,7 +66,35 @@ pub fn peel_the_thickest() {
 }
 
 pub fn choose(at: Place) {
+  if terminal.desk_at(at) is some(desk) { return choose_desk(desk) }
+  if terminal.gate_at(at) is some(gate) { return choose_gate(gate) }
   if junction.is_at(world.current.sorter, at) { turn_to(:junction(at)) } else { clear() }
+}
+
+// ## Journeys
+
+fn choice_so_far() -> Choice {
+  if @subject is :journey(choice) { choice } else { Choice {} }
+}
+
+pub fn start_journey() { turn_to(:journey(Choice {})) }
+
+pub fn choose_desk(desk: Int) { ask(choice_so_far().with_desk(desk)) }
+
+pub fn choose_gate(gate: Int) { ask(choice_so_far().with_gate(gate)) }
+
+// Repeats the request that's in the panel, if it was refused.
+pub fn ask_again() {
+  choice = choice_so_far()
+  if choice.answer is some(answer) and answer.plan.route() is none { ask(choice) }
+}
+
+fn ask(choice: Choice) {
+  request = choice.request() else return turn_to(:journey(choice))
+  answer = world.request(request)
+  belts = (answer.plan.route() else []) + answer.plan.full_belts()
+  viewport.show_if_hidden((choice.ends() + belts.map(belt => belt.to)).map(position))
+  turn_to(:journey(Choice { ..choice, answer }))
 }
 
 // ## Time
@@ -82,5 +123,6 @@ pub fn lit() -> Spotlight {
     :everything => Spotlight {}
     :suitcase(trip, tapped_at) => spotlight.on_trip(world.current, trip, tapped_at)
     :junction(at) => spotlight.on_junction(world.current, at)
+    :journey(choice) => spotlight.on_choice(world.current, choice)
   }
 }

@@ -1,6 +1,7 @@
 // The panel beside the picture, which describes whatever has been tapped.
 import icons { Icon }
 import ./focus
+import ./journey_panel { JourneyPanel }
 import ./junction_panel { JunctionPanel }
 import ./trip_panel { TripPanel }
 
@@ -14,6 +15,7 @@ pub view Panel() {
         :everything => {}
         :suitcase(trip, _) => <TripPanel key={trip.number} trip={trip}/>
         :junction(at) => <JunctionPanel at={at}/>
+        :journey(choice) => <JourneyPanel choice={choice}/>
       }
     </aside>
   }

@@ -8,6 +8,9 @@ import ./world
 pub view Toolbar() {
   <footer>
     <div class="bar">
+      <button class="ghost" on.click={focus.start_journey()}>
+        <Icon name={icons.route}/>"Journey"
+      </button>
       <button class="ghost" on.click={focus.peel_the_thickest()}>
         <Icon name={icons.luggage}/>"Peel"
       </button>

@@ -20,4 +20,8 @@ pub fn follow(motion: Motion) {
 
 pub fn show(points: [Vec2]) { @goal = @eye.showing(points) }
 
+pub fn show_if_hidden(points: [Vec2]) {
+  if not points.all(point => @eye.shows(point)) { show(points) }
+}
+
 pub fn show_everything() { @goal = @eye.showing_everything() }

@@ -1,6 +1,6 @@
 // The one airport that the page shows, and its clock. It outlives the GPU, which a browser may
 // take.
-import ../rules/airport { Airport }
+import ../rules/airport { Airport, Answer, Request }
 import ../rules/sorter { Suitcase }
 import ../rules/spacing { tick_seconds }
 import ../rules/timetable { Timetable, Traffic }
@@ -32,6 +32,8 @@ pub fn toggle(wanted: Pace) {
 }
 
 pub fn set_traffic(wanted: Traffic) { @schedule.traffic = wanted }
+
+pub fn request(wanted: Request) -> Answer { @current.request(wanted) }
 
 // Says that the picture is out of date.
 pub fn touch() { @revision += 1 }

@@ -35,19 +35,25 @@ pub fn Camera.showing_everything(self) -> Camera {
   Camera { ..self, center: Vec2.zero(), zoom: @widest_zoom() }
 }
 
-// A view of all these points, in the part of the window that the panel leaves clear. On a wide
-// window the panel is on the right, and on a narrow one it's at the bottom.
+// The corners of the part of the window that's left clear. On a wide window the panel is on the
+// right, and on a narrow one it's at the bottom.
+fn Camera.clearing(self) -> (Vec2, Vec2) {
+  (vec2(0, 100), if @window.x > 800 { @window - vec2(364, 100) } else { @window * vec2(1, 0.56) })
+}
+
+pub fn Camera.shows(self, point: Vec2) -> Bool {
+  (top_left, bottom_right) = @clearing()
+  in_window = (point - @view().top_left) * @zoom
+  in_window.max(top_left).min(bottom_right) == in_window
+}
+
+// A view that shows all of these points.
 pub fn Camera.showing(self, points: [Vec2]) -> Camera {
   var low = points.first() else return self
   var high = low
   for point in points { (low, high) = (low.min(point), high.max(point)) }
 
-  (top_left, bottom_right) = if @window.x > 800 {
-    (vec2(0, 100), @window - vec2(364, 100))
-  } else {
-    (vec2(0, 100), @window * vec2(1, 0.56))
-  }
-
+  (top_left, bottom_right) = @clearing()
   fit = (bottom_right - top_left) / (high - low + 2)
   zoom = max(min(min(fit.x, fit.y), max(@zoom, 70)), @widest_zoom() / 2)
   off_center = (top_left + bottom_right - @window) / 2

@@ -1,12 +1,15 @@
 // What the viewer has picked out. The rest of the airport is dimmed, and these are drawn again.
 import shading { Vec2, white }
-import ../rules/airport { Airport }
+import ../rules/airport { Airport, Answer }
+import ../rules/choice { Choice }
 import ../rules/grid { Place }
 import ../rules/junction
-import ../rules/tables { Sticker }
+import ../rules/tables { Color, Sticker }
+import ../rules/terminal
 import ../rules/trip { Trip }
-import ./marks { Mark }
+import ./marks { Mark, caution }
 import ./peel { Tag }
+import ./signs { alarm }
 import ./threads { Thread }
 
 // A desk or a gate is lit if it's one of the `places`. `suitcases` are by their numbers.
@@ -55,4 +58,45 @@ fn onward(airport: Airport, firsts: [Sticker]) -> Spotlight {
 pub fn on_junction(airport: Airport, at: Place) -> Spotlight {
   firsts = junction.lines_at(airport.sorter, at).map(line => line.sticker)
   Spotlight { ..onward(airport, firsts), marks: [marks.around_place(at, white)] }
+}
+
+// Every desk and gate is lit, since the viewer may be about to tap one.
+pub fn on_choice(airport: Airport, choice: Choice) -> Spotlight {
+  var spotlight = if choice.answer is some(answer) {
+    on_answer(airport, answer)
+  } else {
+    similar = airport.journeys.keys().filter(number => {
+      request = airport.journeys[number].request
+      request.desk == choice.desk or request.gate == choice.gate
+    })
+
+    onward(airport, similar.map(number => airport.sorter.starts[number]))
+  }
+
+  spotlight.places.extend(terminal.desks.map(desk => desk.at) + terminal.gates.map(gate => gate.at))
+  spotlight.marks.extend(choice.ends().map(at => marks.around_place(at, white)))
+  spotlight
+}
+
+fn on_answer(airport: Airport, answer: Answer) -> Spotlight {
+  warning = if answer.plan is :refused(_) { alarm } else { caution }
+  var spotlight = Spotlight {
+    suitcases: airport.rides.keys()
+      .filter(number => airport.rides[number].journey == answer.journey),
+    suitcase_size: 1.3,
+    marks: answer.plan.full_belts().map(belt => marks.around_belt(belt, warning)),
+  }
+
+  stickers = airport.sorter.stickers_of(answer.journey)
+  for k, sticker in stickers { spotlight.add(sticker, stickers.get(k + 1), 1, 0.03) }
+
+  // The six colors that were in the way are shown too.
+  for belt in answer.plan.full_belts() {
+    for color in Color.all {
+      meaning = airport.sorter.tables.meanings.get(Sticker { belt, color }) else continue
+      spotlight.add(Sticker { belt, color }, meaning.next, 0.5, 0.014)
+    }
+  }
+
+  spotlight
 }

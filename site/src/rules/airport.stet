@@ -31,8 +31,9 @@ pub data Stand {
 // A belt that was asked for a seventh color.
 pub data Overflow { belt: Belt, at: Int, was_refused: Bool }
 
-// The reply to a request. The journey's number is only in use if the plan has a route.
-pub data Answer { journey: Int, request: Request, plan: Plan }
+// The reply to a request. The journey's number is only in use if the plan has a route, and
+// `shared` is how many of that route's stickers were in the tables already.
+pub data Answer { journey: Int, request: Request, plan: Plan, shared: Int = 0 }
 
 const long_ago = -1000
 
@@ -66,14 +67,19 @@ pub fn Airport.request(edit self, request: Request) -> Answer {
   journey = @requests
   @requests += 1
   plan = @plan_for(request)
+  var shared = 0
   if plan.route() is some(route) {
+    for k in 0..route.size {
+      if @sorter.tables.sticker_for(route[k..]) is not none { shared += 1 }
+    }
+
     if not @sorter.open(journey, route) { panic("the router proposed a route that won't fit") }
     @journeys[journey] = Journey { request, departure: @bookings.book(route, @now + 1) }
     @stands[request.gate].expected += 1
   }
 
   @record(request, plan)
-  Answer { journey, request, plan }
+  Answer { journey, request, plan, shared }
 }
 
 fn Airport.plan_for(self, request: Request) -> Plan {

@@ -30,7 +30,8 @@ test "the bridge carries six destinations, refuses a seventh, and takes it once 
   expect airport.overflows.size >= 14 and airport.stands[200].refused_at == 0
 
   // A second journey to one of those six shares its color.
-  expect airport.request(three_to(9, 120)).plan.route() is not none
+  joined = airport.request(three_to(9, 120))
+  expect 14 < joined.shared < (joined.plan.route()?.size else 0)
   expect run(edit airport, 120).size == 21
   expect airport.request(three_to(7, 200)).plan is :direct(_)
 }

@@ -65,6 +65,11 @@ pub fn Sorter.route_of(self, journey: Int) -> read List<Belt>? {
   @tables.meanings[try @starts.get(journey)].route
 }
 
+// The stickers that it will be given on the way, which are none if the journey isn't open.
+pub fn Sorter.stickers_of(self, journey: Int) -> List<Sticker> {
+  @tables.stickers_from(@starts.get(journey) else return [])
+}
+
 // Opens a journey along a route, or moves it there if it's open already. Suitcases that have
 // started keep to their old route. Returns false if the route is refused.
 pub fn Sorter.open(edit self, journey: Int, route: [Belt]) -> Bool {

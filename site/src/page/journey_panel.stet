@@ -1,0 +1,100 @@
+// Asks for a journey, and tells how that went.
+import widgets/combobox
+import ../rules/airport { Answer }
+import ../rules/choice { Choice }
+import ../rules/terminal
+import ./focus
+import ./sticker_icon { StickerIcon }
+import ./world
+
+pub view JourneyPanel(choice: Choice) {
+  <hgroup>
+    <h2>"Request a journey"</h2>
+    <p>{prompt(choice)}</p>
+  </hgroup>
+  <div class="ends">
+    <select aria-label="Desk" value={choice.desk else -1} on.change={focus.choose_desk(value)}>
+      <option value="-1" disabled>"Desk…"</option>
+      for number, desk in terminal.desks key number {
+        <option value={number}>"Desk {desk.name}"</option>
+      }
+    </select>
+    <CityField key={choice.gate} gate={choice.gate}/>
+  </div>
+  <div class="stack" role="status">
+    if choice.answer is some(answer) { <Outcome answer={answer}/> }
+  </div>
+}
+
+table prompt_for(has_desk: Bool, has_gate: Bool) -> Str {
+  false | false => "Tap a lettered desk, and then a gate."
+  true  | false => "These are the desk's journeys so far. Tap a gate to add one."
+  false | true  => "These journeys share a color from wherever they meet. Tap a desk to join them."
+  true  | true  => "Tap another gate to send more from the same desk."
+}
+
+fn prompt(choice: Choice) -> Str { prompt_for(choice.desk is not none, choice.gate is not none) }
+
+fn label_of(gate: Int) -> Text { "{terminal.gates[gate].city} ({terminal.gates[gate].code})" }
+
+view CityField(gate: Int?) {
+  var typed = gate.map(label_of) else ""
+  live matches = List
+    .filled_by(terminal.gates.size, number => number)
+    .filter(number => label_of(number).lower_ascii().contains(@typed.trim().lower_ascii()))
+    .sorted_by(label_of)
+
+  <combobox.Combobox
+    aria-label="Destination"
+    placeholder="City or code"
+    text={@typed}
+    options={@matches}
+    mode={:auto_highlight}
+    no_options="No flights go there."
+    on.input={@typed = value}
+    on.pick={focus.choose_gate(value)}
+  >
+    view row(number) { {label_of(number)} }
+  </combobox.Combobox>
+}
+
+view Outcome(answer: Answer) {
+  full = answer.plan.full_belts().size.with_noun("belt", "belts")
+
+  match answer.plan {
+    :direct(_) => <p><strong class="success">"Accepted. "</strong>"It takes the shortest way."</p>
+    :rerouted(_, _) => <p>
+      <strong class="rerouted">"Rerouted. "</strong>
+      "The shortest way would need a seventh color on {full}."
+    </p>
+    :refused(_) => <p>
+      <strong class="refused">"Refused. "</strong>
+      "It would need a seventh color on {full}, and there's no way round. Draw one, or wait for a color to come free."
+    </p>
+    :unreachable => <p>
+      <strong class="refused">"Refused. "</strong>"No belts lead there. Draw some."
+    </p>
+  }
+
+  if answer.plan.route() is some(route) {
+    <p>"Of its {route.size} stickers, {answer.shared} could be shared with other journeys."</p>
+    <Progress journey={answer.journey}/>
+  } else {
+    <button on.click={focus.ask_again()}>"Ask again"</button>
+  }
+}
+
+view Progress(journey: Int) {
+  if world.current.journeys.get(journey) is some(open) {
+    <div class="stickers">
+      for k, sticker in world.current.sorter.stickers_of(journey) key k {
+        <StickerIcon color={sticker.color}/>
+      }
+    </div>
+    <p class="muted">
+      "{open.sent} of your {open.request.suitcases} white suitcases have left the desk."
+    </p>
+  } else {
+    <p class="muted">"The journey has closed. Its colors come free behind its last suitcase."</p>
+  }
+}

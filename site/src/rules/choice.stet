@@ -1,0 +1,39 @@
+// A journey that the viewer is putting together, from a desk and a gate that come in either order.
+import ./airport { Answer, Request }
+import ./grid { Place }
+import ./terminal
+
+const suitcases = 16
+const pause = 3
+
+pub data Choice { desk: Int? = none, gate: Int? = none, answer: Answer? = none }
+
+// A new desk starts afresh once there's been an answer.
+pub fn Choice.with_desk(self, desk: Int) -> Choice {
+  Choice { desk, gate: if @answer is none { @gate } else { none } }
+}
+
+// The desk is kept, so that the viewer can send to one gate after another until its belts are full.
+pub fn Choice.with_gate(self, gate: Int) -> Choice { Choice { desk: @desk, gate } }
+
+pub fn Choice.request(self) -> Request? {
+  Request { desk: try @desk, gate: try @gate, suitcases, pause, is_viewers: true }
+}
+
+pub fn Choice.ends(self) -> List<Place> {
+  var ends = List<Place>()
+  if @desk is some(desk) { ends.push(terminal.desks[desk].at) }
+  if @gate is some(gate) { ends.push(terminal.gates[gate].at) }
+  ends
+}
+
+test "a request takes a desk and a gate, in either order" {
+  expect Choice {}.with_desk(3).request() is none and Choice {}.with_gate(9).request() is none
+  expect Choice {}.with_desk(3).with_gate(9) == Choice {}.with_gate(9).with_desk(3)
+  request = Choice {}.with_desk(3).with_gate(9).request() else panic("no request")
+  expect request.desk == 3 and request.gate == 9 and request.is_viewers
+
+  answered = Choice { desk: 3, gate: 9, answer: Answer { journey: 0, request, plan: :unreachable } }
+  expect answered.with_gate(10) == Choice { desk: 3, gate: 10 }
+  expect answered.with_desk(4) == Choice { desk: 4 }
+}
