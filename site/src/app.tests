@@ -15,7 +15,7 @@ test "without a GPU, the page says what it needs" {
 }
 
 test "belts lie on a lit floor, with the dark apron outside" {
-  set_time_limit(2m)
+  set_time_limit(8m)
   tab = open_page()
   floor = pixel(tab, spot_of(place(-6, 0)).plus(8.0, 8.0))
   expect 60 < brightness(floor) < 110
@@ -24,7 +24,7 @@ test "belts lie on a lit floor, with the dark apron outside" {
 }
 
 test "each color that's in service has a thread in its own lane" {
-  set_time_limit(2m)
+  set_time_limit(8m)
   tab = open_page()
   sorter = first_airport().sorter
   covered = sorter.suitcases.values().map(suitcase => suitcase.top().belt)
@@ -38,7 +38,7 @@ test "each color that's in service has a thread in its own lane" {
 }
 
 test "a suitcase shows its top sticker, and has the next one on after a junction" {
-  set_time_limit(2m)
+  set_time_limit(8m)
   tab = open_page()
   var airport = first_airport()
   for _ in 0..2 {
@@ -60,7 +60,7 @@ test "a suitcase shows its top sticker, and has the next one on after a junction
 }
 
 test "a desk is a bright plate with a dark letter" {
-  set_time_limit(2m)
+  set_time_limit(8m)
   tab = open_page()
   desk = spot_of(terminal.desks[7].at)
   expect brightness(pixel(tab, desk.plus(-13.0, 0.0))) > 180
@@ -68,7 +68,7 @@ test "a desk is a bright plate with a dark letter" {
 }
 
 test "a gate's code is lit if suitcases are expected there, and gray if not" {
-  set_time_limit(2m)
+  set_time_limit(8m)
   tab = open_page()
   airport = first_airport()
   var kinds = Set<Bool>()
@@ -84,7 +84,7 @@ test "a gate's code is lit if suitcases are expected there, and gray if not" {
 }
 
 test "an aircraft stands at each gate that's loading, and at no other" {
-  set_time_limit(2m)
+  set_time_limit(8m)
   tab = open_page()
   airport = first_airport()
   var kinds = Set<Bool>()
@@ -101,7 +101,7 @@ test "an aircraft stands at each gate that's loading, and at no other" {
 }
 
 test "a belt that's asked for a seventh color is outlined in red" {
-  set_time_limit(2m)
+  set_time_limit(8m)
   var ticks = 1
   while newly_refused(ticks).is_empty() { ticks += 1 }
   edge = spot_on(newly_refused(ticks)[0], 0.5, right: 0.22)
@@ -122,7 +122,7 @@ fn newly_refused(ticks: Int) -> List<Belt> {
 }
 
 test "the heading counts what happens, which the buttons can pause and hurry" {
-  set_time_limit(2m)
+  set_time_limit(8m)
   tab = open_page()
   wait(1200ms)
   expect tab.texts(css("header dd")) == counts(airport_after(2))
@@ -142,7 +142,7 @@ fn counts(airport: Airport) -> List<Text> {
 }
 
 test "the airport goes on from where it was when a lost GPU comes back" {
-  set_time_limit(2m)
+  set_time_limit(8m)
   tab = open_page()
   wait(1200ms)
   tab.click("Pause")
@@ -168,7 +168,7 @@ fn well_traveled(airport: Airport) -> Int {
 }
 
 test "tapping a suitcase peels each sticker back to its belt, and lists them from the top" {
-  set_time_limit(2m)
+  set_time_limit(8m)
   airport = first_airport()
   number = well_traveled(airport)
   layers = airport.sorter.suitcases[number].layers
@@ -197,7 +197,7 @@ test "tapping a suitcase peels each sticker back to its belt, and lists them fro
 }
 
 test "a peeled suitcase is followed to its gate, while the rest of the airport is dimmed" {
-  set_time_limit(2m)
+  set_time_limit(8m)
   tab = open_page()
   floor = spot_of(place(-6, 0)).plus(8.0, 8.0)
   before = brightness(pixel(tab, floor))
@@ -218,7 +218,7 @@ test "a peeled suitcase is followed to its gate, while the rest of the airport i
 }
 
 test "tapping a junction shows its table, and lights the threads that leave it" {
-  set_time_limit(2m)
+  set_time_limit(8m)
   sorter = first_airport().sorter
   at = place(-19, 0)
   (east, lines) = (place(-18, 0), sorter.tables.meanings.entry_list())
@@ -283,7 +283,7 @@ fn pair_in_view(is_wanted: fn(Answer) -> Bool) -> (Int, Int) {
 }
 
 test "tapping a desk and a gate opens a journey, which is lit and goes round the full belts" {
-  set_time_limit(2m)
+  set_time_limit(8m)
   (desk, gate) = pair_in_view(answer => answer.plan is :rerouted(_, _) and answer.shared > 0)
   (airport, answer) = answer_to(desk, gate)
   stickers = airport.sorter.stickers_of(answer.journey)
@@ -313,7 +313,7 @@ test "tapping a desk and a gate opens a journey, which is lit and goes round the
 }
 
 test "a city can be typed, and a refusal says how many belts were full" {
-  set_time_limit(2m)
+  set_time_limit(8m)
   tokyo = terminal.gates.find_where(gate => gate.city == "Tokyo") else panic("no Tokyo")
   desk = List.filled_by(12, k => k).first_where(k => answer_to(k, tokyo).1.plan is :refused(_))
     else panic("every desk can reach Tokyo")

@@ -3,7 +3,7 @@
 import ./grid { Belt }
 import ./router { Plan }
 import ./sorter { Sorter, Suitcase }
-import ./spacing { Bookings, ticks_per_belt }
+import ./spacing { Booking, Bookings, ticks_per_belt }
 import ./terminal
 
 // `desk` and `gate` are positions in the terminal's lists. `pause` is the fewest ticks from one
@@ -11,8 +11,8 @@ import ./terminal
 pub data Request { desk: Int, gate: Int, suitcases: Int, pause: Int, is_viewers: Bool = false }
   where pause >= 1
 
-// `departure` is the tick that's been booked for its next suitcase.
-pub data Journey { request: Request, sent: Int = 0, departure: Int }
+// `booking` is for its next suitcase.
+pub data Journey { request: Request, sent: Int = 0, booking: Booking }
 
 // What's known of a suitcase apart from its stickers.
 pub data Ride { journey: Int, request: Request, left_at: Int }
@@ -74,7 +74,8 @@ pub fn Airport.request(edit self, request: Request) -> Answer {
     }
 
     if not @sorter.open(journey, route) { panic("the router proposed a route that won't fit") }
-    @journeys[journey] = Journey { request, departure: @bookings.book(route, @now + 1) }
+    wanted = Booking { journey, departure: @now + 1, is_urgent: request.is_viewers }
+    @journeys[journey] = Journey { request, booking: @bookings.book(route, wanted) }
     @stands[request.gate].expected += 1
   }
 
@@ -110,15 +111,15 @@ pub fn Airport.close(edit self, journey: Int) {
 // Returns the suitcases that were delivered, by their numbers.
 pub fn Airport.tick(edit self) -> ignorable Map<Int, Suitcase> {
   @now += 1
+  @bookings.move_on_to(@now)
   delivered = @run_belts()
   for number in @journeys.keys() {
-    if @journeys[number].departure == @now { @send(number) }
+    if @journeys[number].booking.departure == @now { @send(number) }
   }
 
   @sorter.sweep()
   @move_aircraft()
   now = @now
-  @bookings.forget_before(now)
   @overflows.retain(overflow => now - overflow.at < overflow_ticks)
   delivered
 }
@@ -137,15 +138,21 @@ fn Airport.run_belts(edit self) -> Map<Int, Suitcase> {
   delivered
 }
 
+// Sends the suitcase that's due, unless it has lost its booking, and books the next departure.
 fn Airport.send(edit self, number: Int) {
-  suitcase = @sorter.check_in(number) else panic("an open journey takes suitcases")
-  Journey { request, sent, .. } = @journeys[number]
-  @rides[suitcase] = Ride { journey: number, request, left_at: @now }
-  @stands[request.gate].expected += 1
-  if sent + 1 >= request.suitcases { return @close(number) }
+  route = copy (@sorter.route_of(number) else panic("an open journey has a route"))
+  var journey = copy @journeys[number], pause = 1
+  if @bookings.holds(route, journey.booking) {
+    suitcase = @sorter.check_in(number) else panic("an open journey takes suitcases")
+    @rides[suitcase] = Ride { journey: number, request: journey.request, left_at: @now }
+    @stands[journey.request.gate].expected += 1
+    journey.sent += 1
+    pause = journey.request.pause
+  }
 
-  departure = @bookings.book(@sorter.suitcases[suitcase].ticket, @now + request.pause)
-  @journeys[number] = Journey { request, sent: sent + 1, departure }
+  if journey.sent >= journey.request.suitcases { return @close(number) }
+  journey.booking = @bookings.book(route, Booking { ..journey.booking, departure: @now + pause })
+  @journeys[number] = journey
 }
 
 fn Airport.move_aircraft(edit self) {

@@ -6,30 +6,50 @@ import ./grid { Belt, Place }
 pub const tick_seconds = 0.6
 pub const ticks_per_belt = 2
 
-// `taken` has the junctions that are booked for each tick.
-pub type Bookings { taken: Map<Int, Set<Place>> = Map() }
+// One that `is_urgent` can take the place of an ordinary one whose suitcase hasn't left yet.
+pub data Booking { journey: Int, departure: Int, is_urgent: Bool = false }
+
+// `taken` says who has each junction at each tick.
+pub type Bookings { taken: Map<Int, Map<Place, Booking>> = Map(), now: Int = 0 }
 
 pub fn Bookings.new() -> Bookings { Bookings {} }
 
-// Books the first departure that has a clear run, from `earliest` on. It looks as far ahead as it
-// has to, or short journeys would take every gap and a long one might never start.
-pub fn Bookings.book(edit self, route: [Belt], earliest: Int) -> Int {
+pub fn Bookings.move_on_to(edit self, now: Int) {
+  @now = now
+  @taken.retain((tick, _) => tick >= now)
+}
+
+// Books the first departure that has a clear run, from the wanted one on. It looks as far ahead as
+// it has to, or short journeys would take every gap and a long one might never start.
+pub fn Bookings.book(edit self, route: [Belt], wanted: Booking) -> Booking {
+  var booking = wanted
+  while not @is_open_to(route, booking) { booking.departure += 1 }
+  for (tick, junction) in passes(route, booking.departure) {
+    @taken.get_or_insert(tick, Map())[junction] = booking
+  }
+
+  booking
+}
+
+// This is false if the booking has been displaced, or was made for another route.
+pub fn Bookings.holds(self, route: [Belt], booking: Booking) -> Bool {
+  passes(route, booking.departure).all(((tick, junction)) => @holder(tick, junction) == booking)
+}
+
+fn Bookings.is_open_to(self, route: [Belt], booking: Booking) -> Bool {
+  passes(route, booking.departure).all(((tick, junction)) => {
+    other = @holder(tick, junction) else return true
+    booking.is_urgent and not other.is_urgent and other.departure > @now
+  })
+}
+
+fn Bookings.holder(self, tick: Int, junction: Place) -> Booking? { @taken.get(tick)?.get(junction) }
+
+// The junctions of a route, each with the tick at which a suitcase would be there.
+fn passes(route: [Belt], departure: Int) -> List<(Int, Place)> {
   require route.size > 0
 
-  junctions = [route[0].from] + route.map(belt => belt.to)
-  var departure = earliest
-  while not @is_clear(junctions, departure) { departure += 1 }
-  for k, junction in junctions {
-    @taken.get_or_insert(departure + k * ticks_per_belt, Set()).add(junction)
-  }
-
-  departure
+  List.filled_by(route.size + 1, k => {
+    (departure + k * ticks_per_belt, if k == 0 { route[0].from } else { route[k - 1].to })
+  })
 }
-
-fn Bookings.is_clear(self, junctions: [Place], departure: Int) -> Bool {
-  every k in 0..junctions.size {
-    @taken.get(departure + k * ticks_per_belt)?.has(junctions[k]) != true
-  }
-}
-
-pub fn Bookings.forget_before(edit self, now: Int) { @taken.retain((tick, _) => tick >= now) }

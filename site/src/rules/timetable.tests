@@ -38,12 +38,29 @@ test "the timetable never closes one of the viewer's journeys" {
   expect airport.sorter.delivered == 20
 }
 
-test "even in the rush, a junction never has two suitcases at once" {
+fn viewers(seed: Int) -> Request {
+  Request { desk: seed % 24, gate: seed * 37 % 210, suitcases: 2, pause: 3, is_viewers: true }
+}
+
+test "the viewer's first suitcase leaves within five seconds, however busy it is" {
+  var timetable = Timetable(5)
+  var airport = timetable.open_airport()
+  timetable.traffic = :rush
+  for seed in 0..40 {
+    answer = airport.request(viewers(seed))
+    run(edit timetable, edit airport, 5)
+    has_left = airport.journeys.get(answer.journey)?.sent != 0
+    expect has_left
+  }
+}
+
+test "even with the viewer pushing in during the rush, a junction never has two suitcases at once" {
   var timetable = Timetable(4), last_passed = Map<grid.Place, Int>()
   var airport = timetable.open_airport()
   timetable.traffic = :rush
   for _ in 0..100 {
     timetable.step(edit airport)
+    _ = airport.request(viewers(airport.now))
     airport.tick()
     for number, ride in airport.rides {
       if (airport.now - ride.left_at) % spacing.ticks_per_belt != 0 { continue }
