@@ -6,6 +6,8 @@ import ./sorter { Sorter, Suitcase }
 import ./spacing { Booking, Bookings, ticks_per_belt }
 import ./terminal
 
+part works
+
 // `desk` and `gate` are positions in the terminal's lists. `pause` is the fewest ticks from one
 // suitcase to the next.
 pub data Request { desk: Int, gate: Int, suitcases: Int, pause: Int, is_viewers: Bool = false }
@@ -41,7 +43,9 @@ const long_ago = -1000
 pub const taxi_ticks = 12
 pub const overflow_ticks = 4
 
-// `rides` has the same keys as the sorter's suitcases, and `journeys` as its journeys.
+// `rides` has the same keys as the sorter's suitcases, and `journeys` as its journeys. Belts that
+// are `closing` take no new journeys, and those of them that are `turning` will be laid again the
+// other way. `unreviewed` has the journeys that haven't yet looked at the newest belts.
 pub type Airport {
   pub readonly sorter: Sorter,
   pub readonly now: Int = 0,
@@ -51,6 +55,9 @@ pub type Airport {
   pub readonly overflows: List<Overflow> = [],
   pub readonly rerouted: Int = 0,
   pub readonly refused: Int = 0,
+  pub readonly closing: Set<Belt> = Set(),
+  turning: Set<Belt> = Set(),
+  unreviewed: List<Int> = [],
   requests: Int = 0,
   bookings: Bookings = Bookings(),
 }
@@ -73,7 +80,7 @@ pub fn Airport.request(edit self, request: Request) -> Answer {
       if @sorter.tables.sticker_for(route[k..]) is not none { shared += 1 }
     }
 
-    if not @sorter.open(journey, route) { panic("the router proposed a route that won't fit") }
+    @open(journey, route)
     wanted = Booking { journey, departure: @now + 1, is_urgent: request.is_viewers }
     @journeys[journey] = Journey { request, booking: @bookings.book(route, wanted) }
     @stands[request.gate].expected += 1
@@ -85,7 +92,15 @@ pub fn Airport.request(edit self, request: Request) -> Answer {
 
 fn Airport.plan_for(self, request: Request) -> Plan {
   (desk, gate) = (terminal.desks[request.desk], terminal.gates[request.gate])
-  router.plan(@sorter.tables, Set(), desk.at, gate.at)
+  router.plan(@sorter.tables, @closing, desk.at, gate.at)
+}
+
+fn Airport.open(edit self, journey: Int, route: [Belt]) {
+  if not @sorter.open(journey, route) { panic("the router proposed a route that won't fit") }
+}
+
+fn Airport.route_of(self, journey: Int) -> List<Belt> {
+  @sorter.route_of(journey) else panic("an open journey has a route")
 }
 
 fn Airport.record(edit self, request: Request, plan: Plan) {
@@ -118,6 +133,8 @@ pub fn Airport.tick(edit self) -> ignorable Map<Int, Suitcase> {
   }
 
   @sorter.sweep()
+  @lift_clear_belts()
+  @review_some()
   @move_aircraft()
   now = @now
   @overflows.retain(overflow => now - overflow.at < overflow_ticks)
@@ -140,7 +157,7 @@ fn Airport.run_belts(edit self) -> Map<Int, Suitcase> {
 
 // Sends the suitcase that's due, unless it has lost its booking, and books the next departure.
 fn Airport.send(edit self, number: Int) {
-  route = copy (@sorter.route_of(number) else panic("an open journey has a route"))
+  route = @route_of(number)
   var journey = copy @journeys[number], pause = 1
   if @bookings.holds(route, journey.booking) {
     suitcase = @sorter.check_in(number) else panic("an open journey takes suitcases")

@@ -1,0 +1,119 @@
+import random
+import ./grid { Place, place }
+import ./timetable { Timetable }
+
+fn east_along(row: Int, from: Int, to: Int) -> List<Belt> {
+  grid.belts_through(List.filled_by(to - from + 1, k => place(from + k, row)))
+}
+
+// This is in the middle of the only lane from the west hall to the east.
+const bridge = Belt { from: place(0, 1), to: place(1, 1) }
+
+fn across(desk: Int, gate: Int) -> Request { Request { desk, gate, suitcases: 30, pause: 2 } }
+
+fn wait_ticks(edit airport: Airport, ticks: Int) {
+  for _ in 0..ticks { airport.tick() }
+}
+
+test "a second bridge takes the journey that the first refused" {
+  var airport = Airport()
+  for k in 0..6 { _ = airport.request(across(k, 105 + 15 * k)) }
+  expect airport.request(across(7, 160)).plan is :refused(_)
+  expect airport.lay(east_along(2, -9, 8)) == Report { changed: 17 }
+  expect airport.request(across(7, 160)).plan.route()?.has(east_along(2, 0, 1)[0]) == true
+}
+
+test "a belt can't run into a desk, out of a gate or across a gap" {
+  var airport = Airport()
+  (desk, gate) = (terminal.desks[0].at, terminal.gates[0].at)
+  belts = [
+    Belt { from: desk.neighbors()[0], to: desk },
+    Belt { from: gate, to: gate.neighbors()[0] },
+    Belt { from: place(0, 5), to: place(2, 5) },
+    bridge,
+  ]
+
+  expect airport.lay(belts) == Report { skipped: 3 }
+  expect airport.sorter.tables.belts == Airport().sorter.tables.belts and airport.closing.is_empty()
+}
+
+test "an erased belt carries the suitcases that were promised it, and only then goes" {
+  var airport = Airport()
+  _ = airport.request(across(0, 150))
+  wait_ticks(edit airport, 6)
+  expect airport.erase([bridge.reversed()]) == Report { changed: 1, cut_off: 1 }
+  expect airport.journeys.is_empty() and airport.request(across(0, 150)).plan == :unreachable
+
+  wait_ticks(edit airport, 10)
+  expect airport.sorter.tables.belts.has(bridge)
+  wait_ticks(edit airport, 100)
+  expect not airport.sorter.tables.belts.has(bridge) and airport.sorter.delivered == 3
+}
+
+test "a journey moves to a detour when its belt is erased, and back when that's laid again" {
+  var airport = Airport()
+  answer = airport.request(across(0, 150))
+  _ = airport.lay(grid.belts_through([bridge.from, place(0, 2), bridge.to]))
+  wait_ticks(edit airport, 4)
+  expect airport.erase([bridge]) == Report { changed: 1, moved: 1 }
+  expect not airport.route_of(answer.journey).has(bridge)
+
+  wait_ticks(edit airport, 4)
+  expect airport.lay([bridge]) == Report { changed: 1 }
+  wait_ticks(edit airport, 1)
+  expect airport.route_of(answer.journey).has(bridge)
+  wait_ticks(edit airport, 200)
+  expect airport.sorter.delivered == 30
+}
+
+test "a belt that's drawn backward turns round once it's clear" {
+  var airport = Airport()
+  _ = airport.request(across(0, 150))
+  wait_ticks(edit airport, 2)
+  expect airport.lay([bridge.reversed()]) == Report { changed: 1, cut_off: 1 }
+  expect not airport.sorter.tables.belts.has(bridge.reversed())
+  wait_ticks(edit airport, 60)
+  expect airport.sorter.tables.belts.has(bridge.reversed())
+  expect not airport.sorter.tables.belts.has(bridge) and airport.closing.is_empty()
+}
+
+fn scribble(edit rng: random.Rng) -> List<Belt> {
+  var places: List<Place> = [place(rng.between(-20, 20), rng.between(-5, 5))]
+  for k in 0..8 { places.push(places[k].neighbors()[rng.below(6)]) }
+  grid.belts_through(places)
+}
+
+test "however the viewer scribbles, each suitcase reaches its own gate and meets no other" {
+  seed = each(1, 2, 3)
+  var timetable = Timetable(seed), rng = random.new(seed)
+  var airport = timetable.open_airport()
+  for tick in 0..350 {
+    if tick == 150 { timetable.traffic = :empty }
+    if tick < 150 {
+      _ = if tick % 4 == 0 {
+        airport.erase(scribble(edit rng))
+      } else {
+        airport.lay(scribble(edit rng))
+      }
+    }
+
+    timetable.step(edit airport)
+    rides = copy airport.rides
+    for number, suitcase in airport.tick() {
+      expect suitcase.layers[0].belt.from == terminal.desks[rides[number].request.desk].at
+      expect suitcase.top().belt.to == terminal.gates[rides[number].request.gate].at
+    }
+
+    spots = airport.rides.map((number, ride) => {
+      (airport.sorter.suitcases[number].top().belt.from, (airport.now - ride.left_at) % 2)
+    })
+
+    expect Set.of(spots).size == spots.size
+    expect not airport.sorter.tables.belts.any(
+      belt => airport.sorter.tables.belts.has(belt.reversed())
+    )
+  }
+
+  expect airport.rides.is_empty() and airport.closing.is_empty()
+  expect airport.sorter.tables.meanings.is_empty()
+}
