@@ -13,6 +13,8 @@
 
 html, body { margin: 0; height: 100%; overflow: hidden; background: #0b1220; }
 canvas { position: fixed; inset: 0; width: 100%; height: 100%; touch-action: none; }
+canvas.tool-look { cursor: pointer; }
+canvas.tool-draw, canvas.tool-erase { cursor: crosshair; }
 .no-gpu { position: fixed; inset: 45% 0 auto; text-align: center; }
 
 /* The six stickers, as picture/inks.stet has them. One is as large as the text around it. */
@@ -40,3 +42,5 @@ canvas { position: fixed; inset: 0; width: 100%; height: 100%; touch-action: non
 
 .panel table { font-size: 13px; }
 .panel :is(th, td) { height: auto; padding: 3px 5px; background: none; }
+
+.toasts { --toasts-inset: 116px auto auto 12px; }

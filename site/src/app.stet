@@ -1,4 +1,5 @@
 // The page: the airport fills the window, and the controls float over it.
+import widgets/toasts
 import widgets/tooltips
 import ./page/heading { Heading }
 import ./page/panel { Panel }
@@ -11,6 +12,7 @@ view Page() {
     <Heading/>
     <Toolbar/>
     <Panel/>
+    <toasts.ToastList/>
     <tooltips.Tooltips/>
   </main>
 }

@@ -98,3 +98,10 @@ pub fn tap(tab: BrowserTab, spot: Spot) {
 
 // A turn of the wheel that goes nowhere stops the view from gliding, so that spots stay put.
 pub fn hold_still(tab: BrowserTab) { tab.scroll_by(css("canvas"), 1.0, 0.0) }
+
+// Presses the pointer at one place and moves it to another, without letting go.
+pub fn drag(tab: BrowserTab, from: Place, to: Place) {
+  tab.point_at(css("canvas"), spot_of(from).x + 5.0, spot_of(from).y - 5.0)
+  tab.pointer_down()
+  tab.point_at(css("canvas"), spot_of(to).x - 5.0, spot_of(to).y + 5.0)
+}

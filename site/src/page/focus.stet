@@ -108,9 +108,10 @@ pub fn slowness() -> F64 {
   }
 }
 
-pub fn step(seconds: F64) {
+// Someone who `is_building` needs to see the belts that are there, so it's not as dark for them.
+pub fn step(seconds: F64, is_building: Bool = false) {
   @seconds_since_tap += seconds
-  wanted = if @subject is :everything { 0.0 } else { 0.86 }
+  wanted = if @subject is :everything { 0.0 } else if is_building { 0.5 } else { 0.86 }
   @dimming += (wanted - @dimming).clamp(seconds * -4.0, seconds * 4.0)
 }
 

@@ -1,27 +1,123 @@
-// What the pointer does on the canvas.
+// What the pointer does on the canvas, which depends on the tool that's in hand.
+import shading { Vec2 }
 import extra/gestures
-import ../picture/shapes
+import widgets/toasts
+import ../picture/camera { extent }
+import ../picture/shapes { nearest_place, position }
+import ../picture/sketch { Sketch }
+import ../rules/airport { Report }
+import ../rules/grid { Place }
+import ../rules/stroke { Stroke }
 import ./focus
 import ./viewport
+import ./world
 
+pub table Tool | label: Str | hint: Str {
+  look         | "Look"     | "Tap a suitcase to peel it, a junction to read its table, or a desk to send some."
+  draw         | "Draw"     | "Drag to lay belts the way that you move. Drag against one to turn it round."
+  erase        | "Erase"    | "Drag along belts to close them. Each goes once its last suitcase has passed."
+}
+
+pub var tool = Tool.look
 var pointers = gestures.Pointers.new()
+var line: Stroke? = none
 
 // A suitcase is chosen as the pointer goes down, since it will have moved on when that comes up.
 var touched: Int? = none
 
+pub fn pick_up(wanted: Tool) {
+  @tool = wanted
+  drop_line()
+}
+
+pub fn sketch() -> Sketch {
+  Sketch { belts: @line?.belts() else [], tip: @line?.end(), is_erasing: @tool == :erase }
+}
+
+fn point_of(event: PointerEvent) -> Vec2 { viewport.eye.point_under(event.x, event.y) }
+
+fn on_the_grid(event: PointerEvent) -> Vec2 { point_of(event).max(extent * -1).min(extent) }
+
+// With any tool, a second finger or another button moves the view.
 pub fn press(event: PointerEvent) {
   @pointers.press(event)
-  @touched = focus.suitcase_near(viewport.eye.point_under(event.x, event.y))
+  @touched = focus.suitcase_near(point_of(event))
+  drop_line()
+  if @tool != :look and event.button == 0 and @pointers.count() == 1 {
+    viewport.hold_still()
+    @line = Stroke(nearest_place(on_the_grid(event)))
+  }
 }
 
 pub fn move(event: PointerEvent) {
-  if @pointers.move(event) is some(motion) { viewport.follow(motion) }
+  motion = @pointers.move(event) else return
+  if edit @line is some(drawn) {
+    at = place_reached(on_the_grid(event), drawn.end())
+    if at == drawn.end() { return }
+    drawn.reach(at)
+    world.touch()
+  } else {
+    viewport.follow(motion)
+  }
+}
+
+// The line waits until the pointer is close to a place, or it would stray between two rows. But it
+// never falls far behind.
+fn place_reached(point: Vec2, end: Place) -> Place {
+  nearest = nearest_place(point)
+  is_close = (position(nearest) - point).length() < 0.42
+  if is_close or (position(end) - point).length() > 1.3 { nearest } else { end }
 }
 
 pub fn lift(event: PointerEvent) {
-  if not @pointers.lift(event) { return }
-  if @touched is some(number) { return focus.peel(number) }
-  focus.choose(shapes.nearest_place(viewport.eye.point_under(event.x, event.y)))
+  was_tap = @pointers.lift(event)
+  belts = @line?.belts() else []
+  drop_line()
+  match @tool {
+    :look => if was_tap { inspect(point_of(event)) }
+    :draw => if not belts.is_empty() {
+      announce(world.lay(belts), "laid")
+      focus.ask_again()
+    }
+    :erase => {
+      lines = if was_tap and event.button == 0 {
+        [shapes.nearest_line(point_of(event))]
+      } else {
+        belts
+      }
+
+      announce(world.erase(lines), "closed")
+    }
+  }
 }
 
-pub fn cancel(event: PointerEvent) { @pointers.cancel(event) }
+pub fn cancel(event: PointerEvent) {
+  @pointers.cancel(event)
+  drop_line()
+}
+
+fn drop_line() {
+  if @line.take() is not none { world.touch() }
+}
+
+fn inspect(at: Vec2) {
+  if @touched is some(number) { focus.peel(number) } else { focus.choose(nearest_place(at)) }
+}
+
+fn announce(report: Report, verb: Str) {
+  var news = List<Text>()
+  if report.changed > 0 {
+    news.push("{report.changed.with_noun("belt", "belts")} {verb}.")
+  }
+
+  if report.skipped > 0 { news.push("A belt can't run into a desk or out of a gate.") }
+  if report.moved > 0 {
+    news.push("{report.moved.with_noun("journey", "journeys")} moved.")
+  }
+
+  if report.cut_off > 0 {
+    news.push("{report.cut_off.with_noun("journey", "journeys")} cut off.")
+  }
+
+  if not news.is_empty() { toasts.show(news.join(" "), duration: 3s) }
+}

@@ -30,7 +30,7 @@ task play {
   run while @has_gpu == true and @screen is some(canvas)
 
   props = Props()
-  var picture = Scene(world.current, focus.lit()), revision = world.revision
+  var picture = build_scene(), revision = world.revision
   var last_frame = await Window.next_frame()
   loop {
     now = await Window.next_frame()
@@ -39,9 +39,7 @@ task play {
     seconds = min(now - last_frame, 250.0) / 1000.0
     last_frame = now
     advance(seconds)
-    if revision != world.revision {
-      (picture, revision) = (Scene(world.current, focus.lit()), world.revision)
-    }
+    if revision != world.revision { (picture, revision) = (build_scene(), world.revision) }
 
     graphics.resize_to_display(canvas)
     viewport.step(canvas.client_width, canvas.client_height, seconds)
@@ -52,8 +50,10 @@ task play {
 fn advance(seconds: F64) {
   world.pass_time(seconds * focus.slowness())
   while world.tick() is some(delivered) { focus.catch_up(delivered) }
-  focus.step(seconds)
+  focus.step(seconds, is_building: hand.tool != :look)
 }
+
+fn build_scene() -> Scene { Scene(world.current, focus.lit(), hand.sketch()) }
 
 fn lens_for(canvas: HTMLCanvasElement) -> Lens {
   camera = viewport.eye.view()
@@ -63,11 +63,13 @@ fn lens_for(canvas: HTMLCanvasElement) -> Lens {
     fraction: F32(world.fraction),
     since_tap: F32(focus.seconds_since_tap),
     dimming: F32(focus.dimming),
+    shows_grid: hand.tool != :look,
   }
 }
 
 pub view Stage() {
   <canvas
+    class="tool-{hand.tool.name}"
     role="img"
     aria-label="An airport from above, with suitcases riding its belts to their gates."
     on.mount={@screen = element}
@@ -75,6 +77,7 @@ pub view Stage() {
     on.pointermove={hand.move(event)}
     on.pointerup={hand.lift(event)}
     on.pointercancel={hand.cancel(event)}
+    on.contextmenu.prevent={}
     on.wheel.prevent={viewport.follow(gestures.wheel(event, always_zooms: true))}
   ></canvas>
   if @has_gpu == false { <p class="no-gpu" role="alert">"This page needs WebGPU."</p> }

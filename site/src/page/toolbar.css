@@ -8,3 +8,12 @@ footer {
 }
 select { width: auto; }
 button[aria-pressed="true"] { background: var(--lamplight); color: #10141f; }
+.divider { width: 0; height: 20px; border-left: var(--edge); }
+.hint { flex-basis: 100%; max-width: none; margin: 0; font-size: 13px; text-align: center; }
+.hint span { display: inline-block; padding: 3px 12px; background: var(--glass); border-radius: 12px; }
+
+@media (max-width: 480px) {
+  footer { inset: auto 4px 8px; gap: 6px; }
+  .bar { gap: 0; padding: 4px; }
+  .bar button:not(.icon) { flex-direction: column; gap: 0; height: auto; padding: 4px 14px; font-size: 12px; }
+}

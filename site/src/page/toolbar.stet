@@ -2,21 +2,49 @@
 import icons { Icon }
 import ../rules/timetable { Traffic }
 import ./focus
+import ./hand { Tool }
 import ./viewport
 import ./world
 
 pub view Toolbar() {
   <footer>
-    <div class="bar">
-      <button class="ghost" on.click={focus.start_journey()}>
-        <Icon name={icons.route}/>"Journey"
-      </button>
-      <button class="ghost" on.click={focus.peel_the_thickest()}>
-        <Icon name={icons.luggage}/>"Peel"
-      </button>
-    </div>
+    <p class="hint"><span>{hand.tool.hint}</span></p>
+    <div class="bar"><Tools/></div>
     <div class="bar"><Clock/></div>
   </footer>
+}
+
+table icon_of(tool: Tool) -> icons.Drawing {
+  :look  => icons.hand
+  :draw  => icons.pencil
+  :erase => icons.eraser
+}
+
+view Tools() {
+  for tool in Tool.all {
+    <button class="ghost" aria-pressed={hand.tool == tool} on.click={hand.pick_up(tool)}>
+      <Icon name={icon_of(tool)}/>{tool.label}
+    </button>
+  }
+  <span class="divider"></span>
+  <button
+    class="ghost"
+    on.click={
+      hand.pick_up(:look)
+      focus.start_journey()
+    }
+  >
+    <Icon name={icons.route}/>"Journey"
+  </button>
+  <button
+    class="ghost"
+    on.click={
+      hand.pick_up(:look)
+      focus.peel_the_thickest()
+    }
+  >
+    <Icon name={icons.luggage}/>"Peel"
+  </button>
 }
 
 view Clock() {

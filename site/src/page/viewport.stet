@@ -13,8 +13,10 @@ pub fn step(width: Int, height: Int, seconds: F64) {
   if @goal is some(wanted) { @eye.approach(wanted, F32(seconds)) }
 }
 
+pub fn hold_still() { @goal = none }
+
 pub fn follow(motion: Motion) {
-  @goal = none
+  hold_still()
   @eye.follow(motion)
 }
 

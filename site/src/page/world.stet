@@ -1,6 +1,7 @@
 // The one airport that the page shows, and its clock. It outlives the GPU, which a browser may
 // take.
-import ../rules/airport { Airport, Answer, Request }
+import ../rules/airport { Airport, Answer, Report, Request }
+import ../rules/grid { Belt }
 import ../rules/sorter { Suitcase }
 import ../rules/spacing { tick_seconds }
 import ../rules/timetable { Timetable, Traffic }
@@ -34,6 +35,16 @@ pub fn toggle(wanted: Pace) {
 pub fn set_traffic(wanted: Traffic) { @schedule.traffic = wanted }
 
 pub fn request(wanted: Request) -> Answer { @current.request(wanted) }
+
+pub fn lay(belts: [Belt]) -> Report {
+  touch()
+  @current.lay(belts)
+}
+
+pub fn erase(belts: [Belt]) -> Report {
+  touch()
+  @current.erase(belts)
+}
 
 // Says that the picture is out of date.
 pub fn touch() { @revision += 1 }

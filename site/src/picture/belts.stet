@@ -1,21 +1,36 @@
 // The belts, and the turntable at each junction.
 import gpu
 import graphics { RenderPass }
-import shading { Quad, Rgba, Vec2, abs, fract, smoothstep, srgb }
+import shading { Quad, Rgb, Rgba, Vec2, abs, fract, smoothstep, srgb }
 import ../rules/airport { Airport }
-import ../rules/grid { Place }
+import ../rules/grid { Belt, Place }
 import ../rules/spacing { ticks_per_belt }
+import ../rules/terminal
 import ./shapes { Lens, position }
 
 pub const half_width: F32 = 0.17
 pub const junction_radius: F32 = 0.27
 
 const rubber = srgb(0x0d1019)
-const tread = srgb(0x1f2538)
+const old_tread = srgb(0x232a40)
+const new_tread = srgb(0x8a7040)
+const closing_tread = srgb(0xb02a3c)
 const rail = srgb(0x59658a)
 const turntable = srgb(0x181d2e)
 
-data Strip { from: Vec2, to: Vec2 }
+pub data Strip { from: Vec2, to: Vec2, tread: Rgb }
+
+pub fn Strip.new(belt: Belt, tread: Rgb) -> Strip {
+  Strip { from: position(belt.from), to: position(belt.to), tread }
+}
+
+const first_belts: Set<Belt> = Set.of(terminal.first_belts())
+
+// The viewer's own belts are brass, which also makes them show against the apron.
+fn tread_of(belt: Belt, airport: Airport) -> Rgb {
+  if airport.closing.has(belt) { return closing_tread }
+  if first_belts.has(belt) { old_tread } else { new_tread }
+}
 
 // `traveled` is how far the belts had moved when this tick began, less any whole belts.
 pub type Belts { strips: gpu.Buffer<Strip>, junctions: gpu.Buffer<Vec2>, traveled: F32 }
@@ -23,7 +38,7 @@ pub type Belts { strips: gpu.Buffer<Strip>, junctions: gpu.Buffer<Vec2>, travele
 pub fn Belts.new(airport: Airport) -> Belts {
   var strips = List<Strip>(), junctions = Set<Place>()
   for belt in airport.sorter.tables.belts {
-    strips.push(Strip { from: position(belt.from), to: position(belt.to) })
+    strips.push(Strip(belt, tread_of(belt, airport)))
     junctions.extend([belt.from, belt.to])
   }
 
@@ -35,13 +50,7 @@ pub fn Belts.new(airport: Airport) -> Belts {
 }
 
 pub fn Belts.draw(self, edit pass: RenderPass, lens: Lens) {
-  traveled = @traveled + lens.fraction / ticks_per_belt
-  pass.draw_quads(
-    @strips,
-    :alpha,
-    strip => Quad.stroke(strip.from, strip.to, half_width + 0.1),
-    (pixel, strip) => strip.color_at(pixel.position_2d(), traveled, lens),
-  )
+  draw_strips(edit pass, @strips, @traveled + lens.fraction / ticks_per_belt, lens)
   pass.draw_quads(
     @junctions,
     :alpha,
@@ -53,6 +62,15 @@ pub fn Belts.draw(self, edit pass: RenderPass, lens: Lens) {
   )
 }
 
+pub fn draw_strips(edit pass: RenderPass, strips: gpu.Buffer<Strip>, traveled: F32, lens: Lens) {
+  pass.draw_quads(
+    strips,
+    :alpha,
+    strip => Quad.stroke(strip.from, strip.to, half_width + 0.1),
+    (pixel, strip) => strip.color_at(pixel.position_2d(), traveled, lens),
+  )
+}
+
 // Its treads are chevrons, so that even a paused belt shows which way it runs.
 fn Strip.color_at(self, point: Vec2, traveled: F32, lens: Lens) -> Rgba? {
   at = shapes.seen_from(point - @from, @to - @from)
@@ -60,7 +78,8 @@ fn Strip.color_at(self, point: Vec2, traveled: F32, lens: Lens) -> Rgba? {
 
   outside = abs(at.y) - half_width
   chevron = lens.line((fract((at.x - traveled + abs(at.y) * 0.7) * 4) - 0.5) / 4, 0.022)
-  surface = rubber.mix(tread, chevron).mix(rail, lens.line(outside + 0.008, 0.008) * 0.6)
+  surface =
+    rubber.mix(@tread, chevron).mix(rail.max(@tread), lens.line(outside + 0.008, 0.008) * 0.7)
   cover = lens.cover(outside)
   (surface * cover).with_alpha(max(cover, smoothstep(0.09, -0.05, outside) * 0.5))
 }

@@ -13,6 +13,7 @@ import ./marks { Mark }
 import ./peel { Tag }
 import ./shapes { Lens }
 import ./signs { Sign }
+import ./sketch { Preview, Sketch }
 import ./spotlight { Spotlight }
 import ./suitcases { Case }
 import ./threads { Thread }
@@ -67,14 +68,21 @@ fn Layer.draw(self, edit pass: RenderPass, props: Props, lens: Lens) {
   signs.draw(edit pass, @signs, props.words, lens)
 }
 
-pub type Scene { belts: Belts, whole: Layer, fleet: gpu.Buffer<Aircraft>, lit: Layer }
+pub type Scene {
+  belts: Belts,
+  whole: Layer,
+  fleet: gpu.Buffer<Aircraft>,
+  lit: Layer,
+  preview: Preview,
+}
 
-pub fn Scene.new(airport: Airport, spotlight: Spotlight) -> Scene {
+pub fn Scene.new(airport: Airport, spotlight: Spotlight, line: Sketch) -> Scene {
   Scene {
     belts: Belts(airport),
     whole: Layer.whole(airport),
     fleet: gpu.Buffer.of(aircraft.all(airport)),
     lit: Layer.lit(airport, spotlight),
+    preview: Preview(airport, line),
   }
 }
 
@@ -82,6 +90,7 @@ pub fn Scene.draw(self, canvas: HTMLCanvasElement, props: Props, lens: Lens) {
   Frame.new(canvas).render_to_screen(black, (edit pass) => {
     pass.camera = lens.camera
     pass.fill(pixel => floor.color_at(pixel.position_2d(), lens))
+    if lens.shows_grid { sketch.draw_grid(edit pass, lens) }
     @belts.draw(edit pass, lens)
     @whole.draw(edit pass, props, lens)
     aircraft.draw(edit pass, @fleet, lens)
@@ -90,5 +99,6 @@ pub fn Scene.draw(self, canvas: HTMLCanvasElement, props: Props, lens: Lens) {
     }
 
     @lit.draw(edit pass, props, lens)
+    @preview.draw(edit pass, lens)
   })
 }

@@ -9,7 +9,14 @@ pub const sixth_turn: F32 = pi / 3
 // What a shader needs to know of this frame. `pixel` is the size of one, in units. `fraction` is
 // how much of the present tick has gone, and `since_tap` is in seconds. `dimming` is how
 // much of all that's outside the spotlight is hidden.
-pub data Lens { camera: Camera2d, pixel: F32, fraction: F32, since_tap: F32, dimming: F32 }
+pub data Lens {
+  camera: Camera2d,
+  pixel: F32,
+  fraction: F32,
+  since_tap: F32,
+  dimming: F32,
+  shows_grid: Bool,
+}
 
 // How much of a pixel a shape covers, given the distance to its edge, which is negative inside.
 pub fn Lens.cover(self, distance: F32) -> F32 { saturate(0.5 - distance / @pixel) }
@@ -37,6 +44,13 @@ pub fn nearest_place(at: Vec2) -> Place {
   point = nearest_grid_point(at)
   row = round(point.y / row_height)
   grid.place(round(point.x - row / 2).to_int_clamped(), row.to_int_clamped())
+}
+
+// The line of the grid whose middle is nearest, as a belt that may run either way.
+pub fn nearest_line(at: Vec2) -> Belt {
+  from = nearest_place(at)
+  from.neighbors().map(to => Belt { from, to }).min_by(belt => (middle(belt) - at).length())
+    else panic("a place has six neighbors")
 }
 
 // A vector as it's seen by something that faces along `heading`, which is one unit long.

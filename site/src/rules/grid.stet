@@ -27,6 +27,12 @@ pub fn Place.steps_to(self, other: Place) -> Int {
   max(max(columns.abs(), rows.abs()), (columns + rows).abs())
 }
 
+// The square of the distance in a straight line, where a belt is 1 long.
+pub fn Place.squared_distance_to(self, other: Place) -> Int {
+  (columns, rows) = (other.column - @column, other.row - @row)
+  columns * columns + columns * rows + rows * rows
+}
+
 pub fn Belt.reversed(self) -> Belt { Belt { from: @to, to: @from } }
 
 // The belts that join each place to the one after it.
