@@ -310,6 +310,12 @@ test "tapping a desk and a gate opens a journey, which is lit and goes round the
 
   edge = pixel(tab, spot_on(answer.plan.full_belts()[0], 0.5, right: 0.22))
   expect ink_of(edge) is some(:orange | :yellow) and brightness(edge) > 200
+
+  :rerouted(route, obstacle) = answer.plan else panic("not rerouted")
+  passed_over =
+    obstacle.wanted.first_where(belt => not route.has(belt) and not obstacle.full.has(belt))
+  pale = pixel(tab, spot_on(passed_over else panic("every belt was full"), 0.5))
+  expect brightness(pale) > 130 and ink_of(pale) is none
 }
 
 test "a city can be typed, and a refusal says how many belts were full" {

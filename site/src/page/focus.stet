@@ -92,7 +92,7 @@ pub fn ask_again() {
 fn ask(choice: Choice) {
   request = choice.request() else return turn_to(:journey(choice))
   answer = world.request(request)
-  belts = (answer.plan.route() else []) + answer.plan.full_belts()
+  belts = (answer.plan.route() else []) + (answer.plan.obstacle()?.wanted else [])
   viewport.show_if_hidden((choice.ends() + belts.map(belt => belt.to)).map(position))
   turn_to(:journey(Choice { ..choice, answer }))
 }

@@ -2,8 +2,9 @@
 import shading { Vec2, white }
 import ../rules/airport { Airport, Answer }
 import ../rules/choice { Choice }
-import ../rules/grid { Place }
+import ../rules/grid { Belt, Place }
 import ../rules/junction
+import ../rules/router { Obstacle }
 import ../rules/tables { Color, Sticker }
 import ../rules/terminal
 import ../rules/trip { Trip }
@@ -79,24 +80,38 @@ pub fn on_choice(airport: Airport, choice: Choice) -> Spotlight {
 }
 
 fn on_answer(airport: Airport, answer: Answer) -> Spotlight {
-  warning = if answer.plan is :refused(_) { alarm } else { caution }
   var spotlight = Spotlight {
     suitcases: airport.rides.keys()
       .filter(number => airport.rides[number].journey == answer.journey),
     suitcase_size: 1.3,
-    marks: answer.plan.full_belts().map(belt => marks.around_belt(belt, warning)),
   }
 
   stickers = airport.sorter.stickers_of(answer.journey)
   for k, sticker in stickers { spotlight.add(sticker, stickers.get(k + 1), 1, 0.03) }
 
-  // The six colors that were in the way are shown too.
-  for belt in answer.plan.full_belts() {
-    for color in Color.all {
-      meaning = airport.sorter.tables.meanings.get(Sticker { belt, color }) else continue
-      spotlight.add(Sticker { belt, color }, meaning.next, 0.5, 0.014)
-    }
+  if answer.plan.obstacle() is some(obstacle) {
+    spotlight.add_obstacle(airport, obstacle, taken: answer.plan.route())
   }
 
   spotlight
+}
+
+// The way that was wanted is a pale line. Its full belts are outlined, and show their six colors.
+fn Spotlight.add_obstacle(
+  edit self,
+  airport: Airport,
+  obstacle: Obstacle,
+  taken: List<Belt>? = none,
+) {
+  for belt in obstacle.wanted {
+    if obstacle.full.has(belt) {
+      @marks.push(marks.around_belt(belt, if taken is none { alarm } else { caution }))
+      for color in Color.all {
+        meaning = airport.sorter.tables.meanings.get(Sticker { belt, color }) else continue
+        @add(Sticker { belt, color }, meaning.next, 0.5, 0.014)
+      }
+    } else if taken?.has(belt) != true {
+      @marks.push(Mark { ..marks.around_belt(belt, white * 0.3), radius: 0 })
+    }
+  }
 }

@@ -2,11 +2,13 @@
 import ./grid { Belt, Place }
 import ./tables { Color, Sticker, Tables }
 
-// `full` has the belts on which the best route would have needed a seventh color.
+// The best route, and those of its belts on which it would have needed a seventh color.
+pub data Obstacle { wanted: List<Belt>, full: List<Belt> }
+
 pub type Plan =
   | direct(route: List<Belt>)
-  | rerouted(route: List<Belt>, full: List<Belt>)
-  | refused(full: List<Belt>)
+  | rerouted(route: List<Belt>, obstacle: Obstacle)
+  | refused(Obstacle)
   | unreachable
 
 pub fn Plan.route(self) -> List<Belt>? {
@@ -16,12 +18,14 @@ pub fn Plan.route(self) -> List<Belt>? {
   }
 }
 
-pub fn Plan.full_belts(self) -> List<Belt> {
+pub fn Plan.obstacle(self) -> Obstacle? {
   match self {
-    :rerouted(_, full) | :refused(full) => full
-    else => []
+    :rerouted(_, obstacle) | :refused(obstacle) => obstacle
+    else => none
   }
 }
+
+pub fn Plan.full_belts(self) -> List<Belt> { @obstacle()?.full else [] }
 
 // The route keeps off the belts that are `closed`.
 pub fn plan(tables: Tables, closed: Set<Belt>, from: Place, to: Place) -> Plan {
@@ -32,8 +36,9 @@ pub fn plan(tables: Tables, closed: Set<Belt>, from: Place, to: Place) -> Plan {
   }
 
   if full.is_empty() { return :direct(best) }
-  detour = search(tables, closed, from, to, may_overfill: false) else return :refused(full)
-  :rerouted(detour, full)
+  obstacle = Obstacle { wanted: best, full }
+  detour = search(tables, closed, from, to, may_overfill: false) else return :refused(obstacle)
+  :rerouted(detour, obstacle)
 }
 
 // A belt costs a little less where its color can be shared, so journeys join when they can.

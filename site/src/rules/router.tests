@@ -18,7 +18,9 @@ fn crowded_line() -> Tables {
 
 test "a journey that needs a seventh color is refused, and one that can share isn't" {
   tables = crowded_line()
-  expect plan(tables, Set(), place(0, 0), place(7, 0)) == :refused([trunk])
+  wanted = grid.belts_through(List.filled_by(8, k => place(k, 0)))
+  expect plan(tables, Set(), place(0, 0), place(7, 0))
+    == :refused(Obstacle { wanted, full: [trunk] })
   expect plan(tables, Set(), place(0, 0), place(6, 0)) is :direct(_)
   expect plan(tables, Set(), place(1, 0), place(7, 0)) is :direct(_)
 }
@@ -26,8 +28,9 @@ test "a journey that needs a seventh color is refused, and one that can share is
 test "it's rerouted if there's a way round the full belt" {
   var tables = crowded_line()
   lay(edit tables, [place(0, 0), place(0, 1), place(1, 0)])
-  :rerouted(route, full) = plan(tables, Set(), place(0, 0), place(7, 0)) else panic("not rerouted")
-  expect full == [trunk] and route.size == 8 and route[0].to == place(0, 1)
+  :rerouted(route, obstacle) =
+    plan(tables, Set(), place(0, 0), place(7, 0)) else panic("not rerouted")
+  expect obstacle.full == [trunk] and route.size == 8 and route[0].to == place(0, 1)
 }
 
 test "belts are one way, and a closed belt can't even be shared" {
