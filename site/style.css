@@ -37,10 +37,11 @@ canvas.tool-draw, canvas.tool-erase { cursor: crosshair; }
 .panel p { margin: 0; }
 
 @media (max-width: 800px) {
-  .panel { inset: auto 8px 8px; z-index: 1; width: auto; max-height: 42%; background: #0d1220; }
+  .panel { inset: auto 8px 68px; width: auto; max-height: 35%; }
 }
 
 .panel table { font-size: 13px; }
 .panel :is(th, td) { height: auto; padding: 3px 5px; background: none; }
 
+dialog, .toast, .floating-panel { background: #141a2c; }
 .toasts { --toasts-inset: 116px auto auto 12px; }

@@ -430,3 +430,58 @@ test "a drag moves the view, and so do two fingers while drawing, which lay noth
   look(tab)
   expect pixel(tab, plate.plus(102.0, 110.0)).r == 206 and tab.count(css(".toast")) == 0
 }
+
+test "the keys pick tools, pause, and open the help" {
+  tab = open_tab("/")
+  tab.press("d")
+  tab.press("k")
+  expect tab.texts(css("[aria-pressed=true]:not(.icon)")) == ["Draw"]
+  expect tab.attribute("Pause", "aria-pressed") == "true"
+  tab.press("j")
+  expect tab.is_visible("Request a journey") and tab.attribute("Look", "aria-pressed") == "true"
+  tab.press("escape")
+  expect not tab.is_visible("Request a journey")
+
+  tab.press("?")
+  expect tab.is_visible("How six colors reach 210 cities")
+  tab.click("Back to the belts")
+  expect not tab.is_visible("How six colors reach 210 cities")
+}
+
+test "on a phone the controls fit, and one button shows both halls" {
+  set_time_limit(8m)
+  tab = open_page()
+  tab.resize(390, 800)
+  for box in tab.bounding_boxes(css("header, .bar")) {
+    expect box.x >= 0.0 and box.x + box.width <= 390.0
+  }
+
+  tab.click("Journey")
+  expect not tab.bounding_box(css("aside")).overlaps(tab.bounding_box("Draw"))
+  tab.click("Close")
+
+  tab.click("See the whole airport")
+  wait(2s)
+  look(tab)
+
+  // The middle of the bridge is now the middle of the window, and there's only apron far above it.
+  expect brightness(tab.color_at(css("canvas"), 195.0, 400.0)) > 65
+  expect brightness(tab.color_at(css("canvas"), 195.0, 360.0)) < 50
+}
+
+test "turning the traffic off empties the belts, and then there's nothing to peel" {
+  set_time_limit(8m)
+  tab = open_page()
+  tab.set_frame_rate(4)
+  tab.type("Traffic", "No traffic")
+  tab.click("Fast forward")
+  wait(30s)
+  expect tab.texts(css("header dd"))[..2] == ["0/210", "0"]
+  tab.click("Peel")
+  expect tab.count(css("aside")) == 0
+}
+
+test "clicking and typing at random breaks nothing" {
+  set_time_limit(8m)
+  open_tab("/").run_random_steps(60)
+}

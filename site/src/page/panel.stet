@@ -13,7 +13,7 @@ pub view Panel() {
       </button>
       match focus.subject {
         :everything => {}
-        :suitcase(trip, _) => <TripPanel key={trip.number} trip={trip}/>
+        :suitcase(trip, _) => <TripPanel key={(trip.number, trip.peeled)} trip={trip}/>
         :junction(at) => <JunctionPanel at={at}/>
         :journey(choice) => <JourneyPanel choice={choice}/>
       }

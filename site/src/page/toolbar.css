@@ -12,6 +12,9 @@ button[aria-pressed="true"] { background: var(--lamplight); color: #10141f; }
 .hint { flex-basis: 100%; max-width: none; margin: 0; font-size: 13px; text-align: center; }
 .hint span { display: inline-block; padding: 3px 12px; background: var(--glass); border-radius: 12px; }
 
+/* On a narrow window the panel takes their place, but the tools stay in reach. */
+@media (max-width: 800px) { .crowded :is(.hint, .clock) { display: none; } }
+
 @media (max-width: 480px) {
   footer { inset: auto 4px 8px; gap: 6px; }
   .bar { gap: 0; padding: 4px; }

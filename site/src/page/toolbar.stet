@@ -1,16 +1,16 @@
 // The controls along the bottom of the window.
 import icons { Icon }
 import ../rules/timetable { Traffic }
+import ./commands { Action }
 import ./focus
 import ./hand { Tool }
-import ./viewport
 import ./world
 
 pub view Toolbar() {
-  <footer>
+  <footer class.crowded={focus.subject is not :everything}>
     <p class="hint"><span>{hand.tool.hint}</span></p>
     <div class="bar"><Tools/></div>
-    <div class="bar"><Clock/></div>
+    <div class="bar clock"><Clock/></div>
   </footer>
 }
 
@@ -22,54 +22,42 @@ table icon_of(tool: Tool) -> icons.Drawing {
 
 view Tools() {
   for tool in Tool.all {
-    <button class="ghost" aria-pressed={hand.tool == tool} on.click={hand.pick_up(tool)}>
-      <Icon name={icon_of(tool)}/>{tool.label}
-    </button>
+    <Button
+      label={tool.label}
+      icon={icon_of(tool)}
+      does={:pick_up(tool)}
+      aria-pressed={hand.tool == tool}
+    />
   }
   <span class="divider"></span>
-  <button
-    class="ghost"
-    on.click={
-      hand.pick_up(:look)
-      focus.start_journey()
-    }
-  >
-    <Icon name={icons.route}/>"Journey"
-  </button>
-  <button
-    class="ghost"
-    on.click={
-      hand.pick_up(:look)
-      focus.peel_the_thickest()
-    }
-  >
-    <Icon name={icons.luggage}/>"Peel"
-  </button>
+  <Button label="Journey" icon={icons.route} does={:journey}/>
+  <Button label="Peel" icon={icons.luggage} does={:peel}/>
 }
 
 view Clock() {
   <select aria-label="Traffic" value={world.traffic} on.change={world.set_traffic(value)}>
     for choice in Traffic.all { <option value={choice.name}>{choice.label}</option> }
   </select>
-  <IconButton
-    label="Pause"
-    icon={icons.pause}
-    aria-pressed={world.pace == :paused}
-    on.click={world.toggle(:paused)}
-  />
-  <IconButton
-    label="Fast forward"
-    icon={icons.fast_forward}
-    aria-pressed={world.pace == :fast}
-    on.click={world.toggle(:fast)}
-  />
-  <IconButton
-    label="See the whole airport"
-    icon={icons.maximize}
-    on.click={viewport.show_everything()}
-  />
+  <IconButton icon={icons.pause} does={:pause} aria-pressed={world.pace == :paused}/>
+  <IconButton icon={icons.fast_forward} does={:hurry} aria-pressed={world.pace == :fast}/>
+  <IconButton icon={icons.maximize} does={:everything}/>
+  <IconButton icon={icons.info} does={:help}/>
 }
 
-view IconButton(label: Str, icon: icons.Drawing, ...button) {
-  <button class="ghost icon" aria-label={label} data-tip={label} ...><Icon name={icon}/></button>
+view Button(label: Str, icon: icons.Drawing, does: Action, ...button) {
+  <button class="ghost" on.click={commands.run(does)} ...><Icon name={icon}/>{label}</button>
+}
+
+view IconButton(icon: icons.Drawing, does: Action, ...button) {
+  command = commands.all.first_where(command => command.id == does) else return
+  <button
+    class="ghost icon"
+    aria-label={command.label}
+    data-tip={command.label}
+    data-tip-keys={command.keys}
+    on.click={commands.run(does)}
+    ...
+  >
+    <Icon name={icon}/>
+  </button>
 }

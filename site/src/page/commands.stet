@@ -1,0 +1,47 @@
+// The keyboard's shortcuts.
+import extra/gestures
+import widgets/shortcuts { Command }
+import ./focus
+import ./hand { Tool }
+import ./viewport
+import ./world
+
+pub type Action = pick_up(Tool) | journey | peel | put_away | pause | hurry | everything | help
+
+pub const all: List<Command<Action>> = [
+  Command { id: :pick_up(:look), label: "Look", keys: "l" },
+  Command { id: :pick_up(:draw), label: "Draw belts", keys: "d" },
+  Command { id: :pick_up(:erase), label: "Erase belts", keys: "e" },
+  Command { id: :journey, label: "Request a journey", keys: "j" },
+  Command { id: :peel, label: "Peel the thickest suitcase", keys: "p" },
+  Command { id: :put_away, label: "Close the panel", keys: "escape" },
+  Command { id: :pause, label: "Pause", keys: "k" },
+  Command { id: :hurry, label: "Fast forward", keys: "f" },
+  Command { id: :everything, label: "See the whole airport", keys: "0" },
+  Command { id: :help, label: "How it works", keys: "?" },
+]
+
+pub var shows_help = false
+var listener = shortcuts.Listener()
+
+pub fn close_help() { @shows_help = false }
+
+pub fn run(action: Action) {
+  if action is :journey | :peel | :put_away { hand.pick_up(:look) }
+  match action {
+    :pick_up(tool) => hand.pick_up(tool)
+    :journey => focus.start_journey()
+    :peel => focus.peel_the_thickest()
+    :put_away => focus.clear()
+    :pause => world.toggle(:paused)
+    :hurry => world.toggle(:fast)
+    :everything => viewport.show_everything()
+    :help => @shows_help = true
+  }
+}
+
+pub fn press(event: KeyEvent) {
+  if @listener.press(event, all) is some(action) { return run(action) }
+  window = viewport.eye.window
+  viewport.follow(gestures.key(event, F64(window.x), F64(window.y)) else return)
+}
