@@ -38,6 +38,12 @@ pub type Sorter {
       }
     }
   }
+  // A suitcase only ever leaves the belts from the last one on its ticket.
+  claim every method {
+    every number, before in old @suitcases {
+      @suitcases.has(number) or before.layers.last()?.belt == before.ticket.last()
+    }
+  }
 
 spec fn is_on_course(suitcase: Suitcase, meanings: Map<Sticker, Meaning>) -> Bool {
   traveled = suitcase.layers.size

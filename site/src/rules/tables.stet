@@ -33,6 +33,15 @@ spec fn leads_on(meanings: Map<Sticker, Meaning>, sticker: Sticker, meaning: Mea
   }
 }
 
+spec fn is_unbroken(route: [Belt], belts: Set<Belt>) -> Bool {
+  route.size > 0
+    and (every belt in route { belts.has(belt) })
+    and (every k in 1..route.size { route[k].from == route[k - 1].to })
+    and every later in 0..route.size {
+      every earlier in 0..later { route[earlier] != route[later] }
+    }
+}
+
 // Every sticker that had a meaning before still has the same one.
 pub spec fn keeps_meanings(before: Tables, after: Tables) -> Bool {
   every sticker, meaning in before.meanings { after.meanings.get(sticker) == meaning }
@@ -98,6 +107,12 @@ pub fn Tables.needs_seventh_color(self, route: [Belt]) -> Bool {
 
 // Whether the route is an unbroken run of belts, with none twice, and a color to be had on each.
 pub fn Tables.can_write(self, route: [Belt]) -> Bool {
+  claim result
+    == (is_unbroken(route, @belts) and every k in 0..route.size {
+      (any color: Color { not @meanings.has(Sticker { belt: route[k], color }) })
+        or any _, meaning in @meanings { meaning.route == route[k..] }
+    })
+
   route.size > 0 and every k in 0..route.size {
     @belts.has(route[k])
       and (k == 0 or route[k - 1].to == route[k].from)
