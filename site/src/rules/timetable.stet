@@ -48,7 +48,9 @@ pub fn Timetable.step(edit self, edit airport: Airport) {
 // A gate that's refused doesn't lose its turn, or a hard one could go unserved for many rounds.
 fn Timetable.ask_again_soon(edit self, gate: Int) {
   turns_to_wait = 20
-  if @deck.size > turns_to_wait { @deck.insert(@deck.size - turns_to_wait, gate) }
+  if @deck.size > turns_to_wait and not @deck.has(gate) {
+    @deck.insert(@deck.size - turns_to_wait, gate)
+  }
 }
 
 fn Timetable.pick_request(edit self, airport: Airport) -> Request {

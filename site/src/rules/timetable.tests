@@ -70,3 +70,13 @@ test "even with the viewer pushing in during the rush, a junction never has two 
     }
   }
 }
+
+test "a gate that's refused again and again only waits in the deck once" {
+  var timetable = Timetable(6)
+  var airport = timetable.open_airport()
+  timetable.traffic = :rush
+  for _ in 0..20 {
+    run(edit timetable, edit airport, 6)
+    expect Set.of(timetable.deck).size == timetable.deck.size
+  }
+}
