@@ -138,7 +138,9 @@ fn counts(airport: Airport) -> List<Text> {
   gates = airport.journeys.values().map(journey => journey.request.gate)
     + airport.rides.values().map(ride => ride.request.gate)
   figures = [airport.rides.size, airport.sorter.delivered, airport.rerouted, airport.refused]
-  ["{Set.of(gates).size}/210"] + figures.map(figure => "{figure}")
+  ["{Set.of(gates).size}/210"]
+    + figures.map(figure => "{figure}")
+    + ["{airport.percent_accepted()}%"]
 }
 
 test "the airport goes on from where it was when a lost GPU comes back" {

@@ -24,6 +24,7 @@ pub view Heading() {
       </div>
       <div class="rerouted"><dt>"rerouted"</dt><dd>{world.current.rerouted.with_commas()}</dd></div>
       <div class="refused"><dt>"refused"</dt><dd>{world.current.refused.with_commas()}</dd></div>
+      <div><dt>"accepted lately"</dt><dd>"{world.current.percent_accepted()}%"</dd></div>
     </dl>
   </header>
 }

@@ -59,6 +59,7 @@ pub type Airport {
   turning: Set<Belt> = Set(),
   unreviewed: List<Int> = [],
   requests: Int = 0,
+  latest_accepted: List<Bool> = [],
   bookings: Bookings = Bookings(),
 }
 
@@ -105,6 +106,8 @@ fn Airport.route_of(self, journey: Int) -> List<Belt> {
 
 fn Airport.record(edit self, request: Request, plan: Plan) {
   was_refused = plan.route() is none
+  @latest_accepted.push(not was_refused)
+  if @latest_accepted.size > 100 { _ = @latest_accepted.remove(0) }
   if plan is :rerouted(_, _) { @rerouted += 1 }
   if was_refused {
     @refused += 1
@@ -112,6 +115,12 @@ fn Airport.record(edit self, request: Request, plan: Plan) {
   }
 
   for belt in plan.full_belts() { @overflows.push(Overflow { belt, at: @now, was_refused }) }
+}
+
+// The share of the latest hundred answers that had a route, which the viewer's belts can raise.
+pub fn Airport.percent_accepted(self) -> Int {
+  if @latest_accepted.is_empty() { return 100 }
+  100 * @latest_accepted.count(was_accepted => was_accepted) / @latest_accepted.size
 }
 
 // Its desk sends no more suitcases, and those that have started still arrive.

@@ -42,3 +42,11 @@ test "a desk whose nearer belt is full reroutes a journey by its other one" {
   expect airport.request(three_to(2, 6)).plan is :rerouted(_, _)
   expect airport.rerouted == 1 and airport.refused == 0
 }
+
+test "the share that's accepted forgets all but the latest hundred answers" {
+  var airport = Airport()
+  for k in 0..8 { _ = airport.request(three_to(k, 105 + 13 * k)) }
+  expect airport.percent_accepted() == 75
+  for _ in 0..99 { _ = airport.request(three_to(0, 105)) }
+  expect airport.percent_accepted() == 99
+}
