@@ -60,6 +60,7 @@ pub fn Sorter.lay(edit self, belt: Belt) { @tables.lay(belt) }
 pub fn Sorter.lift(edit self, belt: Belt) {
   // A belt is never taken from under a suitcase.
   claim every _, suitcase in @suitcases { @tables.belts.has(suitcase.top().belt) }
+  claim @tables.belts.has(belt) == any sticker, _ in @tables.meanings { sticker.belt == belt }
 
   @tables.lift(belt)
 }
