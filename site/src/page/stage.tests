@@ -1,0 +1,101 @@
+// Drawing, erasing and moving the view.
+import test_tabs { BrowserTab, TestColor, css, wait }
+import ../looking {
+  brightness, drag, first_airport, ink_of, look, open_page, pixel, pixels_across, spot_of, spot_on,
+  tap,
+}
+import ../rules/grid { Belt, place }
+import ../rules/terminal
+
+with test_tabs
+
+// The brightest pixel along the middle of a belt that runs east or west, which is one of its
+// treads.
+fn tread_of(tab: BrowserTab, belt: Belt, right: F64 = 0.0) -> TestColor {
+  pixels_across(tab, spot_on(belt, 0.5, right: right), 7).max_by(brightness) else panic("no pixels")
+}
+
+test "a belt is sketched as it's drawn, laid on letting go, and erased by a tap" {
+  set_time_limit(8m)
+  belt = Belt { from: place(-5, -3), to: place(-4, -3) }
+  tab = open_page()
+  tab.click("Pause")
+  apron = tread_of(tab, belt)
+  tab.click("Draw")
+  drag(tab, place(-7, -3), place(-4, -3))
+  look(tab)
+  expect brightness(tread_of(tab, belt)) > 220
+
+  tab.pointer_up()
+  look(tab)
+  expect tab.is_visible("3 belts laid.")
+  expect 100 < tread_of(tab, belt).r < 180
+
+  tab.click("Erase")
+  tap(tab, spot_on(belt, 0.4, right: 0.1))
+  look(tab)
+  expect tab.is_visible("1 belt closed.") and tread_of(tab, belt) == apron
+}
+
+test "a busy belt that's erased runs red, and the viewer is told what became of its journeys" {
+  set_time_limit(8m)
+  bridge = Belt { from: place(-7, 1), to: place(-6, 1) }
+  var airport = first_airport()
+  report = airport.erase([bridge])
+  expect report.cut_off > 1 and report.moved == 0
+
+  tab = open_page()
+  tab.click("Erase")
+  drag(tab, bridge.to, bridge.from)
+  tab.pointer_up()
+  look(tab)
+  expect tab.is_visible("1 belt closed. {report.cut_off} journeys cut off.")
+  expect pixels_across(tab, spot_on(bridge, 0.5, right: 0.145), 10)
+    .any(seen => ink_of(seen) == :red)
+}
+
+test "drawing a way for a refused journey gets it accepted" {
+  set_time_limit(8m)
+  gate = terminal.gates[62]
+  way_in = Belt { from: gate.at.plus(place(0, 1)), to: gate.at }
+  expect first_airport().sorter.tables.belts.has(way_in)
+
+  tab = open_page()
+  tab.click("Erase")
+  tap(tab, spot_on(way_in, 0.5))
+  tab.click("Look")
+  tap(tab, spot_of(terminal.desks[7].at))
+  tap(tab, spot_of(gate.at))
+  expect tab.has_text(css("aside"), "Refused. No belts lead there.")
+
+  tab.click("Draw")
+  drag(tab, terminal.desks[7].at, gate.at)
+  tab.pointer_up()
+  expect tab.has_text(css("aside"), "Accepted.")
+  expect tab.has_text(css("aside"), "Of its 4 stickers, 0 could be shared")
+  wait(2s)
+  expect tab.has_text(css("aside"), "1 of your 16 white suitcases")
+}
+
+test "a drag moves the view, and so do two fingers while drawing, which lay nothing" {
+  set_time_limit(8m)
+  plate = spot_of(terminal.desks[7].at).plus(-13.0, 0.0)
+  tab = open_page()
+  drag(tab, place(-12, 0), place(-10, 0))
+  tab.pointer_up()
+  look(tab)
+  expect pixel(tab, plate.plus(102.0, 10.0)).r == 206
+
+  tab.click("Draw")
+  for finger in 1..=2 {
+    tab.finger_down(css("canvas"), 300.0 * F64(finger), 200.0, finger: finger)
+  }
+
+  for finger in 1..=2 {
+    tab.finger_move(css("canvas"), 300.0 * F64(finger), 300.0, finger: finger)
+  }
+
+  for finger in 1..=2 { tab.finger_up(finger: finger) }
+  look(tab)
+  expect pixel(tab, plate.plus(102.0, 110.0)).r == 206 and tab.count(css(".toast")) == 0
+}
