@@ -5,6 +5,7 @@ import ./looking {
 }
 import ./rules/airport { Airport, Answer, Request }
 import ./rules/grid { Belt, place }
+import ./rules/tables { Meaning, Sticker }
 import ./rules/terminal
 
 with test_tabs
@@ -57,6 +58,80 @@ test "a suitcase shows its top sticker, and has the next one on after a junction
     look(tab)
     for _ in 0..2 { airport.tick() }
   }
+}
+
+// The lines in view whose belts have no suitcase on or near them.
+fn uncovered_lines(airport: Airport) -> Map<Sticker, Meaning> {
+  tops = airport.sorter.suitcases.values().map(suitcase => suitcase.top().belt)
+  airport.sorter.tables.meanings.filter((sticker, _) => {
+    lane_of(sticker).is_in_window()
+      and spot_of(sticker.belt.to).is_in_window()
+      and not tops.any(top => top.from == sticker.belt.from or top.from == sticker.belt.to)
+  })
+}
+
+test "a thread is dashed while it drains" {
+  set_time_limit(8m)
+  tab = open_page()
+  airport = first_airport()
+  in_service = airport.sorter.stickers_in_service()
+  for is_draining in [false, true] {
+    stickers =
+      uncovered_lines(airport).keys().filter(sticker => in_service.has(sticker) != is_draining)
+    expect not stickers.is_empty()
+    for sticker in stickers[..min(stickers.size, 5)] {
+      along =
+        [0.42, 0.44, 0.46, 0.54, 0.56, 0.58].map(part => pixel(tab, lane_of(sticker, along: part)))
+      expect along.any(seen => ink_of(seen) != sticker.color) == is_draining
+    }
+  }
+}
+
+test "a thread takes on its next color inside the junction" {
+  set_time_limit(8m)
+  tab = open_page()
+  airport = first_airport()
+  in_service = airport.sorter.stickers_in_service()
+  var checked = 0
+  for sticker, meaning in uncovered_lines(airport) {
+    // In a quiet junction, no other thread crosses over this one as it leaves.
+    sharing = airport.sorter.tables.meanings.count((other, _) => other.belt.to == sticker.belt.to)
+    if sharing <= 3 and in_service.has(sticker) and meaning.next is some(next) {
+      expect ink_of(pixel(tab, lane_of(next, along: 0.23))) == next.color
+      checked += 1
+    }
+  }
+
+  expect checked > 3
+}
+
+test "a suitcase glides between ticks, with its older stickers showing under the top one" {
+  set_time_limit(8m)
+  airport = first_airport()
+  thick = airport.sorter.suitcases.filter((number, suitcase) => {
+    (airport.now - airport.rides[number].left_at) % 2 == 0
+      and suitcase.layers.size > 6
+      and suitcase.layers.size < suitcase.ticket.size
+      and spot_on(suitcase.top().belt, 0.5).is_in_window()
+  })
+
+  tab = open_page()
+  wait(400ms)
+  look(tab)
+  var older_seen = 0
+  for _, suitcase in thick {
+    top = suitcase.top()
+    expect ink_of(pixel(tab, spot_on(top.belt, 0.38))) == top.color
+    edges = [0.24, 0.52].flat_map(
+      along => [-0.05, 0.05].map(right => spot_on(top.belt, along, right: right))
+    )
+
+    // Leather could pass for the warmer three colors.
+    cool = edges.filter_map(spot => ink_of(pixel(tab, spot))).filter(color => Int(color) >= 3)
+    if cool.any(color => color != top.color) { older_seen += 1 }
+  }
+
+  expect thick.size > 5 and older_seen > 2
 }
 
 test "a desk is a bright plate with a dark letter" {

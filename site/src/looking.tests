@@ -31,8 +31,8 @@ pub fn spot_on(belt: Belt, along: F64, right: F64 = 0.0) -> Spot {
   from.plus(dx * along - dy * right, dy * along + dx * right)
 }
 
-pub fn lane_of(sticker: Sticker) -> Spot {
-  spot_on(sticker.belt, 0.5, right: (F64(Int(sticker.color)) - 2.5) * 0.047)
+pub fn lane_of(sticker: Sticker, along: F64 = 0.5) -> Spot {
+  spot_on(sticker.belt, along, right: (F64(Int(sticker.color)) - 2.5) * 0.047)
 }
 
 pub fn Spot.is_in_window(self) -> Bool {

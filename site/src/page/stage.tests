@@ -67,6 +67,8 @@ test "drawing a way for a refused journey gets it accepted" {
   tap(tab, spot_of(terminal.desks[7].at))
   tap(tab, spot_of(gate.at))
   expect tab.has_text(css("aside"), "Refused. No belts lead there.")
+  look(tab)
+  expect pixels_across(tab, spot_of(gate.at), 8).any(seen => ink_of(seen) == :red and seen.r > 200)
 
   tab.click("Draw")
   drag(tab, terminal.desks[7].at, gate.at)
@@ -75,6 +77,11 @@ test "drawing a way for a refused journey gets it accepted" {
   expect tab.has_text(css("aside"), "Of its 4 stickers, 0 could be shared")
   wait(2s)
   expect tab.has_text(css("aside"), "1 of your 16 white suitcases")
+
+  // It's somewhere on the first two belts, and its white edge is clear of any sticker.
+  look(tab)
+  edge = pixels_across(tab, spot_of(place(-14, -2)).plus(0.0, 8.5), 40)
+  expect edge.count(seen => seen.b > 190 and ink_of(seen) is none) > 8
 }
 
 test "a drag moves the view, and so do two fingers while drawing, which lay nothing" {

@@ -5,7 +5,7 @@ import math { pi }
 import shading {
   Quad, Rgb, Rgba, Vec2, abs, black, direction, mix, saturate, smoothstep, srgb, vec2,
 }
-import ../rules/airport { Airport, taxi_ticks }
+import ../rules/airport { Airport, Request, taxi_ticks }
 import ../rules/terminal
 import ./inks { over }
 import ./shapes { Lens, distance_to_segment, position, sixth_turn }
@@ -111,4 +111,33 @@ fn Aircraft.strobe(self, at: Vec2, lens: Lens) -> Rgba {
   blink = smoothstep(0.5, 0.1, lens.fraction)
   shading.gray(smoothstep(0.16, 0, (at - vec2(-0.11, 0.46)).length()).powi(4) * blink * 1.5)
     .with_alpha(0)
+}
+
+test "an aircraft lands nose first, and climbs away nose first" {
+  lens = Lens {
+    camera: shading.Camera2d { top_left: vec2(0, 0), size: vec2(1, 1) },
+    pixel: 1,
+    fraction: 0,
+    since_tap: 0,
+    dimming: 0,
+    shows_grid: false,
+  }
+
+  var airport = Airport()
+  _ = airport.request(Request { desk: 5, gate: each(42, 52, 62), suitcases: 1, pause: 1 })
+  var flights = List<Flight>()
+  for _ in 0..80 {
+    airport.tick()
+    flights.extend(all(airport).map(aircraft => aircraft.flight(lens)))
+  }
+
+  expect flights[0].height == 1
+    and flights[taxi_ticks].height == 0
+    and flights[flights.size - 1].height > 0.8
+  for k in 1..flights.size {
+    moved = flights[k].at - flights[k - 1].at
+    if flights[k].height > 0.1 {
+      expect moved.normalize_or_zero().dot(flights[k].heading) > 0.99
+    }
+  }
 }

@@ -80,3 +80,13 @@ fn Sign.gate_color(self, at: Vec2, sheet: Texture, lens: Lens) -> Rgba {
     (light * (smoothstep(0.24, -0.1, outside).powi(2) * (flash * 0.3 + upset * 0.6))).with_alpha(0)
   over(face.opaque() * lens.cover(outside), halo)
 }
+
+test "each sign has the name of its own place" {
+  names = words()
+  for sign in all(Airport()) {
+    at = shapes.nearest_place(sign.at)
+    code = terminal.gates.first_where(gate => gate.at == at)?.code
+    expect names[sign.word]
+      == (code else terminal.desks.first_where(desk => desk.at == at)?.name else "")
+  }
+}
