@@ -37,6 +37,23 @@ test "a belt is sketched as it's drawn, laid on letting go, and erased by a tap"
   expect tab.is_visible("1 belt closed.") and tread_of(tab, belt) == apron
 }
 
+test "a new belt's treads run the way that it was drawn, as fast as a suitcase" {
+  set_time_limit(8m)
+  middle = spot_on(Belt { from: place(-5, -3), to: place(-4, -3) }, 0.5)
+  tab = open_page()
+  tab.click("Draw")
+  drag(tab, place(-7, -3), place(-4, -3))
+  tab.pointer_up()
+  look(tab)
+  before = pixels_across(tab, middle, 7).map(seen => seen.r)
+  tread = middle.plus(F64((before.find(before.max() else 0) else 0) - 7), 0.0)
+
+  // A tenth of a second is a twelfth of a belt.
+  wait(60ms)
+  look(tab)
+  expect pixel(tab, tread.plus(4.7, 0.0)).r > 100 and pixel(tab, tread.plus(-4.7, 0.0)).r < 40
+}
+
 test "a busy belt that's erased runs red, and the viewer is told what became of its journeys" {
   set_time_limit(8m)
   bridge = Belt { from: place(-7, 1), to: place(-6, 1) }
