@@ -62,10 +62,12 @@ view Outcome(answer: Answer) {
   full = answer.plan.full_belts().size.with_noun("belt", "belts")
 
   match answer.plan {
-    :direct(_) => <p><strong class="success">"Accepted. "</strong>"It takes the shortest way."</p>
+    :direct(_) => <p>
+      <strong class="success">"Accepted. "</strong>"Every belt has a color for it."
+    </p>
     :rerouted(_, _) => <p>
       <strong class="rerouted">"Rerouted. "</strong>
-      "The shortest way would need a seventh color on {full}."
+      "The way that it wanted would need a seventh color on {full}."
     </p>
     :refused(_) => <p>
       <strong class="refused">"Refused. "</strong>

@@ -79,13 +79,11 @@ pub fn on_choice(airport: Airport, choice: Choice) -> Spotlight {
   spotlight
 }
 
+// The way ahead of its suitcases stays lit after the journey has moved or closed.
 fn on_answer(airport: Airport, answer: Answer) -> Spotlight {
-  var spotlight = Spotlight {
-    suitcases: airport.rides.keys()
-      .filter(number => airport.rides[number].journey == answer.journey),
-    suitcase_size: 1.3,
-  }
-
+  suitcases = airport.rides.keys().filter(number => airport.rides[number].journey == answer.journey)
+  tops = suitcases.map(number => airport.sorter.suitcases[number].top())
+  var spotlight = Spotlight { ..onward(airport, tops), suitcases, suitcase_size: 1.3 }
   stickers = airport.sorter.stickers_of(answer.journey)
   for k, sticker in stickers { spotlight.add(sticker, stickers.get(k + 1), 1, 0.03) }
 
