@@ -26,7 +26,7 @@ pub fn around_place(at: Place, color: Rgb) -> Mark {
 pub fn overflows(airport: Airport) -> List<Mark> {
   latest = Map.of(airport.overflows, overflow => (overflow.belt, overflow))
   latest.map((belt, overflow) => Mark {
-    ..around_belt(belt, (if overflow.was_refused { alarm } else { caution }) * 0.5),
+    ..around_belt(belt, if overflow.was_refused { alarm } else { caution * 0.6 }),
     ticks_left: F32(overflow.at + overflow_ticks - airport.now),
   })
 }
@@ -44,5 +44,5 @@ fn Mark.color_at(self, at: Vec2, lens: Lens) -> Rgba {
   outside = distance_to_segment(at, @from, @to) - @radius
   glow = exp(-abs(outside) * 22) * smoothstep(0.25, 0.1, outside) * 0.25
   fade = smoothstep(0, overflow_ticks, @ticks_left - lens.fraction)
-  @color.with_alpha((lens.cover(abs(outside) - 0.012) + glow) * fade * fade)
+  @color.with_alpha((lens.cover(abs(outside) - 0.012) + glow) * fade)
 }

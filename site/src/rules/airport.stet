@@ -41,7 +41,7 @@ const long_ago = -1000
 
 // The ticks that an aircraft takes to land or to leave, and that an overflow is remembered for.
 pub const taxi_ticks = 12
-pub const overflow_ticks = 4
+pub const overflow_ticks = 8
 
 // `rides` has the same keys as the sorter's suitcases, and `journeys` as its journeys. Belts that
 // are `closing` take no new journeys, and those of them that are `turning` will be laid again the
