@@ -1,3 +1,4 @@
+import ./grid { place }
 import ./helpers { branch, joining }
 
 fn from(journey: Int, departure: Int) -> Booking { Booking { journey, departure } }
@@ -26,4 +27,13 @@ test "an urgent one displaces one that's still waiting, unless that's urgent too
   expect urgent.departure == 5 and not bookings.holds(branch(0), ordinary)
   expect bookings.book(branch(1), Booking { ..from(3, 5), is_urgent: true }).departure == 6
   expect bookings.holds(joining(0), urgent)
+}
+
+test "two routes that only meet at a gate, or only at a desk, still take turns there" {
+  (end, west, north) = (place(0, 0), place(-1, 0), place(0, -1))
+  for (one, other) in [([west, end], [north, end]), ([end, west], [end, north])] {
+    var bookings = Bookings()
+    expect bookings.book(grid.belts_through(one), from(1, 7)).departure == 7
+    expect bookings.book(grid.belts_through(other), from(2, 7)).departure == 8
+  }
 }

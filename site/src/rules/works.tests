@@ -77,6 +77,32 @@ test "a belt that's drawn backward turns round once it's clear" {
   expect not airport.sorter.tables.belts.has(bridge) and airport.closing.is_empty()
 }
 
+test "a belt that's erased while it waits to turn round doesn't come back" {
+  var airport = Airport()
+  _ = airport.request(across(0, 150))
+  wait_ticks(edit airport, 2)
+  _ = airport.lay([bridge.reversed()])
+  expect airport.erase([each(bridge, bridge.reversed())]) == Report { changed: 1 }
+  expect airport.erase([bridge]) == Report {}
+  wait_ticks(edit airport, 60)
+  expect not airport.sorter.tables.belts.has(bridge.reversed())
+  expect not airport.sorter.tables.belts.has(bridge) and airport.closing.is_empty()
+}
+
+test "a belt that's drawn its own way again while it waits to turn round stays as it is" {
+  var airport = Airport()
+  _ = airport.request(across(0, 150))
+  wait_ticks(edit airport, 2)
+  _ = airport.lay([bridge.reversed()])
+  expect airport.lay([bridge]) == Report { changed: 1 }
+  wait_ticks(edit airport, 60)
+  expect airport.sorter.tables.belts == Airport().sorter.tables.belts
+
+  // Nor does it remember that it was going to turn.
+  _ = airport.erase([bridge])
+  expect not airport.sorter.tables.belts.has(bridge.reversed())
+}
+
 fn scribble(edit rng: random.Rng) -> List<Belt> {
   var places: List<Place> = [place(rng.between(-20, 20), rng.between(-5, 5))]
   for k in 0..8 { places.push(places[k].neighbors()[rng.below(6)]) }
