@@ -1,7 +1,7 @@
 // The airport from one tick to the next. Desks send suitcases, belts carry them, and aircraft wait
 // for them.
 import ./grid { Belt }
-import ./router { Plan }
+import ./router { Aim, Plan }
 import ./sorter { Sorter, Suitcase }
 import ./spacing { Booking, Bookings, ticks_per_belt }
 import ./terminal
@@ -91,9 +91,9 @@ pub fn Airport.request(edit self, request: Request) -> Answer {
   Answer { journey, request, plan, shared }
 }
 
-fn Airport.plan_for(self, request: Request) -> Plan {
+fn Airport.plan_for(self, request: Request, aim: Aim = :sharing) -> Plan {
   (desk, gate) = (terminal.desks[request.desk], terminal.gates[request.gate])
-  router.plan(@sorter.tables, @closing, desk.at, gate.at)
+  router.plan(@sorter.tables, @closing, desk.at, gate.at, aim: aim)
 }
 
 fn Airport.open(edit self, journey: Int, route: [Belt]) {

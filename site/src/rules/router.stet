@@ -27,9 +27,24 @@ pub fn Plan.obstacle(self) -> Obstacle? {
 
 pub fn Plan.full_belts(self) -> List<Belt> { @obstacle()?.full else [] }
 
+const new_color_cost = 10_000
+
+// A belt costs a little less where its color can be shared, so journeys join when they can. Where
+// the aim is the fewest belts, that only settles a tie.
+pub table Aim  | shared_color_cost: Int {
+  sharing      | 9_000
+  fewest_belts | 9_999
+}
+
 // The route keeps off the belts that are `closed`.
-pub fn plan(tables: Tables, closed: Set<Belt>, from: Place, to: Place) -> Plan {
-  best = search(tables, closed, from, to, may_overfill: true) else return :unreachable
+pub fn plan(
+  tables: Tables,
+  closed: Set<Belt>,
+  from: Place,
+  to: Place,
+  aim: Aim = :sharing,
+) -> Plan {
+  best = search(tables, closed, from, to, aim, may_overfill: true) else return :unreachable
   var full = List<Belt>()
   for k, belt in best {
     if tables.needs_seventh_color(best[k..]) { full.push(belt) }
@@ -37,13 +52,9 @@ pub fn plan(tables: Tables, closed: Set<Belt>, from: Place, to: Place) -> Plan {
 
   if full.is_empty() { return :direct(best) }
   obstacle = Obstacle { wanted: best, full }
-  detour = search(tables, closed, from, to, may_overfill: false) else return :refused(obstacle)
+  detour = search(tables, closed, from, to, aim, may_overfill: false) else return :refused(obstacle)
   :rerouted(detour, obstacle)
 }
-
-// A belt costs a little less where its color can be shared, so journeys join when they can.
-const new_color_cost = 10
-const shared_color_cost = 9
 
 // A way that's been found, as far as `belt`. If it has `joined` a sticker there, that leads the
 // rest of the way. `estimate` is the least that the whole way could cost.
@@ -57,6 +68,7 @@ fn search(
   closed: Set<Belt>,
   from: Place,
   to: Place,
+  aim: Aim,
   may_overfill: Bool = false,
 ) -> List<Belt>? {
   var leads = Heap<Lead>(), reached = Map<Place, Belt?>()
@@ -67,13 +79,13 @@ fn search(
       belt = Belt { from: at, to: neighbor }
       if not tables.belts.has(belt) or closed.has(belt) { continue }
       for (sticker, length) in stickers_toward(tables, closed, belt, to) {
-        total = cost + length * shared_color_cost
+        total = cost + length * aim.shared_color_cost
         leads.push(Lead { belt, joined: sticker, cost: total, estimate: total }, is_likelier)
       }
 
       if may_overfill or not tables.is_full(belt) {
         so_far = cost + new_color_cost
-        estimate = so_far + neighbor.steps_to(to) * shared_color_cost
+        estimate = so_far + neighbor.steps_to(to) * aim.shared_color_cost
         leads.push(Lead { belt, joined: none, cost: so_far, estimate }, is_likelier)
       }
     }

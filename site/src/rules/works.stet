@@ -93,7 +93,9 @@ fn Airport.review_some(edit self) {
   for _ in 0..reviews_per_tick {
     journey = @unreviewed.pop() else return
     request = @journeys.get(journey)?.request else continue
-    route = @plan_for(request).route() else continue
+
+    // A journey can share every color with itself, which would outweigh a shortcut that's far off.
+    route = @plan_for(request, aim: :fewest_belts).route() else continue
     if route.size < @route_of(journey).size { @open(journey, route) }
   }
 }

@@ -66,6 +66,57 @@ test "a journey moves to a detour when its belt is erased, and back when that's 
   expect airport.sorter.delivered == 30
 }
 
+fn endless(desk: Int, gate: Int) -> Request { Request { desk, gate, suitcases: 1000, pause: 40 } }
+
+// An airport whose bridge has a gap, with a way round it that's one belt longer.
+fn with_detour() -> Airport {
+  var airport = Airport()
+  _ = airport.erase([bridge])
+  _ = airport.lay(grid.belts_through([bridge.from, place(0, 2), bridge.to]))
+  airport
+}
+
+test "every journey moves to a shortcut, even a small one that's far off, and the viewer's first" {
+  var airport = with_detour()
+  viewers = airport.request(Request { ..endless(0, 150), is_viewers: true }).journey
+  for k in 0..2 * reviews_per_tick { _ = airport.request(endless(k % 12, 150)) }
+  _ = airport.lay([bridge])
+  wait_ticks(edit airport, 1)
+  expect airport.route_of(viewers).has(bridge)
+  wait_ticks(edit airport, 2)
+  expect airport.journeys.keys().count(journey => airport.route_of(journey).has(bridge)) == 49
+}
+
+test "a journey stays where it is if the new way is longer, or only as short" {
+  var airport = with_detour()
+  journey = airport.request(endless(0, 150)).journey
+  route = copy airport.route_of(journey)
+  ways: List<List<Place>> = [[place(1, 0), place(2, 0)], [place(1, 0)]]
+  for way in ways {
+    _ = airport.lay(grid.belts_through([bridge.from] + way + [bridge.to]))
+    wait_ticks(edit airport, 2)
+    expect airport.route_of(journey) == route
+  }
+}
+
+test "a journey moves to a belt that has turned round into a shortcut" {
+  var airport = with_detour()
+
+  // Suitcases from the east hall are led over the gap, going west, so that belt can't turn at once.
+  westward = [place(2, -1), place(1, 0), bridge.to, bridge.from, place(0, 0), place(0, -1)]
+  _ = airport.lay(grid.belts_through(westward))
+  _ = airport.erase(east_along(-1, 0, 1))
+  expect airport.request(across(12, 10)).plan.route()?.has(bridge.reversed()) == true
+  journey = airport.request(endless(0, 150)).journey
+  wait_ticks(edit airport, 4)
+
+  expect airport.lay([bridge]) == Report { changed: 1, cut_off: 1 }
+  wait_ticks(edit airport, 4)
+  expect not airport.route_of(journey).has(bridge)
+  wait_ticks(edit airport, 60)
+  expect airport.route_of(journey).has(bridge)
+}
+
 test "a belt that's drawn backward turns round once it's clear" {
   var airport = Airport()
   _ = airport.request(across(0, 150))
