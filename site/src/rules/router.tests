@@ -93,3 +93,89 @@ test "a journey is refused just when no route at all could be written" (seed: u3
     }
   }
 }
+
+// ## A tangle
+// A patch of three places by three, whose belts run any way, and sometimes both ways.
+
+fn any_place(edit rng: random.Rng) -> Place { place(rng.below(3), rng.below(3)) }
+
+fn tangle(edit rng: random.Rng) -> Tables {
+  var tables = Tables()
+  places = List.filled_by(9, k => place(k % 3, k / 3))
+  for from in places {
+    for to in places {
+      if from.steps_to(to) == 1 and rng.chance(0.6) { tables.lay(Belt { from, to }) }
+    }
+  }
+
+  tables
+}
+
+fn shared_belts(tables: Tables, route: [Belt]) -> Int {
+  tables.meanings.count((_, meaning) => route.ends_with(meaning.route))
+}
+
+// The lower the better. To share, a journey will go up to a tenth further.
+fn rank(tables: Tables, route: [Belt], aim: Aim) -> (Int, Int) {
+  match aim {
+    :sharing => (10 * route.size - shared_belts(tables, route), 0)
+    :fewest_belts => (route.size, -shared_belts(tables, route))
+  }
+}
+
+fn is_best(tables: Tables, route: List<Belt>, among: [List<Belt>], aim: Aim) -> Bool {
+  among.has(route) and among.all(other => rank(tables, route, aim) <= rank(tables, other, aim))
+}
+
+// Makes requests of a tangle that keeps changing, and compares each plan with trying every route.
+fn compared_plans(seed: Int) -> List<Plan> {
+  var rng = random.new(seed), plans = List<Plan>()
+  var tables = tangle(edit rng)
+  for _ in 0..120 {
+    (from, to) = (any_place(edit rng), any_place(edit rng))
+    if from == to { continue }
+    var closed = Set<Belt>()
+    for belt in tables.belts {
+      if rng.chance(0.08) { closed.add(belt) }
+    }
+
+    aim = Aim.all[rng.below(2)]
+
+    routes = all_routes(tables, [from], to)
+    open = routes.filter(route => not route.any(belt => closed.has(belt)))
+    possible = open.filter(route => tables.can_write(route))
+    found = plan(tables, closed, from, to, aim: aim)
+    expect (found == :unreachable) == open.is_empty()
+    expect (found.route() is none) == possible.is_empty()
+    if found is :direct(route) { expect is_best(tables, route, open, aim) }
+    if found.route() is some(route) { expect is_best(tables, route, possible, aim) }
+    if found.obstacle() is some(Obstacle { wanted, full }) {
+      expect is_best(tables, wanted, open, aim) and not possible.has(wanted)
+      expect full == wanted.filter(belt => {
+        lines = tables.meanings.filter((sticker, _) => sticker.belt == belt).values()
+        lines.size == 6 and not lines.any(meaning => wanted.ends_with(meaning.route))
+      })
+    }
+
+    // Any route may be in the tables, since it may have been the best before the belts changed.
+    plans.push(found)
+    if not routes.is_empty() { _ = tables.write(routes[rng.below(routes.size)]) }
+    if rng.chance(0.03) { tables.sweep(Set()) }
+  }
+
+  plans
+}
+
+test "among loops and closed belts, the plan is the best of all the routes that there are" (
+  seed: u32,
+) {
+  _ = compared_plans(seed)
+}
+
+test "those tangles lead to every kind of plan" {
+  plans = List.filled_by(10, seed => compared_plans(seed)).flat_map(some_plans => some_plans)
+  expect plans.count(found => found is :direct(_)) > 100
+  expect plans.count(found => found is :rerouted(_, _)) > 10
+  expect plans.count(found => found is :refused(_)) > 10
+  expect plans.count(found => found is :unreachable) > 10
+}
