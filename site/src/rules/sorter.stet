@@ -1,7 +1,7 @@
 // The journeys that are open and the suitcases that are on the belts. Nothing else can change the
 // tables that they rely on, so the rules here hold whatever the viewer or the timetable asks for.
 import ./grid { Belt }
-import ./tables { Meaning, Sticker, Tables }
+import ./tables { Meaning, Sticker, Tables, keeps_meanings, keeps_other_belts }
 
 // `layers` has every sticker that it's been given, with the top one last. `ticket` is the route
 // that it was promised at its desk, which no junction ever reads.
@@ -44,6 +44,28 @@ pub type Sorter {
       @suitcases.has(number) or before.layers.last()?.belt == before.ticket.last()
     }
   }
+  // Each kind of thing is only changed by its own methods.
+  claim every method except [lay, lift] { identical(@tables.belts, old @tables.belts) }
+  claim every method except [open, sweep] { identical(@tables.meanings, old @tables.meanings) }
+  claim every method except [open, close] {
+    identical(@starts, old @starts)
+      and every journey: Int { @route_of(journey) == (old self).route_of(journey) }
+  }
+  claim every method except [check_in, pass_junction] { identical(@suitcases, old @suitcases) }
+
+spec fn keeps_other_journeys(before: Sorter, after: Sorter, journey: Int) -> Bool {
+  every other: Int {
+    other == journey
+      or (after.starts.get(other) == before.starts.get(other)
+        and after.route_of(other) == before.route_of(other))
+  }
+}
+
+spec fn keeps_other_suitcases(before: Sorter, after: Sorter, number: Int) -> Bool {
+  every other: Int {
+    other == number or after.suitcases.get(other) == before.suitcases.get(other)
+  }
+}
 
 spec fn is_on_course(suitcase: Suitcase, meanings: Map<Sticker, Meaning>) -> Bool {
   traveled = suitcase.layers.size
@@ -55,12 +77,17 @@ spec fn is_on_course(suitcase: Suitcase, meanings: Map<Sticker, Meaning>) -> Boo
 
 pub fn Sorter.new() -> Sorter { Sorter {} }
 
-pub fn Sorter.lay(edit self, belt: Belt) { @tables.lay(belt) }
+pub fn Sorter.lay(edit self, belt: Belt) {
+  claim @tables.belts.has(belt) and keeps_other_belts(old @tables, @tables, belt)
+
+  @tables.lay(belt)
+}
 
 pub fn Sorter.lift(edit self, belt: Belt) {
   // A belt is never taken from under a suitcase.
   claim every _, suitcase in @suitcases { @tables.belts.has(suitcase.top().belt) }
   claim @tables.belts.has(belt) == any sticker, _ in @tables.meanings { sticker.belt == belt }
+  claim keeps_other_belts(old @tables, @tables, belt)
 
   @tables.lift(belt)
 }
@@ -82,12 +109,17 @@ pub fn Sorter.stickers_of(self, journey: Int) -> List<Sticker> {
 pub fn Sorter.open(edit self, journey: Int, route: [Belt]) -> Bool {
   claim result == old @tables.can_write(route)
   claim if result { @route_of(journey) == route } else { identical(self, old self) }
+  claim keeps_other_journeys(old self, self, journey) and keeps_meanings(old @tables, @tables)
 
   @starts[journey] = @tables.write(route) else return false
   true
 }
 
-pub fn Sorter.close(edit self, journey: Int) { _ = @starts.swap_remove(journey) }
+pub fn Sorter.close(edit self, journey: Int) {
+  claim not @starts.has(journey) and keeps_other_journeys(old self, self, journey)
+
+  _ = @starts.swap_remove(journey)
+}
 
 // The stickers that a journey's next suitcase would be given. Any others are only draining.
 pub fn Sorter.stickers_in_service(self) -> Set<Sticker> {
@@ -102,6 +134,13 @@ pub fn Sorter.stickers_in_service(self) -> Set<Sticker> {
 
 // Frees the colors that nothing depends on any more.
 pub fn Sorter.sweep(edit self) {
+  claim every sticker: Sticker {
+    @tables.meanings.has(sticker)
+      == ((any _, first in @starts { first == sticker })
+        or (any _, suitcase in @suitcases { suitcase.top() == sticker })
+        or any _, line in old @tables.meanings { line.next == sticker })
+  }
+
   var held = Set.of(@starts.values())
   held.extend(@suitcases.values().map(suitcase => suitcase.top()))
   @tables.sweep(held)
@@ -112,8 +151,13 @@ pub fn Sorter.sweep(edit self) {
 // Puts a suitcase on a journey's first belt, and returns its number.
 pub fn Sorter.check_in(edit self, journey: Int) -> Int? {
   claim (result is none) == not old @starts.has(journey)
-  claim if result is some(number) {
-    @suitcases.get(number) is some(suitcase) and @route_of(journey) == suitcase.ticket
+  claim match result {
+    some(number) => not (old @suitcases).has(number)
+      and @suitcases.get(number) is some(suitcase)
+      and @route_of(journey) == suitcase.ticket
+      and suitcase.layers.size == 1
+      and keeps_other_suitcases(old self, self, number)
+    none => identical(self, old self)
   }
 
   first = try @starts.get(journey)
@@ -136,6 +180,8 @@ pub fn Sorter.pass_junction(edit self, number: Int) -> Suitcase? {
       and @suitcases.get(number) is some(after)
       and after.layers.size == before.layers.size + 1
   }
+
+  claim keeps_other_suitcases(old self, self, number)
 
   if @tables.meanings[@suitcases[number].top()].next is some(next) {
     @suitcases[number].layers.push(next)

@@ -47,19 +47,27 @@ pub spec fn keeps_meanings(before: Tables, after: Tables) -> Bool {
   every sticker, meaning in before.meanings { after.meanings.get(sticker) == meaning }
 }
 
+// No belt but this one has come or gone.
+pub spec fn keeps_other_belts(before: Tables, after: Tables, belt: Belt) -> Bool {
+  every other: Belt {
+    other == belt or after.belts.has(other) == before.belts.has(other)
+  }
+}
+
 pub fn Tables.new() -> Tables { Tables {} }
 
 // ## Belts
 
 pub fn Tables.lay(edit self, belt: Belt) {
   claim @belts.has(belt) and identical(@meanings, old @meanings)
+  claim keeps_other_belts(old self, self, belt)
 
   @belts.add(belt)
 }
 
 // A belt stays where it is for as long as any color means something on it.
 pub fn Tables.lift(edit self, belt: Belt) {
-  claim identical(@meanings, old @meanings)
+  claim identical(@meanings, old @meanings) and keeps_other_belts(old self, self, belt)
   claim @belts.has(belt) == any sticker, _ in @meanings { sticker.belt == belt }
 
   if Color.all.all(color => not @meanings.has(Sticker { belt, color })) {
