@@ -97,7 +97,11 @@ fn Airport.plan_for(self, request: Request, aim: Aim = :sharing) -> Plan {
 }
 
 fn Airport.open(edit self, journey: Int, route: [Belt]) {
-  if not @sorter.open(journey, route) { panic("the router proposed a route that won't fit") }
+  // The router never proposes a route that the tables won't take.
+  proved require @sorter.tables.can_write(route)
+  claim @sorter.route_of(journey) == route
+
+  _ = @sorter.open(journey, route)
 }
 
 fn Airport.route_of(self, journey: Int) -> List<Belt> {

@@ -19,10 +19,22 @@ pub fn Place.turned(self, sixths: Size) -> Place {
 
 const steps = [place(1, 0), place(0, 1), place(-1, 1), place(-1, 0), place(0, -1), place(1, -1)]
 
-pub fn Place.neighbors(self) -> List<Place> { steps.map(step => @plus(step)) }
+// Whether its ends are neighbors on the grid.
+pub spec fn Belt.is_one_step(self) -> Bool {
+  (columns, rows) = (@to.column - @from.column, @to.row - @from.row)
+  @from != @to and -1 <= columns <= 1 and -1 <= rows <= 1 and -1 <= columns + rows <= 1
+}
+
+pub fn Place.neighbors(self) -> List<Place> {
+  claim every to: Place { result.has(to) == Belt { from: self, to }.is_one_step() }
+
+  steps.map(step => @plus(step))
+}
 
 // The fewest belts that could join two places.
 pub fn Place.steps_to(self, other: Place) -> Int {
+  claim (result == 1) == Belt { from: self, to: other }.is_one_step()
+
   (columns, rows) = (other.column - @column, other.row - @row)
   max(max(columns.abs(), rows.abs()), (columns + rows).abs())
 }
@@ -34,6 +46,11 @@ pub fn Place.squared_distance_to(self, other: Place) -> Int {
 }
 
 pub fn Belt.reversed(self) -> Belt { Belt { from: @to, to: @from } }
+
+// Whether a route starts at one place and ends at the other.
+pub spec fn runs_between(route: [Belt], from: Place, to: Place) -> Bool {
+  route.size > 0 and route[0].from == from and route[route.size - 1].to == to
+}
 
 // The belts that join each place to the one after it.
 pub fn belts_through(places: [Place]) -> List<Belt> {

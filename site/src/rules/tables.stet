@@ -19,6 +19,8 @@ pub type Tables {
   claim every sticker, _ in @meanings { @belts.has(sticker.belt) }
   // Obeying the tables from any sticker follows that sticker's route to its end.
   claim every sticker, meaning in @meanings { leads_on(@meanings, sticker, meaning) }
+  // No route takes a belt twice.
+  claim every _, meaning in @meanings { has_no_repeats(meaning.route) }
   // Two colors never mean the same, so journeys that share their remaining path share a color.
   claim every a, first in @meanings {
     every b, second in @meanings { a == b or first.route != second.route }
@@ -33,13 +35,41 @@ spec fn leads_on(meanings: Map<Sticker, Meaning>, sticker: Sticker, meaning: Mea
   }
 }
 
-spec fn is_unbroken(route: [Belt], belts: Set<Belt>) -> Bool {
+pub spec fn has_no_repeats(route: [Belt]) -> Bool {
+  every later in 0..route.size {
+    every earlier in 0..later { route[earlier] != route[later] }
+  }
+}
+
+pub spec fn is_unbroken(route: [Belt], belts: Set<Belt>) -> Bool {
   route.size > 0
     and (every belt in route { belts.has(belt) })
     and (every k in 1..route.size { route[k].from == route[k - 1].to })
-    and every later in 0..route.size {
-      every earlier in 0..later { route[earlier] != route[later] }
-    }
+    and has_no_repeats(route)
+}
+
+// Whether each belt of a route has a color that's free, or one that means the rest of that route.
+pub spec fn has_colors(route: [Belt], tables: Tables) -> Bool {
+  every k in 0..route.size {
+    (any color: Color { not tables.meanings.has(Sticker { belt: route[k], color }) })
+      or any _, meaning in tables.meanings { meaning.route == route[k..] }
+  }
+}
+
+// A route that's in the tables is unbroken, and a sticker means the rest of it from each belt on.
+pub proof fn is_written_to_its_end(tables: Tables, sticker: Sticker) {
+  require tables.meanings.has(sticker)
+
+  spec route = tables.meanings[sticker].route
+
+  decreases route.size
+
+  claim is_unbroken(route, tables.belts)
+  claim every k in 0..route.size {
+    any _, meaning in tables.meanings { meaning.route == route[k..] }
+  }
+
+  if tables.meanings[sticker].next is some(next) { is_written_to_its_end(tables, next) }
 }
 
 // Every sticker that had a meaning before still has the same one.
@@ -115,11 +145,7 @@ pub fn Tables.needs_seventh_color(self, route: [Belt]) -> Bool {
 
 // Whether the route is an unbroken run of belts, with none twice, and a color to be had on each.
 pub fn Tables.can_write(self, route: [Belt]) -> Bool {
-  claim result
-    == (is_unbroken(route, @belts) and every k in 0..route.size {
-      (any color: Color { not @meanings.has(Sticker { belt: route[k], color }) })
-        or any _, meaning in @meanings { meaning.route == route[k..] }
-    })
+  claim result == (is_unbroken(route, @belts) and has_colors(route, self))
 
   route.size > 0 and every k in 0..route.size {
     @belts.has(route[k])
@@ -163,7 +189,7 @@ pub fn Tables.write(edit self, route: [Belt]) -> Sticker? {
 // Gives a free color on the route's first belt the meaning of that route.
 fn Tables.assign(edit self, route: [Belt], next: Sticker?) -> Sticker {
   proved require route.size > 0 and @belts.has(route[0]) and not @is_full(route[0])
-  proved require every _, meaning in @meanings { meaning.route != route }
+  proved require has_no_repeats(route) and every _, meaning in @meanings { meaning.route != route }
   proved require match next {
     none => route.size == 1
     some(after) => after.belt.from == route[0].to
