@@ -65,6 +65,23 @@ pub fn plan(
     is_way(route, tables, closed, from, to) and has_colors(route, tables)
   }
 
+  // A journey is only refused if there's no way at all, however long, that has colors to be had.
+  claim if from != to and every belt in tables.belts { belt.is_one_step() } {
+    every route: List<Belt> {
+      if is_way(route, tables, closed, from, to) {
+        result is not :unreachable and (result.route() is not none or not has_colors(route, tables))
+      }
+    }
+  }
+
+  // What the viewer is shown as the reason is a real way, which would need a seventh color.
+  claim if result.obstacle() is some(obstacle) {
+    is_way(obstacle.wanted, tables, closed, from, to)
+      and not has_colors(obstacle.wanted, tables)
+      and obstacle.full.size > 0
+      and every belt in obstacle.full { obstacle.wanted.has(belt) and tables.is_full(belt) }
+  }
+
   goal = Goal { to, aim, may_overfill: true }
   best = search(tables, closed, from, goal) else return :unreachable
   var full = List<Belt>()
@@ -98,11 +115,16 @@ fn search(tables: Tables, closed: Set<Belt>, from: Place, goal: Goal) -> List<Be
       and (goal.may_overfill or has_colors(route, tables))
   }
 
+  claim if result is none and from != goal.to {
+    every route: List<Belt> { not would_do(tables, closed, goal, from, route) }
+  }
+
   var leads = Heap<Lead>(), reached = Map<Place, Arrival>(), at = from
   reached[from] = Arrival { belt: none, cost: 0 }
   spec var found: [Lead] = []
   loop {
     invariant reached.has(from) and reached.has(at) and leads_back(reached, from)
+    invariant from == goal.to or not reached.has(goal.to)
     invariant every _, arrival in reached {
       if arrival.belt is some(belt) { may_take(tables, closed, goal, belt) }
     }
@@ -129,7 +151,16 @@ fn search(tables: Tables, closed: Set<Belt>, from: Place, goal: Goal) -> List<Be
 
     prove every lead in found { leads.items().has(lead) or not is_news(lead, reached) }
     prove every lead in leads.items() { found.has(lead) }
-    lead = try next_lead(edit leads, reached)
+    lead = next_lead(edit leads, reached) else {
+      prove every route: List<Belt> {
+        if would_do(tables, closed, goal, from, route) { reached.has(goal.to) }
+      } by {
+        misses_no_way(tables, closed, goal, reached, found, from, route)
+      }
+
+      return none
+    }
+
     prove found.has(lead)
     if lead.joined is some(sticker) {
       way = way_to(lead.belt.from, reached, from)

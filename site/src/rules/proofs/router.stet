@@ -46,11 +46,14 @@ spec fn is_covered(
   belt: Belt,
   leads: [Lead],
 ) -> Bool {
-  every color: Color {
-    if belt.is_one_step() and may_join(tables, closed, goal.to, Sticker { belt, color }) {
-      any lead in leads { lead.joined == Sticker { belt, color } }
+  (if may_take(tables, closed, goal, belt) {
+    any lead in leads { lead.belt == belt }
+  })
+    and every color: Color {
+      if belt.is_one_step() and may_join(tables, closed, goal.to, Sticker { belt, color }) {
+        any lead in leads { lead.joined == Sticker { belt, color } }
+      }
     }
-  }
 }
 
 // Each place but the start was reached from one that cost less.
@@ -149,4 +152,49 @@ proof fn can_be_joined(
   } by {
     prove (way + rest)[k..] == rest[k - way.size..]
   }
+}
+
+// A route that the search ought to find, unless it finds another.
+spec fn would_do(
+  tables: Tables,
+  closed: Set<Belt>,
+  goal: Goal,
+  from: Place,
+  route: [Belt],
+) -> Bool {
+  is_way(route, tables, closed, from, goal.to)
+    and (every belt in route { belt.is_one_step() })
+    and (goal.may_overfill or has_colors(route, tables))
+}
+
+// Once the leads have run out, every place along such a route has been reached. A belt of it that's
+// full would have had a sticker to join, and a lead that joins is always news.
+proof fn misses_no_way(
+  tables: Tables,
+  closed: Set<Belt>,
+  goal: Goal,
+  reached: Map<Place, Arrival>,
+  leads: [Lead],
+  from: Place,
+  route: [Belt],
+) {
+  require would_do(tables, closed, goal, from, route) and reached.has(from)
+  require every belt in tables.belts {
+    if reached.has(belt.from) { is_covered(tables, closed, goal, belt, leads) }
+  }
+
+  require every lead in leads { not is_news(lead, reached) }
+  claim reached.has(goal.to)
+
+  prove every k in 0..route.size {
+    if reached.has(route[k].from) { reached.has(route[k].to) }
+  } by {
+    if tables.sticker_for(route[k..]) is some(sticker) {
+      prove sticker.belt == route[k] and may_join(tables, closed, goal.to, sticker)
+    }
+
+    prove may_take(tables, closed, goal, route[k])
+  }
+
+  prove every k in 0..route.size { reached.has(route[k].to) }
 }
