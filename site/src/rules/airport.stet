@@ -1,6 +1,6 @@
 // The airport from one tick to the next. Desks send suitcases, belts carry them, and aircraft wait
 // for them.
-import ./grid { Belt }
+import ./grid { Belt, runs_between }
 import ./router { Aim, Plan }
 import ./sorter { Sorter, Suitcase }
 import ./spacing { Booking, Bookings, ticks_per_belt }
@@ -43,9 +43,8 @@ const long_ago = -1000
 pub const taxi_ticks = 12
 pub const overflow_ticks = 8
 
-// `rides` has the same keys as the sorter's suitcases, and `journeys` as its journeys. Belts that
-// are `closing` take no new journeys, and those of them that are `turning` will be laid again the
-// other way. `unreviewed` has the journeys that haven't yet looked at the newest belts.
+// Belts that are `closing` take no new journeys, and those of them that are `turning` will be laid
+// again the other way. `unreviewed` has the journeys that haven't yet looked at the newest belts.
 pub type Airport {
   pub readonly sorter: Sorter,
   pub readonly now: Int = 0,
@@ -62,6 +61,52 @@ pub type Airport {
   latest_accepted: List<Bool> = [],
   bookings: Bookings = Bookings(),
 }
+  // The airport and its sorter know of the same journeys and the same suitcases.
+  claim every number: Int { @journeys.has(number) == @sorter.starts.has(number) }
+  claim every number: Int { @rides.has(number) == @sorter.suitcases.has(number) }
+  claim every number, _ in @journeys { number < @requests }
+  // Every journey's route, and every suitcase's ticket, runs from the desk to the gate that were
+  // asked for.
+  claim every number, journey in @journeys {
+    @sorter.route_of(number) is some(route) and serves(route, journey.request)
+  }
+  claim every number, ride in @rides {
+    @sorter.suitcases.get(number) is some(suitcase) and serves(suitcase.ticket, ride.request)
+  }
+  // What was asked for never changes, and a suitcase is given its own journey's request.
+  claim every method except [request] { keeps_requests(old @journeys, @journeys) }
+  claim every method { keeps_rides(old self, self) }
+  // Only the passing of time touches a suitcase, whatever is asked for, drawn or erased.
+  claim every method except [tick, run_belts, send_all_due, send] {
+    identical(@sorter.suitcases, old @sorter.suitcases) and identical(@rides, old @rides)
+  }
+
+spec fn serves(route: [Belt], request: Request) -> Bool {
+  terminal.desks.get(request.desk) is some(desk)
+    and terminal.gates.get(request.gate) is some(gate)
+    and runs_between(route, desk.at, gate.at)
+}
+
+// Whether its stickers show that it came all the way from the desk to the gate.
+spec fn has_arrived(suitcase: Suitcase, request: Request) -> Bool {
+  suitcase.layers[0].belt.from == terminal.desks.get(request.desk)?.at
+    and suitcase.top().belt.to == terminal.gates.get(request.gate)?.at
+}
+
+spec fn keeps_requests(before: Map<Int, Journey>, after: Map<Int, Journey>) -> Bool {
+  every number, journey in after { before.get(number)?.request == journey.request }
+}
+
+// A suitcase keeps its ride, and a new one has a number that's never been used.
+spec fn keeps_rides(before: Airport, after: Airport) -> Bool {
+  after.sorter.checked_in >= before.sorter.checked_in and every number, ride in after.rides {
+    if number < before.sorter.checked_in {
+      before.rides.get(number) == ride
+    } else {
+      before.journeys.get(ride.journey)?.request == ride.request
+    }
+  }
+}
 
 pub fn Airport.new() -> Airport {
   var sorter = Sorter()
@@ -72,6 +117,13 @@ pub fn Airport.new() -> Airport {
 // ## Journeys
 
 pub fn Airport.request(edit self, request: Request) -> Answer {
+  claim result.request == request and not (old @journeys).has(result.journey)
+  claim @sorter.route_of(result.journey) == result.plan.route()
+  claim if @journeys.get(result.journey) is some(journey) { journey.request == request }
+  claim every other, journey in old @journeys {
+    @journeys.get(other) == journey and @sorter.route_of(other) == (old @sorter).route_of(other)
+  }
+
   journey = @requests
   @requests += 1
   plan = @plan_for(request)
@@ -81,7 +133,7 @@ pub fn Airport.request(edit self, request: Request) -> Answer {
       if @sorter.tables.sticker_for(route[k..]) is not none { shared += 1 }
     }
 
-    @open(journey, route)
+    open(edit @sorter, journey, route)
     wanted = Booking { journey, departure: @now + 1, is_urgent: request.is_viewers }
     @journeys[journey] = Journey { request, booking: @bookings.book(route, wanted) }
     @stands[request.gate].expected += 1
@@ -92,16 +144,19 @@ pub fn Airport.request(edit self, request: Request) -> Answer {
 }
 
 fn Airport.plan_for(self, request: Request, aim: Aim = :sharing) -> Plan {
+  claim if result.route() is some(route) {
+    serves(route, request) and @sorter.tables.can_write(route)
+  }
+
   (desk, gate) = (terminal.desks[request.desk], terminal.gates[request.gate])
   router.plan(@sorter.tables, @closing, desk.at, gate.at, aim: aim)
 }
 
-fn Airport.open(edit self, journey: Int, route: [Belt]) {
+fn open(edit sorter: Sorter, journey: Int, route: [Belt]) {
   // The router never proposes a route that the tables won't take.
-  proved require @sorter.tables.can_write(route)
-  claim @sorter.route_of(journey) == route
+  proved require sorter.tables.can_write(route)
 
-  _ = @sorter.open(journey, route)
+  _ = sorter.open(journey, route)
 }
 
 fn Airport.route_of(self, journey: Int) -> List<Belt> {
@@ -138,13 +193,16 @@ pub fn Airport.close(edit self, journey: Int) {
 
 // Returns the suitcases that were delivered, by their numbers.
 pub fn Airport.tick(edit self) -> ignorable Map<Int, Suitcase> {
+  // A suitcase stays on the belts until it's delivered, and that's at the gate that was asked for.
+  claim every number, _ in old @rides { @rides.has(number) or result.has(number) }
+  claim every number, suitcase in result {
+    (old @rides).get(number) is some(ride) and has_arrived(suitcase, ride.request)
+  }
+
   @now += 1
   @bookings.move_on_to(@now)
   delivered = @run_belts()
-  for number in @journeys.keys() {
-    if @journeys[number].booking.departure == @now { @send(number) }
-  }
-
+  @send_all_due()
   @sorter.sweep()
   @lift_clear_belts()
   @review_some()
@@ -155,21 +213,71 @@ pub fn Airport.tick(edit self) -> ignorable Map<Int, Suitcase> {
 }
 
 fn Airport.run_belts(edit self) -> Map<Int, Suitcase> {
+  claim every number, _ in old @rides { @rides.has(number) or result.has(number) }
+  claim every number, suitcase in result {
+    (old @rides).get(number) is some(ride) and has_arrived(suitcase, ride.request)
+  }
+
   var delivered = Map<Int, Suitcase>()
   for number, ride in @rides {
+    invariant every other, before in old @sorter.suitcases {
+      if _rest.has(other) { @sorter.suitcases.get(other) == before }
+    }
+
+    invariant every other: Int {
+      @sorter.suitcases.has(other) == (@rides.has(other) and not delivered.has(other))
+    }
+
+    invariant every other, suitcase in @sorter.suitcases {
+      (old @sorter.suitcases).get(other)?.ticket == suitcase.ticket
+    }
+
+    invariant every done, suitcase in delivered {
+      @rides.get(done) is some(its) and has_arrived(suitcase, its.request)
+    }
+
     if (@now - ride.left_at) % ticks_per_belt != 0 { continue }
-    delivered[number] = @sorter.pass_junction(number) else continue
+    prove @sorter.suitcases.get(number) is some(s) and serves(s.ticket, ride.request)
+    suitcase = @sorter.pass_junction(number) else continue
+    prove serves(suitcase.ticket, ride.request)
+    prove has_arrived(suitcase, ride.request)
+    delivered[number] = suitcase
     edit stand = @stands[ride.request.gate]
     stand.expected -= 1
     (stand.loaded_at, stand.was_ever_reached) = (@now, true)
   }
 
-  for number, _ in delivered { _ = @rides.swap_remove(number) }
+  for number, _ in delivered {
+    invariant every other: Int {
+      @rides.get(other)
+        == if delivered.has(other) and not _rest.has(other) {
+          none
+        } else {
+          (old @rides).get(other)
+        }
+    }
+
+    _ = @rides.swap_remove(number)
+  }
+
   delivered
+}
+
+fn Airport.send_all_due(edit self) {
+  claim every number, _ in old @rides { @rides.has(number) }
+
+  for number in @journeys.keys() {
+    invariant keeps_requests(old @journeys, @journeys) and keeps_rides(old self, self)
+    invariant every suitcase, _ in old @rides { @rides.has(suitcase) }
+
+    if @journeys[number].booking.departure == @now { @send(number) }
+  }
 }
 
 // Sends the suitcase that's due, unless it has lost its booking, and books the next departure.
 fn Airport.send(edit self, number: Int) {
+  claim every suitcase, _ in old @rides { @rides.has(suitcase) }
+
   route = @route_of(number)
   var journey = copy @journeys[number], pause = 1
   if @bookings.holds(route, journey.booking) {

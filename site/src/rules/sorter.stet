@@ -24,6 +24,7 @@ pub type Sorter {
   // No suitcase is ever lost.
   claim @checked_in == @delivered + @suitcases.size
   claim every number, _ in @suitcases { number < @checked_in }
+  claim every method { @checked_in >= old @checked_in }
   // A color never goes straight from one meaning to another. It has to be freed in between.
   claim every method {
     every sticker, meaning in old @tables.meanings {
@@ -152,7 +153,7 @@ pub fn Sorter.sweep(edit self) {
 pub fn Sorter.check_in(edit self, journey: Int) -> Int? {
   claim (result is none) == not old @starts.has(journey)
   claim match result {
-    some(number) => not (old @suitcases).has(number)
+    some(number) => number == old @checked_in
       and @suitcases.get(number) is some(suitcase)
       and @route_of(journey) == suitcase.ticket
       and suitcase.layers.size == 1

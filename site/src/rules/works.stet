@@ -60,7 +60,7 @@ fn Airport.move_off_closing_belts(edit self, edit report: Report) {
     plan = @plan_for(request)
     @record(request, plan)
     if plan.route() is some(route) {
-      @open(journey, route)
+      open(edit @sorter, journey, route)
       report.moved += 1
     } else {
       @close(journey)
@@ -96,6 +96,6 @@ fn Airport.review_some(edit self) {
 
     // A journey can share every color with itself, which would outweigh a shortcut that's far off.
     route = @plan_for(request, aim: :fewest_belts).route() else continue
-    if route.size < @route_of(journey).size { @open(journey, route) }
+    if route.size < @route_of(journey).size { open(edit @sorter, journey, route) }
   }
 }
