@@ -2,7 +2,7 @@
 // for them.
 import ./grid { Belt, runs_between }
 import ./router { Aim, Plan }
-import ./sorter { Sorter, Suitcase }
+import ./sorter { Sorter, Suitcase, keeps_other_journeys }
 import ./spacing { Booking, Bookings, ticks_per_belt }
 import ./terminal
 
@@ -80,6 +80,24 @@ pub type Airport {
   claim every method except [tick, run_belts, send_all_due, send] {
     identical(@sorter.suitcases, old @sorter.suitcases) and identical(@rides, old @rides)
   }
+  // Belts keep to the rules of the floor, and no two run against each other.
+  claim every belt in @sorter.tables.belts {
+    is_allowed(belt) and not @sorter.tables.belts.has(belt.reversed())
+  }
+  claim every belt in @closing { @sorter.tables.belts.has(belt) }
+  claim every belt in @turning { @closing.has(belt) and is_allowed(belt.reversed()) }
+  // Only the viewer changes the layout, so an erased belt never comes back by itself.
+  claim every method except [lay, lay_one, erase, erase_one] {
+    every belt: Belt { @is_drawn(belt) == (old self).is_drawn(belt) }
+  }
+  // No journey is left on a belt that's closing, and none is put on one.
+  claim every method except [lay_one, erase_one] {
+    if (old self).avoids_closing_belts() { @avoids_closing_belts() }
+  }
+  // A journey is only moved to a longer route when its own has been closed.
+  claim every method except [lay, erase, move_off_closing_belts, move_off] {
+    lengthens_no_route(old self, self)
+  }
 
 spec fn serves(route: [Belt], request: Request) -> Bool {
   terminal.desks.get(request.desk) is some(desk)
@@ -108,10 +126,21 @@ spec fn keeps_rides(before: Airport, after: Airport) -> Bool {
   }
 }
 
+spec fn lengthens_no_route(before: Airport, after: Airport) -> Bool {
+  every number, _ in before.journeys {
+    if before.sorter.route_of(number) is some(was)
+        and after.sorter.route_of(number) is some(route) {
+      route == was or route.size < was.size
+    }
+  }
+}
+
 pub fn Airport.new() -> Airport {
-  var sorter = Sorter()
-  for belt in terminal.first_belts() { sorter.lay(belt) }
-  Airport { sorter }
+  claim result.avoids_closing_belts()
+
+  var airport = Airport { sorter: Sorter() }
+  _ = airport.lay(terminal.first_belts())
+  airport
 }
 
 // ## Journeys
@@ -145,7 +174,7 @@ pub fn Airport.request(edit self, request: Request) -> Answer {
 
 fn Airport.plan_for(self, request: Request, aim: Aim = :sharing) -> Plan {
   claim if result.route() is some(route) {
-    serves(route, request) and @sorter.tables.can_write(route)
+    serves(route, request) and @sorter.tables.can_write(route) and keeps_off(route, @closing)
   }
 
   (desk, gate) = (terminal.desks[request.desk], terminal.gates[request.gate])
@@ -267,6 +296,7 @@ fn Airport.send_all_due(edit self) {
   claim every number, _ in old @rides { @rides.has(number) }
 
   for number in @journeys.keys() {
+    invariant lengthens_no_route(old self, self)
     invariant keeps_requests(old @journeys, @journeys) and keeps_rides(old self, self)
     invariant every suitcase, _ in old @rides { @rides.has(suitcase) }
 

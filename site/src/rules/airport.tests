@@ -50,3 +50,7 @@ test "the share that's accepted forgets all but the latest hundred answers" {
   for _ in 0..99 { _ = airport.request(three_to(0, 105)) }
   expect airport.percent_accepted() == 99
 }
+
+test "a new airport has all of the terminal's belts" {
+  expect Airport().sorter.tables.belts == Set.of(terminal.first_belts())
+}

@@ -54,7 +54,7 @@ pub type Sorter {
   }
   claim every method except [check_in, pass_junction] { identical(@suitcases, old @suitcases) }
 
-spec fn keeps_other_journeys(before: Sorter, after: Sorter, journey: Int) -> Bool {
+pub spec fn keeps_other_journeys(before: Sorter, after: Sorter, journey: Int) -> Bool {
   every other: Int {
     other == journey
       or (after.starts.get(other) == before.starts.get(other)

@@ -8,7 +8,31 @@ pub data Report { changed: Int = 0, skipped: Int = 0, moved: Int = 0, cut_off: I
 // Reviewing a journey takes a search, so only this many are done in a tick.
 const reviews_per_tick = 24
 
+// A belt joins neighbors, and neither runs into a desk nor out of a gate.
+spec fn is_allowed(belt: Belt) -> Bool {
+  belt.is_one_step()
+    and (every desk in terminal.desks { desk.at != belt.to })
+    and every gate in terminal.gates { gate.at != belt.from }
+}
+
+// Whether the belt will be there once all that's closing has cleared.
+spec fn Airport.is_drawn(self, belt: Belt) -> Bool {
+  (@sorter.tables.belts.has(belt) and not @closing.has(belt)) or @turning.has(belt.reversed())
+}
+
+spec fn keeps_off(route: [Belt], closing: Set<Belt>) -> Bool {
+  every belt in route { not closing.has(belt) }
+}
+
+spec fn Airport.avoids_closing_belts(self) -> Bool {
+  every number, _ in @journeys {
+    @sorter.route_of(number) is some(route) and keeps_off(route, @closing)
+  }
+}
+
 pub fn can_lay(belt: Belt) -> Bool {
+  claim result == is_allowed(belt)
+
   belt.from.steps_to(belt.to) == 1
     and terminal.desk_at(belt.to) is none
     and terminal.gate_at(belt.from) is none
@@ -16,8 +40,16 @@ pub fn can_lay(belt: Belt) -> Bool {
 
 // A belt that runs the other way is closed first, and is turned round once it's clear.
 pub fn Airport.lay(edit self, belts: [Belt]) -> Report {
+  claim every belt: Belt {
+    @is_drawn(belt) == is_drawn_after(belts, belt, (old self).is_drawn(belt))
+  }
+
   var report = Report {}
-  for belt in belts {
+  for k, belt in belts {
+    invariant every other: Belt {
+      @is_drawn(other) == is_drawn_after(belts[..k], other, (old self).is_drawn(other))
+    }
+
     if not can_lay(belt) { report.skipped += 1 } else if @lay_one(belt) { report.changed += 1 }
   }
 
@@ -26,8 +58,21 @@ pub fn Airport.lay(edit self, belts: [Belt]) -> Report {
   report
 }
 
+// Where a stroke goes along a line more than once, it's the last direction that counts.
+spec fn is_drawn_after(stroke: [Belt], belt: Belt, was_drawn: Bool) -> Bool {
+  last = stroke.last() else return was_drawn
+  if is_allowed(last) and (last == belt or last == belt.reversed()) { return last == belt }
+  is_drawn_after(stroke[..stroke.size - 1], belt, was_drawn)
+}
+
 // Returns false if the belt was there already.
 fn Airport.lay_one(edit self, belt: Belt) -> Bool {
+  proved require is_allowed(belt)
+  claim result == not (old self).is_drawn(belt)
+  claim every other: Belt {
+    @is_drawn(other) == (other == belt or ((old self).is_drawn(other) and other != belt.reversed()))
+  }
+
   if @sorter.tables.belts.has(belt.reversed()) {
     @closing.add(belt.reversed())
     return @turning.add(belt.reversed())
@@ -42,33 +87,71 @@ fn Airport.lay_one(edit self, belt: Belt) -> Bool {
 // Closes the belts along these lines, whichever way they run. Each keeps going until the last
 // suitcase that needs it has passed.
 pub fn Airport.erase(edit self, lines: [Belt]) -> Report {
+  claim every belt: Belt {
+    @is_drawn(belt)
+      == ((old self).is_drawn(belt) and not lines.has(belt) and not lines.has(belt.reversed()))
+  }
+
   var report = Report {}
-  for belt in lines.flat_map(line => [line, line.reversed()]) {
-    if not @sorter.tables.belts.has(belt) { continue }
-    was_turning = @turning.swap_remove(belt)
-    if @closing.add(belt) or was_turning { report.changed += 1 }
+  for k, line in lines {
+    invariant every belt: Belt {
+      @is_drawn(belt)
+        == ((old self).is_drawn(belt)
+          and not lines[..k].has(belt)
+          and not lines[..k].has(belt.reversed()))
+    }
+
+    if @erase_one(line) { report.changed += 1 }
   }
 
   @move_off_closing_belts(edit report)
   report
 }
 
+// Returns false if there was nothing to erase.
+fn Airport.erase_one(edit self, line: Belt) -> Bool {
+  claim result == ((old self).is_drawn(line) or (old self).is_drawn(line.reversed()))
+  claim every belt: Belt {
+    @is_drawn(belt) == ((old self).is_drawn(belt) and belt != line and belt != line.reversed())
+  }
+
+  belt = if @sorter.tables.belts.has(line) { line } else { line.reversed() }
+  if not @sorter.tables.belts.has(belt) { return false }
+  was_turning = @turning.swap_remove(belt)
+  @closing.add(belt) or was_turning
+}
+
 fn Airport.move_off_closing_belts(edit self, edit report: Report) {
-  for journey in @journeys.keys() {
-    if not @route_of(journey).any(belt => @closing.has(belt)) { continue }
-    request = @journeys[journey].request
-    plan = @plan_for(request)
-    @record(request, plan)
-    if plan.route() is some(route) {
-      open(edit @sorter, journey, route)
-      report.moved += 1
-    } else {
-      @close(journey)
-      report.cut_off += 1
+  claim @avoids_closing_belts()
+
+  journeys = @journeys.keys()
+  for k, journey in journeys {
+    invariant identical(@closing, old @closing)
+    invariant every number, _ in @journeys {
+      journeys[k..].has(number)
+        or (@sorter.route_of(number) is some(route) and keeps_off(route, @closing))
     }
+
+    if @route_of(journey).any(belt => @closing.has(belt)) { @move_off(journey, edit report) }
   }
 
   @lift_clear_belts()
+}
+
+fn Airport.move_off(edit self, journey: Int, edit report: Report) {
+  claim if @sorter.route_of(journey) is some(route) { keeps_off(route, @closing) }
+  claim identical(@closing, old @closing) and keeps_other_journeys(old @sorter, @sorter, journey)
+
+  request = @journeys[journey].request
+  plan = @plan_for(request)
+  @record(request, plan)
+  if plan.route() is some(route) {
+    open(edit @sorter, journey, route)
+    report.moved += 1
+  } else {
+    @close(journey)
+    report.cut_off += 1
+  }
 }
 
 fn Airport.lift_clear_belts(edit self) {
