@@ -1,9 +1,10 @@
 // The airport from one tick to the next. Desks send suitcases, belts carry them, and aircraft wait
 // for them.
 import ./grid { Belt, runs_between }
-import ./router { Aim, Plan }
+import ./router { Aim, Plan, is_way }
 import ./sorter { Sorter, Suitcase, keeps_other_journeys }
 import ./spacing { Booking, Bookings, ticks_per_belt }
+import ./tables { has_colors, keeps_meanings }
 import ./terminal
 
 part works
@@ -95,14 +96,24 @@ pub type Airport {
     if (old self).avoids_closing_belts() { @avoids_closing_belts() }
   }
   // A journey is only moved to a longer route when its own has been closed.
-  claim every method except [lay, erase, move_off_closing_belts, move_off] {
-    lengthens_no_route(old self, self)
+  claim every method except [request, lay, erase, move_off_closing_belts, move_off] {
+    lengthens_no_route(old @sorter, @sorter)
   }
 
 spec fn serves(route: [Belt], request: Request) -> Bool {
   terminal.desks.get(request.desk) is some(desk)
     and terminal.gates.get(request.gate) is some(gate)
     and runs_between(route, desk.at, gate.at)
+}
+
+// Whether any route at all could take this request now.
+spec fn Airport.has_way_for(self, request: Request) -> Bool {
+  terminal.desks.get(request.desk) is some(desk)
+    and terminal.gates.get(request.gate) is some(gate)
+    and any route: List<Belt> {
+      is_way(route, @sorter.tables, @closing, desk.at, gate.at)
+        and has_colors(route, @sorter.tables)
+    }
 }
 
 // Whether its stickers show that it came all the way from the desk to the gate.
@@ -126,11 +137,10 @@ spec fn keeps_rides(before: Airport, after: Airport) -> Bool {
   }
 }
 
-spec fn lengthens_no_route(before: Airport, after: Airport) -> Bool {
-  every number, _ in before.journeys {
-    if before.sorter.route_of(number) is some(was)
-        and after.sorter.route_of(number) is some(route) {
-      route == was or route.size < was.size
+spec fn lengthens_no_route(before: Sorter, after: Sorter) -> Bool {
+  every number: Int {
+    if after.route_of(number) is some(route) {
+      before.route_of(number) is some(was) and (route == was or route.size < was.size)
     }
   }
 }
@@ -147,7 +157,9 @@ pub fn Airport.new() -> Airport {
 
 pub fn Airport.request(edit self, request: Request) -> Answer {
   claim result.request == request and not (old @journeys).has(result.journey)
+  claim @journeys.has(result.journey) == (old self).has_way_for(request)
   claim @sorter.route_of(result.journey) == result.plan.route()
+  claim if result.plan.route() is none { identical(@sorter, old @sorter) }
   claim if @journeys.get(result.journey) is some(journey) { journey.request == request }
   claim every other, journey in old @journeys {
     @journeys.get(other) == journey and @sorter.route_of(other) == (old @sorter).route_of(other)
@@ -173,6 +185,7 @@ pub fn Airport.request(edit self, request: Request) -> Answer {
 }
 
 fn Airport.plan_for(self, request: Request, aim: Aim = :sharing) -> Plan {
+  claim (result.route() is not none) == @has_way_for(request)
   claim if result.route() is some(route) {
     serves(route, request) and @sorter.tables.can_write(route) and keeps_off(route, @closing)
   }
@@ -222,6 +235,8 @@ pub fn Airport.close(edit self, journey: Int) {
 
 // Returns the suitcases that were delivered, by their numbers.
 pub fn Airport.tick(edit self) -> ignorable Map<Int, Suitcase> {
+  claim @lifts_what_it_can()
+
   // A suitcase stays on the belts until it's delivered, and that's at the gate that was asked for.
   claim every number, _ in old @rides { @rides.has(number) or result.has(number) }
   claim every number, suitcase in result {
@@ -296,7 +311,7 @@ fn Airport.send_all_due(edit self) {
   claim every number, _ in old @rides { @rides.has(number) }
 
   for number in @journeys.keys() {
-    invariant lengthens_no_route(old self, self)
+    invariant lengthens_no_route(old @sorter, @sorter)
     invariant keeps_requests(old @journeys, @journeys) and keeps_rides(old self, self)
     invariant every suitcase, _ in old @rides { @rides.has(suitcase) }
 

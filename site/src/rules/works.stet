@@ -30,6 +30,15 @@ spec fn Airport.avoids_closing_belts(self) -> Bool {
   }
 }
 
+// A closing belt only stays for as long as a color means something on it.
+spec fn Airport.lifts_what_it_can(self) -> Bool {
+  every belt in @closing { is_in_use(belt, @sorter) }
+}
+
+spec fn is_in_use(belt: Belt, sorter: Sorter) -> Bool {
+  any sticker, _ in sorter.tables.meanings { sticker.belt == belt }
+}
+
 pub fn can_lay(belt: Belt) -> Bool {
   claim result == is_allowed(belt)
 
@@ -124,6 +133,13 @@ fn Airport.erase_one(edit self, line: Belt) -> Bool {
 fn Airport.move_off_closing_belts(edit self, edit report: Report) {
   claim @avoids_closing_belts()
 
+  // A journey that wasn't using a closing belt is left alone.
+  claim every number, _ in old @journeys {
+    if (old @sorter).route_of(number) is some(route) and keeps_off(route, old @closing) {
+      @sorter.route_of(number) == route
+    }
+  }
+
   journeys = @journeys.keys()
   for k, journey in journeys {
     invariant identical(@closing, old @closing)
@@ -139,6 +155,10 @@ fn Airport.move_off_closing_belts(edit self, edit report: Report) {
 }
 
 fn Airport.move_off(edit self, journey: Int, edit report: Report) {
+  require @journeys.has(journey)
+
+  // A journey is only cut off if there's no other way for it.
+  claim @journeys.has(journey) == (old self).has_way_for((old @journeys)[journey].request)
   claim if @sorter.route_of(journey) is some(route) { keeps_off(route, @closing) }
   claim identical(@closing, old @closing) and keeps_other_journeys(old @sorter, @sorter, journey)
 
@@ -155,14 +175,32 @@ fn Airport.move_off(edit self, journey: Int, edit report: Report) {
 }
 
 fn Airport.lift_clear_belts(edit self) {
-  for belt in @closing.keys() {
-    @sorter.lift(belt)
-    if @sorter.tables.belts.has(belt) { continue }
-    @closing.swap_remove(belt)
-    if @turning.swap_remove(belt) {
-      @sorter.lay(belt.reversed())
-      @review_all()
-    }
+  claim @lifts_what_it_can()
+
+  closing = @closing.keys()
+  for k, belt in closing {
+    invariant identical(@sorter.tables.meanings, old @sorter.tables.meanings)
+    invariant every other in @closing { closing[k..].has(other) or is_in_use(other, @sorter) }
+    invariant every other in closing[k..] { @closing.has(other) }
+
+    @lift_if_clear(belt)
+  }
+}
+
+fn Airport.lift_if_clear(edit self, belt: Belt) {
+  proved require @closing.has(belt)
+  claim identical(@sorter.tables.meanings, old @sorter.tables.meanings)
+  claim every other: Belt {
+    @closing.has(other)
+      == ((old @closing).has(other) and (other != belt or is_in_use(belt, @sorter)))
+  }
+
+  @sorter.lift(belt)
+  if @sorter.tables.belts.has(belt) { return }
+  @closing.swap_remove(belt)
+  if @turning.swap_remove(belt) {
+    @sorter.lay(belt.reversed())
+    @review_all()
   }
 }
 
@@ -173,6 +211,8 @@ fn Airport.review_all(edit self) {
 }
 
 fn Airport.review_some(edit self) {
+  claim identical(@closing, old @closing) and keeps_meanings(old @sorter.tables, @sorter.tables)
+
   for _ in 0..reviews_per_tick {
     journey = @unreviewed.pop() else return
     request = @journeys.get(journey)?.request else continue
