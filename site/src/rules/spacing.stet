@@ -10,11 +10,43 @@ pub const ticks_per_belt = 2
 pub data Booking { journey: Int, departure: Int, is_urgent: Bool = false }
 
 // `taken` says who has each junction at each tick.
-pub type Bookings { taken: Map<Int, Map<Place, Booking>> = Map(), now: Int = 0 }
+pub type Bookings { taken: Map<Int, Map<Place, Booking>> = Map(), pub readonly now: Int = 0 }
+  // Once a suitcase has left its desk, nothing takes a junction that's ahead of it.
+  claim every method { keeps_departed(old self, self) }
+
+pub spec fn keeps_departed(before: Bookings, after: Bookings) -> Bool {
+  every tick: Int {
+    every junction: Place {
+      if tick >= after.now
+          and before.holder(tick, junction) is some(booking)
+          and booking.departure <= before.now {
+        after.holder(tick, junction) == booking
+      }
+    }
+  }
+}
+
+// The place that a suitcase has reached after this many belts of its route.
+pub spec fn junction_after(belts: Int, route: [Belt]) -> Place {
+  require 0 <= belts <= route.size and route.size > 0
+
+  if belts == 0 { route[0].from } else { route[belts - 1].to }
+}
+
+// Whether the booking has each junction of the route that's still to come, from its desk to its
+// gate.
+pub spec fn Bookings.has_clear_run(self, route: [Belt], booking: Booking) -> Bool {
+  route.size > 0 and every belts in 0..=route.size {
+    tick = booking.departure + belts * ticks_per_belt
+    tick < @now or @holder(tick, junction_after(belts, route)) == booking
+  }
+}
 
 pub fn Bookings.new() -> Bookings { Bookings {} }
 
 pub fn Bookings.move_on_to(edit self, now: Int) {
+  claim @now == now
+
   @now = now
   @taken.retain((tick, _) => tick >= now)
 }
@@ -22,9 +54,16 @@ pub fn Bookings.move_on_to(edit self, now: Int) {
 // Books the first departure that has a clear run, from the wanted one on. It looks as far ahead as
 // it has to, or short journeys would take every gap and a long one might never start.
 pub fn Bookings.book(edit self, route: [Belt], wanted: Booking) -> Booking {
+  claim result == Booking { ..wanted, departure: result.departure }
+    and result.departure >= wanted.departure
+  claim @has_clear_run(route, result) and @now == old @now
+
   var booking = wanted
   while not @is_open_to(route, booking) { booking.departure += 1 }
-  for (tick, junction) in passes(route, booking.departure) {
+  run = passes(route, booking.departure)
+  for k, (tick, junction) in run {
+    invariant every done in run[..k] { @holder(done.0, done.1) == booking }
+
     @taken.get_or_insert(tick, Map())[junction] = booking
   }
 
@@ -33,6 +72,8 @@ pub fn Bookings.book(edit self, route: [Belt], wanted: Booking) -> Booking {
 
 // This is false if the booking has been displaced, or was made for another route.
 pub fn Bookings.holds(self, route: [Belt], booking: Booking) -> Bool {
+  claim if booking.departure >= @now { result == @has_clear_run(route, booking) }
+
   passes(route, booking.departure).all(((tick, junction)) => @holder(tick, junction) == booking)
 }
 
@@ -48,6 +89,10 @@ fn Bookings.holder(self, tick: Int, junction: Place) -> Booking? { @taken.get(ti
 // The junctions of a route, each with the tick at which a suitcase would be there.
 fn passes(route: [Belt], departure: Int) -> List<(Int, Place)> {
   require route.size > 0
+  claim result.size == route.size + 1
+  claim every k in 0..=route.size {
+    result[k].0 == departure + k * ticks_per_belt and result[k].1 == junction_after(k, route)
+  }
 
   List.filled_by(route.size + 1, k => {
     (departure + k * ticks_per_belt, if k == 0 { route[0].from } else { route[k - 1].to })
