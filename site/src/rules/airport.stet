@@ -1,6 +1,6 @@
 // The airport from one tick to the next. Desks send suitcases, belts carry them, and aircraft wait
 // for them.
-import ./grid { Belt, runs_between }
+import ./grid { Belt, Place, runs_between }
 import ./router { Aim, Plan, is_way }
 import ./sorter { Sorter, Suitcase, keeps_other_journeys }
 import ./spacing { Booking, Bookings, ticks_per_belt }
@@ -99,6 +99,110 @@ pub type Airport {
   claim every method except [request, lay, erase, move_off_closing_belts, move_off] {
     lengthens_no_route(old @sorter, @sorter)
   }
+  // Each suitcase moves at the belts' speed, with a booking of its own for every junction ahead.
+  // `keeps_suitcases_apart` concludes from these that no two ever meet.
+  claim @bookings.now == @now
+  claim are_on_time(@sorter.suitcases, @rides, @now)
+  claim have_clear_runs(@sorter.suitcases, @rides, @bookings)
+  claim left_one_by_one(@rides)
+  claim every number, journey in @journeys {
+    journey.booking.journey == number and journey.booking.is_urgent == journey.request.is_viewers
+  }
+  claim every _, ride in @rides {
+    ride.journey < @requests
+      and if @journeys.get(ride.journey) is some(journey) {
+        journey.booking.departure > ride.left_at
+      }
+  }
+
+spec fn Ride.booking(self) -> Booking {
+  Booking { journey: @journey, departure: @left_at, is_urgent: @request.is_viewers }
+}
+
+spec fn are_on_time(suitcases: Map<Int, Suitcase>, rides: Map<Int, Ride>, now: Int) -> Bool {
+  opaque
+  every number, ride in rides {
+    suitcases.get(number) is some(suitcase) and is_on_time(suitcase, ride, now)
+  }
+}
+
+spec fn have_clear_runs(
+  suitcases: Map<Int, Suitcase>,
+  rides: Map<Int, Ride>,
+  bookings: Bookings,
+) -> Bool {
+  opaque
+  every number, ride in rides {
+    suitcases.get(number) is some(suitcase)
+      and ride.left_at <= bookings.now
+      and bookings.has_clear_run(suitcase.ticket, ride.booking())
+  }
+}
+
+// No journey sent two suitcases in one tick, so no two have the same booking.
+spec fn left_one_by_one(rides: Map<Int, Ride>) -> Bool {
+  opaque
+  every a, first in rides {
+    every b, second in rides {
+      a == b or first.journey != second.journey or first.left_at != second.left_at
+    }
+  }
+}
+
+// Whether it has gained a layer at each of the ticks when it was due at a junction.
+spec fn is_on_time(suitcase: Suitcase, ride: Ride, now: Int) -> Bool {
+  0 <= now - ride.left_at - (suitcase.layers.size - 1) * ticks_per_belt < ticks_per_belt
+}
+
+// The junction that a suitcase is leaving at this tick, if it isn't partway along a belt.
+spec fn Airport.leaving(self, number: Int) -> Place? {
+  (ride, suitcase) = (try @rides.get(number), try @sorter.suitcases.get(number))
+  if (@now - ride.left_at) % ticks_per_belt == 0 { suitcase.top().belt.from } else { none }
+}
+
+// The junction or gate that it will reach next, and how many ticks it has been on its belt.
+spec fn Airport.nearing(self, number: Int) -> (Place, Int)? {
+  (ride, suitcase) = (try @rides.get(number), try @sorter.suitcases.get(number))
+  (suitcase.top().belt.to, (@now - ride.left_at) % ticks_per_belt)
+}
+
+// No two suitcases leave a desk or a junction together, or reach a junction or a gate together.
+pub proof fn keeps_suitcases_apart(airport: Airport, a: Int, b: Int) {
+  require a != b and airport.rides.has(a) and airport.rides.has(b)
+  claim airport.leaving(a) is none or airport.leaving(a) != airport.leaving(b)
+  claim airport.nearing(a) != airport.nearing(b)
+
+  (one, other) = (airport.sorter.suitcases[a], airport.sorter.suitcases[b])
+  (first, second) = (airport.rides[a], airport.rides[b])
+  prove is_on_time(one, first, airport.now) and is_on_time(other, second, airport.now)
+  prove first.booking() != second.booking()
+  prove one.top().belt == one.ticket[one.layers.size - 1]
+    and other.top().belt == other.ticket[other.layers.size - 1]
+  if airport.leaving(a) is not none and airport.leaving(b) is not none {
+    spacing.is_booked_once(
+      airport.bookings,
+      first.booking(),
+      one.ticket,
+      one.layers.size - 1,
+      second.booking(),
+      other.ticket,
+      other.layers.size - 1,
+    )
+  }
+
+  if (airport.now - first.left_at) % ticks_per_belt
+      == (airport.now - second.left_at) % ticks_per_belt {
+    spacing.is_booked_once(
+      airport.bookings,
+      first.booking(),
+      one.ticket,
+      one.layers.size,
+      second.booking(),
+      other.ticket,
+      other.layers.size,
+    )
+  }
+}
 
 spec fn serves(route: [Belt], request: Request) -> Bool {
   terminal.desks.get(request.desk) is some(desk)
@@ -243,8 +347,6 @@ pub fn Airport.tick(edit self) -> ignorable Map<Int, Suitcase> {
     (old @rides).get(number) is some(ride) and has_arrived(suitcase, ride.request)
   }
 
-  @now += 1
-  @bookings.move_on_to(@now)
   delivered = @run_belts()
   @send_all_due()
   @sorter.sweep()
@@ -256,12 +358,15 @@ pub fn Airport.tick(edit self) -> ignorable Map<Int, Suitcase> {
   delivered
 }
 
+// Moves the clock on, and takes each suitcase that's due through its junction.
 fn Airport.run_belts(edit self) -> Map<Int, Suitcase> {
   claim every number, _ in old @rides { @rides.has(number) or result.has(number) }
   claim every number, suitcase in result {
     (old @rides).get(number) is some(ride) and has_arrived(suitcase, ride.request)
   }
 
+  @now += 1
+  @bookings.move_on_to(@now)
   var delivered = Map<Int, Suitcase>()
   for number, ride in @rides {
     invariant every other, before in old @sorter.suitcases {
@@ -274,6 +379,10 @@ fn Airport.run_belts(edit self) -> Map<Int, Suitcase> {
 
     invariant every other, suitcase in @sorter.suitcases {
       (old @sorter.suitcases).get(other)?.ticket == suitcase.ticket
+    }
+
+    invariant every other, suitcase in @sorter.suitcases {
+      _rest.has(other) or (@rides.get(other) is some(its) and is_on_time(suitcase, its, @now))
     }
 
     invariant every done, suitcase in delivered {
@@ -321,6 +430,7 @@ fn Airport.send_all_due(edit self) {
 
 // Sends the suitcase that's due, unless it has lost its booking, and books the next departure.
 fn Airport.send(edit self, number: Int) {
+  proved require @journeys.get(number)?.booking.departure == @now
   claim every suitcase, _ in old @rides { @rides.has(suitcase) }
 
   route = @route_of(number)
@@ -333,9 +443,10 @@ fn Airport.send(edit self, number: Int) {
     pause = journey.request.pause
   }
 
-  if journey.sent >= journey.request.suitcases { return @close(number) }
-  journey.booking = @bookings.book(route, Booking { ..journey.booking, departure: @now + pause })
+  journey.booking.departure = @now + pause
   @journeys[number] = journey
+  if journey.sent >= journey.request.suitcases { return @close(number) }
+  @journeys[number].booking = @bookings.book(route, journey.booking)
 }
 
 fn Airport.move_aircraft(edit self) {

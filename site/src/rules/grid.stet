@@ -47,6 +47,11 @@ pub fn Place.squared_distance_to(self, other: Place) -> Int {
 
 pub fn Belt.reversed(self) -> Belt { Belt { from: @to, to: @from } }
 
+// Whether each belt starts where the one before it ends.
+pub spec fn is_joined_up(route: [Belt]) -> Bool {
+  every k in 1..route.size { route[k].from == route[k - 1].to }
+}
+
 // Whether a route starts at one place and ends at the other.
 pub spec fn runs_between(route: [Belt], from: Place, to: Place) -> Bool {
   route.size > 0 and route[0].from == from and route[route.size - 1].to == to

@@ -1,5 +1,5 @@
 // Finds routes. It only proposes them, and the tables decide whether one can be written.
-import ./grid { Belt, Place, runs_between }
+import ./grid { Belt, Place, is_joined_up, runs_between }
 import ./tables {
   Color, Sticker, Tables, has_colors, has_no_repeats, is_unbroken, is_written_to_its_end,
 }

@@ -1,6 +1,6 @@
 // The journeys that are open and the suitcases that are on the belts. Nothing else can change the
 // tables that they rely on, so the rules here hold whatever the viewer or the timetable asks for.
-import ./grid { Belt }
+import ./grid { Belt, is_joined_up }
 import ./tables { Meaning, Sticker, Tables, keeps_meanings, keeps_other_belts }
 
 // `layers` has every sticker that it's been given, with the top one last. `ticket` is the route
@@ -21,6 +21,8 @@ pub type Sorter {
   claim every _, first in @starts { @tables.meanings.has(first) }
   // Every suitcase has kept to its ticket so far, and its top sticker still means the rest of it.
   claim every _, suitcase in @suitcases { is_on_course(suitcase, @tables.meanings) }
+  // It never jumps from one belt to another that doesn't start there.
+  claim every _, suitcase in @suitcases { is_joined_up(suitcase.ticket) }
   // No suitcase is ever lost.
   claim @checked_in == @delivered + @suitcases.size
   claim every number, _ in @suitcases { number < @checked_in }
@@ -162,6 +164,7 @@ pub fn Sorter.check_in(edit self, journey: Int) -> Int? {
   }
 
   first = try @starts.get(journey)
+  proof tables.is_written_to_its_end(@tables, first)
   @suitcases[@checked_in] = Suitcase { ticket: @tables.meanings[first].route, layers: [first] }
   @checked_in += 1
   @checked_in - 1

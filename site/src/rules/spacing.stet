@@ -12,19 +12,15 @@ pub data Booking { journey: Int, departure: Int, is_urgent: Bool = false }
 // `taken` says who has each junction at each tick.
 pub type Bookings { taken: Map<Int, Map<Place, Booking>> = Map(), pub readonly now: Int = 0 }
   // Once a suitcase has left its desk, nothing takes a junction that's ahead of it.
-  claim every method { keeps_departed(old self, self) }
-
-pub spec fn keeps_departed(before: Bookings, after: Bookings) -> Bool {
-  every tick: Int {
-    every junction: Place {
-      if tick >= after.now
-          and before.holder(tick, junction) is some(booking)
-          and booking.departure <= before.now {
-        after.holder(tick, junction) == booking
+  claim every method {
+    every route: List<Belt> {
+      every booking: Booking {
+        if booking.departure <= old @now and (old self).has_clear_run(route, booking) {
+          @has_clear_run(route, booking)
+        }
       }
     }
   }
-}
 
 // The place that a suitcase has reached after this many belts of its route.
 pub spec fn junction_after(belts: Int, route: [Belt]) -> Place {
@@ -36,15 +32,36 @@ pub spec fn junction_after(belts: Int, route: [Belt]) -> Place {
 // Whether the booking has each junction of the route that's still to come, from its desk to its
 // gate.
 pub spec fn Bookings.has_clear_run(self, route: [Belt], booking: Booking) -> Bool {
+  opaque
   route.size > 0 and every belts in 0..=route.size {
     tick = booking.departure + belts * ticks_per_belt
-    tick < @now or @holder(tick, junction_after(belts, route)) == booking
+    tick < @now
+      or (tick <= Int.max_value() and @holder(tick, junction_after(belts, route)) == booking)
   }
+}
+
+// Two bookings can't both have a junction at the same tick.
+pub proof fn is_booked_once(
+  bookings: Bookings,
+  a: Booking,
+  a_route: [Belt],
+  a_belts: Int,
+  b: Booking,
+  b_route: [Belt],
+  b_belts: Int,
+) {
+  require bookings.has_clear_run(a_route, a) and 0 <= a_belts <= a_route.size
+  require bookings.has_clear_run(b_route, b) and 0 <= b_belts <= b_route.size
+  require a.departure + a_belts * ticks_per_belt
+    == b.departure + b_belts * ticks_per_belt
+    >= bookings.now
+  claim a == b or junction_after(a_belts, a_route) != junction_after(b_belts, b_route)
 }
 
 pub fn Bookings.new() -> Bookings { Bookings {} }
 
 pub fn Bookings.move_on_to(edit self, now: Int) {
+  proved require now >= @now
   claim @now == now
 
   @now = now

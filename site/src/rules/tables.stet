@@ -1,5 +1,5 @@
 // The junctions' tables, which say what each color of sticker means on each belt.
-import ./grid { Belt }
+import ./grid { Belt, is_joined_up }
 
 pub type Color = red | orange | yellow | green | blue | violet
 
@@ -44,7 +44,7 @@ pub spec fn has_no_repeats(route: [Belt]) -> Bool {
 pub spec fn is_unbroken(route: [Belt], belts: Set<Belt>) -> Bool {
   route.size > 0
     and (every belt in route { belts.has(belt) })
-    and (every k in 1..route.size { route[k].from == route[k - 1].to })
+    and is_joined_up(route)
     and has_no_repeats(route)
 }
 

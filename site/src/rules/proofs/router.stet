@@ -70,7 +70,7 @@ spec fn leads_back(reached: Map<Place, Arrival>, from: Place) -> Bool {
 // Whether these are the belts by which `end` was reached from `start`.
 spec fn is_way_in(reached: Map<Place, Arrival>, way: [Belt], start: Place, end: Place) -> Bool {
   (if way.size == 0 { start == end } else { runs_between(way, start, end) })
-    and (every k in 1..way.size { way[k].from == way[k - 1].to })
+    and is_joined_up(way)
     and has_no_repeats(way)
     and reached.has(start)
     and reached.has(end)
@@ -135,7 +135,7 @@ proof fn can_be_joined(
     runs_between(way, from, sticker.belt.from)
   }
 
-  require (every k in 1..way.size { way[k].from == way[k - 1].to }) and has_no_repeats(way)
+  require is_joined_up(way) and has_no_repeats(way)
   require every belt in way { may_take(tables, closed, goal, belt) }
 
   spec rest = tables.meanings[sticker].route
