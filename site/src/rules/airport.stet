@@ -3,10 +3,11 @@
 import ./grid { Belt, Place, runs_between }
 import ./router { Aim, Plan, is_way }
 import ./sorter { Sorter, Suitcase, keeps_other_journeys }
-import ./spacing { Booking, Bookings, ticks_per_belt }
+import ./spacing { Booking, Bookings, junction_after, ticks_per_belt }
 import ./tables { has_colors, keeps_meanings }
 import ./terminal
 
+part promises
 part works
 
 // `desk` and `gate` are positions in the terminal's lists. `pause` is the fewest ticks from one
@@ -114,140 +115,6 @@ pub type Airport {
         journey.booking.departure > ride.left_at
       }
   }
-
-spec fn Ride.booking(self) -> Booking {
-  Booking { journey: @journey, departure: @left_at, is_urgent: @request.is_viewers }
-}
-
-spec fn are_on_time(suitcases: Map<Int, Suitcase>, rides: Map<Int, Ride>, now: Int) -> Bool {
-  opaque
-  every number, ride in rides {
-    suitcases.get(number) is some(suitcase) and is_on_time(suitcase, ride, now)
-  }
-}
-
-spec fn have_clear_runs(
-  suitcases: Map<Int, Suitcase>,
-  rides: Map<Int, Ride>,
-  bookings: Bookings,
-) -> Bool {
-  opaque
-  every number, ride in rides {
-    suitcases.get(number) is some(suitcase)
-      and ride.left_at <= bookings.now
-      and bookings.has_clear_run(suitcase.ticket, ride.booking())
-  }
-}
-
-// No journey sent two suitcases in one tick, so no two have the same booking.
-spec fn left_one_by_one(rides: Map<Int, Ride>) -> Bool {
-  opaque
-  every a, first in rides {
-    every b, second in rides {
-      a == b or first.journey != second.journey or first.left_at != second.left_at
-    }
-  }
-}
-
-// Whether it has gained a layer at each of the ticks when it was due at a junction.
-spec fn is_on_time(suitcase: Suitcase, ride: Ride, now: Int) -> Bool {
-  0 <= now - ride.left_at - (suitcase.layers.size - 1) * ticks_per_belt < ticks_per_belt
-}
-
-// The junction that a suitcase is leaving at this tick, if it isn't partway along a belt.
-spec fn Airport.leaving(self, number: Int) -> Place? {
-  (ride, suitcase) = (try @rides.get(number), try @sorter.suitcases.get(number))
-  if (@now - ride.left_at) % ticks_per_belt == 0 { suitcase.top().belt.from } else { none }
-}
-
-// The junction or gate that it will reach next, and how many ticks it has been on its belt.
-spec fn Airport.nearing(self, number: Int) -> (Place, Int)? {
-  (ride, suitcase) = (try @rides.get(number), try @sorter.suitcases.get(number))
-  (suitcase.top().belt.to, (@now - ride.left_at) % ticks_per_belt)
-}
-
-// No two suitcases leave a desk or a junction together, or reach a junction or a gate together.
-pub proof fn keeps_suitcases_apart(airport: Airport, a: Int, b: Int) {
-  require a != b and airport.rides.has(a) and airport.rides.has(b)
-  claim airport.leaving(a) is none or airport.leaving(a) != airport.leaving(b)
-  claim airport.nearing(a) != airport.nearing(b)
-
-  (one, other) = (airport.sorter.suitcases[a], airport.sorter.suitcases[b])
-  (first, second) = (airport.rides[a], airport.rides[b])
-  prove is_on_time(one, first, airport.now) and is_on_time(other, second, airport.now)
-  prove first.booking() != second.booking()
-  prove one.top().belt == one.ticket[one.layers.size - 1]
-    and other.top().belt == other.ticket[other.layers.size - 1]
-  if airport.leaving(a) is not none and airport.leaving(b) is not none {
-    spacing.is_booked_once(
-      airport.bookings,
-      first.booking(),
-      one.ticket,
-      one.layers.size - 1,
-      second.booking(),
-      other.ticket,
-      other.layers.size - 1,
-    )
-  }
-
-  if (airport.now - first.left_at) % ticks_per_belt
-      == (airport.now - second.left_at) % ticks_per_belt {
-    spacing.is_booked_once(
-      airport.bookings,
-      first.booking(),
-      one.ticket,
-      one.layers.size,
-      second.booking(),
-      other.ticket,
-      other.layers.size,
-    )
-  }
-}
-
-spec fn serves(route: [Belt], request: Request) -> Bool {
-  terminal.desks.get(request.desk) is some(desk)
-    and terminal.gates.get(request.gate) is some(gate)
-    and runs_between(route, desk.at, gate.at)
-}
-
-// Whether any route at all could take this request now.
-spec fn Airport.has_way_for(self, request: Request) -> Bool {
-  terminal.desks.get(request.desk) is some(desk)
-    and terminal.gates.get(request.gate) is some(gate)
-    and any route: List<Belt> {
-      is_way(route, @sorter.tables, @closing, desk.at, gate.at)
-        and has_colors(route, @sorter.tables)
-    }
-}
-
-// Whether its stickers show that it came all the way from the desk to the gate.
-spec fn has_arrived(suitcase: Suitcase, request: Request) -> Bool {
-  suitcase.layers[0].belt.from == terminal.desks.get(request.desk)?.at
-    and suitcase.top().belt.to == terminal.gates.get(request.gate)?.at
-}
-
-spec fn keeps_requests(before: Map<Int, Journey>, after: Map<Int, Journey>) -> Bool {
-  every number, journey in after { before.get(number)?.request == journey.request }
-}
-
-// A suitcase keeps its ride, and a new one has a number that's never been used.
-spec fn keeps_rides(before: Airport, after: Airport) -> Bool {
-  after.sorter.checked_in >= before.sorter.checked_in and every number, ride in after.rides {
-    if number < before.sorter.checked_in {
-      before.rides.get(number) == ride
-    } else {
-      before.journeys.get(ride.journey)?.request == ride.request
-    }
-  }
-}
-
-spec fn lengthens_no_route(before: Sorter, after: Sorter) -> Bool {
-  every number: Int {
-    if after.route_of(number) is some(route) {
-      before.route_of(number) is some(was) and (route == was or route.size < was.size)
-    }
-  }
-}
 
 pub fn Airport.new() -> Airport {
   claim result.avoids_closing_belts()
@@ -402,12 +269,8 @@ fn Airport.run_belts(edit self) -> Map<Int, Suitcase> {
 
   for number, _ in delivered {
     invariant every other: Int {
-      @rides.get(other)
-        == if delivered.has(other) and not _rest.has(other) {
-          none
-        } else {
-          (old @rides).get(other)
-        }
+      is_gone = delivered.has(other) and not _rest.has(other)
+      @rides.get(other) == if is_gone { none } else { (old @rides).get(other) }
     }
 
     _ = @rides.swap_remove(number)

@@ -41,21 +41,15 @@ pub spec fn Bookings.has_clear_run(self, route: [Belt], booking: Booking) -> Boo
 }
 
 // Two bookings can't both have a junction at the same tick.
-pub proof fn is_booked_once(
-  bookings: Bookings,
-  a: Booking,
-  a_route: [Belt],
-  a_belts: Int,
-  b: Booking,
-  b_route: [Belt],
-  b_belts: Int,
-) {
-  require bookings.has_clear_run(a_route, a) and 0 <= a_belts <= a_route.size
-  require bookings.has_clear_run(b_route, b) and 0 <= b_belts <= b_route.size
-  require a.departure + a_belts * ticks_per_belt
-    == b.departure + b_belts * ticks_per_belt
-    >= bookings.now
-  claim a == b or junction_after(a_belts, a_route) != junction_after(b_belts, b_route)
+pub proof fn never_meet(bookings: Bookings, a: Booking, one: [Belt], b: Booking, other: [Belt]) {
+  require a != b and bookings.has_clear_run(one, a) and bookings.has_clear_run(other, b)
+  claim every j in 0..=one.size {
+    every k in 0..=other.size {
+      if a.departure + j * ticks_per_belt == b.departure + k * ticks_per_belt >= bookings.now {
+        junction_after(j, one) != junction_after(k, other)
+      }
+    }
+  }
 }
 
 pub fn Bookings.new() -> Bookings { Bookings {} }

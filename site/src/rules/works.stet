@@ -8,37 +8,6 @@ pub data Report { changed: Int = 0, skipped: Int = 0, moved: Int = 0, cut_off: I
 // Reviewing a journey takes a search, so only this many are done in a tick.
 const reviews_per_tick = 24
 
-// A belt joins neighbors, and neither runs into a desk nor out of a gate.
-spec fn is_allowed(belt: Belt) -> Bool {
-  belt.is_one_step()
-    and (every desk in terminal.desks { desk.at != belt.to })
-    and every gate in terminal.gates { gate.at != belt.from }
-}
-
-// Whether the belt will be there once all that's closing has cleared.
-spec fn Airport.is_drawn(self, belt: Belt) -> Bool {
-  (@sorter.tables.belts.has(belt) and not @closing.has(belt)) or @turning.has(belt.reversed())
-}
-
-spec fn keeps_off(route: [Belt], closing: Set<Belt>) -> Bool {
-  every belt in route { not closing.has(belt) }
-}
-
-spec fn Airport.avoids_closing_belts(self) -> Bool {
-  every number, _ in @journeys {
-    @sorter.route_of(number) is some(route) and keeps_off(route, @closing)
-  }
-}
-
-// A closing belt only stays for as long as a color means something on it.
-spec fn Airport.lifts_what_it_can(self) -> Bool {
-  every belt in @closing { is_in_use(belt, @sorter) }
-}
-
-spec fn is_in_use(belt: Belt, sorter: Sorter) -> Bool {
-  any sticker, _ in sorter.tables.meanings { sticker.belt == belt }
-}
-
 pub fn can_lay(belt: Belt) -> Bool {
   claim result == is_allowed(belt)
 
@@ -65,13 +34,6 @@ pub fn Airport.lay(edit self, belts: [Belt]) -> Report {
   @review_all()
   @move_off_closing_belts(edit report)
   report
-}
-
-// Where a stroke goes along a line more than once, it's the last direction that counts.
-spec fn is_drawn_after(stroke: [Belt], belt: Belt, was_drawn: Bool) -> Bool {
-  last = stroke.last() else return was_drawn
-  if is_allowed(last) and (last == belt or last == belt.reversed()) { return last == belt }
-  is_drawn_after(stroke[..stroke.size - 1], belt, was_drawn)
 }
 
 // Returns false if the belt was there already.

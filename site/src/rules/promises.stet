@@ -1,0 +1,166 @@
+// The terms in which the airport's claims are written. None of this is compiled.
+part of airport
+
+// ## Journeys
+
+spec fn serves(route: [Belt], request: Request) -> Bool {
+  terminal.desks.get(request.desk) is some(desk)
+    and terminal.gates.get(request.gate) is some(gate)
+    and runs_between(route, desk.at, gate.at)
+}
+
+// Whether any route at all could take this request now.
+spec fn Airport.has_way_for(self, request: Request) -> Bool {
+  terminal.desks.get(request.desk) is some(desk)
+    and terminal.gates.get(request.gate) is some(gate)
+    and any route: List<Belt> {
+      is_way(route, @sorter.tables, @closing, desk.at, gate.at)
+        and has_colors(route, @sorter.tables)
+    }
+}
+
+// Whether its stickers show that it came all the way from the desk to the gate.
+spec fn has_arrived(suitcase: Suitcase, request: Request) -> Bool {
+  suitcase.layers[0].belt.from == terminal.desks.get(request.desk)?.at
+    and suitcase.top().belt.to == terminal.gates.get(request.gate)?.at
+}
+
+spec fn keeps_requests(before: Map<Int, Journey>, after: Map<Int, Journey>) -> Bool {
+  every number, journey in after { before.get(number)?.request == journey.request }
+}
+
+// A suitcase keeps its ride, and a new one has a number that's never been used.
+spec fn keeps_rides(before: Airport, after: Airport) -> Bool {
+  after.sorter.checked_in >= before.sorter.checked_in and every number, ride in after.rides {
+    if number < before.sorter.checked_in {
+      before.rides.get(number) == ride
+    } else {
+      before.journeys.get(ride.journey)?.request == ride.request
+    }
+  }
+}
+
+spec fn lengthens_no_route(before: Sorter, after: Sorter) -> Bool {
+  every number: Int {
+    if after.route_of(number) is some(route) {
+      before.route_of(number) is some(was) and (route == was or route.size < was.size)
+    }
+  }
+}
+
+// ## Belts
+
+// A belt joins neighbors, and neither runs into a desk nor out of a gate.
+spec fn is_allowed(belt: Belt) -> Bool {
+  belt.is_one_step()
+    and (every desk in terminal.desks { desk.at != belt.to })
+    and every gate in terminal.gates { gate.at != belt.from }
+}
+
+// Whether the belt will be there once all that's closing has cleared.
+spec fn Airport.is_drawn(self, belt: Belt) -> Bool {
+  (@sorter.tables.belts.has(belt) and not @closing.has(belt)) or @turning.has(belt.reversed())
+}
+
+// Where a stroke goes along a line more than once, it's the last direction that counts.
+spec fn is_drawn_after(stroke: [Belt], belt: Belt, was_drawn: Bool) -> Bool {
+  last = stroke.last() else return was_drawn
+  if is_allowed(last) and (last == belt or last == belt.reversed()) { return last == belt }
+  is_drawn_after(stroke[..stroke.size - 1], belt, was_drawn)
+}
+
+spec fn keeps_off(route: [Belt], closing: Set<Belt>) -> Bool {
+  every belt in route { not closing.has(belt) }
+}
+
+spec fn Airport.avoids_closing_belts(self) -> Bool {
+  every number, _ in @journeys {
+    @sorter.route_of(number) is some(route) and keeps_off(route, @closing)
+  }
+}
+
+// A closing belt only stays for as long as a color means something on it.
+spec fn Airport.lifts_what_it_can(self) -> Bool {
+  every belt in @closing { is_in_use(belt, @sorter) }
+}
+
+spec fn is_in_use(belt: Belt, sorter: Sorter) -> Bool {
+  any sticker, _ in sorter.tables.meanings { sticker.belt == belt }
+}
+
+// ## Spacing
+
+spec fn Ride.booking(self) -> Booking {
+  Booking { journey: @journey, departure: @left_at, is_urgent: @request.is_viewers }
+}
+
+// Whether it has gained a layer at each of the ticks when it was due at a junction.
+spec fn is_on_time(suitcase: Suitcase, ride: Ride, now: Int) -> Bool {
+  0 <= now - ride.left_at - (suitcase.layers.size - 1) * ticks_per_belt < ticks_per_belt
+}
+
+spec fn are_on_time(suitcases: Map<Int, Suitcase>, rides: Map<Int, Ride>, now: Int) -> Bool {
+  opaque
+  every number, ride in rides {
+    suitcases.get(number) is some(suitcase) and is_on_time(suitcase, ride, now)
+  }
+}
+
+spec fn have_clear_runs(
+  suitcases: Map<Int, Suitcase>,
+  rides: Map<Int, Ride>,
+  bookings: Bookings,
+) -> Bool {
+  opaque
+  every number, ride in rides {
+    suitcases.get(number) is some(suitcase)
+      and ride.left_at <= bookings.now
+      and bookings.has_clear_run(suitcase.ticket, ride.booking())
+  }
+}
+
+// No journey sent two suitcases in one tick, so no two have the same booking.
+spec fn left_one_by_one(rides: Map<Int, Ride>) -> Bool {
+  opaque
+  every a, first in rides {
+    every b, second in rides {
+      a == b or first.journey != second.journey or first.left_at != second.left_at
+    }
+  }
+}
+
+// The junction that a suitcase is leaving at this tick, if it isn't partway along a belt.
+spec fn Airport.leaving(self, number: Int) -> Place? {
+  (ride, suitcase) = (try @rides.get(number), try @sorter.suitcases.get(number))
+  if (@now - ride.left_at) % ticks_per_belt == 0 { suitcase.top().belt.from } else { none }
+}
+
+// The junction or gate that it will reach next, and how many ticks it has been on its belt.
+spec fn Airport.nearing(self, number: Int) -> (Place, Int)? {
+  (ride, suitcase) = (try @rides.get(number), try @sorter.suitcases.get(number))
+  (suitcase.top().belt.to, (@now - ride.left_at) % ticks_per_belt)
+}
+
+// No two suitcases leave a desk or a junction together, or reach a junction or a gate together.
+pub proof fn keeps_suitcases_apart(airport: Airport, a: Int, b: Int) {
+  require a != b and airport.rides.has(a) and airport.rides.has(b)
+  claim airport.leaving(a) is none or airport.leaving(a) != airport.leaving(b)
+  claim airport.nearing(a) != airport.nearing(b)
+
+  (one, other) = (airport.sorter.suitcases[a], airport.sorter.suitcases[b])
+  (first, second) = (airport.rides[a], airport.rides[b])
+  prove is_on_time(one, first, airport.now) and is_on_time(other, second, airport.now)
+  prove first.booking() != second.booking()
+  prove one.top().belt == one.ticket[one.layers.size - 1]
+    and other.top().belt == other.ticket[other.layers.size - 1]
+  spacing.never_meet(airport.bookings, first.booking(), one.ticket, second.booking(), other.ticket)
+  if airport.leaving(a) is not none and airport.leaving(b) is not none {
+    prove junction_after(one.layers.size - 1, one.ticket)
+      != junction_after(other.layers.size - 1, other.ticket)
+  }
+
+  if airport.nearing(a)?.1 == airport.nearing(b)?.1 {
+    prove junction_after(one.layers.size, one.ticket)
+      != junction_after(other.layers.size, other.ticket)
+  }
+}
