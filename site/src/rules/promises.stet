@@ -62,6 +62,10 @@ spec fn Airport.is_drawn(self, belt: Belt) -> Bool {
   (@sorter.tables.belts.has(belt) and not @closing.has(belt)) or @turning.has(belt.reversed())
 }
 
+proof fn draws_no_closing_belt(airport: Airport) {
+  claim every belt in airport.closing { not airport.is_drawn(belt) }
+}
+
 // Where a stroke goes along a line more than once, it's the last direction that counts.
 spec fn is_drawn_after(stroke: [Belt], belt: Belt, was_drawn: Bool) -> Bool {
   last = stroke.last() else return was_drawn
@@ -76,6 +80,16 @@ spec fn keeps_off(route: [Belt], closing: Set<Belt>) -> Bool {
 spec fn Airport.avoids_closing_belts(self) -> Bool {
   every number, _ in @journeys {
     @sorter.route_of(number) is some(route) and keeps_off(route, @closing)
+  }
+}
+
+// A journey whose belts are all staying is still open, along the same route.
+spec fn spares_other_journeys(before: Airport, after: Airport) -> Bool {
+  every number: Int {
+    if before.sorter.route_of(number) is some(route)
+        and every belt in route { after.is_drawn(belt) } {
+      after.sorter.route_of(number) == route
+    }
   }
 }
 

@@ -18,6 +18,7 @@ pub fn can_lay(belt: Belt) -> Bool {
 
 // A belt that runs the other way is closed first, and is turned round once it's clear.
 pub fn Airport.lay(edit self, belts: [Belt]) -> Report {
+  claim spares_other_journeys(old self, self)
   claim every belt: Belt {
     @is_drawn(belt) == is_drawn_after(belts, belt, (old self).is_drawn(belt))
   }
@@ -58,6 +59,7 @@ fn Airport.lay_one(edit self, belt: Belt) -> Bool {
 // Closes the belts along these lines, whichever way they run. Each keeps going until the last
 // suitcase that needs it has passed.
 pub fn Airport.erase(edit self, lines: [Belt]) -> Report {
+  claim spares_other_journeys(old self, self)
   claim every belt: Belt {
     @is_drawn(belt)
       == ((old self).is_drawn(belt) and not lines.has(belt) and not lines.has(belt.reversed()))
@@ -94,17 +96,20 @@ fn Airport.erase_one(edit self, line: Belt) -> Bool {
 
 fn Airport.move_off_closing_belts(edit self, edit report: Report) {
   claim @avoids_closing_belts()
+  claim spares_other_journeys(old self, self)
 
-  // A journey that wasn't using a closing belt is left alone.
-  claim every number, _ in old @journeys {
-    if (old @sorter).route_of(number) is some(route) and keeps_off(route, old @closing) {
-      @sorter.route_of(number) == route
-    }
-  }
-
+  // This comes first, since a belt that can turn round at once may be a journey's only other way.
+  @lift_clear_belts()
+  spec lifted = self
   journeys = @journeys.keys()
   for k, journey in journeys {
-    invariant identical(@closing, old @closing)
+    invariant identical(@closing, lifted.closing)
+    invariant every number: Int {
+      if lifted.sorter.route_of(number) is some(route) and keeps_off(route, @closing) {
+        @sorter.route_of(number) == route
+      }
+    }
+
     invariant every number, _ in @journeys {
       journeys[k..].has(number)
         or (@sorter.route_of(number) is some(route) and keeps_off(route, @closing))
@@ -113,7 +118,7 @@ fn Airport.move_off_closing_belts(edit self, edit report: Report) {
     if @route_of(journey).any(belt => @closing.has(belt)) { @move_off(journey, edit report) }
   }
 
-  @lift_clear_belts()
+  proof draws_no_closing_belt(self)
 }
 
 fn Airport.move_off(edit self, journey: Int, edit report: Report) {
@@ -138,6 +143,7 @@ fn Airport.move_off(edit self, journey: Int, edit report: Report) {
 
 fn Airport.lift_clear_belts(edit self) {
   claim @lifts_what_it_can()
+  claim every number: Int { @sorter.route_of(number) == (old @sorter).route_of(number) }
 
   closing = @closing.keys()
   for k, belt in closing {

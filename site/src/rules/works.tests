@@ -128,6 +128,15 @@ test "a belt that's drawn backward turns round once it's clear" {
   expect not airport.sorter.tables.belts.has(bridge) and airport.closing.is_empty()
 }
 
+test "a journey isn't cut off if the stroke that closes its belt also turns idle ones into a way round" {
+  var airport = Airport()
+  journey = airport.request(across(0, 150)).journey
+  _ = airport.lay(grid.belts_through([bridge.to, place(0, 2), bridge.from]))
+  stroke = grid.belts_through([bridge.to, bridge.from, place(0, 2), bridge.to])
+  expect airport.lay(stroke) == Report { changed: 3, moved: 1 }
+  expect airport.route_of(journey).has(stroke[1])
+}
+
 test "a belt that's erased while it waits to turn round doesn't come back" {
   var airport = Airport()
   _ = airport.request(across(0, 150))
