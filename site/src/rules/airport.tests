@@ -41,6 +41,12 @@ test "a desk whose nearer belt is full reroutes a journey by its other one" {
   for gate in 0..6 { expect airport.request(three_to(2, gate)).plan is :direct(_) }
   expect airport.request(three_to(2, 6)).plan is :rerouted(_, _)
   expect airport.rerouted == 1 and airport.refused == 0
+
+  // The full belt flashes for a while, and not as a refusal.
+  _ = run(edit airport, overflow_ticks - 1)
+  expect airport.overflows.size > 0 and not airport.overflows.any(overflow => overflow.was_refused)
+  airport.tick()
+  expect airport.overflows.is_empty()
 }
 
 test "the share that's accepted forgets all but the latest hundred answers" {
@@ -53,4 +59,17 @@ test "the share that's accepted forgets all but the latest hundred answers" {
 
 test "a new airport has all of the terminal's belts" {
   expect Airport().sorter.tables.belts == Set.of(terminal.first_belts())
+}
+
+test "an aircraft is loaded as its suitcase arrives, and finishes leaving before the next one lands" {
+  var airport = Airport()
+  _ = airport.request(Request { desk: 0, gate: 10, suitcases: 1, pause: 1 })
+  while airport.tick().is_empty() { expect airport.now < 100 }
+  expect airport.stands[10].loaded_at == airport.now and not airport.stands[10].is_occupied
+
+  _ = airport.request(three_to(0, 10))
+  _ = run(edit airport, taxi_ticks - 1)
+  expect not airport.stands[10].is_occupied
+  airport.tick()
+  expect airport.stands[10].is_occupied
 }

@@ -32,6 +32,7 @@ test "a request takes a desk and a gate, in either order" {
   expect Choice {}.with_desk(3).with_gate(9) == Choice {}.with_gate(9).with_desk(3)
   request = Choice {}.with_desk(3).with_gate(9).request() else panic("no request")
   expect request.desk == 3 and request.gate == 9 and request.is_viewers
+  expect Choice { desk: 3, gate: 9 }.ends() == [terminal.desks[3].at, terminal.gates[9].at]
 
   answered = Choice { desk: 3, gate: 9, answer: Answer { journey: 0, request, plan: :unreachable } }
   expect answered.with_gate(10) == Choice { desk: 3, gate: 10 }

@@ -12,5 +12,7 @@ test "two lines merge into one where journeys join, and a closed journey's line 
 
   sorter.close(1)
   expect lines_at(sorter, place(1, 0)).map(line => line.journeys) == [0, 1]
-  expect is_at(sorter, place(0, 0)) and not is_at(sorter, place(5, 5))
+  expect is_at(sorter, place(0, 0))
+    and is_at(sorter, place(3, 0))
+    and not is_at(sorter, place(5, 5))
 }

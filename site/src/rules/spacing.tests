@@ -37,3 +37,12 @@ test "two routes that only meet at a gate, or only at a desk, still take turns t
     expect bookings.book(grid.belts_through(other), from(2, 7)).departure == 8
   }
 }
+
+test "a booking is forgotten once its last tick has gone" {
+  var bookings = Bookings()
+  _ = bookings.book(branch(0), from(1, 0))
+  bookings.move_on_to(3 * ticks_per_belt)
+  expect bookings.taken.size == 1
+  bookings.move_on_to(3 * ticks_per_belt + 1)
+  expect bookings.taken.is_empty()
+}

@@ -215,6 +215,11 @@ fn Tables.assign(edit self, route: [Belt], next: Sticker?) -> Sticker {
 fn Tables.free_sticker(self, belt: Belt, next: Sticker?) -> Sticker {
   proved require not @is_full(belt)
   claim result.belt == belt and not @meanings.has(result)
+  claim if result.color == next?.color {
+    every color: Color {
+      color == result.color or @meanings.has(Sticker { belt, color })
+    }
+  }
 
   free = Color.all.filter(color => not @meanings.has(Sticker { belt, color }))
   scatter = @meanings.size % 101 * 37 % 101

@@ -30,6 +30,15 @@ test "with no traffic, everything is delivered and every color comes free" {
   expect airport.stands.all(stand => stand.expected == 0 and not stand.is_occupied)
 }
 
+test "when the traffic is turned down, the oldest journeys end, and no more than it wants are open" {
+  var timetable = Timetable(7)
+  var airport = timetable.open_airport()
+  newest = airport.journeys.keys().sorted().reversed()[..Traffic.quiet.journeys].sorted()
+  timetable.traffic = :quiet
+  for _ in 0..30 { timetable.step(edit airport) }
+  expect airport.journeys.keys().sorted() == newest
+}
+
 test "the timetable never closes one of the viewer's journeys" {
   var timetable = Timetable(3), airport = Airport()
   timetable.traffic = :empty

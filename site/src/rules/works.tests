@@ -42,6 +42,7 @@ test "an erased belt carries the suitcases that were promised it, and only then 
   _ = airport.request(across(0, 150))
   wait_ticks(edit airport, 6)
   expect airport.erase([bridge.reversed()]) == Report { changed: 1, cut_off: 1 }
+  expect airport.refused == 1 and airport.stands[150].refused_at == airport.now
   expect airport.journeys.is_empty() and airport.request(across(0, 150)).plan == :unreachable
 
   wait_ticks(edit airport, 10)
@@ -85,6 +86,23 @@ test "every journey moves to a shortcut, even a small one that's far off, and th
   expect airport.route_of(viewers).has(bridge)
   wait_ticks(edit airport, 2)
   expect airport.journeys.keys().count(journey => airport.route_of(journey).has(bridge)) == 49
+}
+
+test "journeys that close while they wait to be reviewed don't hold up the rest" {
+  var airport = with_detour()
+  for k in 0..8 { _ = airport.request(endless(k, 150)) }
+  _ = airport.lay([bridge])
+  for journey in 1..8 { airport.close(journey) }
+  wait_ticks(edit airport, 1)
+  expect airport.route_of(0).has(bridge)
+}
+
+test "a new journey goes a little further to share its colors" {
+  var airport = with_detour()
+  first = airport.request(endless(0, 150))
+  _ = airport.lay([bridge])
+  second = airport.request(endless(0, 150))
+  expect second.plan == first.plan and second.shared == airport.route_of(second.journey).size
 }
 
 test "a journey stays where it is if the new way is longer, or only as short" {
@@ -202,4 +220,84 @@ test "however the viewer scribbles, each suitcase reaches its own gate and meets
 
   expect airport.rides.is_empty() and airport.closing.is_empty()
   expect airport.sorter.tables.meanings.is_empty()
+}
+
+// These few places are round the middle of the bridge, so that steps often touch the same belt.
+const near_bridge = [bridge.from, bridge.to, place(0, 2), place(1, 0), place(1, 2), place(2, 1)]
+
+type Corner = Int where 0 <= it < 6
+type Step = ask(u8, Bool) | lay(Corner, Corner, Corner) | erase(Corner, Corner) | wait(u8)
+type Steps = List<Step> where it.size <= 40
+
+// The fewest belts from one place to another, found a ring at a time.
+fn distance(belts: Set<Belt>, from: Place, to: Place) -> Int? {
+  var seen = Set.of([from]), ring: List<Place> = [from], steps = 0
+  while not ring.has(to) {
+    if ring.is_empty() { return none }
+    ahead =
+      ring.flat_map(at => at.neighbors().filter(near => belts.has(Belt { from: at, to: near })))
+    ring.clear()
+    for at in ahead {
+      if seen.add(at) { ring.push(at) }
+    }
+
+    steps += 1
+  }
+
+  steps
+}
+
+test "whatever is asked for and drawn, each journey sends all that it should, and the belts clear" (
+  steps: Steps,
+) {
+  set_time_limit(2m)
+  var airport = Airport(), owed = Map<Int, Int>()
+  for step in steps {
+    before = copy airport.journeys
+    match step {
+      :ask(n, is_viewers) => {
+        request = Request {
+          desk: n % 3,
+          gate: 105 + n % 8,
+          suitcases: 1 + n % 4,
+          pause: 3,
+          is_viewers,
+        }
+
+        answer = airport.request(request)
+        if answer.plan.route() is not none { owed[answer.journey] = request.suitcases }
+      }
+      :lay(a, b, c) => _ = airport.lay(grid.belts_through([a, b, c].map(k => near_bridge[k])))
+      :erase(a, b) => _ = airport.erase([Belt { from: near_bridge[a], to: near_bridge[b] }])
+      :wait(ticks) => wait_ticks(edit airport, ticks % 16)
+    }
+
+    // A journey that's cut off only owes the suitcases that had left.
+    for number, journey in before {
+      if step is not :wait(_) and not airport.journeys.has(number) { owed[number] = journey.sent }
+    }
+  }
+
+  wait_ticks(edit airport, 200 + 12 * owed.size)
+  expect airport.sorter.delivered == owed.values().sum() and airport.journeys.is_empty()
+  expect airport.closing.is_empty() and airport.sorter.tables.meanings.is_empty()
+  expect airport.stands.all(stand => stand.expected == 0 and not stand.is_occupied)
+}
+
+test "once the viewer stops drawing, journeys with colors to spare are on their shortest routes" {
+  var airport = Airport(), rng = random.new(each(1, 2, 3)), belts_saved = 0
+  for _ in 0..20 {
+    for journey in airport.journeys.keys() { airport.close(journey) }
+    answers = List.filled_by(3, _ => airport.request(endless(rng.below(24), rng.below(210))))
+    for _ in 0..4 { _ = airport.lay(scribble(edit rng)) }
+    wait_ticks(edit airport, 100)
+    belts = airport.sorter.tables.belts.difference(airport.closing)
+    for answer in answers {
+      route = airport.sorter.route_of(answer.journey) else continue
+      expect distance(belts, route[0].from, route[route.size - 1].to) == route.size
+      belts_saved += max((answer.plan.route()?.size else 0) - route.size, 0)
+    }
+  }
+
+  expect belts_saved > 0
 }
