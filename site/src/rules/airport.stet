@@ -283,9 +283,7 @@ fn Airport.send_all_due(edit self) {
   claim every number, _ in old @rides { @rides.has(number) }
 
   for number in @journeys.keys() {
-    invariant lengthens_no_route(old @sorter, @sorter)
     invariant keeps_requests(old @journeys, @journeys) and keeps_rides(old self, self)
-    invariant every suitcase, _ in old @rides { @rides.has(suitcase) }
 
     if @journeys[number].booking.departure == @now { @send(number) }
   }

@@ -164,17 +164,14 @@ pub proof fn keeps_suitcases_apart(airport: Airport, a: Int, b: Int) {
   (one, other) = (airport.sorter.suitcases[a], airport.sorter.suitcases[b])
   (first, second) = (airport.rides[a], airport.rides[b])
   prove is_on_time(one, first, airport.now) and is_on_time(other, second, airport.now)
-  prove first.booking() != second.booking()
   prove one.top().belt == one.ticket[one.layers.size - 1]
     and other.top().belt == other.ticket[other.layers.size - 1]
+
+  // Their bookings differ, so they can't both have the junction behind, or the one ahead.
+  prove first.booking() != second.booking()
   spacing.never_meet(airport.bookings, first.booking(), one.ticket, second.booking(), other.ticket)
   if airport.leaving(a) is not none and airport.leaving(b) is not none {
     prove junction_after(one.layers.size - 1, one.ticket)
       != junction_after(other.layers.size - 1, other.ticket)
-  }
-
-  if airport.nearing(a)?.1 == airport.nearing(b)?.1 {
-    prove junction_after(one.layers.size, one.ticket)
-      != junction_after(other.layers.size, other.ticket)
   }
 }

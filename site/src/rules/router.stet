@@ -194,10 +194,6 @@ fn leads_from(tables: Tables, closed: Set<Belt>, goal: Goal, at: Place, cost: In
   var found = List<Lead>()
   neighbors = at.neighbors()
   for k, to in neighbors {
-    invariant every lead in found {
-      lead.belt.from == at and is_sound(tables, closed, goal, lead, cost)
-    }
-
     invariant every done in neighbors[..k] {
       is_covered(tables, closed, goal, Belt { from: at, to: done }, found)
     }

@@ -24,11 +24,7 @@ pub fn Airport.lay(edit self, belts: [Belt]) -> Report {
   }
 
   var report = Report {}
-  for k, belt in belts {
-    invariant every other: Belt {
-      @is_drawn(other) == is_drawn_after(belts[..k], other, (old self).is_drawn(other))
-    }
-
+  for belt in belts {
     if not can_lay(belt) { report.skipped += 1 } else if @lay_one(belt) { report.changed += 1 }
   }
 
@@ -66,14 +62,7 @@ pub fn Airport.erase(edit self, lines: [Belt]) -> Report {
   }
 
   var report = Report {}
-  for k, line in lines {
-    invariant every belt: Belt {
-      @is_drawn(belt)
-        == ((old self).is_drawn(belt)
-          and not lines[..k].has(belt)
-          and not lines[..k].has(belt.reversed()))
-    }
-
+  for line in lines {
     if @erase_one(line) { report.changed += 1 }
   }
 

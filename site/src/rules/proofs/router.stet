@@ -146,7 +146,6 @@ proof fn can_be_joined(
   claim goal.may_overfill or has_colors(way + rest, tables)
 
   is_written_to_its_end(tables, sticker)
-  prove every k in 0..rest.size { (way + rest)[way.size + k..] == rest[k..] }
   prove every k in way.size..way.size + rest.size {
     any _, meaning in tables.meanings { meaning.route == (way + rest)[k..] }
   } by {
@@ -196,5 +195,6 @@ proof fn misses_no_way(
     prove may_take(tables, closed, goal, route[k])
   }
 
+  // The rest is induction along the route.
   prove every k in 0..route.size { reached.has(route[k].to) }
 }
