@@ -10,7 +10,7 @@ An airport at night, drawn in the browser by WebGPU. Suitcases ride from 24 desk
 - **Tap a suitcase** to peel it. Each sticker flies back to the belt where it was on top.
 - **Tap a junction** to read its table.
 - **Tap a desk and a gate,** or type a city, to request a journey. You're shown what it shares, or which full belts made it go round or be refused.
-- **Draw belts,** erase them, or draw against one to turn it round. Journeys move to your shortcuts and off your closures. A belt flashes when it's asked for a seventh color, so draw round those and watch "accepted lately" rise.
+- **Draw belts,** erase them, or draw against one to turn it round. Journeys move off your closures at once, and within a few seconds to any shortcut that has colors to spare just then. A belt flashes when it's asked for a seventh color, so draw round those and watch "accepted lately" rise.
 - Drag and zoom, pause or hurry, and set how much traffic the airport's own timetable asks for. With none, you have the belts to yourself. `?` lists the keys.
 
 Nothing is saved, so a reload brings back the first airport.
@@ -18,24 +18,44 @@ Nothing is saved, so a reload brings back the first airport.
 ## The rules
 By the way that the tables are kept, as one map from a belt and one of six colors, a sticker on a given belt has at most one meaning, and there is no seventh color.
 
-These are **proved**, in `rules/tables.stet` and `rules/sorter.stet`. No other code can write their fields, so they hold whatever the viewer or the timetable does.
+### Proved
+No other code can write the airport's fields, so these hold whatever the viewer or the timetable does.
+
+**Stickers,** in `rules/tables.stet` and `rules/sorter.stet`:
 - A suitcase's top sticker always has a meaning, and obeying the tables from there follows the rest of the route that it was promised at its desk. So no color is freed or reassigned while a suitcase depends on it, now or further on.
-- A color never goes from one meaning to another without being freed in between.
+- A color never goes from one meaning to another without being freed in between. A sweep frees just the colors that no journey starts with, no suitcase has on top, and no table pastes on.
 - Journeys that share their remaining path share a color. Two colors on a belt never mean the same.
 - A route is written just when it's an unbroken run of belts, with none twice, and each has a color that's free or can be shared. Otherwise it's refused, and the tables don't change.
 - No suitcase is lost. Each gains one sticker at each junction, never loses one, and only leaves the belts from the last one of its route.
-- A belt is never lifted while a color means something on it, and so never from under a suitcase.
+- Opening or closing a journey, moving a suitcase, and laying or lifting a belt each leave all the others alone.
 
-These are **only tested**.
-- Finding the route: that it runs from the desk to the gate that was asked for, goes round a full belt if it can, and is refused only if there's no way. On a small network, that's compared with trying every route.
-- Colors do come free, and erased belts do go, once their last suitcase has passed.
-- A junction never has two suitcases at once, even while belts are being scribbled and erased. Their corners can still touch on a hairpin.
-- The timetable reaches all 210 gates within ten minutes, and over a hundred at once.
-- All that's shown. Tests open the page with a GPU, look in the picture for each kind of thing, and read the panels. That GPU is software, so the frame rate on a real one hasn't been measured.
+**Journeys,** in `rules/router.stet` and `rules/airport.stet`:
+- Every suitcase starts at the desk that was asked for, moves at the belts' speed, and is delivered at the gate that was asked for.
+- A request is accepted just when some route, however long, keeps off the closing belts and needs no seventh color. The router never proposes a route that the tables won't take.
+- A journey is only called rerouted, or refused for want of a color, if there's a real route that would need a seventh. The belts that are blamed are on that route, and are full.
+- No two suitcases are at a desk, a junction or a gate in the same tick. The bookings that ensure it are in `rules/spacing.stet`.
+
+**Belts,** in `rules/works.stet`:
+- Counting those that are waiting to go or to turn, the belts are just as the viewer last drew or erased them. None runs into a desk, out of a gate or against another.
+- A belt is never lifted while a color means something on it, and so never from under a suitcase. A closing belt goes in the tick that its last color comes free.
+- No journey is left on a closing belt. It's moved, and is only cut off if there's no way for it when its turn comes. A belt that's still waiting to turn round doesn't count as a way.
+- Otherwise a journey only ever moves to a shorter route.
+
+The proofs stop at the edge of the airport. They start from a request or a list of belts, and not from the viewer's taps, and they end before anything is drawn. They're about calls that return, so they don't show that a search ends, or that nothing panics. Indexes and sums are checked as the page runs.
+
+### Only tested
+- The route is the best one. A new journey goes up to a tenth further to share colors, and one that moves to a shortcut takes the fewest belts. That's compared with trying every route, on small networks that have loops, and full and closed belts.
+- Journeys do move to shortcuts, including a belt that has turned round.
+- A journey sends as many suitcases as were asked for, and the viewer's go first. Once it's over, its colors do come free, so erased belts do go. That's tried with generated requests and strokes.
+- The counts, the aircraft and the flashes on full belts.
+- The first belts lead from every desk to every gate. The timetable reaches all 210 gates within ten minutes, and over a hundred at once.
+- All that's shown, and what the pointer does. Tests open the page with a GPU, look in the picture for each kind of thing, and read the panels. That GPU is software, so the frame rate on a real one hasn't been measured.
+
+Nothing checks the space between suitcases as they're drawn, and their corners can touch on a hairpin.
 
 ## The code
 It's in site/src, in three folders.
-- **rules/** is the airport, in whole numbers. Read tables.stet, sorter.stet, router.stet and then airport.stet. The router only proposes a route, and the tables decide.
+- **rules/** is the airport, in whole numbers. Read tables.stet, sorter.stet, router.stet and then airport.stet. The router only proposes a route, and the tables decide. promises.stet has the terms that the airport's claims use, and proofs/ has the router's lemmas.
 - **picture/** draws it, starting from scene.stet. The scene is rebuilt once a tick, which is 0.6 seconds, and shaders move everything in between.
 - **page/** has the page's state, the pointer and the panels.
 
