@@ -36,6 +36,13 @@ test "the bridge carries six destinations, refuses a seventh, and takes it once 
   expect airport.request(three_to(7, 200)).plan is :direct(_)
 }
 
+test "a journey isn't refused for the sake of one that closed before it sent anything" {
+  var airport = Airport()
+  for k in 0..6 { _ = airport.request(three_to(k, 105 + 15 * k)) }
+  airport.close(0)
+  expect airport.request(three_to(7, 200)).plan.route() is not none
+}
+
 test "a desk whose nearer belt is full reroutes a journey by its other one" {
   var airport = Airport()
   for gate in 0..6 { expect airport.request(three_to(2, gate)).plan is :direct(_) }

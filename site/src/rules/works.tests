@@ -67,6 +67,23 @@ test "a journey moves to a detour when its belt is erased, and back when that's 
   expect airport.sorter.delivered == 30
 }
 
+test "journeys that have no suitcases out don't need a seventh color to move to a detour" {
+  var airport = Airport()
+  for k in 0..6 { _ = airport.request(across(k, 105 + 15 * k)) }
+
+  // This one shares its color on the bridge, so that isn't free until both have let go of it.
+  _ = airport.request(across(7, 105))
+  _ = airport.lay(grid.belts_through([bridge.from, place(0, 2), bridge.to]))
+  expect airport.erase([bridge]) == Report { changed: 1, moved: 7 }
+}
+
+test "a belt that no suitcase was promised turns round at once" {
+  var airport = Airport()
+  _ = airport.request(across(0, 150))
+  _ = airport.lay([bridge.reversed()])
+  expect airport.sorter.tables.belts.has(bridge.reversed())
+}
+
 fn endless(desk: Int, gate: Int) -> Request { Request { desk, gate, suitcases: 1000, pause: 40 } }
 
 // An airport whose bridge has a gap, with a way round it that's one belt longer.
