@@ -2,7 +2,7 @@
 // for them.
 import ./grid { Belt, Place, runs_between }
 import ./router { Aim, Plan, is_way }
-import ./sorter { Sorter, Suitcase, keeps_other_journeys }
+import ./sorter { Sorter, Suitcase, keeps_other_journeys, wastes_no_color }
 import ./spacing { Booking, Bookings, junction_after, ticks_per_belt }
 import ./tables { has_colors, keeps_meanings }
 import ./terminal
@@ -96,6 +96,10 @@ pub type Airport {
   claim every method except [lay_one, erase_one] {
     if (old self).avoids_closing_belts() { @avoids_closing_belts() }
   }
+  // No color is kept once nothing depends on it, so nobody is turned away for the sake of one.
+  claim every method except [run_belts, send_all_due, send] {
+    if wastes_no_color(old @sorter) { wastes_no_color(@sorter) }
+  }
   // A journey is only moved to a longer route when its own has been closed.
   claim every method except [request, lay, erase, move_off_closing_belts, move_off] {
     lengthens_no_route(old @sorter, @sorter)
@@ -117,7 +121,7 @@ pub type Airport {
   }
 
 pub fn Airport.new() -> Airport {
-  claim result.avoids_closing_belts()
+  claim result.avoids_closing_belts() and wastes_no_color(result.sorter)
 
   var airport = Airport { sorter: Sorter() }
   _ = airport.lay(terminal.first_belts())

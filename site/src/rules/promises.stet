@@ -93,6 +93,13 @@ spec fn spares_other_journeys(before: Airport, after: Airport) -> Bool {
   }
 }
 
+// A journey that has been cut off would be refused if it were asked for now.
+spec fn cuts_off_no_more_than_it_must(before: Airport, after: Airport) -> Bool {
+  every number, journey in before.journeys {
+    after.journeys.has(number) or not after.has_way_for(journey.request)
+  }
+}
+
 // A closing belt only stays for as long as a color means something on it.
 spec fn Airport.lifts_what_it_can(self) -> Bool {
   every belt in @closing { is_in_use(belt, @sorter) }

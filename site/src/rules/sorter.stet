@@ -64,6 +64,16 @@ pub spec fn keeps_other_journeys(before: Sorter, after: Sorter, journey: Int) ->
   }
 }
 
+// Whether each color in the tables starts a journey, is on top of a suitcase, or is pasted on by
+// another. No route goes round in a circle, so then some journey or suitcase depends on every one.
+pub spec fn wastes_no_color(sorter: Sorter) -> Bool {
+  every sticker, _ in sorter.tables.meanings {
+    (any _, first in sorter.starts { first == sticker })
+      or (any _, suitcase in sorter.suitcases { suitcase.top() == sticker })
+      or any _, line in sorter.tables.meanings { line.next == sticker }
+  }
+}
+
 spec fn keeps_other_suitcases(before: Sorter, after: Sorter, number: Int) -> Bool {
   every other: Int {
     other == number or after.suitcases.get(other) == before.suitcases.get(other)

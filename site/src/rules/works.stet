@@ -19,6 +19,7 @@ pub fn can_lay(belt: Belt) -> Bool {
 // A belt that runs the other way is closed first, and is turned round once it's clear.
 pub fn Airport.lay(edit self, belts: [Belt]) -> Report {
   claim spares_other_journeys(old self, self)
+  claim cuts_off_no_more_than_it_must(old self, self)
   claim never uses Sorter.close except [Airport.move_off]
   claim every belt: Belt {
     @is_drawn(belt) == is_drawn_after(belts, belt, (old self).is_drawn(belt))
@@ -57,6 +58,7 @@ fn Airport.lay_one(edit self, belt: Belt) -> Bool {
 // suitcase that needs it has passed.
 pub fn Airport.erase(edit self, lines: [Belt]) -> Report {
   claim spares_other_journeys(old self, self)
+  claim cuts_off_no_more_than_it_must(old self, self)
   claim never uses Sorter.close except [Airport.move_off]
   claim every belt: Belt {
     @is_drawn(belt)
