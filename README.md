@@ -23,7 +23,8 @@ No other code can write the airport's fields, so these hold whatever the viewer 
 
 **Stickers,** in `rules/tables.stet` and `rules/sorter.stet`:
 - A suitcase's top sticker always has a meaning, and obeying the tables from there follows the rest of the route that it was promised at its desk. So no color is freed or reassigned while a suitcase depends on it, now or further on.
-- A color never goes from one meaning to another without being freed in between. A sweep frees just the colors that no journey starts with, no suitcase has on top, and no table pastes on.
+- A color never goes from one meaning to another without being freed in between.
+- A color is freed as soon as no journey and no suitcase depends on it. After every tick, request and stroke, the tables hold no other.
 - Journeys that share their remaining path share a color. Two colors on a belt never mean the same.
 - A route is written just when it's an unbroken run of belts, with none twice, and each has a color that's free or can be shared. Otherwise it's refused, and the tables don't change.
 - No suitcase is lost. Each gains one sticker at each junction, never loses one, and only leaves the belts from the last one of its route.
@@ -38,7 +39,7 @@ No other code can write the airport's fields, so these hold whatever the viewer 
 **Belts,** in `rules/works.stet`:
 - Counting those that are waiting to go or to turn, the belts are just as the viewer last drew or erased them. None runs into a desk, out of a gate or against another.
 - A belt is never lifted while a color means something on it, and so never from under a suitcase. A closing belt goes in the tick that its last color comes free.
-- No journey is left on a closing belt. It's moved, and is only cut off if there's no way for it when its turn comes. A belt that's still waiting to turn round doesn't count as a way.
+- No journey is left on a closing belt. It's moved, and is only cut off if it would be refused straight after the stroke. Colors that its suitcases still need count as taken, and a belt that's still waiting to turn round doesn't count as a way.
 - Otherwise a journey only ever moves to a shorter route.
 
 The proofs stop at the edge of the airport. They start from a request or a list of belts, and not from the viewer's taps, and they end before anything is drawn. They're about calls that return, so they don't show that a search ends, or that nothing panics. Indexes and sums are checked as the page runs.

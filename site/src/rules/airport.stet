@@ -76,7 +76,7 @@ pub type Airport {
     @sorter.suitcases.get(number) is some(suitcase) and serves(suitcase.ticket, ride.request)
   }
   // What was asked for never changes, and a suitcase is given its own journey's request.
-  claim every method except [request] { keeps_requests(old @journeys, @journeys) }
+  claim every method except [request, reopen] { keeps_requests(old @journeys, @journeys) }
   claim every method { keeps_rides(old self, self) }
   // Only the passing of time touches a suitcase, whatever is asked for, drawn or erased.
   claim every method except [tick, run_belts, send_all_due, send] {
@@ -97,11 +97,11 @@ pub type Airport {
     if (old self).avoids_closing_belts() { @avoids_closing_belts() }
   }
   // No color is kept once nothing depends on it, so nobody is turned away for the sake of one.
-  claim every method except [run_belts, send_all_due, send] {
+  claim every method except [end, run_belts, send_all_due, send] {
     if wastes_no_color(old @sorter) { wastes_no_color(@sorter) }
   }
   // A journey is only moved to a longer route when its own has been closed.
-  claim every method except [request, lay, erase, move_off_closing_belts, move_off] {
+  claim every method except [request, lay, erase, move_off_closing_belts, reopen] {
     lengthens_no_route(old @sorter, @sorter)
   }
   // Each suitcase moves at the belts' speed, with a booking of its own for every junction ahead.
@@ -201,6 +201,12 @@ pub fn Airport.percent_accepted(self) -> Int {
 
 // Its desk sends no more suitcases, and those that have started still arrive.
 pub fn Airport.close(edit self, journey: Int) {
+  @end(journey)
+  @sorter.sweep()
+}
+
+// The caller has to sweep up its colors.
+fn Airport.end(edit self, journey: Int) {
   closed = @journeys.swap_remove(journey) else return
   @sorter.close(journey)
   @stands[closed.request.gate].expected -= 1
@@ -221,8 +227,8 @@ pub fn Airport.tick(edit self) -> ignorable Map<Int, Suitcase> {
   delivered = @run_belts()
   @send_all_due()
   @sorter.sweep()
-  @lift_clear_belts()
   @review_some()
+  @lift_clear_belts()
   @move_aircraft()
   now = @now
   @overflows.retain(overflow => now - overflow.at < overflow_ticks)
@@ -310,7 +316,7 @@ fn Airport.send(edit self, number: Int) {
 
   journey.booking.departure = @now + pause
   @journeys[number] = journey
-  if journey.sent >= journey.request.suitcases { return @close(number) }
+  if journey.sent >= journey.request.suitcases { return @end(number) }
   @journeys[number].booking = @bookings.book(route, journey.booking)
 }
 

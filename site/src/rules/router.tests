@@ -160,7 +160,9 @@ fn compared_plans(seed: Int) -> List<Plan> {
     // Any route may be in the tables, since it may have been the best before the belts changed.
     plans.push(found)
     if not routes.is_empty() { _ = tables.write(routes[rng.below(routes.size)]) }
-    if rng.chance(0.03) { tables.sweep(Set()) }
+    if rng.chance(0.03) {
+      tables.sweep(tables.meanings.values().filter_map(line => line.next))
+    }
   }
 
   plans

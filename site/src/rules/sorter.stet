@@ -123,6 +123,7 @@ pub fn Sorter.open(edit self, journey: Int, route: [Belt]) -> Bool {
   claim result == old @tables.can_write(route)
   claim if result { @route_of(journey) == route } else { identical(self, old self) }
   claim keeps_other_journeys(old self, self, journey) and keeps_meanings(old @tables, @tables)
+  claim if wastes_no_color(old self) and not old @starts.has(journey) { wastes_no_color(self) }
 
   @starts[journey] = @tables.write(route) else return false
   true
@@ -135,28 +136,13 @@ pub fn Sorter.close(edit self, journey: Int) {
 }
 
 // The stickers that a journey's next suitcase would be given. Any others are only draining.
-pub fn Sorter.stickers_in_service(self) -> Set<Sticker> {
-  var found = Set<Sticker>()
-  for _, first in @starts {
-    var next = some(first)
-    while next is some(sticker) and found.add(sticker) { next = @tables.meanings[sticker].next }
-  }
-
-  found
-}
+pub fn Sorter.stickers_in_service(self) -> Set<Sticker> { @tables.onward_from(@starts.values()) }
 
 // Frees the colors that nothing depends on any more.
 pub fn Sorter.sweep(edit self) {
-  claim every sticker: Sticker {
-    @tables.meanings.has(sticker)
-      == ((any _, first in @starts { first == sticker })
-        or (any _, suitcase in @suitcases { suitcase.top() == sticker })
-        or any _, line in old @tables.meanings { line.next == sticker })
-  }
+  claim wastes_no_color(self) and keeps_meanings(@tables, old @tables)
 
-  var held = Set.of(@starts.values())
-  held.extend(@suitcases.values().map(suitcase => suitcase.top()))
-  @tables.sweep(held)
+  @tables.sweep(@starts.values() + @suitcases.values().map(suitcase => suitcase.top()))
 }
 
 // ## Suitcases

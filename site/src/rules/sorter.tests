@@ -74,6 +74,6 @@ test "whatever happens, the belts can be emptied and every color comes free" (st
     expect deliver(edit sorter, number) == suitcase.ticket
   }
 
-  for _ in 0..3 { sorter.sweep() }
+  sorter.sweep()
   expect sorter.tables.meanings.is_empty()
 }

@@ -77,6 +77,23 @@ pub spec fn keeps_meanings(before: Tables, after: Tables) -> Bool {
   every sticker, meaning in before.meanings { after.meanings.get(sticker) == meaning }
 }
 
+// Giving meanings to more colors never makes room for a route that had none.
+pub proof fn makes_no_room(before: Tables, after: Tables) {
+  require keeps_meanings(before, after)
+  claim every route: List<Belt> {
+    if has_colors(route, after) { has_colors(route, before) }
+  }
+}
+
+// Every sticker that's new is this one, or is pasted on by another.
+spec fn only_adds_what_follows(before: Tables, after: Tables, first: Sticker?) -> Bool {
+  every sticker, _ in after.meanings {
+    before.meanings.has(sticker)
+      or sticker == first
+      or any _, line in after.meanings { line.next == sticker }
+  }
+}
+
 // No belt but this one has come or gone.
 pub spec fn keeps_other_belts(before: Tables, after: Tables, belt: Belt) -> Bool {
   every other: Belt {
@@ -165,11 +182,13 @@ pub fn Tables.write(edit self, route: [Belt]) -> Sticker? {
   }
 
   claim keeps_meanings(old self, self) and identical(@belts, old @belts)
+  claim only_adds_what_follows(old self, self, result)
 
   if not @can_write(route) { return none }
   var next: Sticker? = none
   for k in reverse 0..route.size {
     invariant keeps_meanings(old self, self) and identical(@belts, old @belts)
+    invariant only_adds_what_follows(old self, self, next)
     invariant match next {
       none => k == route.size
       some(after) => @meanings.get(after) is some(rest) and rest.route == route[k..]
@@ -198,7 +217,7 @@ fn Tables.assign(edit self, route: [Belt], next: Sticker?) -> Sticker {
   }
 
   claim result.belt == route[0]
-  claim @meanings.get(result) is some(meaning) and meaning.route == route
+  claim @meanings.get(result) == Meaning { next, route }
   claim every other: Sticker {
     other == result or @meanings.get(other) == (old @meanings).get(other)
   }
@@ -228,43 +247,46 @@ fn Tables.free_sticker(self, belt: Belt, next: Sticker?) -> Sticker {
   Sticker { belt, color }
 }
 
-// Frees each color that isn't held, and that no line of any table pastes on. So a route that's
-// been let go is unwritten from its start, by one belt at each call.
-pub fn Tables.sweep(edit self, held: Set<Sticker>) {
+// Frees each color that isn't held, and that no held one leads on to.
+pub fn Tables.sweep(edit self, held: [Sticker]) {
   claim every sticker, meaning in old @meanings {
-    is_needed = held.has(sticker) or any _, other in old @meanings { other.next == sticker }
+    is_needed = held.has(sticker) or any _, other in @meanings { other.next == sticker }
     @meanings.get(sticker) == if is_needed { some(meaning) } else { none }
   }
 
   claim keeps_meanings(self, old self) and identical(@belts, old @belts)
 
-  @meanings = still_needed(@meanings, held)
+  needed = @onward_from(held)
+  @meanings.retain((sticker, _) => needed.has(sticker))
 }
 
-fn still_needed(take meanings: Map<Sticker, Meaning>, held: Set<Sticker>) -> Map<Sticker, Meaning> {
+// These stickers, and all that the tables paste on after them.
+pub fn Tables.onward_from(self, firsts: [Sticker]) -> Set<Sticker> {
   claim every sticker: Sticker {
-    is_needed = held.has(sticker) or any _, other in old meanings { other.next == sticker }
-    result.get(sticker) == if is_needed { (old meanings).get(sticker) } else { none }
+    result.has(sticker) == (firsts.has(sticker) or follows_one_of(result, sticker, self))
   }
 
-  pasted = pasted_on(meanings)
-  meanings.retain((sticker, _) => held.has(sticker) or pasted.has(sticker))
-  meanings
-}
-
-fn pasted_on(meanings: Map<Sticker, Meaning>) -> Set<Sticker> {
-  claim every sticker: Sticker {
-    result.has(sticker) == any _, meaning in meanings { meaning.next == sticker }
-  }
-
-  var pasted = Set<Sticker>()
-  for _, meaning in meanings {
-    invariant every next: Sticker {
-      pasted.has(next) == any done, line in meanings { not _rest.has(done) and line.next == next }
+  var found = Set<Sticker>()
+  for k, first in firsts {
+    invariant every sticker: Sticker {
+      found.has(sticker) == (firsts[..k].has(sticker) or follows_one_of(found, sticker, self))
     }
 
-    if meaning.next is some(next) { pasted.add(next) }
+    var next = some(first)
+    while next is some(sticker) and not found.has(sticker) {
+      invariant every other: Sticker {
+        (found.has(other) or next == other)
+          == (firsts[..k + 1].has(other) or follows_one_of(found, other, self))
+      }
+
+      found.add(sticker)
+      next = @meanings.get(sticker)?.next
+    }
   }
 
-  pasted
+  found
+}
+
+spec fn follows_one_of(stickers: Set<Sticker>, sticker: Sticker, tables: Tables) -> Bool {
+  any earlier in stickers { tables.meanings.get(earlier)?.next == sticker }
 }

@@ -48,15 +48,15 @@ test "a route is refused if it's empty, broken, off the belts or goes round twic
   }
 }
 
-test "a route that's let go is unwritten from its start, and then its belt can be lifted" {
+test "a route that's let go is unwritten as far as a sticker that's held, and those belts can be lifted" {
   var tables = with_belts()
   first = tables.write(branch(0)) else panic("refused")
-  tables.sweep(Set.of([first]))
+  tables.sweep([first])
   tables.lift(trunk)
   expect tables.meanings.size == 3 and tables.belts.has(trunk)
 
-  tables.sweep(Set())
+  last = obey(tables, first)[2]
+  tables.sweep([last])
   tables.lift(trunk)
-  expect tables.meanings.keys().map(sticker => sticker.belt).all(belt => belt != trunk)
-  expect tables.meanings.size == 2 and not tables.belts.has(trunk)
+  expect tables.meanings.keys() == [last] and not tables.belts.has(trunk)
 }

@@ -20,7 +20,6 @@ pub fn can_lay(belt: Belt) -> Bool {
 pub fn Airport.lay(edit self, belts: [Belt]) -> Report {
   claim spares_other_journeys(old self, self)
   claim cuts_off_no_more_than_it_must(old self, self)
-  claim never uses Sorter.close except [Airport.move_off]
   claim every belt: Belt {
     @is_drawn(belt) == is_drawn_after(belts, belt, (old self).is_drawn(belt))
   }
@@ -30,8 +29,8 @@ pub fn Airport.lay(edit self, belts: [Belt]) -> Report {
     if not can_lay(belt) { report.skipped += 1 } else if @lay_one(belt) { report.changed += 1 }
   }
 
-  @review_all()
   @move_off_closing_belts(edit report)
+  @review_all()
   report
 }
 
@@ -59,7 +58,6 @@ fn Airport.lay_one(edit self, belt: Belt) -> Bool {
 pub fn Airport.erase(edit self, lines: [Belt]) -> Report {
   claim spares_other_journeys(old self, self)
   claim cuts_off_no_more_than_it_must(old self, self)
-  claim never uses Sorter.close except [Airport.move_off]
   claim every belt: Belt {
     @is_drawn(belt)
       == ((old self).is_drawn(belt) and not lines.has(belt) and not lines.has(belt.reversed()))
@@ -88,48 +86,110 @@ fn Airport.erase_one(edit self, line: Belt) -> Bool {
 }
 
 fn Airport.move_off_closing_belts(edit self, edit report: Report) {
-  claim @avoids_closing_belts()
-  claim spares_other_journeys(old self, self)
+  claim @avoids_closing_belts() and wastes_no_color(@sorter)
+  claim spares_other_journeys(old self, self) and cuts_off_no_more_than_it_must(old self, self)
 
-  // This comes first, since a belt that can turn round at once may be a journey's only other way.
+  // They all let go of their routes before any looks for another, since it may need their colors,
+  // or a belt that can only turn round once they've gone.
+  stranded = @take_off_closing_belts()
   @lift_clear_belts()
   spec lifted = self
-  journeys = @journeys.keys()
-  for k, journey in journeys {
-    invariant identical(@closing, lifted.closing)
-    invariant every number: Int {
-      if lifted.sorter.route_of(number) is some(route) and keeps_off(route, @closing) {
-        @sorter.route_of(number) == route
-      }
+  numbers = stranded.keys()
+  for k, number in numbers {
+    invariant identical(@closing, lifted.closing) and @requests == lifted.requests
+    invariant @avoids_closing_belts() and wastes_no_color(@sorter)
+    invariant every other, journey in lifted.journeys {
+      @journeys.get(other) == journey and @sorter.route_of(other) == lifted.sorter.route_of(other)
     }
 
-    invariant every number, _ in @journeys {
-      journeys[k..].has(number)
-        or (@sorter.route_of(number) is some(route) and keeps_off(route, @closing))
+    invariant every other, journey in @journeys {
+      (old @journeys).get(other) == journey and not numbers[k..].has(other)
     }
 
-    if @route_of(journey).any(belt => @closing.has(belt)) { @move_off(journey, edit report) }
+    invariant every other, journey in stranded {
+      numbers[k..].has(other) or @journeys.has(other) or not @has_way_for(journey.request)
+    }
+
+    @reopen(number, stranded[number], edit report)
   }
 
   proof draws_no_closing_belt(self)
 }
 
-fn Airport.move_off(edit self, journey: Int, edit report: Report) {
-  require @journeys.has(journey)
+fn Airport.is_stranded(self, journey: Int) -> Bool {
+  claim result == (@sorter.route_of(journey) is some(route) and not keeps_off(route, @closing))
 
-  // A journey is only cut off if there's no other way for it.
-  claim @journeys.has(journey) == (old self).has_way_for((old @journeys)[journey].request)
-  claim if @sorter.route_of(journey) is some(route) { keeps_off(route, @closing) }
-  claim identical(@closing, old @closing) and keeps_other_journeys(old @sorter, @sorter, journey)
+  @sorter.route_of(journey) is some(route) and route.any(belt => @closing.has(belt))
+}
 
-  request = @journeys[journey].request
-  plan = @plan_for(request)
-  @record(request, plan)
+// Ends the journeys that use a closing belt, and returns them.
+fn Airport.take_off_closing_belts(edit self) -> Map<Int, Journey> {
+  claim @avoids_closing_belts() and wastes_no_color(@sorter)
+  claim identical(@closing, old @closing) and @requests == old @requests
+  claim every number: Int {
+    if (old self).is_stranded(number) {
+      result.get(number) == (old @journeys).get(number) and not @journeys.has(number)
+    } else {
+      not result.has(number)
+        and @journeys.get(number) == (old @journeys).get(number)
+        and @sorter.route_of(number) == (old @sorter).route_of(number)
+    }
+  }
+
+  stranded = @journeys.filter((number, _) => @is_stranded(number))
+  prove every number: Int {
+    stranded.get(number) == if @is_stranded(number) { @journeys.get(number) } else { none }
+  }
+
+  for number, _ in stranded {
+    invariant identical(@closing, old @closing) and @requests == old @requests
+    invariant every other: Int {
+      if stranded.has(other) and not _rest.has(other) {
+        not @journeys.has(other)
+      } else {
+        @journeys.get(other) == (old @journeys).get(other)
+          and @sorter.route_of(other) == (old @sorter).route_of(other)
+      }
+    }
+
+    @end(number)
+  }
+
+  @sorter.sweep()
+  stranded
+}
+
+fn Airport.reopen(edit self, number: Int, journey: Journey, edit report: Report) {
+  proved require not @journeys.has(number) and number < @requests
+  proved require journey.booking.journey == number
+    and journey.booking.is_urgent == journey.request.is_viewers
+    and every _, ride in @rides {
+      ride.journey != number or journey.booking.departure > ride.left_at
+    }
+
+  claim @journeys.get(number)
+    == if (old self).has_way_for(journey.request) { some(journey) } else { none }
+  claim every other: Int {
+    other == number or @journeys.get(other) == (old @journeys).get(other)
+  }
+
+  claim keeps_other_journeys(old @sorter, @sorter, number)
+  claim identical(@closing, old @closing) and @requests == old @requests
+
+  // Taking colors never opens a way for a journey that had none.
+  claim every request: Request {
+    if @has_way_for(request) { (old self).has_way_for(request) }
+  }
+
+  plan = @plan_for(journey.request)
+  @record(journey.request, plan)
   if plan.route() is some(route) {
-    open(edit @sorter, journey, route)
+    open(edit @sorter, number, route)
+    proof tables.makes_no_room(old @sorter.tables, @sorter.tables)
+    @journeys[number] = journey
+    @stands[journey.request.gate].expected += 1
     report.moved += 1
   } else {
-    @close(journey)
     report.cut_off += 1
   }
 }
@@ -172,7 +232,7 @@ fn Airport.review_all(edit self) {
 }
 
 fn Airport.review_some(edit self) {
-  claim identical(@closing, old @closing) and keeps_meanings(old @sorter.tables, @sorter.tables)
+  claim identical(@closing, old @closing)
 
   for _ in 0..reviews_per_tick {
     journey = @unreviewed.pop() else return
@@ -180,6 +240,9 @@ fn Airport.review_some(edit self) {
 
     // A journey can share every color with itself, which would outweigh a shortcut that's far off.
     route = @plan_for(request, aim: :fewest_belts).route() else continue
-    if route.size < @route_of(journey).size { open(edit @sorter, journey, route) }
+    if route.size < @route_of(journey).size {
+      open(edit @sorter, journey, route)
+      @sorter.sweep()
+    }
   }
 }
