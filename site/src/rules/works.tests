@@ -77,6 +77,18 @@ test "journeys that have no suitcases out don't need a seventh color to move to 
   expect airport.erase([bridge]) == Report { changed: 1, moved: 7 }
 }
 
+test "when a detour hasn't colors for all, the viewer's journey isn't the one that's cut off" {
+  var airport = Airport()
+  for k in 0..3 { _ = airport.request(across(k, 105 + 15 * k)) }
+  viewers = airport.request(Request { ..across(4, 170), is_viewers: true }).journey
+
+  // The suitcases that have left need four of the bridge's colors, which leaves two.
+  wait_ticks(edit airport, 20)
+  _ = airport.lay(grid.belts_through([bridge.from, place(0, 2), bridge.to]))
+  expect airport.erase([bridge]) == Report { changed: 1, moved: 2, cut_off: 2 }
+  expect airport.journeys.has(viewers)
+}
+
 test "a belt that no suitcase was promised turns round at once" {
   var airport = Airport()
   _ = airport.request(across(0, 150))
