@@ -89,6 +89,27 @@ test "when a detour hasn't colors for all, the viewer's journey isn't the one th
   expect airport.journeys.has(viewers)
 }
 
+test "the viewer's journeys fare the same in a closure as if the timetable's had given up" (
+  seed: u32,
+) {
+  var airport = Airport(), rng = random.new(seed)
+  for _ in 0..8 {
+    request = across(rng.below(12), 105 + 20 * rng.below(5))
+    _ = airport.request(Request { ..request, is_viewers: rng.chance(0.4) })
+  }
+
+  wait_ticks(edit airport, rng.below(24))
+  _ = airport.lay(grid.belts_through([bridge.from, place(0, 2), bridge.to]))
+  var alone = copy airport
+  for number, journey in airport.journeys {
+    if not journey.request.is_viewers { alone.close(number) }
+  }
+
+  _ = airport.erase([bridge])
+  _ = alone.erase([bridge])
+  expect airport.journeys.filter((_, journey) => journey.request.is_viewers) == alone.journeys
+}
+
 test "a belt that no suitcase was promised turns round at once" {
   var airport = Airport()
   _ = airport.request(across(0, 150))
