@@ -46,6 +46,7 @@ The proofs stop at the edge of the airport. They start from a request or a list 
 
 ### Only tested
 - The route is the best one. A new journey goes up to a tenth further to share colors, and one that moves to a shortcut takes the fewest belts. That's compared with trying every route, on small networks that have loops, and full and closed belts.
+- Where a closure leaves too few colors for its journeys, the viewer's get them first.
 - Journeys do move to shortcuts, including a belt that has turned round.
 - A journey sends as many suitcases as were asked for, and the viewer's go first. Once it's over, its colors do come free, so erased belts do go. That's tried with generated requests and strokes.
 - The counts, the aircraft and the flashes on full belts.

@@ -94,7 +94,10 @@ fn Airport.move_off_closing_belts(edit self, edit report: Report) {
   stranded = @take_off_closing_belts()
   @lift_clear_belts()
   spec lifted = self
-  numbers = stranded.keys()
+
+  // There may not be colors for them all, so the viewer's choose first, and then the oldest.
+  numbers = stranded.keys().sorted_by(number => (not stranded[number].request.is_viewers, number))
+  prove every number: Int { numbers.has(number) == stranded.has(number) }
   for k, number in numbers {
     invariant identical(@closing, lifted.closing) and @requests == lifted.requests
     invariant @avoids_closing_belts() and wastes_no_color(@sorter)
