@@ -1,5 +1,5 @@
 // What a tap shows, in the panel and in the picture.
-import test_tabs { becomes_true, css, wait }
+import test_tabs { BrowserTab, becomes_true, css, open_tab, wait }
 import ../looking {
   brightness, first_airport, hold_still, ink_of, lane_of, look, open_page, pixel, spot_of, spot_on,
   tap,
@@ -194,4 +194,18 @@ test "a city can be typed, and a refusal says how many belts were full" {
   expect tab.texts(css(".refused dd")) == ["{airport.refused}"]
   tab.click("Ask again")
   expect tab.texts(css(".refused dd")) == ["{airport.refused + 1}"]
+}
+
+fn open_journey_panel() -> BrowserTab {
+  tab = open_tab("/")
+  tab.click("Journey")
+  tab.type("Desk", "Desk A")
+  tab
+}
+
+test "a code that's typed picks its own city, and not one that has those letters in its name" {
+  tab = open_journey_panel()
+  tab.type("Destination", "SIN")
+  tab.press("enter")
+  expect tab.value("Destination") == "Singapore (SIN)"
 }
