@@ -2,6 +2,7 @@
 import widgets/combobox
 import ../rules/airport { Answer }
 import ../rules/choice { Choice }
+import ../rules/names
 import ../rules/terminal
 import ./focus
 import ./sticker_icon { StickerIcon }
@@ -35,14 +36,9 @@ table prompt_for(has_desk: Bool, has_gate: Bool) -> Str {
 
 fn prompt(choice: Choice) -> Str { prompt_for(choice.desk is not none, choice.gate is not none) }
 
-fn label_of(gate: Int) -> Text { "{terminal.gates[gate].city} ({terminal.gates[gate].code})" }
-
 view CityField(gate: Int?) {
-  var typed = gate.map(label_of) else ""
-  live matches = List
-    .filled_by(terminal.gates.size, number => number)
-    .filter(number => label_of(number).lower_ascii().contains(@typed.trim().lower_ascii()))
-    .sorted_by(label_of)
+  var typed = gate.map(names.of_gate) else ""
+  live matches = names.gates_matching(@typed)
 
   <combobox.Combobox
     aria-label="Destination"
@@ -54,7 +50,7 @@ view CityField(gate: Int?) {
     on.input={@typed = value}
     on.pick={focus.choose_gate(value)}
   >
-    view row(number) { {label_of(number)} }
+    view row(number) { {names.of_gate(number)} }
   </combobox.Combobox>
 }
 
