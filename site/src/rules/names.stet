@@ -11,13 +11,13 @@ pub fn of_place(at: Place) -> Text {
 
 pub fn of_gate(gate: Int) -> Text { "{terminal.gates[gate].city} ({terminal.gates[gate].code})" }
 
-// The gates to offer for what's been typed. Enter picks the first.
+// The gates to offer for what's been typed. Enter picks the first, so one whose code it is leads.
 pub fn gates_matching(typed: Str) -> List<Int> {
   wanted = typed.trim().lower_ascii()
   List
     .filled_by(terminal.gates.size, gate => gate)
     .filter(gate => of_gate(gate).lower_ascii().contains(wanted))
-    .sorted_by(of_gate)
+    .sorted_by(gate => (terminal.gates[gate].code.lower_ascii() != wanted, of_gate(gate)))
 }
 
 pub table Heading | arrow: Str {
