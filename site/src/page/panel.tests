@@ -1,8 +1,8 @@
 // What a tap shows, in the panel and in the picture.
 import test_tabs { BrowserTab, becomes_true, css, open_tab, wait }
 import ../looking {
-  brightness, first_airport, hold_still, ink_of, lane_of, look, open_page, pixel, spot_of, spot_on,
-  tap,
+  brightness, drag, first_airport, hold_still, ink_of, lane_of, look, open_page, pixel, spot_of,
+  spot_on, tap,
 }
 import ../rules/airport { Airport, Answer, Request }
 import ../rules/grid { Belt, place }
@@ -208,4 +208,31 @@ test "a code that's typed picks its own city, and not one that has those letters
   tab.type("Destination", "SIN")
   tab.press("enter")
   expect tab.value("Destination") == "Singapore (SIN)"
+}
+
+test "a journey that's cut off is shown as refused, and is asked for again once there's a way" {
+  set_time_limit(8m)
+  gate = terminal.gates[62]
+  way_in = Belt { from: gate.at.plus(place(0, 1)), to: gate.at }
+
+  tab = open_page()
+  tab.click("Pause")
+  tab.click("Draw")
+  drag(tab, terminal.desks[7].at, gate.at)
+  tab.pointer_up()
+  tab.click("Look")
+  tap(tab, spot_of(terminal.desks[7].at))
+  tap(tab, spot_of(gate.at))
+  expect tab.has_text(css("aside"), "Accepted.")
+
+  tab.click("Erase")
+  tap(tab, spot_on(way_in, 0.5))
+  drag(tab, terminal.desks[7].at, gate.at)
+  tab.pointer_up()
+  expect tab.has_text(css("aside"), "Refused. No belts lead there.")
+
+  tab.click("Draw")
+  drag(tab, terminal.desks[7].at, gate.at)
+  tab.pointer_up()
+  expect tab.has_text(css("aside"), "0 of your 16 white suitcases")
 }
