@@ -100,6 +100,18 @@ spec fn cuts_off_no_more_than_it_must(before: Airport, after: Airport) -> Bool {
   }
 }
 
+// Each journey either has the route that it had, or has a new answer that gives its route now.
+spec fn tells_of_each_change(before: Airport, after: Airport, report: Report) -> Bool {
+  every number, journey in before.journeys {
+    match report.answers.get(number) {
+      some(answer) => answer.journey == number
+        and answer.request == journey.request
+        and after.sorter.route_of(number) == answer.plan.route()
+      none => after.sorter.route_of(number) == before.sorter.route_of(number)
+    }
+  }
+}
+
 // A closing belt only stays for as long as a color means something on it.
 spec fn Airport.lifts_what_it_can(self) -> Bool {
   every belt in @closing { is_in_use(belt, @sorter) }

@@ -1,9 +1,15 @@
 // Laying belts and taking them up, while the airport keeps running.
 part of airport
 
-// What came of some work. `skipped` counts the belts that weren't allowed, and the last two count
-// the journeys that had been using a belt that closed.
-pub data Report { changed: Int = 0, skipped: Int = 0, moved: Int = 0, cut_off: Int = 0 }
+// What came of some work. `skipped` counts the belts that weren't allowed. Each journey that had
+// been using a belt that closed gets a new answer, by its number.
+pub data Report {
+  changed: Int = 0,
+  skipped: Int = 0,
+  moved: Int = 0,
+  cut_off: Int = 0,
+  answers: Map<Int, Answer> = Map(),
+}
 
 // Reviewing a journey takes a search, so only this many are done in a tick.
 const reviews_per_tick = 24
@@ -20,6 +26,7 @@ pub fn can_lay(belt: Belt) -> Bool {
 pub fn Airport.lay(edit self, belts: [Belt]) -> Report {
   claim spares_other_journeys(old self, self)
   claim cuts_off_no_more_than_it_must(old self, self)
+  claim tells_of_each_change(old self, self, result)
   claim every belt: Belt {
     @is_drawn(belt) == is_drawn_after(belts, belt, (old self).is_drawn(belt))
   }
@@ -58,6 +65,7 @@ fn Airport.lay_one(edit self, belt: Belt) -> Bool {
 pub fn Airport.erase(edit self, lines: [Belt]) -> Report {
   claim spares_other_journeys(old self, self)
   claim cuts_off_no_more_than_it_must(old self, self)
+  claim tells_of_each_change(old self, self, result)
   claim every belt: Belt {
     @is_drawn(belt)
       == ((old self).is_drawn(belt) and not lines.has(belt) and not lines.has(belt.reversed()))
