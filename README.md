@@ -40,6 +40,7 @@ No other code can write the airport's fields, so these hold whatever the viewer 
 - Counting those that are waiting to go or to turn, the belts are just as the viewer last drew or erased them. None runs into a desk, out of a gate or against another.
 - A belt is never lifted while a color means something on it, and so never from under a suitcase. A closing belt goes in the tick that its last color comes free.
 - No journey is left on a closing belt. It's moved, and is only cut off if it would be refused straight after the stroke. Colors that its suitcases still need count as taken, and a belt that's still waiting to turn round doesn't count as a way.
+- A stroke reports a new answer for each journey that it moves or cuts off, and the answer gives its route.
 - Otherwise a journey only ever moves to a shorter route.
 
 The proofs stop at the edge of the airport. They start from a request or a list of belts, and not from the viewer's taps, and they end before anything is drawn. They're about calls that return, so they don't show that a search ends, or that nothing panics. Indexes and sums are checked as the page runs.

@@ -3,6 +3,7 @@ import shading { Vec2 }
 import ../picture/shapes { position }
 import ../picture/spotlight { Spotlight }
 import ../picture/suitcases { Case }
+import ../rules/airport { Report }
 import ../rules/choice { Choice }
 import ../rules/grid { Place }
 import ../rules/junction
@@ -87,6 +88,13 @@ pub fn choose_gate(gate: Int) { ask(choice_so_far().with_gate(gate)) }
 pub fn ask_again() {
   choice = choice_so_far()
   if choice.answer is some(answer) and answer.plan.route() is none { ask(choice) }
+}
+
+// A stroke may have moved the journey that's in the panel, or cut it off.
+pub fn hear(report: Report) {
+  choice = choice_so_far()
+  answer = report.answers.get(choice.answer?.journey else return) else return
+  turn_to(:journey(Choice { ..choice, answer }))
 }
 
 fn ask(choice: Choice) {

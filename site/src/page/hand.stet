@@ -76,8 +76,9 @@ pub fn lift(event: PointerEvent) {
   match @tool {
     :look => if was_tap { inspect(point_of(event)) }
     :draw => if not belts.is_empty() {
-      announce(world.lay(belts), "laid")
+      report = world.lay(belts)
       focus.ask_again()
+      announce(report, "laid")
     }
     :erase => {
       lines = if was_tap and event.button == 0 {
@@ -105,18 +106,19 @@ fn inspect(at: Vec2) {
 }
 
 fn announce(report: Report, verb: Str) {
+  focus.hear(report)
   var news = List<Text>()
   if report.changed > 0 {
     news.push("{report.changed.with_noun("belt", "belts")} {verb}.")
   }
 
   if report.skipped > 0 { news.push("A belt can't run into a desk or out of a gate.") }
-  if report.moved > 0 {
-    news.push("{report.moved.with_noun("journey", "journeys")} moved.")
+  if report.moved() > 0 {
+    news.push("{report.moved().with_noun("journey", "journeys")} moved.")
   }
 
-  if report.cut_off > 0 {
-    news.push("{report.cut_off.with_noun("journey", "journeys")} cut off.")
+  if report.cut_off() > 0 {
+    news.push("{report.cut_off().with_noun("journey", "journeys")} cut off.")
   }
 
   if not news.is_empty() { toasts.show(news.join(" "), duration: 3s) }

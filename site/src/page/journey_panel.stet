@@ -76,16 +76,21 @@ view Outcome(answer: Answer) {
 
   if answer.plan.route() is some(route) {
     <p>"Of its {route.size} stickers, {answer.shared} could be shared with other journeys."</p>
-    <Progress journey={answer.journey}/>
+    <Progress journey={answer.journey} planned={route.size}/>
   } else {
     <button on.click={focus.ask_again()}>"Ask again"</button>
   }
 }
 
-view Progress(journey: Int) {
+// `planned` is how many stickers the journey's route had when it was answered.
+view Progress(journey: Int, planned: Int) {
   if world.current.journeys.get(journey) is some(open) {
+    stickers = world.current.sorter.stickers_of(journey)
+    if stickers.size < planned {
+      <p>"It has since taken a shortcut, and needs {stickers.size}."</p>
+    }
     <div class="stickers">
-      for k, sticker in world.current.sorter.stickers_of(journey) key k {
+      for k, sticker in stickers key k {
         <StickerIcon color={sticker.color}/>
       }
     </div>

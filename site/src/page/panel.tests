@@ -236,3 +236,21 @@ test "a journey that's cut off is shown as refused, and is asked for again once 
   tab.pointer_up()
   expect tab.has_text(css("aside"), "0 of your 16 white suitcases")
 }
+
+test "the panel says when its journey has taken a shortcut" {
+  set_time_limit(8m)
+  (desk, gate) = (terminal.desks[7].at, terminal.gates[62].at)
+  tab = open_page()
+  tab.type("Traffic", "No traffic")
+  tap(tab, spot_of(desk))
+  tap(tab, spot_of(gate))
+  hold_still(tab)
+  expect tab.count(css("aside .sticker")) > 4 and not tab.has_text(css("aside"), "shortcut")
+
+  tab.click("Draw")
+  drag(tab, desk, gate)
+  tab.pointer_up()
+  wait(700ms)
+  expect tab.has_text(css("aside"), "It has since taken a shortcut, and needs 4.")
+  expect tab.count(css("aside .sticker")) == 4
+}

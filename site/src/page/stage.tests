@@ -59,14 +59,14 @@ test "a busy belt that's erased runs red, and the viewer is told what became of 
   bridge = Belt { from: place(-7, 1), to: place(-6, 1) }
   var airport = first_airport()
   report = airport.erase([bridge])
-  expect report.cut_off > 1 and report.moved == 0
+  expect report.cut_off() > 1 and report.moved() == 0
 
   tab = open_page()
   tab.click("Erase")
   drag(tab, bridge.to, bridge.from)
   tab.pointer_up()
   look(tab)
-  expect tab.is_visible("1 belt closed. {report.cut_off} journeys cut off.")
+  expect tab.is_visible("1 belt closed. {report.cut_off()} journeys cut off.")
   expect pixels_across(tab, spot_on(bridge, 0.5, right: 0.145), 10)
     .any(seen => ink_of(seen) == :red)
 }

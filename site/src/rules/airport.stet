@@ -142,20 +142,27 @@ pub fn Airport.request(edit self, request: Request) -> Answer {
 
   journey = @requests
   @requests += 1
-  plan = @plan_for(request)
-  var shared = 0
-  if plan.route() is some(route) {
-    for k in 0..route.size {
-      if @sorter.tables.sticker_for(route[k..]) is not none { shared += 1 }
-    }
-
+  answer = @answer(journey, request)
+  if answer.plan.route() is some(route) {
     open(edit @sorter, journey, route)
     wanted = Booking { journey, departure: @now + 1, is_urgent: request.is_viewers }
     @journeys[journey] = Journey { request, booking: @bookings.book(route, wanted) }
     @stands[request.gate].expected += 1
   }
 
+  answer
+}
+
+// Decides on a route and counts the outcome, but leaves it to the caller to open the journey.
+fn Airport.answer(edit self, journey: Int, request: Request) -> Answer {
+  plan = @plan_for(request)
   @record(request, plan)
+  route = plan.route() else []
+  var shared = 0
+  for k in 0..route.size {
+    if @sorter.tables.sticker_for(route[k..]) is not none { shared += 1 }
+  }
+
   Answer { journey, request, plan, shared }
 }
 

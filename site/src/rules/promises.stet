@@ -101,9 +101,9 @@ spec fn cuts_off_no_more_than_it_must(before: Airport, after: Airport) -> Bool {
 }
 
 // Each journey either has the route that it had, or has a new answer that gives its route now.
-spec fn tells_of_each_change(before: Airport, after: Airport, report: Report) -> Bool {
+spec fn tells_of_each_change(before: Airport, after: Airport, answers: Map<Int, Answer>) -> Bool {
   every number, journey in before.journeys {
-    match report.answers.get(number) {
+    match answers.get(number) {
       some(answer) => answer.journey == number
         and answer.request == journey.request
         and after.sorter.route_of(number) == answer.plan.route()

@@ -3,13 +3,11 @@ part of airport
 
 // What came of some work. `skipped` counts the belts that weren't allowed. Each journey that had
 // been using a belt that closed gets a new answer, by its number.
-pub data Report {
-  changed: Int = 0,
-  skipped: Int = 0,
-  moved: Int = 0,
-  cut_off: Int = 0,
-  answers: Map<Int, Answer> = Map(),
-}
+pub data Report { changed: Int = 0, skipped: Int = 0, answers: Map<Int, Answer> = Map() }
+
+pub fn Report.cut_off(self) -> Int { @answers.count((_, answer) => answer.plan.route() is none) }
+
+pub fn Report.moved(self) -> Int { @answers.size - @cut_off() }
 
 // Reviewing a journey takes a search, so only this many are done in a tick.
 const reviews_per_tick = 24
@@ -26,7 +24,7 @@ pub fn can_lay(belt: Belt) -> Bool {
 pub fn Airport.lay(edit self, belts: [Belt]) -> Report {
   claim spares_other_journeys(old self, self)
   claim cuts_off_no_more_than_it_must(old self, self)
-  claim tells_of_each_change(old self, self, result)
+  claim tells_of_each_change(old self, self, result.answers)
   claim every belt: Belt {
     @is_drawn(belt) == is_drawn_after(belts, belt, (old self).is_drawn(belt))
   }
@@ -36,7 +34,7 @@ pub fn Airport.lay(edit self, belts: [Belt]) -> Report {
     if not can_lay(belt) { report.skipped += 1 } else if @lay_one(belt) { report.changed += 1 }
   }
 
-  @move_off_closing_belts(edit report)
+  report.answers = @move_off_closing_belts()
   @review_all()
   report
 }
@@ -65,7 +63,7 @@ fn Airport.lay_one(edit self, belt: Belt) -> Bool {
 pub fn Airport.erase(edit self, lines: [Belt]) -> Report {
   claim spares_other_journeys(old self, self)
   claim cuts_off_no_more_than_it_must(old self, self)
-  claim tells_of_each_change(old self, self, result)
+  claim tells_of_each_change(old self, self, result.answers)
   claim every belt: Belt {
     @is_drawn(belt)
       == ((old self).is_drawn(belt) and not lines.has(belt) and not lines.has(belt.reversed()))
@@ -76,7 +74,7 @@ pub fn Airport.erase(edit self, lines: [Belt]) -> Report {
     if @erase_one(line) { report.changed += 1 }
   }
 
-  @move_off_closing_belts(edit report)
+  report.answers = @move_off_closing_belts()
   report
 }
 
@@ -93,9 +91,10 @@ fn Airport.erase_one(edit self, line: Belt) -> Bool {
   @closing.add(belt) or was_turning
 }
 
-fn Airport.move_off_closing_belts(edit self, edit report: Report) {
+fn Airport.move_off_closing_belts(edit self) -> Map<Int, Answer> {
   claim @avoids_closing_belts() and wastes_no_color(@sorter)
   claim spares_other_journeys(old self, self) and cuts_off_no_more_than_it_must(old self, self)
+  claim tells_of_each_change(old self, self, result)
 
   // They all let go of their routes before any looks for another, since it may need their colors,
   // or a belt that can only turn round once they've gone.
@@ -106,6 +105,7 @@ fn Airport.move_off_closing_belts(edit self, edit report: Report) {
   // There may not be colors for them all, so the viewer's choose first, and then the oldest.
   numbers = stranded.keys().sorted_by(number => (not stranded[number].request.is_viewers, number))
   prove every number: Int { numbers.has(number) == stranded.has(number) }
+  var answers = Map<Int, Answer>()
   for k, number in numbers {
     invariant identical(@closing, lifted.closing) and @requests == lifted.requests
     invariant @avoids_closing_belts() and wastes_no_color(@sorter)
@@ -114,17 +114,30 @@ fn Airport.move_off_closing_belts(edit self, edit report: Report) {
     }
 
     invariant every other, journey in @journeys {
-      (old @journeys).get(other) == journey and not numbers[k..].has(other)
+      (old @journeys).get(other) == journey and (answers.has(other) or not stranded.has(other))
     }
 
     invariant every other, journey in stranded {
-      numbers[k..].has(other) or @journeys.has(other) or not @has_way_for(journey.request)
+      not answers.has(other) or @journeys.has(other) or not @has_way_for(journey.request)
     }
 
-    @reopen(number, stranded[number], edit report)
+    invariant every other: Int { answers.has(other) == numbers[..k].has(other) }
+    invariant every other, answer in answers {
+      answer.journey == other
+        and answer.request == stranded.get(other)?.request
+        and @sorter.route_of(other) == answer.plan.route()
+    }
+
+    prove not numbers[..k].has(number)
+    answers[number] = @reopen(number, stranded[number])
+  }
+
+  prove every number, journey in old @journeys {
+    @journeys.has(number) or (answers.has(number) and stranded.get(number) == journey)
   }
 
   proof draws_no_closing_belt(self)
+  answers
 }
 
 fn Airport.is_stranded(self, journey: Int) -> Bool {
@@ -170,7 +183,7 @@ fn Airport.take_off_closing_belts(edit self) -> Map<Int, Journey> {
   stranded
 }
 
-fn Airport.reopen(edit self, number: Int, journey: Journey, edit report: Report) {
+fn Airport.reopen(edit self, number: Int, journey: Journey) -> Answer {
   proved require not @journeys.has(number) and number < @requests
   proved require journey.booking.journey == number
     and journey.booking.is_urgent == journey.request.is_viewers
@@ -184,6 +197,8 @@ fn Airport.reopen(edit self, number: Int, journey: Journey, edit report: Report)
     other == number or @journeys.get(other) == (old @journeys).get(other)
   }
 
+  claim result.journey == number and result.request == journey.request
+  claim @sorter.route_of(number) == result.plan.route()
   claim keeps_other_journeys(old @sorter, @sorter, number)
   claim identical(@closing, old @closing) and @requests == old @requests
 
@@ -192,17 +207,15 @@ fn Airport.reopen(edit self, number: Int, journey: Journey, edit report: Report)
     if @has_way_for(request) { (old self).has_way_for(request) }
   }
 
-  plan = @plan_for(journey.request)
-  @record(journey.request, plan)
-  if plan.route() is some(route) {
+  answer = @answer(number, journey.request)
+  if answer.plan.route() is some(route) {
     open(edit @sorter, number, route)
     proof tables.makes_no_room(old @sorter.tables, @sorter.tables)
     @journeys[number] = journey
     @stands[journey.request.gate].expected += 1
-    report.moved += 1
-  } else {
-    report.cut_off += 1
   }
+
+  answer
 }
 
 fn Airport.lift_clear_belts(edit self) {

@@ -15,6 +15,13 @@ fn wait_ticks(edit airport: Airport, ticks: Int) {
   for _ in 0..ticks { airport.tick() }
 }
 
+data Tally { changed: Int, skipped: Int = 0, moved: Int = 0, cut_off: Int = 0 }
+
+fn tally(report: Report) -> Tally {
+  (changed, skipped) = (report.changed, report.skipped)
+  Tally { changed, skipped, moved: report.moved(), cut_off: report.cut_off() }
+}
+
 test "a second bridge takes the journey that the first refused" {
   var airport = Airport()
   for k in 0..6 { _ = airport.request(across(k, 105 + 15 * k)) }
@@ -41,7 +48,7 @@ test "an erased belt carries the suitcases that were promised it, and only then 
   var airport = Airport()
   _ = airport.request(across(0, 150))
   wait_ticks(edit airport, 6)
-  expect airport.erase([bridge.reversed()]) == Report { changed: 1, cut_off: 1 }
+  expect tally(airport.erase([bridge.reversed()])) == Tally { changed: 1, cut_off: 1 }
   expect airport.refused == 1 and airport.stands[150].refused_at == airport.now
   expect airport.journeys.is_empty() and airport.request(across(0, 150)).plan == :unreachable
 
@@ -56,7 +63,7 @@ test "a journey moves to a detour when its belt is erased, and back when that's 
   answer = airport.request(across(0, 150))
   _ = airport.lay(grid.belts_through([bridge.from, place(0, 2), bridge.to]))
   wait_ticks(edit airport, 4)
-  expect airport.erase([bridge]) == Report { changed: 1, moved: 1 }
+  expect tally(airport.erase([bridge])) == Tally { changed: 1, moved: 1 }
   expect not airport.route_of(answer.journey).has(bridge)
 
   wait_ticks(edit airport, 4)
@@ -74,7 +81,7 @@ test "journeys that have no suitcases out don't need a seventh color to move to 
   // This one shares its color on the bridge, so that isn't free until both have let go of it.
   _ = airport.request(across(7, 105))
   _ = airport.lay(grid.belts_through([bridge.from, place(0, 2), bridge.to]))
-  expect airport.erase([bridge]) == Report { changed: 1, moved: 7 }
+  expect tally(airport.erase([bridge])) == Tally { changed: 1, moved: 7 }
 }
 
 test "when a detour hasn't colors for all, the viewer's journey isn't the one that's cut off" {
@@ -85,7 +92,7 @@ test "when a detour hasn't colors for all, the viewer's journey isn't the one th
   // The suitcases that have left need four of the bridge's colors, which leaves two.
   wait_ticks(edit airport, 20)
   _ = airport.lay(grid.belts_through([bridge.from, place(0, 2), bridge.to]))
-  expect airport.erase([bridge]) == Report { changed: 1, moved: 2, cut_off: 2 }
+  expect tally(airport.erase([bridge])) == Tally { changed: 1, moved: 2, cut_off: 2 }
   expect airport.journeys.has(viewers)
 }
 
@@ -178,7 +185,7 @@ test "a journey moves to a belt that has turned round into a shortcut" {
   journey = airport.request(endless(0, 150)).journey
   wait_ticks(edit airport, 4)
 
-  expect airport.lay([bridge]) == Report { changed: 1, cut_off: 1 }
+  expect tally(airport.lay([bridge])) == Tally { changed: 1, cut_off: 1 }
   wait_ticks(edit airport, 4)
   expect not airport.route_of(journey).has(bridge)
   wait_ticks(edit airport, 60)
@@ -189,7 +196,7 @@ test "a belt that's drawn backward turns round once it's clear" {
   var airport = Airport()
   _ = airport.request(across(0, 150))
   wait_ticks(edit airport, 2)
-  expect airport.lay([bridge.reversed()]) == Report { changed: 1, cut_off: 1 }
+  expect tally(airport.lay([bridge.reversed()])) == Tally { changed: 1, cut_off: 1 }
   expect not airport.sorter.tables.belts.has(bridge.reversed())
   wait_ticks(edit airport, 60)
   expect airport.sorter.tables.belts.has(bridge.reversed())
@@ -201,7 +208,7 @@ test "a journey isn't cut off if the stroke that closes its belt also turns idle
   journey = airport.request(across(0, 150)).journey
   _ = airport.lay(grid.belts_through([bridge.to, place(0, 2), bridge.from]))
   stroke = grid.belts_through([bridge.to, bridge.from, place(0, 2), bridge.to])
-  expect airport.lay(stroke) == Report { changed: 3, moved: 1 }
+  expect tally(airport.lay(stroke)) == Tally { changed: 3, moved: 1 }
   expect airport.route_of(journey).has(stroke[1])
 }
 
