@@ -123,3 +123,13 @@ test "a drag moves the view, and so do two fingers while drawing, which lay noth
   look(tab)
   expect pixel(tab, plate.plus(102.0, 110.0)).r == 206 and tab.count(css(".toast")) == 0
 }
+
+test "the arrows still move the view after a button has been pressed" {
+  set_time_limit(8m)
+  plate = spot_of(terminal.desks[7].at).plus(-13.0, 0.0)
+  tab = open_page()
+  tab.click("Pause")
+  tab.press("left")
+  look(tab)
+  expect pixel(tab, plate.plus(100.0, 0.0)).r == 206
+}
