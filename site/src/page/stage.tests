@@ -133,3 +133,22 @@ test "the arrows still move the view after a button has been pressed" {
   look(tab)
   expect pixel(tab, plate.plus(100.0, 0.0)).r == 206
 }
+
+test "an arrow moves the view whichever button has the focus, but not from a field" {
+  set_time_limit(8m)
+  tab = open_page()
+  tab.click("Journey")
+  tab.press_in("Destination", "right")
+  var buttons = 0
+  for _ in 0..tab.count(css("button, select, input")) {
+    tab.press("shift+tab")
+    if tab.count(css("button:focus")) == 0 { continue }
+    tab.press("right")
+    buttons += 1
+  }
+
+  // Each press is a tenth of the window, which brings the east hall into view.
+  look(tab)
+  plate = spot_of(terminal.desks[19].at).plus(-13.0 - 100.0 * F64(buttons), 0.0)
+  expect buttons == tab.count(css("button")) and pixel(tab, plate).r == 206
+}
