@@ -42,6 +42,9 @@ pub fn run(action: Action) {
 
 pub fn press(event: KeyEvent) {
   if @listener.press(event, all) is some(action) { return run(action) }
-  window = viewport.eye.window
-  viewport.follow(gestures.key(event, F64(window.x), F64(window.y)) else return)
+  if event.in_text_field { return }
+
+  // The picture fills the page, so a key is for it even while a button has the focus.
+  (key, window) = (KeyEvent { ..event, target_is_self: true }, viewport.eye.window)
+  viewport.follow(gestures.key(key, F64(window.x), F64(window.y)) else return)
 }
