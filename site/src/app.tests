@@ -248,6 +248,34 @@ test "the keys pick tools, pause, and open the help" {
   expect not tab.is_visible("How six colors reach 210 cities")
 }
 
+fn press_each(tab: BrowserTab, keys: Str) {
+  for key in keys.split(' ') { tab.press(key) }
+}
+
+// The cursor appears in the middle of the window, two steps west of the hall's empty center.
+test "the keys alone can draw and erase belts" {
+  tab = open_tab("/")
+  press_each(tab, "d c right c right right c")
+  expect tab.is_visible("2 belts laid.")
+  press_each(tab, "e c left c")
+  expect tab.is_visible("1 belt closed.")
+}
+
+test "the keys alone can read a junction's table, and peel the suitcase that's there" {
+  tab = open_tab("/")
+  press_each(tab, "c left left left left left left c")
+  expect tab.texts(css("aside h2")) == ["Junction 30·30"]
+
+  airport = first_airport()
+  there = airport.rides.keys().filter(number => {
+    (airport.now - airport.rides[number].left_at) % 2 == 0
+      and airport.sorter.suitcases[number].top().belt.from == place(-20, 0)
+  })
+
+  tab.press("p")
+  expect tab.has_text(css("aside p"), "Suitcase {there[0]} has")
+}
+
 test "on a phone the controls fit, and one button shows both halls" {
   set_time_limit(8m)
   tab = open_page()
