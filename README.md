@@ -11,7 +11,8 @@ An airport at night, drawn in the browser by WebGPU. Suitcases ride from 24 desk
 - **Tap a junction** to read its table.
 - **Tap a desk and a gate,** or type a city or its code, to request a journey. You're shown what it shares, or which full belts made it go round or be refused.
 - **Draw belts,** erase them, or draw against one to turn it round. Journeys move off your closures at once, and within a few seconds to any shortcut that has colors to spare just then. A belt flashes when it's asked for a seventh color, so draw round those and watch "accepted lately" rise.
-- Drag and zoom, pause or hurry, and set how much traffic the airport's own timetable asks for. With none, you have the belts to yourself. `?` lists the keys.
+- Drag and zoom, pause or hurry, and set how much traffic the airport's own timetable asks for. With none, you have the belts to yourself.
+- **With only a keyboard,** press C for a cursor. The arrows move it, and C uses the tool there. `?` lists the keys.
 
 Nothing is saved, so a reload brings back the first airport.
 

@@ -1,20 +1,31 @@
 // The keyboard's shortcuts.
 import extra/gestures
 import widgets/shortcuts { Command }
+import ./cursor
 import ./focus
 import ./hand { Tool }
 import ./viewport
 import ./world
 
-pub type Action = pick_up(Tool) | journey | peel | put_away | pause | hurry | everything | help
+pub type Action =
+  | pick_up(Tool)
+  | cursor
+  | journey
+  | peel
+  | put_away
+  | pause
+  | hurry
+  | everything
+  | help
 
 pub const all: List<Command<Action>> = [
   Command { id: :pick_up(:look), label: "Look", keys: "l" },
   Command { id: :pick_up(:draw), label: "Draw belts", keys: "d" },
   Command { id: :pick_up(:erase), label: "Erase belts", keys: "e" },
+  Command { id: :cursor, label: "Show a cursor, or use the tool there", keys: "c" },
   Command { id: :journey, label: "Request a journey", keys: "j" },
-  Command { id: :peel, label: "Peel the thickest suitcase", keys: "p" },
-  Command { id: :put_away, label: "Close the panel", keys: "escape" },
+  Command { id: :peel, label: "Peel the thickest suitcase, or the cursor's", keys: "p" },
+  Command { id: :put_away, label: "Close the panel, and hide the cursor", keys: "escape" },
   Command { id: :pause, label: "Pause", keys: "k" },
   Command { id: :hurry, label: "Fast forward", keys: "f" },
   Command { id: :everything, label: "See the whole airport", keys: "0" },
@@ -30,9 +41,17 @@ pub fn run(action: Action) {
   if action is :journey | :peel | :put_away { hand.pick_up(:look) }
   match action {
     :pick_up(tool) => hand.pick_up(tool)
+    :cursor => hand.press_cursor()
     :journey => focus.start_journey()
-    :peel => focus.peel_the_thickest()
-    :put_away => focus.clear()
+    :peel => if cursor.at is some(at) {
+      focus.peel_the_nearest(at)
+    } else {
+      focus.peel_the_thickest()
+    }
+    :put_away => {
+      focus.clear()
+      cursor.hide()
+    }
     :pause => world.toggle(:paused)
     :hurry => world.toggle(:fast)
     :everything => viewport.show_everything()
@@ -43,6 +62,8 @@ pub fn run(action: Action) {
 pub fn press(event: KeyEvent) {
   if @listener.press(event, all) is some(action) { return run(action) }
   if event.in_text_field { return }
+  is_plain = not (event.alt or event.ctrl or event.meta)
+  if is_plain and hand.move_cursor(event.key) { return event.prevent_default() }
 
   // The picture fills the page, so a key is for it even while a button has the focus.
   (key, window) = (KeyEvent { ..event, target_is_self: true }, viewport.eye.window)

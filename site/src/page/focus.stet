@@ -42,10 +42,14 @@ fn is_on_a_sign(at: Vec2) -> Bool {
     and (position(place) - at).length() < 0.4
 }
 
+fn suitcase_nearest(at: Vec2) -> Int? {
+  world.current.rides.keys().min_by(number => (where_is(number) - at).length())
+}
+
 // A suitcase is small and moving, so a tap that's only near one will do.
 pub fn suitcase_near(at: Vec2) -> Int? {
   if is_on_a_sign(at) { return none }
-  nearest = try world.current.rides.keys().min_by(number => (where_is(number) - at).length())
+  nearest = try suitcase_nearest(at)
   reach = max(0.3, 14 / viewport.eye.zoom)
   if (where_is(nearest) - at).length() < reach { nearest } else { none }
 }
@@ -60,6 +64,8 @@ pub fn peel(number: Int) {
   )
   turn_to(:suitcase(trip, where_is(number)))
 }
+
+pub fn peel_the_nearest(at: Place) { peel(suitcase_nearest(position(at)) else return) }
 
 pub fn peel_the_thickest() {
   suitcases = world.current.sorter.suitcases

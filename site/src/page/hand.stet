@@ -1,4 +1,5 @@
-// What the pointer does on the canvas, which depends on the tool that's in hand.
+// What the pointer or the keys' cursor does on the canvas, which depends on the tool that's in
+// hand.
 import shading { Vec2 }
 import extra/gestures
 import widgets/toasts
@@ -6,8 +7,9 @@ import ../picture/camera { extent }
 import ../picture/shapes { nearest_place, position }
 import ../picture/sketch { Sketch }
 import ../rules/airport { Report }
-import ../rules/grid { Place }
+import ../rules/grid { Belt, Place }
 import ../rules/stroke { Stroke }
+import ./cursor
 import ./focus
 import ./viewport
 import ./world
@@ -16,6 +18,12 @@ pub table Tool | label: Str | hint: Str {
   look         | "Look"     | "Tap a suitcase to peel it, a junction to read its table, or a desk to send some."
   draw         | "Draw"     | "Drag to lay belts the way that you move. Drag against one to turn it round."
   erase        | "Erase"    | "Drag along belts to close them. Each goes once its last suitcase has passed."
+}
+
+pub table hint_for_keys(held: Tool) -> Str {
+  :look  => "The arrows move the cursor. C picks what's there, P peels the nearest suitcase, and Esc stops."
+  :draw  => "The arrows move the cursor. C starts a line of belts, C again lays it, and Esc stops."
+  :erase => "The arrows move the cursor. C starts a line, C again closes its belts, and Esc stops."
 }
 
 pub var tool = Tool.look
@@ -31,7 +39,8 @@ pub fn pick_up(wanted: Tool) {
 }
 
 pub fn sketch() -> Sketch {
-  Sketch { belts: @line?.belts() else [], tip: @line?.end(), is_erasing: @tool == :erase }
+  tip = if @line is some(drawn) { some(drawn.end()) } else { cursor.at }
+  Sketch { belts: @line?.belts() else [], tip, is_erasing: @tool == :erase }
 }
 
 fn point_of(event: PointerEvent) -> Vec2 { viewport.eye.point_under(event.x, event.y) }
@@ -41,6 +50,7 @@ fn on_the_grid(event: PointerEvent) -> Vec2 { point_of(event).max(extent * -1).m
 // With any tool, a second finger or another button moves the view.
 pub fn press(event: PointerEvent) {
   @pointers.press(event)
+  cursor.hide()
   @touched = focus.suitcase_near(point_of(event))
   drop_line()
   if @tool != :look and event.button == 0 and @pointers.count() == 1 {
@@ -75,26 +85,42 @@ pub fn lift(event: PointerEvent) {
   drop_line()
   match @tool {
     :look => if was_tap { inspect(point_of(event)) }
-    :draw => if not belts.is_empty() {
-      report = world.lay(belts)
-      focus.ask_again()
-      announce(report, "laid")
-    }
-    :erase => {
-      lines = if was_tap and event.button == 0 {
-        [shapes.nearest_line(point_of(event))]
-      } else {
-        belts
-      }
-
-      announce(world.erase(lines), "closed")
-    }
+    :erase if was_tap and event.button == 0 => build([shapes.nearest_line(point_of(event))])
+    :draw | :erase => build(belts)
   }
 }
 
 pub fn cancel(event: PointerEvent) {
   @pointers.cancel(event)
   drop_line()
+}
+
+// The first press shows the cursor, and later ones do there what the pointer would.
+pub fn press_cursor() {
+  at = cursor.at else return cursor.show()
+  if @tool == :look { return focus.choose(at) }
+  world.touch()
+  if @line.take() is some(drawn) { build(drawn.belts()) } else { @line = Stroke(at) }
+}
+
+// The line runs straight to the cursor, since four arrows can't trace six directions. Returns false
+// if the key isn't for the cursor.
+pub fn move_cursor(key: Str) -> Bool {
+  if not cursor.follow(key) { return false }
+  if edit @line is some(drawn) and cursor.at is some(at) {
+    drawn = Stroke(drawn.places[0])
+    drawn.reach(at)
+  }
+
+  true
+}
+
+fn build(belts: [Belt]) {
+  if belts.is_empty() { return }
+  if @tool == :erase { return announce(world.erase(belts), "closed") }
+  report = world.lay(belts)
+  focus.ask_again()
+  announce(report, "laid")
 }
 
 fn drop_line() {

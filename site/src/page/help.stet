@@ -18,7 +18,10 @@ pub view Help() {
         "not. Draw belts round those, and fewer journeys are refused."
       </li>
     </ul>
-    <p>"Drag or use the arrows to move, and scroll, pinch or press + and - to zoom."</p>
+    <p>
+      "Drag or use the arrows to move, and scroll, pinch or press + and - to zoom. To tap and draw "
+      "without a pointer, press C."
+    </p>
     <details><summary>"Keys"</summary><shortcuts.Sheet commands={commands.all}/></details>
     <footer>
       <button class="primary" autofocus on.click={commands.close_help()}>

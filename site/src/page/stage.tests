@@ -152,3 +152,19 @@ test "an arrow moves the view whichever button has the focus, but not from a fie
   plate = spot_of(terminal.desks[19].at).plus(-13.0 - 100.0 * F64(buttons), 0.0)
   expect buttons == tab.count(css("button")) and pixel(tab, plate).r == 206
 }
+
+test "the cursor is a ring, whose line is sketched, and Escape takes both away" {
+  set_time_limit(8m)
+  belt = Belt { from: place(-13, 0), to: place(-12, 0) }
+  ring = spot_of(belt.to).plus(16.8, 0.0)
+  tab = open_page()
+  for key in ["k", "d", "c", "right", "c", "right"] { tab.press(key) }
+  look(tab)
+  expect brightness(pixel(tab, ring)) > 200 and brightness(tread_of(tab, belt)) > 220
+  expect tab.has_text(css(".hint"), "C again lays it")
+
+  tab.press("escape")
+  look(tab)
+  expect brightness(pixel(tab, ring)) < 120 and brightness(tread_of(tab, belt)) < 120
+  expect tab.count(css(".toast")) == 0
+}

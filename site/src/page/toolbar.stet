@@ -2,13 +2,18 @@
 import icons { Icon }
 import ../rules/timetable { Traffic }
 import ./commands { Action }
+import ./cursor
 import ./focus
 import ./hand { Tool }
 import ./world
 
 pub view Toolbar() {
   <footer class.crowded={focus.subject is not :everything}>
-    <p class="hint"><span>{hand.tool.hint}</span></p>
+    <p class="hint">
+      <span>
+        {if cursor.at is none { hand.tool.hint } else { hand.hint_for_keys(hand.tool) }}
+      </span>
+    </p>
     <div class="bar"><Tools/></div>
     <div class="bar clock"><Clock/></div>
   </footer>
