@@ -117,10 +117,13 @@ pub fn move_cursor(key: Str) -> Bool {
 
 fn build(belts: [Belt]) {
   if belts.is_empty() { return }
-  if @tool == :erase { return announce(world.erase(belts), "closed") }
-  report = world.lay(belts)
-  focus.ask_again()
-  announce(report, "laid")
+  is_erasing = @tool == :erase
+  report = if is_erasing { world.erase(belts) } else { world.lay(belts) }
+
+  // This comes first, or a journey that this stroke has cut off would be refused twice.
+  if not is_erasing { focus.ask_again() }
+  focus.hear(report)
+  announce(report, if is_erasing { "closed" } else { "laid" })
 }
 
 fn drop_line() {
@@ -132,7 +135,6 @@ fn inspect(at: Vec2) {
 }
 
 fn announce(report: Report, verb: Str) {
-  focus.hear(report)
   var news = List<Text>()
   if report.changed > 0 {
     news.push("{report.changed.with_noun("belt", "belts")} {verb}.")

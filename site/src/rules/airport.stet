@@ -4,7 +4,7 @@ import ./grid { Belt, Place, runs_between }
 import ./router { Aim, Plan, is_way }
 import ./sorter { Sorter, Suitcase, keeps_other_journeys, wastes_no_color }
 import ./spacing { Booking, Bookings, junction_after, ticks_per_belt }
-import ./tables { has_colors, keeps_meanings }
+import ./tables { has_colors }
 import ./terminal
 
 part promises
