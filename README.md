@@ -6,6 +6,13 @@ An airport at night, drawn in the browser by WebGPU. Suitcases ride from 24 desk
     stet prove   # proves the claims
     stet test    # runs the tests, some of them in Chromium
 
+## Questions for the owner
+The spec doesn't settle these. Each says what the page does today.
+1. **Should the viewer's belts outlast a reload?** Nothing is saved, so a reload brings back the first airport, and is the only way to start over. Saving them in the browser would need a button for that.
+2. **Should a journey wait at its desk, in place of being cut off?** It ends if it has no way at the moment of a stroke, even where one is about to open. Its own suitcases may be holding the colors that it needs, or a belt may be waiting to turn round. In the first airport, when a belt is erased beside a detour, about two in five of its journeys are cut off.
+3. **Should a journey keep trying for a shortcut?** It looks once, after a belt is laid or turns round, and needs a spare color on each belt before the shortcut too. So of four journeys on the bridge two move, and of six none does. Trying again would cost up to 48 searches in each tick, and wouldn't help the six.
+4. **May suitcases overlap as they're drawn?** They never share a junction, but on a sharp turn their middles come within 0.25 of a belt, and they're 0.29 wide. Booking a junction for two ticks should part them, and halve what it can carry.
+
 ## What you can do
 - **Tap a suitcase** to peel it. Each sticker flies back to the belt where it was on top.
 - **Tap a junction** to read its table.
@@ -13,8 +20,6 @@ An airport at night, drawn in the browser by WebGPU. Suitcases ride from 24 desk
 - **Draw belts,** erase them, or draw against one to turn it round. Journeys move off your closures at once, and within a few seconds to any shortcut that has colors to spare just then. A belt flashes when it's asked for a seventh color, so draw round those and watch "accepted lately" rise.
 - Drag and zoom, pause or hurry, and set how much traffic the airport's own timetable asks for. With none, you have the belts to yourself.
 - **With only a keyboard,** press C for a cursor. The arrows move it, and C uses the tool there. `?` lists the keys.
-
-Nothing is saved, so a reload brings back the first airport.
 
 ## The rules
 By the way that the tables are kept, as one map from a belt and one of six colors, a sticker on a given belt has at most one meaning, and there is no seventh color.
@@ -25,7 +30,7 @@ No other code can write the airport's fields, so these hold whatever the viewer 
 **Stickers,** in `rules/tables.stet` and `rules/sorter.stet`:
 - A suitcase's top sticker always has a meaning, and obeying the tables from there follows the rest of the route that it was promised at its desk. So no color is freed or reassigned while a suitcase depends on it, now or further on.
 - A color never goes from one meaning to another without being freed in between.
-- A color is freed as soon as no journey and no suitcase depends on it. After every tick, request and stroke, the tables hold no other.
+- A color is freed as soon as no journey and no suitcase depends on it. After every tick, request and stroke, the tables hold no other, which is claimed in `rules/airport.stet`.
 - Journeys that share their remaining path share a color. Two colors on a belt never mean the same.
 - A route is written just when it's an unbroken run of belts, with none twice, and each has a color that's free or can be shared. Otherwise it's refused, and the tables don't change.
 - No suitcase is lost. Each gains one sticker at each junction, never loses one, and only leaves the belts from the last one of its route.
@@ -50,17 +55,16 @@ The proofs stop at the edge of the airport. They start from a request or a list 
 - The route is the best one. A new journey goes up to a tenth further to share colors, and one that moves to a shortcut takes the fewest belts. That's compared with trying every route, on small networks that have loops, and full and closed belts.
 - Where a closure leaves too few colors for its journeys, the viewer's get them first.
 - Journeys do move to shortcuts, including a belt that has turned round.
-- A journey sends as many suitcases as were asked for, and the viewer's go first. Once it's over, its colors do come free, so erased belts do go. That's tried with generated requests and strokes.
-- The counts, the aircraft and the flashes on full belts.
+- A journey sends as many suitcases as were asked for, and the viewer's go first. So it does end, and erased belts do go. That's tried with generated requests and strokes.
+- The counts, the aircraft and the flashes on full belts. A suitcase doesn't wait for its aircraft, so on a short route it can go in before that has landed.
+- A city's name or its code picks that city. All 210 are tried.
 - The first belts lead from every desk to every gate. The timetable reaches all 210 gates within ten minutes, and over a hundred at once.
-- All that's shown, and what the pointer does. Tests open the page with a GPU, look in the picture for each kind of thing, and read the panels. That GPU is software, so the frame rate on a real one hasn't been measured.
-
-Nothing checks the space between suitcases as they're drawn, and their corners can touch on a hairpin.
+- All that's shown, and what the pointer and the keys do. Tests open the page with a GPU, look in the picture for each kind of thing, and read the panels. That GPU is software, so the frame rate on a real one hasn't been measured.
 
 ## The code
 It's in site/src, in three folders.
 - **rules/** is the airport, in whole numbers. Read tables.stet, sorter.stet, router.stet and then airport.stet. The router only proposes a route, and the tables decide. promises.stet has the terms that the airport's claims use, and proofs/ has the router's lemmas.
 - **picture/** draws it, starting from scene.stet. The scene is rebuilt once a tick, which is 0.6 seconds, and shaders move everything in between.
-- **page/** has the page's state, the pointer and the panels.
+- **page/** has the page's state, the pointer, the keys' cursor and the panels.
 
 The page uses Stet's look, icons, data_table, gestures, combobox, dialog, shortcuts, toasts and tooltips. It leaves out extra/zoomable, which scales markup. The picture here has to be redrawn by the GPU at each zoom, so it uses extra/gestures, as that guide advises for a canvas.

@@ -12,7 +12,7 @@ pub view Help() {
     <ul>
       <li>"Each thread on a belt is one color in use. Zoom in to see it change at a junction."</li>
       <li>"Threads merge where journeys share the rest of their way."</li>
-      <li>"A dashed thread's journey has closed, but a suitcase may still need its color."</li>
+      <li>"A dashed thread's journey has closed, but a suitcase still needs its color."</li>
       <li>
         "A belt that's asked for a seventh color flashes amber if there's a way round, and red if "
         "not. Draw belts round those, and fewer journeys are refused."
