@@ -6,23 +6,32 @@ An airport at night, drawn in the browser by WebGPU. Suitcases ride from 24 desk
     stet prove   # proves the claims
     stet test    # runs the tests, some of them in Chromium
 
-## Questions for the owner
-The spec doesn't settle these. Each says what the page does today.
-1. **Should the viewer's belts outlast a reload?** Nothing is saved, so a reload brings back the first airport, and is the only way to start over. Saving them in the browser would need a button for that.
-2. **Should a journey wait at its desk, in place of being cut off?** It ends if it has no way at the moment of a stroke, even where one is about to open. Its own suitcases may be holding the colors that it needs, or a belt may be waiting to turn round. In the first airport, when a belt is erased beside a detour, about two in five of its journeys are cut off.
-3. **Should a journey keep trying for a shortcut?** It looks once, after a belt is laid or turns round, and needs a spare color on each belt before the shortcut too. So of four journeys on the bridge two move, and of six none does. Trying again would cost up to 48 searches in each tick, and wouldn't help the six.
-4. **May suitcases overlap as they're drawn?** They never share a junction, but on a sharp turn their middles come within 0.25 of a belt, and they're 0.29 wide. Booking a junction for two ticks should part them, and halve what it can carry.
-
 ## What you can do
 - **Tap a suitcase** to peel it. Each sticker flies back to the belt where it was on top.
 - **Tap a junction** to read its table.
-- **Tap a desk and a gate,** or type a city or its code, to request a journey. You're shown what it shares, or which full belts made it go round or be refused.
+- **Tap a desk and a gate,** or type a city or its code, to request a journey. You're shown what it shares, or which full belts made it go round or be refused. A city that's typed before a desk is brought into view, with any journeys that go there.
+- **Press Your journeys, or Y,** to list yours, oldest first. Choose a row to see that journey, or cancel one that's waiting or sending.
 - **Draw belts,** erase them, or draw against one to turn it round. Journeys move off your closures at once, and within a few seconds to any shortcut that has colors to spare just then. A belt flashes when it's asked for a seventh color, so draw round those and watch "accepted lately" rise.
 - Drag and zoom, pause or hurry, and set how much traffic the airport's own timetable asks for. With none, you have the belts to yourself.
 - **With only a keyboard,** press C for a cursor. The arrows move it, and C uses the tool there. `?` lists the keys.
 
 ## The rules
 By the way that the tables are kept, as one map from a belt and one of six colors, a sticker on a given belt has at most one meaning, and there is no seventh color.
+
+### Your journeys
+- One that has no way is refused, and then waits. So does one that a stroke cuts off, which later sends only what it still owes. The timetable's never wait.
+- With 12 or more waiting, a new request that has no way is refused outright, and is only tried again by Ask again. One that's cut off always gets a place.
+- A waiting journey holds no color and calls no aircraft. It starts, with a notice, in the tick, stroke or cancellation that gives it a way.
+- The oldest that has a way goes first, and before any new request or shortcut. After a stroke yours choose oldest first, waiting and displaced alike, and then the timetable's.
+- It counts as refused once, each time that it begins to wait. Later tries and its start count for nothing, and flash nothing.
+- While one waits for colors, the timetable drops any new journey or shortcut that would take the last free color on a belt of the way now wanted. It doesn't look for a way round, and that isn't a refusal. A journey that a stroke displaces may still take such a color, since none is cut off while it has a way.
+- A cancelled journey sends no more, and reads Arriving until its suitcases are in. The five that finished last stay in the list.
+- One that waits for colors shows the full belts that block it now. One that waits for belts has none to show, so its desk and gate are ringed.
+
+These must always hold:
+- Unless you cancel it, a journey of yours that was accepted or is waiting is never dropped before 16 suitcases have left, and never sends more.
+- No journey is left waiting while it has a way, and the oldest chooses first.
+- Waiting, starting and cancelling never disturb a suitcase on the belts.
 
 ### Proved
 No other code can write the airport's fields, so these hold whatever the viewer or the timetable does.
@@ -60,6 +69,11 @@ The proofs stop at the edge of the airport. They start from a request or a list 
 - A city's name or its code picks that city. All 210 are tried.
 - The first belts lead from every desk to every gate. The timetable reaches all 210 gates within ten minutes, and over a hundred at once.
 - All that's shown, and what the pointer and the keys do. Tests open the page with a GPU, look in the picture for each kind of thing, and read the panels. That GPU is software, so the frame rate on a real one hasn't been measured.
+
+## Limits
+- **A reload starts afresh.** Nothing is saved, so it brings back the first airport, without your belts or journeys.
+- **A journey looks once for a shortcut,** after a belt is laid or turns round, and needs a spare color on each belt before the shortcut too. So of four journeys on the bridge two move, and of six none does.
+- **Suitcases may overlap on sharp turns.** They never share a junction, but their middles come within 0.25 of a belt, and they're 0.29 wide.
 
 ## The code
 It's in site/src, in three folders.
