@@ -1,6 +1,7 @@
 // The airport from one tick to the next. Desks send suitcases, belts carry them, and aircraft wait
 // for them.
 import ./grid { Belt, Place, runs_between }
+import ./logbook { Logbook }
 import ./router { Aim, Plan, is_way }
 import ./sorter { Sorter, Suitcase, keeps_other_journeys, wastes_no_color }
 import ./spacing { Booking, Bookings, junction_after, ticks_per_belt }
@@ -57,6 +58,7 @@ pub type Airport {
   pub readonly rerouted: Int = 0,
   pub readonly refused: Int = 0,
   pub readonly closing: Set<Belt> = Set(),
+  pub readonly logbook: Logbook = Logbook(),
   turning: Set<Belt> = Set(),
   unreviewed: List<Int> = [],
   requests: Int = 0,
@@ -148,6 +150,7 @@ pub fn Airport.request(edit self, request: Request) -> Answer {
     wanted = Booking { journey, departure: @now + 1, is_urgent: request.is_viewers }
     @journeys[journey] = Journey { request, booking: @bookings.book(route, wanted) }
     @stands[request.gate].expected += 1
+    @logbook.note(answer)
   }
 
   answer
@@ -208,8 +211,10 @@ pub fn Airport.percent_accepted(self) -> Int {
 
 // Its desk sends no more suitcases, and those that have started still arrive.
 pub fn Airport.close(edit self, journey: Int) {
+  @logbook.close(journey, @journeys.get(journey)?.sent else return)
   @end(journey)
   @sorter.sweep()
+  @logbook.forget_old_journeys(@rides)
 }
 
 // The caller has to sweep up its colors.
@@ -237,6 +242,7 @@ pub fn Airport.tick(edit self) -> ignorable Map<Int, Suitcase> {
   @review_some()
   @lift_clear_belts()
   @move_aircraft()
+  @logbook.forget_old_journeys(@rides)
   now = @now
   @overflows.retain(overflow => now - overflow.at < overflow_ticks)
   delivered
@@ -323,7 +329,11 @@ fn Airport.send(edit self, number: Int) {
 
   journey.booking.departure = @now + pause
   @journeys[number] = journey
-  if journey.sent >= journey.request.suitcases { return @end(number) }
+  if journey.sent >= journey.request.suitcases {
+    @logbook.close(number, journey.sent)
+    return @end(number)
+  }
+
   @journeys[number].booking = @bookings.book(route, journey.booking)
 }
 

@@ -1,4 +1,8 @@
+import ./airport { Airport, Answer, Request }
+import ./choice { Choice }
 import ./grid { Belt, place }
+import ./logbook { State }
+import ./terminal
 
 // Each of these routes begins with the same belt, the trunk, and then leaves for a gate of its
 // own. So no two of them can share a color there.
@@ -12,3 +16,28 @@ pub fn joining(gate: Int) -> List<Belt> {
 }
 
 pub const trunk = Belt { from: place(0, 0), to: place(1, 0) }
+
+// The viewer's request, as the page makes it.
+pub fn viewers_request(desk: Str, city: Str) -> Request {
+  choice = Choice {
+    desk: terminal.desks.find_where(other => other.name == desk),
+    gate: terminal.gates.find_where(gate => gate.city == city),
+  }
+
+  choice.request() else panic("no such desk or city")
+}
+
+// Returns the journey's number.
+pub fn ask(edit airport: Airport, desk: Str, city: Str) -> ignorable Int {
+  airport.request(viewers_request(desk, city)).journey
+}
+
+pub fn run_ticks(edit airport: Airport, ticks: Int) {
+  for _ in 0..ticks { airport.tick() }
+}
+
+// A journey's state in the list, and how many of its suitcases have left and have arrived.
+pub fn row_of(airport: Airport, journey: Int) -> (State, Int, Int)? {
+  entry = try logbook.entry(airport, journey)
+  (entry.state, entry.sent, entry.arrived)
+}

@@ -213,8 +213,11 @@ fn Airport.reopen(edit self, number: Int, journey: Journey) -> Answer {
     proof tables.makes_no_room(old @sorter.tables, @sorter.tables)
     @journeys[number] = journey
     @stands[journey.request.gate].expected += 1
+  } else {
+    @logbook.close(number, journey.sent)
   }
 
+  @logbook.note(answer)
   answer
 }
 

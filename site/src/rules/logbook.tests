@@ -1,0 +1,62 @@
+import ./airport { Request }
+import ./helpers { ask, row_of, run_ticks }
+
+fn numbers(airport: Airport) -> List<Int> { entries(airport).map(entry => entry.answer.journey) }
+
+test "a journey is listed as Sending, then Arriving, and then Delivered" {
+  var airport = Airport()
+  journey = ask(edit airport, "A", "Phuket")
+  expect row_of(airport, journey) == (:sending, 0, 0)
+  run_ticks(edit airport, 45)
+  expect row_of(airport, journey) == (:sending, 15, 0)
+  airport.tick()
+  expect row_of(airport, journey) == (:arriving, 16, 0)
+
+  while airport.sorter.delivered < 15 { airport.tick() }
+  expect row_of(airport, journey) == (:arriving, 16, 15)
+  run_ticks(edit airport, 3)
+  expect row_of(airport, journey) == (:delivered, 16, 16)
+}
+
+test "a journey that's cancelled reads Arriving until its suitcases are in, and then Cancelled" {
+  var airport = Airport()
+  journey = ask(edit airport, "A", "Phuket")
+  run_ticks(edit airport, 8)
+  airport.close(journey)
+  while airport.sorter.delivered < 3 {
+    expect row_of(airport, journey) == (:arriving, 3, airport.sorter.delivered)
+    airport.tick()
+  }
+
+  expect row_of(airport, journey) == (:cancelled, 3, 3)
+  expect airport.sorter.tables.meanings.is_empty()
+}
+
+test "it's too late to cancel a journey once its last suitcase has left" {
+  var airport = Airport()
+  journey = ask(edit airport, "A", "Phuket")
+  run_ticks(edit airport, 46)
+  airport.close(journey)
+  run_ticks(edit airport, 100)
+  expect row_of(airport, journey) == (:delivered, 16, 16)
+}
+
+test "the five that finished last stay, however old they are, and all are listed oldest first" {
+  var airport = Airport()
+  for _ in 0..9 { ask(edit airport, "A", "Phuket") }
+  for journey in [8, 3, 7, 6, 5] { airport.close(journey) }
+  expect numbers(airport).size == 9
+  for journey in [4, 0] { airport.close(journey) }
+  expect numbers(airport) == [0, 1, 2, 4, 5, 6, 7]
+}
+
+test "the timetable's journeys aren't listed" {
+  var airport = Airport()
+  for _ in 0..2 {
+    _ = airport.request(Request { desk: 0, gate: 3, suitcases: 1, pause: 1 })
+  }
+
+  airport.close(0)
+  run_ticks(edit airport, 60)
+  expect entries(airport).is_empty() and airport.logbook == Logbook()
+}
