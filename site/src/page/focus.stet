@@ -3,7 +3,6 @@ import shading { Vec2 }
 import ../picture/shapes { position }
 import ../picture/spotlight { Spotlight }
 import ../picture/suitcases { Case }
-import ../rules/airport { Report }
 import ../rules/choice { Choice }
 import ../rules/grid { Place }
 import ../rules/junction
@@ -90,17 +89,10 @@ pub fn choose_desk(desk: Int) { ask(choice_so_far().with_desk(desk)) }
 
 pub fn choose_gate(gate: Int) { ask(choice_so_far().with_gate(gate)) }
 
-// Repeats the request that's in the panel, if it was refused.
+// Repeats the request that's in the panel, if the waiting list had no room for it.
 pub fn ask_again() {
   choice = choice_so_far()
-  if choice.answer is some(answer) and answer.plan.route() is none { ask(choice) }
-}
-
-// A stroke may have moved the journey that's in the panel, or cut it off.
-pub fn hear(report: Report) {
-  choice = choice_so_far()
-  answer = report.answers.get(choice.answer?.journey else return) else return
-  turn_to(:journey(Choice { ..choice, answer }))
+  if choice.answer?.verdict == :refused { ask(choice) }
 }
 
 fn ask(choice: Choice) {

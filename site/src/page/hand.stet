@@ -119,10 +119,6 @@ fn build(belts: [Belt]) {
   if belts.is_empty() { return }
   is_erasing = @tool == :erase
   report = if is_erasing { world.erase(belts) } else { world.lay(belts) }
-
-  // This comes first, or a journey that this stroke has cut off would be refused twice.
-  if not is_erasing { focus.ask_again() }
-  focus.hear(report)
   announce(report, if is_erasing { "closed" } else { "laid" })
 }
 

@@ -2,6 +2,7 @@
 import widgets/combobox
 import ../rules/airport { Answer }
 import ../rules/choice { Choice }
+import ../rules/logbook { Entry }
 import ../rules/names
 import ../rules/terminal
 import ./focus
@@ -54,7 +55,23 @@ view CityField(gate: Int?) {
   </combobox.Combobox>
 }
 
+// `answer` is the one that the panel opened with, and the logbook has what's happened since.
 view Outcome(answer: Answer) {
+  live listed = logbook.entry(world.current, answer.journey)
+
+  if answer.verdict == :refused {
+    <Reason answer={answer}/>
+    <p>"The waiting list is full, so this one won't start by itself."</p>
+    <button on.click={focus.ask_again()}>"Ask again"</button>
+  } else if @listed is some(entry) {
+    if entry.standing_answer() is some(latest) { <Reason answer={latest}/> }
+    <Progress entry={entry}/>
+  } else {
+    <p class="muted">"The journey has finished, and is no longer in your list."</p>
+  }
+}
+
+view Reason(answer: Answer) {
   full = answer.plan.full_belts().size.with_noun("belt", "belts")
 
   match answer.plan {
@@ -76,28 +93,37 @@ view Outcome(answer: Answer) {
 
   if answer.plan.route() is some(route) {
     <p>"Of its {route.size} stickers, {answer.shared} could be shared with other journeys."</p>
-    <Progress journey={answer.journey} planned={route.size}/>
-  } else {
-    <button on.click={focus.ask_again()}>"Ask again"</button>
+    <Stickers journey={answer.journey} planned={route.size}/>
   }
 }
 
 // `planned` is how many stickers the journey's route had when it was answered.
-view Progress(journey: Int, planned: Int) {
-  if world.current.journeys.get(journey) is some(open) {
-    stickers = world.current.sorter.stickers_of(journey)
-    if stickers.size < planned {
-      <p>"It has since taken a shortcut, and needs {stickers.size}."</p>
-    }
-    <div class="stickers">
-      for k, sticker in stickers key k {
-        <StickerIcon color={sticker.color}/>
-      }
-    </div>
-    <p class="muted">
-      "{open.sent} of your {open.request.suitcases} white suitcases have left the desk."
-    </p>
-  } else {
-    <p class="muted">"The journey has closed. Its colors come free behind its last suitcase."</p>
+view Stickers(journey: Int, planned: Int) {
+  stickers = world.current.sorter.stickers_of(journey)
+
+  if stickers.is_empty() { return }
+  if stickers.size < planned {
+    <p>"It has since taken a shortcut, and needs {stickers.size}."</p>
   }
+  <div class="stickers">
+    for k, sticker in stickers key k {
+      <StickerIcon color={sticker.color}/>
+    }
+  </div>
+}
+
+view Progress(entry: Entry) {
+  <p>
+    <strong>"{entry.state.label}. "</strong>
+    match entry.state {
+      :waiting_for_colors
+        | :waiting_for_belts => "It will start by itself, as soon as it has a way."
+      :arriving => "Its colors come free behind its last suitcase."
+      :sending | :delivered | :cancelled => {}
+    }
+  </p>
+  <p class="muted">
+    "{entry.sent} of your {entry.answer.request.suitcases} white suitcases have left the desk, and "
+    "{entry.arrived} arrived."
+  </p>
 }

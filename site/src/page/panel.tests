@@ -192,8 +192,19 @@ test "a city can be typed, and a refusal says how many belts were full" {
     "Refused. It would need a seventh color on {answer.plan.full_belts().size} belt",
   )
   expect tab.texts(css(".refused dd")) == ["{airport.refused}"]
+  expect tab.has_text(css("aside"), "Waiting for colors.") and not tab.is_visible("Ask again")
+
+  // Twelve can wait, and the next has to be asked for again.
+  for _ in 0..12 {
+    expect not tab.has_text(css("aside"), "The waiting list is full")
+    tab.type("Destination", "hnd")
+    tab.press("enter")
+  }
+
+  expect tab.has_text(css("aside"), "Refused. It would need a seventh color")
+  expect tab.has_text(css("aside"), "The waiting list is full")
   tab.click("Ask again")
-  expect tab.texts(css(".refused dd")) == ["{airport.refused + 1}"]
+  expect tab.texts(css(".refused dd")) == ["{airport.refused + 13}"]
 }
 
 fn open_journey_panel() -> BrowserTab {
@@ -210,7 +221,7 @@ test "a code that's typed picks its own city, and not one that has those letters
   expect tab.value("Destination") == "Singapore (SIN)"
 }
 
-test "a journey that's cut off is shown as refused, and is asked for again once there's a way" {
+test "a journey that's cut off is shown as refused, and starts again once there's a way" {
   set_time_limit(8m)
   gate = terminal.gates[62]
   way_in = Belt { from: gate.at.plus(place(0, 1)), to: gate.at }
@@ -230,10 +241,12 @@ test "a journey that's cut off is shown as refused, and is asked for again once 
   drag(tab, terminal.desks[7].at, gate.at)
   tab.pointer_up()
   expect tab.has_text(css("aside"), "Refused. No belts lead there.")
+  expect tab.has_text(css("aside"), "Waiting for belts.")
 
   tab.click("Draw")
   drag(tab, terminal.desks[7].at, gate.at)
   tab.pointer_up()
+  expect tab.has_text(css("aside"), "Accepted.") and tab.has_text(css("aside"), "Sending.")
   expect tab.has_text(css("aside"), "0 of your 16 white suitcases")
 }
 

@@ -4,6 +4,7 @@ import ../rules/airport { Airport, Answer }
 import ../rules/choice { Choice }
 import ../rules/grid { Belt, Place }
 import ../rules/junction
+import ../rules/logbook
 import ../rules/router { Obstacle }
 import ../rules/tables { Color, Sticker }
 import ../rules/terminal
@@ -87,8 +88,14 @@ fn on_answer(airport: Airport, answer: Answer) -> Spotlight {
   stickers = airport.sorter.stickers_of(answer.journey)
   for k, sticker in stickers { spotlight.add(sticker, stickers.get(k + 1), 1, 0.03) }
 
-  if answer.plan.obstacle() is some(obstacle) {
-    spotlight.add_obstacle(airport, obstacle, taken: answer.plan.route())
+  latest = if answer.verdict == :refused {
+    some(copy answer)
+  } else {
+    logbook.entry(airport, answer.journey)?.standing_answer()
+  }
+
+  if latest?.plan is some(plan) and plan.obstacle() is some(obstacle) {
+    spotlight.add_obstacle(airport, obstacle, taken: plan.route())
   }
 
   spotlight

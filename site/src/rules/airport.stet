@@ -9,6 +9,7 @@ import ./tables { has_colors }
 import ./terminal
 
 part promises
+part waiting
 part works
 
 // `desk` and `gate` are positions in the terminal's lists. `pause` is the fewest ticks from one
@@ -16,7 +17,7 @@ part works
 pub data Request { desk: Int, gate: Int, suitcases: Int, pause: Int, is_viewers: Bool = false }
   where pause >= 1
 
-// `booking` is for its next suitcase.
+// `booking` is for its next suitcase. While a journey waits, that's only the earliest it may leave.
 pub data Journey { request: Request, sent: Int = 0, booking: Booking }
 
 // What's known of a suitcase apart from its stickers.
@@ -36,9 +37,11 @@ pub data Stand {
 // A belt that was asked for a seventh color.
 pub data Overflow { belt: Belt, at: Int, was_refused: Bool }
 
-// The reply to a request. The journey's number is only in use if the plan has a route, and
-// `shared` is how many of that route's stickers were in the tables already.
-pub data Answer { journey: Int, request: Request, plan: Plan, shared: Int = 0 }
+pub type Verdict = accepted | waiting | refused
+
+// The reply to a request. The journey's number is only in use if it was accepted or is waiting, and
+// `shared` is how many of its route's stickers were in the tables already.
+pub data Answer { journey: Int, request: Request, verdict: Verdict, plan: Plan, shared: Int = 0 }
 
 const long_ago = -1000
 
@@ -46,12 +49,15 @@ const long_ago = -1000
 pub const taxi_ticks = 12
 pub const overflow_ticks = 8
 
-// Belts that are `closing` take no new journeys, and those of them that are `turning` will be laid
-// again the other way. `unreviewed` has the journeys that haven't yet looked at the newest belts.
+// Journeys are numbered in the order that they were asked for, and `journeys` has those that are
+// open. Belts that are `closing` take no new journeys, and those of them that are `turning` will be
+// laid again the other way. `unreviewed` has the journeys that haven't yet looked at the newest
+// belts.
 pub type Airport {
   pub readonly sorter: Sorter,
   pub readonly now: Int = 0,
   pub readonly journeys: Map<Int, Journey> = Map(),
+  pub readonly waiting: Map<Int, Journey> = Map(),
   pub readonly rides: Map<Int, Ride> = Map(),
   pub readonly stands: List<Stand> = List.filled(terminal.gates.size, Stand {}),
   pub readonly overflows: List<Overflow> = [],
@@ -142,34 +148,46 @@ pub fn Airport.request(edit self, request: Request) -> Answer {
     @journeys.get(other) == journey and @sorter.route_of(other) == (old @sorter).route_of(other)
   }
 
-  journey = @requests
+  number = @requests
   @requests += 1
-  answer = @answer(journey, request)
+  var answer = @answer(number, request)
+  @record(answer)
+  booking = Booking { journey: number, departure: @now + 1, is_urgent: request.is_viewers }
   if answer.plan.route() is some(route) {
-    open(edit @sorter, journey, route)
-    wanted = Booking { journey, departure: @now + 1, is_urgent: request.is_viewers }
-    @journeys[journey] = Journey { request, booking: @bookings.book(route, wanted) }
-    @stands[request.gate].expected += 1
-    @logbook.note(answer)
+    @start(number, Journey { request, booking }, route)
+  } else if request.is_viewers and @waiting.size < max_waiting {
+    @waiting[number] = Journey { request, booking }
+    answer.verdict = :waiting
+  } else {
+    return answer
   }
 
+  @logbook.note(answer)
   answer
 }
 
-// Decides on a route and counts the outcome, but leaves it to the caller to open the journey.
-fn Airport.answer(edit self, journey: Int, request: Request) -> Answer {
+// Opens a journey that's new or has been waiting, and books its next suitcase.
+fn Airport.start(edit self, number: Int, journey: Journey, route: [Belt]) {
+  _ = @waiting.swap_remove(number)
+  open(edit @sorter, number, route)
+  wanted = Booking { ..journey.booking, departure: max(journey.booking.departure, @now + 1) }
+  @journeys[number] = Journey { ..journey, booking: @bookings.book(route, wanted) }
+  @stands[journey.request.gate].expected += 1
+}
+
+// Decides on a route, but leaves it to the caller to count the outcome and to open the journey.
+fn Airport.answer(self, journey: Int, request: Request) -> Answer {
   plan = @plan_for(request)
-  @record(request, plan)
-  route = plan.route() else []
+  route = plan.route() else return Answer { journey, request, verdict: :refused, plan }
   var shared = 0
   for k in 0..route.size {
     if @sorter.tables.sticker_for(route[k..]) is not none { shared += 1 }
   }
 
-  Answer { journey, request, plan, shared }
+  Answer { journey, request, verdict: :accepted, plan, shared }
 }
 
-fn Airport.plan_for(self, request: Request, aim: Aim = :sharing) -> Plan {
+pub fn Airport.plan_for(self, request: Request, aim: Aim = :sharing) -> Plan {
   claim (result.route() is not none) == @has_way_for(request)
   claim if result.route() is some(route) {
     serves(route, request) and @sorter.tables.can_write(route) and keeps_off(route, @closing)
@@ -190,7 +208,8 @@ fn Airport.route_of(self, journey: Int) -> List<Belt> {
   @sorter.route_of(journey) else panic("an open journey has a route")
 }
 
-fn Airport.record(edit self, request: Request, plan: Plan) {
+fn Airport.record(edit self, answer: Answer) {
+  (request, plan) = (answer.request, answer.plan)
   was_refused = plan.route() is none
   @latest_accepted.push(not was_refused)
   if @latest_accepted.size > 100 { _ = @latest_accepted.remove(0) }
@@ -209,11 +228,13 @@ pub fn Airport.percent_accepted(self) -> Int {
   100 * @latest_accepted.count(was_accepted => was_accepted) / @latest_accepted.size
 }
 
-// Its desk sends no more suitcases, and those that have started still arrive.
+// Cancels a journey that's open or waiting. Its desk sends no more suitcases, and those that have
+// started still arrive.
 pub fn Airport.close(edit self, journey: Int) {
-  @logbook.close(journey, @journeys.get(journey)?.sent else return)
+  closed = @waiting.swap_remove(journey) else copy @journeys.get(journey) else return
+  @logbook.close(journey, closed.sent)
   @end(journey)
-  @sorter.sweep()
+  @settle()
   @logbook.forget_old_journeys(@rides)
 }
 
@@ -238,9 +259,8 @@ pub fn Airport.tick(edit self) -> ignorable Map<Int, Suitcase> {
 
   delivered = @run_belts()
   @send_all_due()
-  @sorter.sweep()
+  @settle()
   @review_some()
-  @lift_clear_belts()
   @move_aircraft()
   @logbook.forget_old_journeys(@rides)
   now = @now

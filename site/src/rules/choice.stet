@@ -34,7 +34,8 @@ test "a request takes a desk and a gate, in either order" {
   expect request.desk == 3 and request.gate == 9 and request.is_viewers
   expect Choice { desk: 3, gate: 9 }.ends() == [terminal.desks[3].at, terminal.gates[9].at]
 
-  answered = Choice { desk: 3, gate: 9, answer: Answer { journey: 0, request, plan: :unreachable } }
+  answer = Answer { journey: 0, request, verdict: :waiting, plan: :unreachable }
+  answered = Choice { desk: 3, gate: 9, answer }
   expect answered.with_gate(10) == Choice { desk: 3, gate: 10 }
   expect answered.with_desk(4) == Choice { desk: 4 }
 }

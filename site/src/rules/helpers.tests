@@ -17,6 +17,13 @@ pub fn joining(gate: Int) -> List<Belt> {
 
 pub const trunk = Belt { from: place(0, 0), to: place(1, 0) }
 
+pub fn east_along(row: Int, from: Int, to: Int) -> List<Belt> {
+  grid.belts_through(List.filled_by(to - from + 1, k => place(from + k, row)))
+}
+
+// This is in the middle of the only lane from the west hall to the east.
+pub const bridge = Belt { from: place(0, 1), to: place(1, 1) }
+
 // The viewer's request, as the page makes it.
 pub fn viewers_request(desk: Str, city: Str) -> Request {
   choice = Choice {
@@ -32,7 +39,7 @@ pub fn ask(edit airport: Airport, desk: Str, city: Str) -> ignorable Int {
   airport.request(viewers_request(desk, city)).journey
 }
 
-pub fn run_ticks(edit airport: Airport, ticks: Int) {
+pub fn wait_ticks(edit airport: Airport, ticks: Int) {
   for _ in 0..ticks { airport.tick() }
 }
 
@@ -40,4 +47,16 @@ pub fn run_ticks(edit airport: Airport, ticks: Int) {
 pub fn row_of(airport: Airport, journey: Int) -> (State, Int, Int)? {
   entry = try logbook.entry(airport, journey)
   (entry.state, entry.sent, entry.arrived)
+}
+
+// These fill the eastward bridge, and their numbers in a new airport are 0 to 5.
+pub const the_six: List<(Text, Text)> = [
+  ("A", "Beirut"), ("B", "Samarkand"), ("C", "Bengaluru"), ("D", "Phuket"), ("E", "Dili"),
+  ("F", "Taipei"),
+]
+
+pub fn with_the_six() -> Airport {
+  var airport = Airport()
+  for (desk, city) in the_six { ask(edit airport, desk, city) }
+  airport
 }

@@ -41,13 +41,16 @@ fn riding(rides: Map<Int, Ride>, journey: Int) -> Int {
 
 // ## Reading it
 
-pub table State | label: Str  | can_cancel: Bool {
-  sending       | "Sending"   | true
-  arriving      | "Arriving"  | false
-  delivered     | "Delivered" | false
-  cancelled     | "Cancelled" | false
+pub table State      | label: Str           | can_cancel: Bool {
+  waiting_for_colors | "Waiting for colors" | true
+  waiting_for_belts  | "Waiting for belts"  | true
+  sending            | "Sending"            | true
+  arriving           | "Arriving"           | false
+  delivered          | "Delivered"          | false
+  cancelled          | "Cancelled"          | false
 }
 
+// A waiting journey's `answer` is the one that it would get now, with the belts that block it.
 pub data Entry { answer: Answer, state: State, sent: Int, arrived: Int }
 
 // Oldest first.
@@ -57,19 +60,38 @@ pub fn entries(airport: Airport) -> List<Entry> {
 
 // This is none if the journey isn't listed.
 pub fn entry(airport: Airport, journey: Int) -> Entry? {
-  answer = try airport.logbook.answers.get(journey)
+  var answer = copy try airport.logbook.answers.get(journey)
+  out = riding(airport.rides, journey)
   (state, sent) = if airport.journeys.get(journey) is some(open) {
     (State.sending, open.sent)
+  } else if airport.waiting.get(journey) is some(held) {
+    answer = Answer {
+      journey,
+      request: held.request,
+      verdict: :waiting,
+      plan: airport.plan_for(held.request),
+    }
+
+    (
+      if answer.plan is :unreachable { State.waiting_for_belts } else { :waiting_for_colors },
+      held.sent,
+    )
   } else {
     total = airport.logbook.totals[journey]
-    (state_once_closed(riding(airport.rides, journey) > 0, total < answer.request.suitcases), total)
+    (state_once_closed(out > 0, total < answer.request.suitcases), total)
   }
 
-  Entry { answer, state, sent, arrived: sent - riding(airport.rides, journey) }
+  Entry { answer, state, sent, arrived: sent - out }
 }
 
 table state_once_closed(has_suitcases_out: Bool, stopped_short: Bool) -> State {
   true  | _     => :arriving
   false | true  => :cancelled
   false | false => :delivered
+}
+
+// The answer that says why a journey waits, or which way it took. One that was cancelled while it
+// waited has none.
+pub fn Entry.standing_answer(self) -> Answer? {
+  if @answer.verdict == :waiting and not @state.can_cancel { none } else { @answer }
 }

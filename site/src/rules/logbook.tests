@@ -1,5 +1,5 @@
 import ./airport { Request }
-import ./helpers { ask, row_of, run_ticks }
+import ./helpers { ask, row_of, wait_ticks }
 
 fn numbers(airport: Airport) -> List<Int> { entries(airport).map(entry => entry.answer.journey) }
 
@@ -7,21 +7,21 @@ test "a journey is listed as Sending, then Arriving, and then Delivered" {
   var airport = Airport()
   journey = ask(edit airport, "A", "Phuket")
   expect row_of(airport, journey) == (:sending, 0, 0)
-  run_ticks(edit airport, 45)
+  wait_ticks(edit airport, 45)
   expect row_of(airport, journey) == (:sending, 15, 0)
   airport.tick()
   expect row_of(airport, journey) == (:arriving, 16, 0)
 
   while airport.sorter.delivered < 15 { airport.tick() }
   expect row_of(airport, journey) == (:arriving, 16, 15)
-  run_ticks(edit airport, 3)
+  wait_ticks(edit airport, 3)
   expect row_of(airport, journey) == (:delivered, 16, 16)
 }
 
 test "a journey that's cancelled reads Arriving until its suitcases are in, and then Cancelled" {
   var airport = Airport()
   journey = ask(edit airport, "A", "Phuket")
-  run_ticks(edit airport, 8)
+  wait_ticks(edit airport, 8)
   airport.close(journey)
   while airport.sorter.delivered < 3 {
     expect row_of(airport, journey) == (:arriving, 3, airport.sorter.delivered)
@@ -35,9 +35,9 @@ test "a journey that's cancelled reads Arriving until its suitcases are in, and 
 test "it's too late to cancel a journey once its last suitcase has left" {
   var airport = Airport()
   journey = ask(edit airport, "A", "Phuket")
-  run_ticks(edit airport, 46)
+  wait_ticks(edit airport, 46)
   airport.close(journey)
-  run_ticks(edit airport, 100)
+  wait_ticks(edit airport, 100)
   expect row_of(airport, journey) == (:delivered, 16, 16)
 }
 
@@ -57,6 +57,6 @@ test "the timetable's journeys aren't listed" {
   }
 
   airport.close(0)
-  run_ticks(edit airport, 60)
+  wait_ticks(edit airport, 60)
   expect entries(airport).is_empty() and airport.logbook == Logbook()
 }

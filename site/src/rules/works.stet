@@ -100,42 +100,14 @@ fn Airport.move_off_closing_belts(edit self) -> Map<Int, Answer> {
   // or a belt that can only turn round once they've gone.
   stranded = @take_off_closing_belts()
   @lift_clear_belts()
-  spec lifted = self
 
   // There may not be colors for them all, so the viewer's choose first, and then the oldest.
-  numbers = stranded.keys().sorted_by(number => (not stranded[number].request.is_viewers, number))
-  prove every number: Int { numbers.has(number) == stranded.has(number) }
-  var answers = Map<Int, Answer>()
-  for k, number in numbers {
-    invariant identical(@closing, lifted.closing) and @requests == lifted.requests
-    invariant @avoids_closing_belts() and wastes_no_color(@sorter)
-    invariant every other, journey in lifted.journeys {
-      @journeys.get(other) == journey and @sorter.route_of(other) == lifted.sorter.route_of(other)
-    }
-
-    invariant every other, journey in @journeys {
-      (old @journeys).get(other) == journey and (answers.has(other) or not stranded.has(other))
-    }
-
-    invariant every other, journey in stranded {
-      not answers.has(other) or @journeys.has(other) or not @has_way_for(journey.request)
-    }
-
-    invariant every other: Int { answers.has(other) == numbers[..k].has(other) }
-    invariant every other, answer in answers {
-      answer.journey == other
-        and answer.request == stranded.get(other)?.request
-        and @sorter.route_of(other) == answer.plan.route()
-    }
-
-    prove not numbers[..k].has(number)
-    answers[number] = @reopen(number, stranded[number])
+  var answers = @start_waiting().filter((number, _) => stranded.has(number))
+  for number in stranded.keys().sorted() {
+    if not answers.has(number) { answers[number] = @reopen(number, stranded[number]) }
   }
 
-  prove every number, journey in old @journeys {
-    @journeys.has(number) or (answers.has(number) and stranded.get(number) == journey)
-  }
-
+  for _, answer in answers { @record(answer) }
   proof draws_no_closing_belt(self)
   answers
 }
@@ -146,7 +118,7 @@ fn Airport.is_stranded(self, journey: Int) -> Bool {
   @sorter.route_of(journey) is some(route) and route.any(belt => @closing.has(belt))
 }
 
-// Ends the journeys that use a closing belt, and returns them.
+// Ends the journeys that use a closing belt, and returns them. The viewer's join those that wait.
 fn Airport.take_off_closing_belts(edit self) -> Map<Int, Journey> {
   claim @avoids_closing_belts() and wastes_no_color(@sorter)
   claim identical(@closing, old @closing) and @requests == old @requests
@@ -165,7 +137,7 @@ fn Airport.take_off_closing_belts(edit self) -> Map<Int, Journey> {
     stranded.get(number) == if @is_stranded(number) { @journeys.get(number) } else { none }
   }
 
-  for number, _ in stranded {
+  for number, journey in stranded {
     invariant identical(@closing, old @closing) and @requests == old @requests
     invariant every other: Int {
       if stranded.has(other) and not _rest.has(other) {
@@ -177,12 +149,14 @@ fn Airport.take_off_closing_belts(edit self) -> Map<Int, Journey> {
     }
 
     @end(number)
+    if journey.request.is_viewers { @waiting[number] = journey }
   }
 
   @sorter.sweep()
   stranded
 }
 
+// Finds a new route for one of the timetable's journeys, or else leaves it cut off.
 fn Airport.reopen(edit self, number: Int, journey: Journey) -> Answer {
   proved require not @journeys.has(number) and number < @requests
   proved require journey.booking.journey == number
@@ -213,11 +187,8 @@ fn Airport.reopen(edit self, number: Int, journey: Journey) -> Answer {
     proof tables.makes_no_room(old @sorter.tables, @sorter.tables)
     @journeys[number] = journey
     @stands[journey.request.gate].expected += 1
-  } else {
-    @logbook.close(number, journey.sent)
   }
 
-  @logbook.note(answer)
   answer
 }
 
@@ -269,7 +240,7 @@ fn Airport.review_some(edit self) {
     route = @plan_for(request, aim: :fewest_belts).route() else continue
     if route.size < @route_of(journey).size {
       open(edit @sorter, journey, route)
-      @sorter.sweep()
+      @settle()
     }
   }
 }

@@ -1,19 +1,9 @@
 import random
 import ./grid { Place, place }
+import ./helpers { bridge, east_along, wait_ticks }
 import ./timetable { Timetable }
 
-fn east_along(row: Int, from: Int, to: Int) -> List<Belt> {
-  grid.belts_through(List.filled_by(to - from + 1, k => place(from + k, row)))
-}
-
-// This is in the middle of the only lane from the west hall to the east.
-const bridge = Belt { from: place(0, 1), to: place(1, 1) }
-
 fn across(desk: Int, gate: Int) -> Request { Request { desk, gate, suitcases: 30, pause: 2 } }
-
-fn wait_ticks(edit airport: Airport, ticks: Int) {
-  for _ in 0..ticks { airport.tick() }
-}
 
 data Tally { changed: Int, skipped: Int = 0, moved: Int = 0, cut_off: Int = 0 }
 
@@ -322,21 +312,25 @@ test "whatever is asked for and drawn, each journey sends all that it should, an
         }
 
         answer = airport.request(request)
-        if answer.plan.route() is not none { owed[answer.journey] = request.suitcases }
+        if answer.verdict != :refused { owed[answer.journey] = request.suitcases }
       }
       :lay(a, b, c) => _ = airport.lay(grid.belts_through([a, b, c].map(k => near_bridge[k])))
       :erase(a, b) => _ = airport.erase([Belt { from: near_bridge[a], to: near_bridge[b] }])
       :wait(ticks) => wait_ticks(edit airport, ticks % 16)
     }
 
-    // A journey that's cut off only owes the suitcases that had left.
+    // One of the timetable's that's cut off only owes the suitcases that had left.
     for number, journey in before {
-      if step is not :wait(_) and not airport.journeys.has(number) { owed[number] = journey.sent }
+      if step is :wait(_) or journey.request.is_viewers { continue }
+      if not airport.journeys.has(number) { owed[number] = journey.sent }
     }
   }
 
+  // The viewer's may be waiting for the bridge.
+  _ = airport.lay(east_along(1, 0, 2))
   wait_ticks(edit airport, 200 + 12 * owed.size)
   expect airport.sorter.delivered == owed.values().sum() and airport.journeys.is_empty()
+  expect airport.waiting.is_empty()
   expect airport.closing.is_empty() and airport.sorter.tables.meanings.is_empty()
   expect airport.stands.all(stand => stand.expected == 0 and not stand.is_occupied)
 }
