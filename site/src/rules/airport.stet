@@ -37,7 +37,8 @@ pub data Stand {
 // A belt that was asked for a seventh color.
 pub data Overflow { belt: Belt, at: Int, was_refused: Bool }
 
-pub type Verdict = accepted | waiting | refused
+// Only the viewer's journeys wait, and only the timetable's give way.
+pub type Verdict = accepted | waiting | refused | gave_way
 
 // The reply to a request. The journey's number is only in use if it was accepted or is waiting, and
 // `shared` is how many of its route's stickers were in the tables already.
@@ -151,6 +152,10 @@ pub fn Airport.request(edit self, request: Request) -> Answer {
   number = @requests
   @requests += 1
   var answer = @answer(number, request)
+  if @must_give_way(request, answer.plan.route() else []) {
+    return Answer { ..answer, verdict: :gave_way }
+  }
+
   @record(answer)
   booking = Booking { journey: number, departure: @now + 1, is_urgent: request.is_viewers }
   if answer.plan.route() is some(route) {

@@ -160,6 +160,17 @@ pub fn Tables.needs_seventh_color(self, route: [Belt]) -> Bool {
   route.size > 0 and @is_full(route[0]) and @sticker_for(route) is none
 }
 
+// The belts on which writing this route would take the last free color.
+pub fn Tables.filled_by(self, route: [Belt]) -> List<Belt> {
+  var filled = List<Belt>()
+  for k, belt in route {
+    free = Color.all.count(color => not @meanings.has(Sticker { belt, color }))
+    if free == 1 and @sticker_for(route[k..]) is none { filled.push(belt) }
+  }
+
+  filled
+}
+
 // Whether the route is an unbroken run of belts, with none twice, and a color to be had on each.
 pub fn Tables.can_write(self, route: [Belt]) -> Bool {
   claim result == (is_unbroken(route, @belts) and has_colors(route, self))

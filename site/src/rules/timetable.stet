@@ -34,7 +34,9 @@ pub fn Timetable.step(edit self, edit airport: Airport) {
   own = airport.journeys.keys().filter(number => not airport.journeys[number].request.is_viewers)
   for _ in 0..min(@traffic.journeys - own.size, @traffic.requests) {
     answer = airport.request(@pick_request(airport))
-    if answer.plan is :refused(_) { @ask_again_soon(answer.request.gate) }
+    if answer.plan is :refused(_) or answer.verdict == :gave_way {
+      @ask_again_soon(answer.request.gate)
+    }
   }
 
   // When the traffic is turned down, the oldest journeys end early.
@@ -45,7 +47,8 @@ pub fn Timetable.step(edit self, edit airport: Airport) {
   }
 }
 
-// A gate that's refused doesn't lose its turn, or a hard one could go unserved for many rounds.
+// A gate that's refused, or has to give way, doesn't lose its turn, or a hard one could go unserved
+// for many rounds.
 fn Timetable.ask_again_soon(edit self, gate: Int) {
   turns_to_wait = 20
   if @deck.size > turns_to_wait and not @deck.has(gate) {

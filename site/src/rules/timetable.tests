@@ -1,3 +1,4 @@
+import ./choice { Choice }
 import ./grid
 import ./spacing
 
@@ -88,4 +89,37 @@ test "a gate that's refused again and again only waits in the deck once" {
     run(edit timetable, edit airport, 6)
     expect Set.of(timetable.deck).size == timetable.deck.size
   }
+}
+
+// The belts that aren't yet full, on the ways that the waiting journeys want.
+fn room_wanted(airport: Airport) -> List<grid.Belt> {
+  airport.waiting.values()
+    .flat_map(journey => airport.plan_for(journey.request).obstacle()?.wanted else [])
+    .filter(belt => not airport.sorter.tables.is_full(belt))
+}
+
+test "at Busy, the timetable fills no belt that's wanted, and nine in ten start within a minute" {
+  set_time_limit(8m)
+  var rng = random.new(8), waited = 0, started = 0
+  for seed in 0..120 {
+    var timetable = Timetable(seed)
+    var airport = timetable.open_airport()
+    run(edit timetable, edit airport, rng.between(60, 180))
+    choice = Choice { desk: rng.below(terminal.desks.size), gate: rng.below(terminal.gates.size) }
+    answer = airport.request(choice.request() else panic("both ends were chosen"))
+    if answer.verdict == :accepted { continue }
+
+    waited += 1
+    for _ in 0..100 {
+      room = room_wanted(airport)
+      timetable.step(edit airport)
+      if airport.waiting.is_empty() { break }
+      expect not room.any(belt => airport.sorter.tables.is_full(belt))
+      airport.tick()
+    }
+
+    if airport.waiting.is_empty() { started += 1 }
+  }
+
+  expect waited > 40 and 10 * started >= 9 * waited
 }

@@ -28,3 +28,13 @@ fn Airport.try_again(edit self, number: Int) -> Answer {
   @logbook.note(answer)
   answer
 }
+
+// The timetable leaves the last free color on each belt of a way that's being waited for.
+fn Airport.must_give_way(self, request: Request, route: [Belt]) -> Bool {
+  if request.is_viewers or @waiting.is_empty() { return false }
+  filled = @sorter.tables.filled_by(route)
+  not filled.is_empty() and @waiting.any((_, journey) => {
+    obstacle = @plan_for(journey.request).obstacle() else return false
+    obstacle.wanted.any(belt => filled.has(belt))
+  })
+}

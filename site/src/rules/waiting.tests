@@ -1,3 +1,4 @@
+import ./grid { place }
 import ./helpers { ask, bridge, east_along, row_of, wait_ticks, viewers_request, with_the_six }
 import ./logbook { State }
 
@@ -107,4 +108,52 @@ test "twelve can wait, and a journey that's cut off gets a place all the same" {
   expect state_of(airport, vancouver) == :sending and airport.waiting.size == 12
   _ = airport.lay([bridge])
   expect airport.waiting.is_empty() and airport.journeys.size == 13
+}
+
+// ## Giving way
+
+fn timetables(desk: Int, gate: Int) -> Request { Request { desk, gate, suitcases: 9, pause: 9 } }
+
+test "the timetable gives way just where it would fill a wanted belt, and that isn't counted" {
+  var airport = with_the_six(), verdicts = Set<Verdict>()
+  brunei = ask(edit airport, "H", "Brunei")
+  for k in 0..60 {
+    request = timetables(12 + k % 12, 147 + k * 5 % 21)
+    wanted = airport.plan_for(viewers_request("H", "Brunei")).obstacle()?.wanted else []
+    room = wanted.filter(belt => not airport.sorter.tables.is_full(belt))
+    var unhindered = copy airport
+    unhindered.close(brunei)
+    otherwise = unhindered.request(request)
+
+    before = copy airport
+    answer = airport.request(request)
+    verdicts.add(answer.verdict)
+    if room.any(belt => unhindered.sorter.tables.is_full(belt)) {
+      expect answer.verdict == :gave_way and airport.sorter == before.sorter
+      expect counts(airport) == counts(before) and airport.overflows == before.overflows
+      expect airport.stands == before.stands
+    } else {
+      expect answer == otherwise
+    }
+  }
+
+  expect verdicts.has(:gave_way) and verdicts.has(:accepted) and airport.waiting.size == 1
+}
+
+test "the timetable takes no shortcut that would fill a wanted belt, though the viewer may" {
+  (is_viewers, is_wanted) = (each(false, true), each(false, true))
+  var airport = Airport()
+  _ = airport.lay(grid.belts_through([bridge.from, place(0, 2), bridge.to]))
+  _ = airport.erase([bridge])
+  detoured = airport.request(Request { ..timetables(0, 150), is_viewers }).journey
+
+  // Desk H's own belts are filled, so that its journey waits while the bridge has one color left.
+  for gate in 0..12 { _ = airport.request(timetables(7, 9 * gate)) }
+  _ = airport.lay([bridge])
+  for k in 1..5 { _ = airport.request(timetables(k, 100 + 20 * k)) }
+  if is_wanted { ask(edit airport, "H", "Brunei") }
+
+  airport.tick()
+  expect airport.waiting.is_empty() != is_wanted
+  expect airport.route_of(detoured).has(bridge) == (is_viewers or not is_wanted)
 }

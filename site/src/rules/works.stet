@@ -238,7 +238,7 @@ fn Airport.review_some(edit self) {
 
     // A journey can share every color with itself, which would outweigh a shortcut that's far off.
     route = @plan_for(request, aim: :fewest_belts).route() else continue
-    if route.size < @route_of(journey).size {
+    if route.size < @route_of(journey).size and not @must_give_way(request, route) {
       open(edit @sorter, journey, route)
       @settle()
     }
