@@ -1,5 +1,9 @@
+import random
+import ./choice { Choice }
 import ./grid { place }
-import ./helpers { ask, bridge, east_along, row_of, wait_ticks, viewers_request, with_the_six }
+import ./helpers {
+  ask, bridge, east_along, row_of, the_six, wait_ticks, viewers_request, with_the_six,
+}
 import ./logbook { State }
 
 fn state_of(airport: Airport, journey: Int) -> State? { logbook.entry(airport, journey)?.state }
@@ -110,6 +114,74 @@ test "twelve can wait, and a journey that's cut off gets a place all the same" {
   expect airport.waiting.is_empty() and airport.journeys.size == 13
 }
 
+// ## Who chooses first
+
+const second_bridge: List<Belt> = east_along(2, -9, 8)
+
+test "after a stroke the viewer's choose oldest first, waiting or displaced, and then the timetable's" {
+  var airport = Airport()
+  _ = airport.request(timetables(0, 190))
+  for (desk, city) in the_six[..5] { ask(edit airport, desk, city) }
+  brunei = ask(edit airport, "H", "Brunei")
+  singapore = ask(edit airport, "G", "Singapore")
+  sharing = ask(edit airport, "H", "Beirut")
+
+  // This one stroke lays a second bridge and turns the first round. Its sixth color goes to the
+  // older of the two that were waiting, and the youngest can still share.
+  report = airport.lay(second_bridge + [bridge.reversed()])
+  expect airport.journeys.keys().sorted() == [1, 2, 3, 4, 5, brunei, sharing]
+  expect airport.waiting.keys() == [singapore]
+  expect report.moved() == 6 and report.cut_off() == 1 and airport.refused == 3
+}
+
+test "a journey that's cut off keeps its age, and goes before those that have waited longer" {
+  var airport = with_the_six()
+  brunei = ask(edit airport, "H", "Brunei")
+  _ = airport.erase([bridge])
+  _ = airport.lay([bridge])
+  expect airport.journeys.size == 6 and airport.waiting.keys() == [brunei]
+}
+
+test "a waiting journey has a freed color before one that could use it for a shortcut" {
+  var airport = Airport()
+  _ = airport.lay(grid.belts_through([bridge.from, place(0, 2), bridge.to]))
+  _ = airport.erase([bridge])
+  for (desk, city) in the_six[..5] { ask(edit airport, desk, city) }
+  _ = airport.request(Request { ..timetables(5, 180), suitcases: 1 })
+  brunei = ask(edit airport, "H", "Brunei")
+
+  // Drawing the belt again has them all look for it in the next tick.
+  var is_drawn = false
+  while airport.waiting.has(brunei) {
+    var ahead = copy airport
+    ahead.tick()
+    if not ahead.waiting.has(brunei) { is_drawn = airport.lay([bridge]).changed == 1 }
+    airport.tick()
+    expect airport.waiting.has(brunei) == ahead.waiting.has(brunei)
+  }
+
+  expect is_drawn
+}
+
+test "a journey starts in the tick that its belt turns round" {
+  var airport = Airport()
+  _ = airport.lay([bridge.reversed()])
+  westward = [place(2, -1), place(1, 0), bridge.to, bridge.from, place(0, 0), place(0, -1)]
+  _ = airport.lay(grid.belts_through(westward))
+  _ = airport.erase(east_along(-1, 0, 1))
+  _ = airport.request(timetables(12, 10))
+  airport.tick()
+
+  _ = airport.lay([bridge])
+  journey = ask(edit airport, "A", "Phuket")
+  while not airport.sorter.tables.belts.has(bridge) {
+    expect state_of(airport, journey) == :waiting_for_belts
+    airport.tick()
+  }
+
+  expect state_of(airport, journey) == :sending and airport.now > 10
+}
+
 // ## Giving way
 
 fn timetables(desk: Int, gate: Int) -> Request { Request { desk, gate, suitcases: 9, pause: 9 } }
@@ -156,4 +228,99 @@ test "the timetable takes no shortcut that would fill a wanted belt, though the 
   airport.tick()
   expect airport.waiting.is_empty() != is_wanted
   expect airport.route_of(detoured).has(bridge) == (is_viewers or not is_wanted)
+}
+
+// ## Anything at all
+
+// The viewer's own account of a journey, from watching the belts.
+data Account { left: Int = 0, arrived: Int = 0, is_cancelled: Bool = false }
+
+fn Account.is_over(self) -> Bool { (@is_cancelled or @left == 16) and @arrived == @left }
+
+fn check_accounts(airport: Airport, accounts: Map<Int, Account>) {
+  for number, account in accounts {
+    expect account.left <= 16
+    (state, left, arrived) = row_of(airport, number) else {
+      expect account.is_over()
+      continue
+    }
+
+    expect (left, arrived) == (account.left, account.arrived)
+    expect match state {
+      :delivered => arrived == 16
+      :cancelled => account.is_cancelled and account.is_over()
+      :arriving => (account.is_cancelled or left == 16) and not account.is_over()
+      else => not account.is_cancelled and left < 16
+    }
+  }
+
+  over = accounts.count((_, account) => account.is_over())
+  expect airport.logbook.answers.size == accounts.size - max(over - 5, 0)
+  expect airport.waiting.all((_, journey) => airport.plan_for(journey.request).route() is none)
+}
+
+fn tick_and_watch(edit airport: Airport, edit accounts: Map<Int, Account>) {
+  before = copy airport.rides
+  for number, _ in airport.tick() {
+    if edit accounts.get(before[number].journey) is some(account) { account.arrived += 1 }
+  }
+
+  for number, ride in airport.rides {
+    if not before.has(number) and edit accounts.get(ride.journey) is some(account) {
+      expect not account.is_cancelled
+      account.left += 1
+    }
+  }
+}
+
+// Makes a change, and expects that the younger of the waiting journeys made no odds to the older.
+fn change_in_turn(edit airport: Airport, change: fn(edit Airport)) {
+  var without_younger = copy airport
+  queue = airport.waiting.keys().sorted()
+  for number in queue[queue.size / 2..] { without_younger.close(number) }
+  change(edit without_younger)
+
+  suitcases = copy airport.sorter.suitcases
+  change(edit airport)
+  expect airport.sorter.suitcases == suitcases
+  for number in queue[..queue.size / 2] {
+    expect airport.sorter.route_of(number) == without_younger.sorter.route_of(number)
+  }
+}
+
+test "whatever the viewer does, each journey waits its turn, and the list tells what happened" {
+  set_time_limit(4m)
+  var rng = random.new(each(0..12)), airport = Airport(), accounts = Map<Int, Account>()
+  lines = [[bridge], [bridge.reversed()], second_bridge, second_bridge[8..9]]
+  for _ in 0..120 {
+    (desk, gate, line) = (rng.below(12), 105 + 7 * rng.below(14), lines[rng.below(lines.size)])
+    match rng.below(10) {
+      0..=2 => {
+        answer = airport.request(Choice { desk, gate }.request() else panic("both were chosen"))
+        if answer.verdict != :refused { accounts[answer.journey] = Account {} }
+      }
+      3 => _ = airport.request(timetables(desk, gate))
+      4 if not accounts.is_empty() => {
+        number = accounts.key_at(rng.below(accounts.size))
+        change_in_turn(edit airport, (edit it) => it.close(number))
+        if accounts[number].left < 16 { accounts[number].is_cancelled = true }
+      }
+      5 => change_in_turn(edit airport, (edit it) => { _ = it.lay(line) })
+      6 => change_in_turn(edit airport, (edit it) => { _ = it.erase(line) })
+      else => for _ in 0..rng.below(12) {
+        tick_and_watch(edit airport, edit accounts)
+        check_accounts(airport, accounts)
+      }
+    }
+
+    check_accounts(airport, accounts)
+  }
+
+  _ = airport.lay([bridge])
+  while not accounts.all((_, account) => account.is_over()) {
+    expect airport.now < 2000
+    tick_and_watch(edit airport, edit accounts)
+  }
+
+  check_accounts(airport, accounts)
 }
