@@ -105,3 +105,22 @@ pub fn drag(tab: BrowserTab, from: Place, to: Place) {
   tab.pointer_down()
   tab.point_at(css("canvas"), spot_of(to).x - 5.0, spot_of(to).y + 5.0)
 }
+
+// The page with its traffic turned off, paused once the belts have emptied. It draws few frames.
+pub fn open_empty_page() -> BrowserTab {
+  tab = open_page()
+  tab.set_frame_rate(4)
+  tab.type("Traffic", "No traffic")
+  tab.click("Fast forward")
+  wait(30s)
+  tab.click("Pause")
+  expect tab.texts(css("header dd"))[..2] == ["0/210", "0"]
+  tab
+}
+
+pub fn type_request(tab: BrowserTab, desk: Str, city: Str) {
+  tab.click("Journey")
+  tab.type("Desk", "Desk {desk}")
+  tab.type("Destination", city)
+  tab.press("enter")
+}

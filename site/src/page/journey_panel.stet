@@ -126,4 +126,7 @@ view Progress(entry: Entry) {
     "{entry.sent} of your {entry.answer.request.suitcases} white suitcases have left the desk, and "
     "{entry.arrived} arrived."
   </p>
+  if entry.state.can_cancel {
+    <button on.click={world.cancel(entry.answer.journey)}>"Cancel journey"</button>
+  }
 }

@@ -7,7 +7,7 @@ import ./trip_panel { TripPanel }
 
 pub view Panel() {
   if focus.subject is not :everything {
-    <aside class="panel" aria-label="Details">
+    <aside class="panel" aria-label="Details" tabindex="-1">
       <button class="ghost icon close" aria-label="Close" on.click={focus.clear()}>
         <Icon name={icons.x}/>
       </button>

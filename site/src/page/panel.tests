@@ -1,11 +1,12 @@
 // What a tap shows, in the panel and in the picture.
 import test_tabs { BrowserTab, becomes_true, css, open_tab, wait }
 import ../looking {
-  brightness, drag, first_airport, hold_still, ink_of, lane_of, look, open_page, pixel, spot_of,
-  spot_on, tap,
+  brightness, drag, first_airport, hold_still, ink_of, lane_of, look, open_empty_page, open_page,
+  pixel, spot_of, spot_on, tap, type_request,
 }
 import ../rules/airport { Airport, Answer, Request }
 import ../rules/grid { Belt, place }
+import ../rules/helpers { the_six }
 import ../rules/terminal
 
 with test_tabs
@@ -266,4 +267,26 @@ test "the panel says when its journey has taken a shortcut" {
   wait(700ms)
   expect tab.has_text(css("aside"), "It has since taken a shortcut, and needs 4.")
   expect tab.count(css("aside .sticker")) == 4
+}
+
+test "a journey is cancelled from its panel, and a notice says when a waiting one starts" {
+  set_time_limit(8m)
+  tab = open_empty_page()
+  for (desk, city) in the_six { type_request(tab, desk, city) }
+  tab.click("Cancel journey")
+  expect tab.has_text(css("aside"), "Cancelled.") and not tab.is_visible("Cancel journey")
+  expect tab.count(css(".toast")) == 0
+
+  // One that's cancelled as it waits hasn't started, and is no longer refused for anything.
+  type_request(tab, "F", "Taipei")
+  type_request(tab, "G", "Singapore")
+  expect tab.has_text(css("aside"), "Refused.")
+  tab.click("Cancel journey")
+  expect tab.has_text(css("aside"), "Cancelled.") and not tab.has_text(css("aside"), "Refused.")
+  expect tab.count(css(".toast")) == 0
+
+  type_request(tab, "H", "Brunei")
+  tab.click("Fast forward")
+  expect becomes_true(40s, () => tab.is_visible("Desk H to Brunei has started."))
+  expect tab.has_text(css("aside"), "Accepted.") and tab.has_text(css("aside"), "Sending.")
 }

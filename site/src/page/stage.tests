@@ -91,6 +91,7 @@ test "drawing a way for a refused journey gets it accepted" {
   drag(tab, terminal.desks[7].at, gate.at)
   tab.pointer_up()
   expect tab.has_text(css("aside"), "Accepted.")
+  expect tab.is_visible("Desk H to Anchorage has started.")
   expect tab.has_text(css("aside"), "Of its 4 stickers, 0 could be shared")
   wait(2s)
   expect tab.has_text(css("aside"), "1 of your 16 white suitcases")

@@ -1,7 +1,9 @@
 // The one airport that the page shows, and its clock. It outlives the GPU, which a browser may
 // take.
-import ../rules/airport { Airport, Answer, Report, Request }
+import widgets/toasts
+import ../rules/airport { Airport, Answer, Journey, Report, Request }
 import ../rules/grid { Belt }
+import ../rules/names
 import ../rules/sorter { Suitcase }
 import ../rules/spacing { tick_seconds }
 import ../rules/timetable { Timetable, Traffic }
@@ -36,14 +38,35 @@ pub fn set_traffic(wanted: Traffic) { @schedule.traffic = wanted }
 
 pub fn request(wanted: Request) -> Answer { @current.request(wanted) }
 
+pub fn cancel(journey: Int) {
+  touch()
+  others = @current.waiting.filter((number, _) => number != journey)
+  @current.close(journey)
+  announce_starts(others)
+}
+
 pub fn lay(belts: [Belt]) -> Report {
   touch()
-  @current.lay(belts)
+  were_waiting = copy @current.waiting
+  report = @current.lay(belts)
+  announce_starts(were_waiting)
+  report
 }
 
 pub fn erase(belts: [Belt]) -> Report {
   touch()
-  @current.erase(belts)
+  were_waiting = copy @current.waiting
+  report = @current.erase(belts)
+  announce_starts(were_waiting)
+  report
+}
+
+fn announce_starts(were_waiting: Map<Int, Journey>) {
+  match were_waiting.filter((number, _) => not @current.waiting.has(number)).values() {
+    [] => {}
+    [only] => toasts.show("Desk {names.of_journey(only.request)} has started.", duration: 3s)
+    several => toasts.show("{several.size} waiting journeys have started.", duration: 3s)
+  }
 }
 
 // Says that the picture is out of date.
@@ -56,6 +79,9 @@ pub fn tick() -> Map<Int, Suitcase>? {
   if @fraction < 1.0 { return none }
   @fraction -= 1.0
   touch()
+  were_waiting = copy @current.waiting
   @schedule.step(edit @current)
-  @current.tick()
+  delivered = @current.tick()
+  announce_starts(were_waiting)
+  delivered
 }

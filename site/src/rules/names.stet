@@ -1,4 +1,5 @@
 // What places and directions are called.
+import ./airport { Request }
 import ./grid { Belt, Place }
 import ./terminal
 
@@ -10,6 +11,10 @@ pub fn of_place(at: Place) -> Text {
 }
 
 pub fn of_gate(gate: Int) -> Text { "{terminal.gates[gate].city} ({terminal.gates[gate].code})" }
+
+pub fn of_journey(request: Request) -> Text {
+  "{terminal.desks[request.desk].name} to {terminal.gates[request.gate].city}"
+}
 
 // The gates to offer for what's been typed. Enter picks the first, so one whose code it is leads.
 pub fn gates_matching(typed: Str) -> List<Int> {
