@@ -42,6 +42,7 @@ canvas.tool-draw, canvas.tool-erase { cursor: crosshair; }
 
 .panel table { font-size: 13px; }
 .panel :is(th, td) { height: auto; padding: 3px 5px; background: none; }
+.panel tr:has(.row-link):hover td { background: var(--row-background); }
 
 dialog, .toast, .floating-panel { background: #141a2c; }
 .toasts { --toasts-inset: 116px auto auto 12px; }

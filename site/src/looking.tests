@@ -35,6 +35,15 @@ pub fn lane_of(sticker: Sticker, along: F64 = 0.5) -> Spot {
   spot_on(sticker.belt, along, right: (F64(Int(sticker.color)) - 2.5) * 0.047)
 }
 
+// Where a spot is once the view has moved to show these places, with a belt's length round them, in
+// the part of the window that the controls leave clear.
+pub fn framed(spot: Spot, places: [Place]) -> Spot {
+  (xs, ys) = (places.map(at => spot_of(at).x).sorted(), places.map(at => spot_of(at).y).sorted())
+  (width, height) = (xs[xs.size - 1] - xs[0], ys[ys.size - 1] - ys[0])
+  scale = min(min(636.0 / (width + 2.0 * zoom), 440.0 / (height + 2.0 * zoom)), 70.0 / zoom)
+  Spot { x: 318.0, y: 320.0 }.plus((spot.x - xs[0] - width / 2.0) * scale, (spot.y - ys[0] - height / 2.0) * scale)
+}
+
 pub fn Spot.is_in_window(self) -> Bool {
   30.0 < @x < window_width - 30.0 and 30.0 < @y < window_height - 30.0
 }

@@ -11,6 +11,7 @@ pub type Action =
   | pick_up(Tool)
   | cursor
   | journey
+  | journey_list
   | peel
   | put_away
   | pause
@@ -24,6 +25,7 @@ pub const all: List<Command<Action>> = [
   Command { id: :pick_up(:erase), label: "Erase belts", keys: "e" },
   Command { id: :cursor, label: "Show a cursor, or use the tool there", keys: "c" },
   Command { id: :journey, label: "Request a journey", keys: "j" },
+  Command { id: :journey_list, label: "List your journeys", keys: "y" },
   Command { id: :peel, label: "Peel the thickest suitcase, or the cursor's", keys: "p" },
   Command { id: :put_away, label: "Close the panel, and hide the cursor", keys: "escape" },
   Command { id: :pause, label: "Pause", keys: "k" },
@@ -43,6 +45,7 @@ pub fn run(action: Action) {
     :pick_up(tool) => hand.pick_up(tool)
     :cursor => hand.press_cursor()
     :journey => focus.start_journey()
+    :journey_list => focus.list_journeys()
     :peel => if cursor.at is some(at) {
       focus.peel_the_nearest(at)
     } else {

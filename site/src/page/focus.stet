@@ -6,6 +6,7 @@ import ../picture/suitcases { Case }
 import ../rules/choice { Choice }
 import ../rules/grid { Place }
 import ../rules/junction
+import ../rules/logbook
 import ../rules/sorter { Suitcase }
 import ../rules/terminal
 import ../rules/trip { Trip }
@@ -17,6 +18,7 @@ pub type Focus =
   | suitcase(trip: Trip, tapped_at: Vec2)
   | junction(Place)
   | journey(Choice)
+  | journey_list
 
 pub var subject = Focus.everything
 pub var seconds_since_tap = 0.0
@@ -103,6 +105,21 @@ fn ask(choice: Choice) {
   turn_to(:journey(Choice { ..choice, answer }))
 }
 
+// The panel takes the keyboard's focus, so that Tab goes straight to what's in it.
+pub fn list_journeys() {
+  turn_to(:journey_list)
+  Window.focus("details")
+}
+
+pub fn show_journey(number: Int) {
+  entry = logbook.entry(world.current, number) else return
+  request = entry.answer.request
+  choice = Choice { desk: request.desk, gate: request.gate, answer: entry.answer }
+  viewport.show((choice.ends() + entry.belts(world.current).map(belt => belt.to)).map(position))
+  turn_to(:journey(choice))
+  Window.focus("details")
+}
+
 // ## Time
 
 // The belts all but stop during a peel, so that the suitcase doesn't get away.
@@ -131,5 +148,6 @@ pub fn lit() -> Spotlight {
     :suitcase(trip, tapped_at) => spotlight.on_trip(world.current, trip, tapped_at)
     :junction(at) => spotlight.on_junction(world.current, at)
     :journey(choice) => spotlight.on_choice(world.current, choice)
+    :journey_list => spotlight.on_viewers_journeys(world.current)
   }
 }

@@ -17,6 +17,7 @@ pub view Help() {
         "A belt that's asked for a seventh color flashes amber if there's a way round, and red if "
         "not. Draw belts round those, and fewer journeys are refused."
       </li>
+      <li>"A journey of yours that's refused waits its turn, and starts once it has a way."</li>
     </ul>
     <p>
       "Drag or use the arrows to move, and scroll, pinch or press + and - to zoom. To tap and draw "

@@ -113,20 +113,19 @@ view Stickers(journey: Int, planned: Int) {
 }
 
 view Progress(entry: Entry) {
-  <p>
-    <strong>"{entry.state.label}. "</strong>
+  <div class="state">
+    <strong>"{entry.state.label}."</strong>
+    if entry.state.can_cancel {
+      <button class="small" on.click={world.cancel(entry.answer.journey)}>"Cancel journey"</button>
+    }
+  </div>
+  <p class="muted">
     match entry.state {
-      :waiting_for_colors
-        | :waiting_for_belts => "It will start by itself, as soon as it has a way."
-      :arriving => "Its colors come free behind its last suitcase."
+      :waiting_for_colors | :waiting_for_belts => "It will start by itself, once it has a way. "
+      :arriving => "Its colors come free behind its last suitcase. "
       :sending | :delivered | :cancelled => {}
     }
-  </p>
-  <p class="muted">
     "{entry.sent} of your {entry.answer.request.suitcases} white suitcases have left the desk, and "
     "{entry.arrived} arrived."
   </p>
-  if entry.state.can_cancel {
-    <button on.click={world.cancel(entry.answer.journey)}>"Cancel journey"</button>
-  }
 }

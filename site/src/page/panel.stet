@@ -1,13 +1,21 @@
 // The panel beside the picture, which describes whatever has been tapped.
 import icons { Icon }
 import ./focus
+import ./journey_list { JourneyList }
 import ./journey_panel { JourneyPanel }
 import ./junction_panel { JunctionPanel }
 import ./trip_panel { TripPanel }
 
 pub view Panel() {
   if focus.subject is not :everything {
-    <aside class="panel" aria-label="Details" tabindex="-1">
+    // The key keeps a journey's panel from opening as far down as the list was scrolled.
+    <aside
+      key={focus.subject is :journey_list}
+      id="details"
+      class="panel"
+      aria-label="Details"
+      tabindex="-1"
+    >
       <button class="ghost icon close" aria-label="Close" on.click={focus.clear()}>
         <Icon name={icons.x}/>
       </button>
@@ -16,6 +24,7 @@ pub view Panel() {
         :suitcase(trip, _) => <TripPanel key={(trip.number, trip.peeled)} trip={trip}/>
         :junction(at) => <JunctionPanel at={at}/>
         :journey(choice) => <JourneyPanel choice={choice}/>
+        :journey_list => <JourneyList/>
       }
     </aside>
   }

@@ -36,7 +36,21 @@ view Tools() {
   }
   <span class="divider"></span>
   <Button label="Journey" icon={icons.route} does={:journey}/>
+  <ListButton/>
   <Button label="Peel" icon={icons.luggage} does={:peel}/>
+}
+
+view ListButton() {
+  live waiting = world.current.waiting.size
+
+  <button class="ghost yours" on.click={commands.run(:journey_list)}>
+    <Icon name={icons.list}/>
+    <span class="long">"Your journeys"</span>
+    <span class="short">"Yours"</span>
+    if @waiting > 0 {
+      <span class="count">"{@waiting}"<span class="sr-only">" waiting"</span></span>
+    }
+  </button>
 }
 
 view Clock() {

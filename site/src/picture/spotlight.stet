@@ -62,6 +62,14 @@ pub fn on_junction(airport: Airport, at: Place) -> Spotlight {
   Spotlight { ..onward(airport, firsts), marks: [marks.around_place(at, white)] }
 }
 
+pub fn on_viewers_journeys(airport: Airport) -> Spotlight {
+  open = airport.journeys.keys().filter(number => airport.journeys[number].request.is_viewers)
+  out = airport.rides.keys().filter(number => airport.rides[number].request.is_viewers)
+  starts = open.map(number => airport.sorter.starts[number])
+  tops = out.map(number => airport.sorter.suitcases[number].top())
+  Spotlight { ..onward(airport, starts + tops), suitcases: out }
+}
+
 // Every desk and gate is lit, since the viewer may be about to tap one.
 pub fn on_choice(airport: Airport, choice: Choice) -> Spotlight {
   var spotlight = if choice.answer is some(answer) {

@@ -1,5 +1,6 @@
 // The list of the viewer's journeys, and how each is getting on.
 import ./airport { Airport, Answer, Ride }
+import ./grid { Belt }
 
 const finished_kept = 5
 
@@ -94,4 +95,15 @@ table state_once_closed(has_suitcases_out: Bool, stopped_short: Bool) -> State {
 // waited has none.
 pub fn Entry.standing_answer(self) -> Answer? {
   if @answer.verdict == :waiting and not @state.can_cancel { none } else { @answer }
+}
+
+// The belts that the journey takes or wants, and those that its suitcases were promised.
+pub fn Entry.belts(self, airport: Airport) -> List<Belt> {
+  var belts = copy airport.sorter.route_of(@answer.journey) else []
+  belts.extend(@standing_answer()?.plan.obstacle()?.wanted else [])
+  for number, ride in airport.rides {
+    if ride.journey == @answer.journey { belts.extend(airport.sorter.suitcases[number].ticket) }
+  }
+
+  belts
 }

@@ -1,0 +1,147 @@
+import test_tabs { BrowserTab, becomes_true, css, open_tab, wait }
+import ../looking {
+  brightness, framed, hold_still, ink_of, look, open_empty_page, pixel, spot_of, spot_on,
+  type_request,
+}
+import ../rules/airport { Airport }
+import ../rules/grid { Belt, place }
+import ../rules/helpers { ask, the_six }
+import ../rules/terminal
+
+with test_tabs
+
+fn rows(tab: BrowserTab) -> List<Text> {
+  tab.texts(css("aside tbody td")).chunks(5).map(cells => cells[..4].join(", "))
+}
+
+test "the list begins empty, and its button has no count" {
+  tab = open_tab("/")
+  tab.click("Your journeys")
+  expect tab.is_visible("None yet. Tap a desk and a gate to ask for one.")
+}
+
+test "rows are cancelled, and the oldest that's waiting starts, while the airport is paused" {
+  set_time_limit(8m)
+  tab = open_empty_page()
+  for (desk, city) in the_six { type_request(tab, desk, city) }
+  type_request(tab, "H", "Brunei")
+  type_request(tab, "G", "Singapore")
+  tab.click("Your journeys 2 waiting")
+  expect rows(tab)
+    == the_six.map(((desk, city)) => "{desk} to {city}, 0, 0, Sending")
+      + ["H to Brunei, 0, 0, Waiting for colors", "G to Singapore, 0, 0, Waiting for colors"]
+
+  tab.click("Cancel D to Phuket")
+  expect rows(tab)[3] == "D to Phuket, 0, 0, Cancelled" and not tab.is_visible("Cancel D to Phuket")
+  expect rows(tab)[6..]
+    == ["H to Brunei, 0, 0, Sending", "G to Singapore, 0, 0, Waiting for colors"]
+  expect tab.is_visible("Desk H to Brunei has started.")
+    and tab.is_visible("Your journeys 1 waiting")
+  tab.click("Cancel A to Beirut")
+  expect rows(tab)[7] == "G to Singapore, 0, 0, Sending" and tab.count(css(".count")) == 0
+
+  tab.click("Fast forward")
+  expect becomes_true(30s, () => rows(tab)[1].starts_with("B to Samarkand, 16, "))
+  expect rows(tab)[1].ends_with("Arriving") and not rows(tab)[1].contains("16, 16")
+  wait(40s)
+  expect rows(tab).size == 5 and rows(tab).all(row => row.ends_with(", 16, 16, Delivered"))
+}
+
+fn press_each(tab: BrowserTab, keys: Str) {
+  for key in keys.split(' ') { tab.press(key) }
+}
+
+test "the keys alone can list the journeys, cancel one and open another" {
+  tab = open_tab("/")
+  type_request(tab, "A", "Tokyo")
+  type_request(tab, "B", "Sydney")
+  tab.click("Close")
+
+  // Close and the table itself come before the first row.
+  press_each(tab, "y tab tab tab")
+  expect tab.is_focused("A to Tokyo")
+  press_each(tab, "tab enter")
+  expect rows(tab)[0] == "A to Tokyo, 0, 0, Cancelled" and tab.is_focused("A to Tokyo")
+  press_each(tab, "tab enter")
+  expect tab.value("Destination") == "Sydney (SYD)" and tab.is_focused("Details")
+  press_each(tab, "tab tab tab tab enter y")
+  expect rows(tab)[1] == "B to Sydney, 0, 0, Cancelled"
+}
+
+test "on a phone the rows fit, with their Cancel buttons" {
+  set_time_limit(8m)
+  tab = open_tab("/")
+  tab.resize(360, 740)
+  type_request(tab, "A", "Antananarivo")
+  type_request(tab, "A", "Ho Chi Minh City")
+  tab.click(css(".yours"))
+  expect not tab.overflows_horizontally(css(".journeys"))
+  for box in tab.bounding_boxes(css(".bar, aside button")) {
+    expect box.x >= 0.0 and box.x + box.width <= 360.0
+  }
+
+  tab.click("Cancel A to Ho Chi Minh City")
+  expect rows(tab)[1] == "A to Ho Chi Minh City, 0, 0, Cancelled"
+}
+
+// Each request would move the view, so it's held where the page opened.
+fn ask_in_place(tab: BrowserTab, desk: Str, city: Str) {
+  type_request(tab, desk, city)
+  hold_still(tab)
+}
+
+test "choosing a row brings its journey into view, and lights it" {
+  set_time_limit(8m)
+  var airport = Airport()
+  route = copy airport.sorter.route_of(ask(edit airport, "X", "Tokyo")) else panic("refused")
+  places = [route[0].from] + route.map(belt => belt.to)
+
+  tab = open_empty_page()
+  ask_in_place(tab, "X", "Tokyo")
+  ask_in_place(tab, "G", "Vancouver")
+  tab.click("Your journeys")
+  tab.click("X to Tokyo")
+  expect tab.value("Destination") == "Tokyo (HND)" and tab.has_text(css("aside"), "Sending.")
+  wait(3s)
+  tab.set_frame_rate(30)
+  wait(300ms)
+  look(tab)
+  for belt in route {
+    across = List.filled_by(13, k => framed(spot_on(belt, 0.5, right: F64(k - 6) * 0.02), places))
+    expect across.any(spot => brightness(pixel(tab, spot)) > 200)
+  }
+}
+
+// Whether a belt has a red outline, which is neither dimmed nor a thread.
+fn is_outlined(tab: BrowserTab, belt: Belt) -> Bool {
+  edge = pixel(tab, spot_on(belt, 0.5, right: 0.22))
+  ink_of(edge) == :red and brightness(edge) > 200
+}
+
+test "a waiting journey shows the belts that block it now, and the view stays put as it starts" {
+  set_time_limit(8m)
+  (first, last) =
+    (Belt { from: place(-8, 1), to: place(-7, 1) }, Belt { from: place(-6, 1), to: place(-5, 1) })
+  tab = open_empty_page()
+  for (desk, city) in the_six { ask_in_place(tab, desk, city) }
+  ask_in_place(tab, "H", "Brunei")
+  tab.click("Your journeys 1 waiting")
+  tab.click("H to Brunei")
+  hold_still(tab)
+  tab.set_frame_rate(30)
+  wait(600ms)
+  look(tab)
+  expect is_outlined(tab, first) and is_outlined(tab, last)
+
+  // The colors come free from west to east, behind the last suitcases.
+  reason = tab.texts(css("aside [role=status] p"))[0]
+  tab.click("Pause")
+  expect becomes_true(60s, () => tab.has_text(css("aside"), "seventh color on 12 belts"))
+  look(tab)
+  expect not reason.contains("12 belts") and not is_outlined(tab, first)
+
+  expect becomes_true(30s, () => tab.is_visible("Desk H to Brunei has started."))
+  wait(1s)
+  look(tab)
+  expect pixel(tab, spot_of(terminal.desks[7].at).plus(-13.0, 0.0)).r == 206
+}
