@@ -91,6 +91,15 @@ pub fn choose_desk(desk: Int) { ask(choice_so_far().with_desk(desk)) }
 
 pub fn choose_gate(gate: Int) { ask(choice_so_far().with_gate(gate)) }
 
+// A gate that's typed may be out of sight, unlike one that's tapped.
+pub fn find_gate(gate: Int) {
+  choose_gate(gate)
+  choice = choice_so_far()
+  if choice.desk is not none { return }
+  stickers = choice.similar(world.current).flat_map(number => world.current.sorter.stickers_of(number))
+  viewport.show_if_hidden((choice.ends() + stickers.map(sticker => sticker.belt.from)).map(position))
+}
+
 // Repeats the request that's in the panel, if the waiting list had no room for it.
 pub fn ask_again() {
   choice = choice_so_far()

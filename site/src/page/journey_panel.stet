@@ -10,9 +10,11 @@ import ./sticker_icon { StickerIcon }
 import ./world
 
 pub view JourneyPanel(choice: Choice) {
+  live has_journeys = not choice.similar(world.current).is_empty()
+
   <hgroup>
     <h2>"Request a journey"</h2>
-    <p>{prompt(choice)}</p>
+    <p>{prompt_for(choice.desk is not none, choice.gate is not none, @has_journeys)}</p>
   </hgroup>
   <div class="ends">
     <select aria-label="Desk" value={choice.desk else -1} on.change={focus.choose_desk(value)}>
@@ -28,14 +30,13 @@ pub view JourneyPanel(choice: Choice) {
   </div>
 }
 
-table prompt_for(has_desk: Bool, has_gate: Bool) -> Str {
-  false | false => "Tap a lettered desk, and then a gate."
-  true  | false => "These are the desk's journeys so far. Tap a gate to add one."
-  false | true  => "These journeys share a color from wherever they meet. Tap a desk to join them."
-  true  | true  => "Tap another gate to send more from the same desk."
+table prompt_for(has_desk: Bool, has_gate: Bool, has_journeys: Bool) -> Str {
+  false | false | _ => "Tap a lettered desk, and then a gate."
+  true  | false | _ => "These are the desk's journeys so far. Tap a gate to add one."
+  false | true  | true => "These journeys share a color from wherever they meet. Tap a desk to join them."
+  false | true  | false => "No journey goes there now. Choose a desk to start one."
+  true  | true  | _ => "Tap another gate to send more from the same desk."
 }
-
-fn prompt(choice: Choice) -> Str { prompt_for(choice.desk is not none, choice.gate is not none) }
 
 view CityField(gate: Int?) {
   var typed = gate.map(names.of_gate) else ""
@@ -49,7 +50,7 @@ view CityField(gate: Int?) {
     mode={:auto_highlight}
     no_options="No flights go there."
     on.input={@typed = value}
-    on.pick={focus.choose_gate(value)}
+    on.pick={focus.find_gate(value)}
   >
     view row(number) { {names.of_gate(number)} }
   </combobox.Combobox>

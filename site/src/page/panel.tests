@@ -1,8 +1,8 @@
 // What a tap shows, in the panel and in the picture.
 import test_tabs { BrowserTab, becomes_true, css, open_tab, wait }
 import ../looking {
-  brightness, drag, first_airport, hold_still, ink_of, lane_of, look, open_empty_page, open_page,
-  pixel, spot_of, spot_on, tap, type_request,
+  brightness, drag, first_airport, framed, hold_still, ink_of, lane_of, look, open_empty_page,
+  open_page, pixel, pixels_across, spot_of, spot_on, tap, type_request,
 }
 import ../rules/airport { Airport, Answer, Request }
 import ../rules/grid { Belt, place }
@@ -289,4 +289,29 @@ test "a journey is cancelled from its panel, and a notice says when a waiting on
   tab.click("Fast forward")
   expect becomes_true(40s, () => tab.is_visible("Desk H to Brunei has started."))
   expect tab.has_text(css("aside"), "Accepted.") and tab.has_text(css("aside"), "Sending.")
+}
+
+test "a city that's typed with no desk is brought into view, with its journeys or word of none" {
+  set_time_limit(8m)
+  airport = first_airport()
+  city = each("Tokyo", "Seoul")
+  gate = terminal.gates.find_where(gate => gate.city == city) else panic("no such city")
+  bound = airport.journeys.keys().filter(number => airport.journeys[number].request.gate == gate)
+  stickers = bound.flat_map(number => airport.sorter.stickers_of(number))
+  places = [terminal.gates[gate].at] + stickers.map(sticker => sticker.belt.from)
+  expect bound.is_empty() == (city == "Seoul") and not spot_of(places[0]).is_in_window()
+
+  tab = open_page()
+  tab.click("Pause")
+  tab.click("Journey")
+  tab.type("Destination", city)
+  tab.press("enter")
+  expect tab.has_text(css("aside"), "No journey goes there now.") == bound.is_empty()
+  expect tab.has_text(css("aside"), "These journeys share a color") != bound.is_empty()
+
+  // The gate has a white ring round it.
+  wait(3s)
+  look(tab)
+  ring = pixels_across(tab, framed(spot_of(places[0]).plus(25.2, 0.0), places), 1)
+  expect ring.any(seen => brightness(seen) > 220 and ink_of(seen) is none)
 }

@@ -75,12 +75,7 @@ pub fn on_choice(airport: Airport, choice: Choice) -> Spotlight {
   var spotlight = if choice.answer is some(answer) {
     on_answer(airport, answer)
   } else {
-    similar = airport.journeys.keys().filter(number => {
-      request = airport.journeys[number].request
-      request.desk == choice.desk or request.gate == choice.gate
-    })
-
-    onward(airport, similar.map(number => airport.sorter.starts[number]))
+    onward(airport, choice.similar(airport).map(number => airport.sorter.starts[number]))
   }
 
   spotlight.places.extend(terminal.desks.map(desk => desk.at) + terminal.gates.map(gate => gate.at))

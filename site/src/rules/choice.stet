@@ -1,5 +1,5 @@
 // A journey that the viewer is putting together, from a desk and a gate that come in either order.
-import ./airport { Answer, Request }
+import ./airport { Airport, Answer, Request }
 import ./grid { Place }
 import ./terminal
 
@@ -25,6 +25,14 @@ pub fn Choice.ends(self) -> List<Place> {
   if @desk is some(desk) { ends.push(terminal.desks[desk].at) }
   if @gate is some(gate) { ends.push(terminal.gates[gate].at) }
   ends
+}
+
+// The numbers of the open journeys that have its desk or its gate.
+pub fn Choice.similar(self, airport: Airport) -> List<Int> {
+  airport.journeys.keys().filter(number => {
+    request = airport.journeys[number].request
+    request.desk == @desk or request.gate == @gate
+  })
 }
 
 test "a request takes a desk and a gate, in either order" {
