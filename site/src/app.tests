@@ -38,6 +38,39 @@ test "each color that's in service has a thread in its own lane" {
   }
 }
 
+test "an idle belt's arrows stand out and point its way, but are dimmer than a thread" {
+  set_time_limit(8m)
+  tab = open_page()
+  sorter = first_airport().sorter
+  used = sorter.tables.meanings.keys().map(sticker => sticker.belt)
+  near_suitcases = sorter.suitcases.values()
+    .flat_map(suitcase => [suitcase.top().belt.from, suitcase.top().belt.to])
+  idle = sorter.tables.belts.keys().filter(belt => {
+    spot_on(belt, 0.5).is_in_window()
+      and not used.has(belt)
+      and not near_suitcases.has(belt.from)
+      and not near_suitcases.has(belt.to)
+  })
+
+  expect idle.size > 3
+  for belt in idle {
+    // This stops short of a gate's sign, which covers the last third of its belt.
+    alongs = List.filled_by(14, k => 0.34 + F64(k) * 0.018)
+    tip = alongs.max_by(along => brightness(pixel(tab, spot_on(belt, along)))) else panic("none")
+    expect 110 < brightness(pixel(tab, spot_on(belt, tip))) < 130
+
+    // An arrow's arms trail behind its tip.
+    expect brightness(pixel(tab, spot_on(belt, tip - 0.06, right: 0.09))) > 80
+    expect brightness(pixel(tab, spot_on(belt, tip + 0.06, right: 0.09))) < 50
+  }
+
+  threads = uncovered_lines(first_airport())
+    .keys()
+    .filter(sticker => sorter.stickers_in_service().has(sticker))
+  expect threads.count(sticker => brightness(pixel(tab, lane_of(sticker))) > 130)
+    > threads.size * 9 / 10
+}
+
 test "a suitcase shows its top sticker, and has the next one on after a junction" {
   set_time_limit(8m)
   tab = open_page()

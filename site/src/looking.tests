@@ -41,7 +41,10 @@ pub fn framed(spot: Spot, places: [Place]) -> Spot {
   (xs, ys) = (places.map(at => spot_of(at).x).sorted(), places.map(at => spot_of(at).y).sorted())
   (width, height) = (xs[xs.size - 1] - xs[0], ys[ys.size - 1] - ys[0])
   scale = min(min(636.0 / (width + 2.0 * zoom), 440.0 / (height + 2.0 * zoom)), 70.0 / zoom)
-  Spot { x: 318.0, y: 320.0 }.plus((spot.x - xs[0] - width / 2.0) * scale, (spot.y - ys[0] - height / 2.0) * scale)
+  Spot { x: 318.0, y: 320.0 }.plus(
+    (spot.x - xs[0] - width / 2.0) * scale,
+    (spot.y - ys[0] - height / 2.0) * scale,
+  )
 }
 
 pub fn Spot.is_in_window(self) -> Bool {

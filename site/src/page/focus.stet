@@ -96,8 +96,11 @@ pub fn find_gate(gate: Int) {
   choose_gate(gate)
   choice = choice_so_far()
   if choice.desk is not none { return }
-  stickers = choice.similar(world.current).flat_map(number => world.current.sorter.stickers_of(number))
-  viewport.show_if_hidden((choice.ends() + stickers.map(sticker => sticker.belt.from)).map(position))
+  stickers =
+    choice.similar(world.current).flat_map(number => world.current.sorter.stickers_of(number))
+  viewport.show_if_hidden(
+    (choice.ends() + stickers.map(sticker => sticker.belt.from)).map(position)
+  )
 }
 
 // Repeats the request that's in the panel, if the waiting list had no room for it.

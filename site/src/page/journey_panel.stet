@@ -31,11 +31,11 @@ pub view JourneyPanel(choice: Choice) {
 }
 
 table prompt_for(has_desk: Bool, has_gate: Bool, has_journeys: Bool) -> Str {
-  false | false | _ => "Tap a lettered desk, and then a gate."
-  true  | false | _ => "These are the desk's journeys so far. Tap a gate to add one."
-  false | true  | true => "These journeys share a color from wherever they meet. Tap a desk to join them."
+  false | false | _     => "Tap a lettered desk, and then a gate."
+  true  | false | _     => "These are the desk's journeys so far. Tap a gate to add one."
+  false | true  | true  => "These journeys share a color from wherever they meet. Tap a desk to join them."
   false | true  | false => "No journey goes there now. Choose a desk to start one."
-  true  | true  | _ => "Tap another gate to send more from the same desk."
+  true  | true  | _     => "Tap another gate to send more from the same desk."
 }
 
 view CityField(gate: Int?) {

@@ -5,6 +5,7 @@ import shading { Quad, Rgb, Rgba, Vec2, abs, fract, smoothstep, srgb }
 import ../rules/airport { Airport }
 import ../rules/grid { Belt, Place }
 import ../rules/spacing { ticks_per_belt }
+import ../rules/tables { Color, Sticker }
 import ../rules/terminal
 import ./shapes { Lens, position }
 
@@ -13,6 +14,7 @@ pub const junction_radius: F32 = 0.27
 
 const rubber = srgb(0x0d1019)
 const old_tread = srgb(0x232a40)
+const idle_tread = srgb(0x586078)
 const new_tread = srgb(0x8a7040)
 const closing_tread = srgb(0xb02a3c)
 const rail = srgb(0x59658a)
@@ -26,10 +28,13 @@ pub fn Strip.new(belt: Belt, tread: Rgb) -> Strip {
 
 const first_belts: Set<Belt> = Set.of(terminal.first_belts())
 
-// The viewer's own belts are brass, which also makes them show against the apron.
+// The viewer's own belts are brass, which also makes them show against the apron. A belt with no
+// thread has only its treads to show which way it runs, so they're paler.
 fn tread_of(belt: Belt, airport: Airport) -> Rgb {
   if airport.closing.has(belt) { return closing_tread }
-  if first_belts.has(belt) { old_tread } else { new_tread }
+  if not first_belts.has(belt) { return new_tread }
+  is_in_use = Color.all.any(color => airport.sorter.tables.meanings.has(Sticker { belt, color }))
+  if is_in_use { old_tread } else { idle_tread }
 }
 
 // `traveled` is how far the belts had moved when this tick began, less any whole belts.
