@@ -5,7 +5,7 @@ import ./logbook { Logbook }
 import ./router { Aim, Plan, is_way }
 import ./sorter { Sorter, Suitcase, keeps_other_journeys, wastes_no_color }
 import ./spacing { Booking, Bookings, junction_after, ticks_per_belt }
-import ./tables { has_colors }
+import ./tables { has_colors, keeps_meanings }
 import ./terminal
 
 part promises
@@ -15,7 +15,7 @@ part works
 // `desk` and `gate` are positions in the terminal's lists. `pause` is the fewest ticks from one
 // suitcase to the next.
 pub data Request { desk: Int, gate: Int, suitcases: Int, pause: Int, is_viewers: Bool = false }
-  where pause >= 1
+  where suitcases >= 1 and pause >= 1
 
 // `booking` is for its next suitcase. While a journey waits, that's only the earliest it may leave.
 pub data Journey { request: Request, sent: Int = 0, booking: Booking }
@@ -75,7 +75,12 @@ pub type Airport {
   // The airport and its sorter know of the same journeys and the same suitcases.
   claim every number: Int { @journeys.has(number) == @sorter.starts.has(number) }
   claim every number: Int { @rides.has(number) == @sorter.suitcases.has(number) }
-  claim every number, _ in @journeys { number < @requests }
+  // Only the viewer's journeys wait, and one that's waiting isn't open, so it starts no color.
+  claim every number, journey in @waiting {
+    journey.request.is_viewers and not @journeys.has(number)
+  }
+  claim every number, journey in @journeys { number < @requests and is_unfinished(number, journey) }
+  claim every number, journey in @waiting { number < @requests and is_unfinished(number, journey) }
   // Every journey's route, and every suitcase's ticket, runs from the desk to the gate that were
   // asked for.
   claim every number, journey in @journeys {
@@ -85,8 +90,24 @@ pub type Airport {
     @sorter.suitcases.get(number) is some(suitcase) and serves(suitcase.ticket, ride.request)
   }
   // What was asked for never changes, and a suitcase is given its own journey's request.
-  claim every method except [request, reopen] { keeps_requests(old @journeys, @journeys) }
+  claim every method except [request, start, reopen_all, reopen] { keeps_requests(old self, self) }
   claim every method { keeps_rides(old self, self) }
+  // The viewer's journeys owe as many suitcases as they did. `close` and `tick` say when they
+  // don't.
+  claim every method except [close, end, start, tick, send_all_due, send] {
+    keeps_promises(old self, self)
+  }
+  // No journey is left waiting while it has a way, so a new request never gets ahead of one.
+  claim every pub method {
+    if (old self).starts_what_it_can() { @starts_what_it_can() }
+  }
+  // Nothing is counted when a waiting journey is tried again or starts, in a tick or a
+  // cancellation.
+  claim every method except [request, record, lay, erase, move_off_closing_belts] {
+    @refused == old @refused
+      and @rerouted == old @rerouted
+      and @latest_accepted == old @latest_accepted
+  }
   // Only the passing of time touches a suitcase, whatever is asked for, drawn or erased.
   claim every method except [tick, run_belts, send_all_due, send] {
     identical(@sorter.suitcases, old @sorter.suitcases) and identical(@rides, old @rides)
@@ -110,27 +131,31 @@ pub type Airport {
     if wastes_no_color(old @sorter) { wastes_no_color(@sorter) }
   }
   // A journey is only moved to a longer route when its own has been closed.
-  claim every method except [request, lay, erase, move_off_closing_belts, reopen] {
-    lengthens_no_route(old @sorter, @sorter)
-  }
+  claim every method except [
+    request,
+    lay,
+    erase,
+    move_off_closing_belts,
+    start,
+    reopen_all,
+    reopen,
+  ] { lengthens_no_route(old self, self) }
   // Each suitcase moves at the belts' speed, with a booking of its own for every junction ahead.
   // `keeps_suitcases_apart` concludes from these that no two ever meet.
   claim @bookings.now == @now
   claim are_on_time(@sorter.suitcases, @rides, @now)
   claim have_clear_runs(@sorter.suitcases, @rides, @bookings)
   claim left_one_by_one(@rides)
-  claim every number, journey in @journeys {
-    journey.booking.journey == number and journey.booking.is_urgent == journey.request.is_viewers
-  }
   claim every _, ride in @rides {
     ride.journey < @requests
-      and if @journeys.get(ride.journey) is some(journey) {
-        journey.booking.departure > ride.left_at
-      }
+      and (if @journeys.get(ride.journey) is some(open) { open.booking.departure > ride.left_at })
+      and if @waiting.get(ride.journey) is some(held) { held.booking.departure > ride.left_at }
   }
 
 pub fn Airport.new() -> Airport {
-  claim result.avoids_closing_belts() and wastes_no_color(result.sorter)
+  claim result.avoids_closing_belts()
+    and wastes_no_color(result.sorter)
+    and result.starts_what_it_can()
 
   var airport = Airport { sorter: Sorter() }
   _ = airport.lay(terminal.first_belts())
@@ -140,11 +165,31 @@ pub fn Airport.new() -> Airport {
 // ## Journeys
 
 pub fn Airport.request(edit self, request: Request) -> Answer {
-  claim result.request == request and not (old @journeys).has(result.journey)
-  claim @journeys.has(result.journey) == (old self).has_way_for(request)
-  claim @sorter.route_of(result.journey) == result.plan.route()
-  claim if result.plan.route() is none { identical(@sorter, old @sorter) }
-  claim if @journeys.get(result.journey) is some(journey) { journey.request == request }
+  spec has_way = (old self).has_way_for(request)
+  spec has_place = request.is_viewers and old @waiting.size < 12
+
+  claim result.request == request and result.journey == old @requests
+  claim match result.verdict {
+    :accepted => has_way
+    :waiting => not has_way and has_place
+    :refused => not has_way and not has_place
+    :gave_way => has_way and not request.is_viewers and old @waiting.size > 0
+  }
+
+  claim @journeys.has(result.journey) == (result.verdict == :accepted)
+  claim @waiting.has(result.journey) == (result.verdict == :waiting)
+  claim (result.plan.route() is not none) == has_way
+  claim if result.verdict == :accepted {
+    @sorter.route_of(result.journey) == result.plan.route()
+  } else {
+    identical(@sorter, old @sorter)
+  }
+
+  claim if @pending(result.journey) is some(journey) {
+    journey.request == request and journey.sent == 0
+  }
+
+  claim @refused == old @refused + (if has_way { 0 } else { 1 })
   claim every other, journey in old @journeys {
     @journeys.get(other) == journey and @sorter.route_of(other) == (old @sorter).route_of(other)
   }
@@ -173,8 +218,17 @@ pub fn Airport.request(edit self, request: Request) -> Answer {
 
 // Opens a journey that's new or has been waiting, and books its next suitcase.
 fn Airport.start(edit self, number: Int, journey: Journey, route: [Belt]) {
+  proved require @may_open(number, journey) and serves(route, journey.request)
+  proved require @sorter.tables.can_write(route) and keeps_off(route, @closing)
+  claim @journeys.get(number) is some(open)
+    and open.request == journey.request
+    and open.sent == journey.sent
+  claim @sorter.route_of(number) == route and keeps_others(old self, self, number)
+  claim opens_no_way(old self, self) and keeps_meanings(old @sorter.tables, @sorter.tables)
+
   _ = @waiting.swap_remove(number)
   open(edit @sorter, number, route)
+  proof tables.makes_no_room(old @sorter.tables, @sorter.tables)
   wanted = Booking { ..journey.booking, departure: max(journey.booking.departure, @now + 1) }
   @journeys[number] = Journey { ..journey, booking: @bookings.book(route, wanted) }
   @stands[journey.request.gate].expected += 1
@@ -214,6 +268,9 @@ fn Airport.route_of(self, journey: Int) -> List<Belt> {
 }
 
 fn Airport.record(edit self, answer: Answer) {
+  claim @refused == old @refused + (if answer.plan.route() is none { 1 } else { 0 })
+  claim only_counts(old self, self)
+
   (request, plan) = (answer.request, answer.plan)
   was_refused = plan.route() is none
   @latest_accepted.push(not was_refused)
@@ -236,6 +293,9 @@ pub fn Airport.percent_accepted(self) -> Int {
 // Cancels a journey that's open or waiting. Its desk sends no more suitcases, and those that have
 // started still arrive.
 pub fn Airport.close(edit self, journey: Int) {
+  claim @pending(journey) is none
+  claim every other: Int { other == journey or @owed(other) == (old self).owed(other) }
+
   closed = @waiting.swap_remove(journey) else copy @journeys.get(journey) else return
   @logbook.close(journey, closed.sent)
   @end(journey)
@@ -254,7 +314,10 @@ fn Airport.end(edit self, journey: Int) {
 
 // Returns the suitcases that were delivered, by their numbers.
 pub fn Airport.tick(edit self) -> ignorable Map<Int, Suitcase> {
-  claim @lifts_what_it_can()
+  claim @lifts_what_it_can() and @starts_what_it_can()
+
+  // A journey only ends by sending its last suitcase, and never sends more than it owes.
+  claim pays_by_sending(old self, self)
 
   // A suitcase stays on the belts until it's delivered, and that's at the gate that was asked for.
   claim every number, _ in old @rides { @rides.has(number) or result.has(number) }
@@ -328,10 +391,13 @@ fn Airport.run_belts(edit self) -> Map<Int, Suitcase> {
 }
 
 fn Airport.send_all_due(edit self) {
+  proved require every _, ride in @rides { ride.left_at < @now }
+  claim pays_by_sending(old self, self)
   claim every number, _ in old @rides { @rides.has(number) }
 
   for number in @journeys.keys() {
-    invariant keeps_requests(old @journeys, @journeys) and keeps_rides(old self, self)
+    invariant keeps_requests(old self, self) and keeps_rides(old self, self)
+    invariant pays_by_sending(old self, self) and @now == old @now
 
     if @journeys[number].booking.departure == @now { @send(number) }
   }
@@ -341,6 +407,12 @@ fn Airport.send_all_due(edit self) {
 fn Airport.send(edit self, number: Int) {
   proved require @journeys.get(number)?.booking.departure == @now
   claim every suitcase, _ in old @rides { @rides.has(suitcase) }
+  claim @owed(number) == (old self).owed(number) - (if @has_just_sent(number) { 1 } else { 0 })
+  claim every other: Int {
+    other == number
+      or (@owed(other) == (old self).owed(other)
+        and @has_just_sent(other) == (old self).has_just_sent(other))
+  }
 
   route = @route_of(number)
   var journey = copy @journeys[number], pause = 1
@@ -352,14 +424,16 @@ fn Airport.send(edit self, number: Int) {
     pause = journey.request.pause
   }
 
-  journey.booking.departure = @now + pause
-  @journeys[number] = journey
+  @journeys[number].booking.departure = @now + pause
   if journey.sent >= journey.request.suitcases {
     @logbook.close(number, journey.sent)
     return @end(number)
   }
 
-  @journeys[number].booking = @bookings.book(route, journey.booking)
+  @journeys[number] = Journey {
+    ..journey,
+    booking: @bookings.book(route, @journeys[number].booking),
+  }
 }
 
 fn Airport.move_aircraft(edit self) {

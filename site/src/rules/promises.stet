@@ -25,8 +25,53 @@ spec fn has_arrived(suitcase: Suitcase, request: Request) -> Bool {
     and suitcase.top().belt.to == terminal.gates.get(request.gate)?.at
 }
 
-spec fn keeps_requests(before: Map<Int, Journey>, after: Map<Int, Journey>) -> Bool {
-  every number, journey in after { before.get(number)?.request == journey.request }
+// A journey that has suitcases to send, whether it's open or waiting.
+spec fn Airport.pending(self, number: Int) -> Journey? {
+  if @journeys.has(number) { @journeys.get(number) } else { @waiting.get(number) }
+}
+
+spec fn is_unfinished(number: Int, journey: Journey) -> Bool {
+  0 <= journey.sent < journey.request.suitcases
+    and journey.booking.journey == number
+    and journey.booking.is_urgent == journey.request.is_viewers
+}
+
+// What the airport's own claims need of a journey that's about to be opened.
+spec fn Airport.may_open(self, number: Int, journey: Journey) -> Bool {
+  number < @requests
+    and not @journeys.has(number)
+    and is_unfinished(number, journey)
+    and every _, ride in @rides {
+      ride.journey != number or journey.booking.departure > ride.left_at
+    }
+}
+
+// No journey comes back once it has ended, or has its request changed.
+spec fn keeps_requests(before: Airport, after: Airport) -> Bool {
+  every number: Int {
+    if after.pending(number) is some(journey) { before.pending(number)?.request == journey.request }
+  }
+}
+
+spec fn keeps_others(before: Airport, after: Airport, number: Int) -> Bool {
+  identical(after.closing, before.closing)
+    and after.requests == before.requests
+    and keeps_other_journeys(before.sorter, after.sorter, number)
+    and every other: Int {
+      other == number
+        or (after.journeys.get(other) == before.journeys.get(other)
+          and after.waiting.get(other) == before.waiting.get(other))
+    }
+}
+
+spec fn only_counts(before: Airport, after: Airport) -> Bool {
+  identical(after.sorter, before.sorter)
+    and identical(after.journeys, before.journeys)
+    and identical(after.waiting, before.waiting)
+    and identical(after.closing, before.closing)
+    and identical(after.turning, before.turning)
+    and after.requests == before.requests
+    and after.now == before.now
 }
 
 // A suitcase keeps its ride, and a new one has a number that's never been used.
@@ -35,15 +80,78 @@ spec fn keeps_rides(before: Airport, after: Airport) -> Bool {
     if number < before.sorter.checked_in {
       before.rides.get(number) == ride
     } else {
-      before.journeys.get(ride.journey)?.request == ride.request
+      before.journeys.get(ride.journey)?.request == ride.request and ride.left_at == after.now
     }
   }
 }
 
-spec fn lengthens_no_route(before: Sorter, after: Sorter) -> Bool {
+spec fn lengthens_no_route(before: Airport, after: Airport) -> Bool {
   every number: Int {
-    if after.route_of(number) is some(route) {
-      before.route_of(number) is some(was) and (route == was or route.size < was.size)
+    if after.sorter.route_of(number) is some(route) and not before.waiting.has(number) {
+      before.sorter.route_of(number) is some(was) and (route == was or route.size < was.size)
+    }
+  }
+}
+
+// ## Waiting
+
+// How many suitcases a journey has still to send. That's only 0 if it's neither open nor waiting.
+spec fn Airport.owed(self, number: Int) -> Int {
+  journey = @pending(number) else return 0
+  journey.request.suitcases - journey.sent
+}
+
+spec fn keeps_promises(before: Airport, after: Airport) -> Bool {
+  every number: Int {
+    if before.pending(number) is some(journey) and journey.request.is_viewers {
+      after.owed(number) == before.owed(number)
+    }
+  }
+}
+
+spec fn as_waiting(journey: Journey) -> Journey? {
+  if journey.request.is_viewers { journey } else { none }
+}
+
+// No journey sends two in one tick, as `left_one_by_one` says.
+spec fn Airport.has_just_sent(self, number: Int) -> Bool {
+  any _, ride in @rides { ride.journey == number and ride.left_at == @now }
+}
+
+spec fn pays_by_sending(before: Airport, after: Airport) -> Bool {
+  every number: Int {
+    after.owed(number) == before.owed(number) - (if after.has_just_sent(number) { 1 } else { 0 })
+  }
+}
+
+spec fn Airport.starts_what_it_can(self) -> Bool {
+  every _, journey in @waiting { not @has_way_for(journey.request) }
+}
+
+// Taking colors never opens a way for a journey that had none.
+spec fn opens_no_way(before: Airport, after: Airport) -> Bool {
+  every request: Request {
+    if after.has_way_for(request) { before.has_way_for(request) }
+  }
+}
+
+// Whether this answer gives the journey's request, and the route that it has now, if any.
+spec fn Airport.is_told(self, number: Int, answer: Answer) -> Bool {
+  answer.journey == number
+    and @pending(number)?.request == answer.request
+    and @sorter.route_of(number) == answer.plan.route()
+}
+
+// Some of the waiting journeys may have started, and nothing else has happened to any journey.
+spec fn only_starts(before: Airport, after: Airport) -> Bool {
+  after.requests == before.requests and every number: Int {
+    if before.waiting.has(number) and after.journeys.has(number) {
+      after.journeys[number].request == before.waiting[number].request
+        and after.journeys[number].sent == before.waiting[number].sent
+    } else {
+      after.waiting.get(number) == before.waiting.get(number)
+        and after.journeys.get(number) == before.journeys.get(number)
+        and after.sorter.route_of(number) == before.sorter.route_of(number)
     }
   }
 }
@@ -108,6 +216,30 @@ spec fn tells_of_each_change(before: Airport, after: Airport, answers: Map<Int, 
         and answer.request == journey.request
         and after.sorter.route_of(number) == answer.plan.route()
       none => after.sorter.route_of(number) == before.sorter.route_of(number)
+    }
+  }
+}
+
+// Each stranded journey that has an answer is open again, or else has no way. No other has changed.
+spec fn has_reopened(
+  before: Airport,
+  after: Airport,
+  stranded: Map<Int, Journey>,
+  answers: Map<Int, Answer>,
+) -> Bool {
+  every number: Int {
+    after.waiting.get(number) == before.waiting.get(number) and match answers.get(number) {
+      some(answer) => stranded.get(number) is some(journey)
+        and answer.journey == number
+        and answer.request == journey.request
+        and after.sorter.route_of(number) == answer.plan.route()
+        and (if after.journeys.has(number) {
+          after.journeys.get(number) == journey
+        } else {
+          not after.has_way_for(journey.request)
+        })
+      none => after.journeys.get(number) == before.journeys.get(number)
+        and after.sorter.route_of(number) == before.sorter.route_of(number)
     }
   }
 }

@@ -92,7 +92,7 @@ fn Airport.erase_one(edit self, line: Belt) -> Bool {
 }
 
 fn Airport.move_off_closing_belts(edit self) -> Map<Int, Answer> {
-  claim @avoids_closing_belts() and wastes_no_color(@sorter)
+  claim @avoids_closing_belts() and wastes_no_color(@sorter) and @starts_what_it_can()
   claim spares_other_journeys(old self, self) and cuts_off_no_more_than_it_must(old self, self)
   claim tells_of_each_change(old self, self, result)
 
@@ -100,15 +100,52 @@ fn Airport.move_off_closing_belts(edit self) -> Map<Int, Answer> {
   // or a belt that can only turn round once they've gone.
   stranded = @take_off_closing_belts()
   @lift_clear_belts()
-
-  // There may not be colors for them all, so the viewer's choose first, and then the oldest.
-  var answers = @start_waiting().filter((number, _) => stranded.has(number))
-  for number in stranded.keys().sorted() {
-    if not answers.has(number) { answers[number] = @reopen(number, stranded[number]) }
+  spec lifted = self
+  prove every number, journey in old @journeys {
+    if stranded.has(number) {
+      stranded[number] == journey
+        and not @journeys.has(number)
+        and @waiting.get(number) == as_waiting(journey)
+    } else {
+      @journeys.get(number) == journey
+        and not @waiting.has(number)
+        and @sorter.route_of(number) == (old @sorter).route_of(number)
+    }
   }
 
-  for _, answer in answers { @record(answer) }
+  // There may not be colors for them all, so the viewer's choose first, and then the oldest.
+  tried = @start_waiting()
+  spec started = self
+  prove keeps_promises(old self, self)
+  timetables = stranded.filter((_, journey) => not journey.request.is_viewers)
+  prove every number, journey in timetables {
+    (old @journeys).get(number) == journey and @pending(number) is none
+  }
+
+  reopened = @reopen_all(timetables)
+  prove every number, _ in stranded { tried.has(number) != reopened.has(number) }
+  prove keeps_promises(old self, self) and keeps_requests(old self, self)
+  prove cuts_off_no_more_than_it_must(old self, self)
   proof draws_no_closing_belt(self)
+  prove spares_other_journeys(old self, self)
+
+  spec settled = self
+  var answers = Map<Int, Answer>()
+  for number, _ in stranded {
+    invariant only_counts(settled, self)
+    invariant every other: Int {
+      answers.get(other)
+        == if stranded.has(other) and not _rest.has(other) {
+          if tried.has(other) { tried.get(other) } else { reopened.get(other) }
+        } else {
+          none
+        }
+    }
+
+    answers[number] = tried.get(number) else reopened[number]
+    @record(answers[number])
+  }
+
   answers
 }
 
@@ -124,9 +161,12 @@ fn Airport.take_off_closing_belts(edit self) -> Map<Int, Journey> {
   claim identical(@closing, old @closing) and @requests == old @requests
   claim every number: Int {
     if (old self).is_stranded(number) {
-      result.get(number) == (old @journeys).get(number) and not @journeys.has(number)
+      result.get(number) == (old @journeys).get(number)
+        and not @journeys.has(number)
+        and @waiting.get(number) == as_waiting((old @journeys)[number])
     } else {
       not result.has(number)
+        and @waiting.get(number) == (old @waiting).get(number)
         and @journeys.get(number) == (old @journeys).get(number)
         and @sorter.route_of(number) == (old @sorter).route_of(number)
     }
@@ -141,9 +181,10 @@ fn Airport.take_off_closing_belts(edit self) -> Map<Int, Journey> {
     invariant identical(@closing, old @closing) and @requests == old @requests
     invariant every other: Int {
       if stranded.has(other) and not _rest.has(other) {
-        not @journeys.has(other)
+        not @journeys.has(other) and @waiting.get(other) == as_waiting(stranded[other])
       } else {
         @journeys.get(other) == (old @journeys).get(other)
+          and @waiting.get(other) == (old @waiting).get(other)
           and @sorter.route_of(other) == (old @sorter).route_of(other)
       }
     }
@@ -156,30 +197,40 @@ fn Airport.take_off_closing_belts(edit self) -> Map<Int, Journey> {
   stranded
 }
 
-// Finds a new route for one of the timetable's journeys, or else leaves it cut off.
-fn Airport.reopen(edit self, number: Int, journey: Journey) -> Answer {
-  proved require not @journeys.has(number) and number < @requests
-  proved require journey.booking.journey == number
-    and journey.booking.is_urgent == journey.request.is_viewers
-    and every _, ride in @rides {
-      ride.journey != number or journey.booking.departure > ride.left_at
-    }
+// Finds new routes for the timetable's journeys, oldest first. One that has no way stays cut off.
+fn Airport.reopen_all(edit self, stranded: Map<Int, Journey>) -> Map<Int, Answer> {
+  proved require every number, journey in stranded {
+    @may_open(number, journey) and not @waiting.has(number)
+  }
 
+  // The viewer's have had their turn.
+  proved require @starts_what_it_can()
+  claim @starts_what_it_can() and identical(@closing, old @closing)
+  claim every number: Int { result.has(number) == stranded.has(number) }
+  claim has_reopened(old self, self, stranded, result)
+
+  var answers = Map<Int, Answer>()
+  numbers = stranded.keys().sorted()
+  prove every number: Int { numbers.has(number) == stranded.has(number) }
+  for k, number in numbers {
+    invariant identical(@closing, old @closing) and @requests == old @requests
+    invariant opens_no_way(old self, self) and has_reopened(old self, self, stranded, answers)
+    invariant every other: Int { answers.has(other) == numbers[..k].has(other) }
+
+    prove not numbers[..k].has(number)
+    answers[number] = @reopen(number, stranded[number])
+  }
+
+  answers
+}
+
+fn Airport.reopen(edit self, number: Int, journey: Journey) -> Answer {
+  proved require @may_open(number, journey) and not @waiting.has(number)
   claim @journeys.get(number)
     == if (old self).has_way_for(journey.request) { some(journey) } else { none }
-  claim every other: Int {
-    other == number or @journeys.get(other) == (old @journeys).get(other)
-  }
-
   claim result.journey == number and result.request == journey.request
-  claim @sorter.route_of(number) == result.plan.route()
-  claim keeps_other_journeys(old @sorter, @sorter, number)
-  claim identical(@closing, old @closing) and @requests == old @requests
-
-  // Taking colors never opens a way for a journey that had none.
-  claim every request: Request {
-    if @has_way_for(request) { (old self).has_way_for(request) }
-  }
+  claim @sorter.route_of(number) == result.plan.route() and not @waiting.has(number)
+  claim keeps_others(old self, self, number) and opens_no_way(old self, self)
 
   answer = @answer(number, journey.request)
   if answer.plan.route() is some(route) {
@@ -230,9 +281,17 @@ fn Airport.review_all(edit self) {
 }
 
 fn Airport.review_some(edit self) {
-  claim identical(@closing, old @closing)
+  proved require @starts_what_it_can() and @lifts_what_it_can()
+  claim @starts_what_it_can() and @lifts_what_it_can()
+  claim every number: Int { @owed(number) == (old self).owed(number) }
 
   for _ in 0..reviews_per_tick {
+    // The waiting journeys have had their turn before each move.
+    invariant @starts_what_it_can() and @lifts_what_it_can()
+    invariant every number: Int { @owed(number) == (old self).owed(number) }
+    invariant every number, _ in @waiting { (old @waiting).has(number) }
+    invariant keeps_requests(old self, self) and lengthens_no_route(old self, self)
+
     journey = @unreviewed.pop() else return
     request = @journeys.get(journey)?.request else continue
 
