@@ -5,7 +5,7 @@ import ./logbook { Logbook }
 import ./router { Aim, Plan, is_way }
 import ./sorter { Sorter, Suitcase, keeps_other_journeys, wastes_no_color }
 import ./spacing { Booking, Bookings, junction_after, ticks_per_belt }
-import ./tables { has_colors, keeps_meanings }
+import ./tables { has_colors, keeps_meanings, only_fills_for, takes_last_color }
 import ./terminal
 
 part promises
@@ -173,8 +173,12 @@ pub fn Airport.request(edit self, request: Request) -> Answer {
     :accepted => has_way
     :waiting => not has_way and has_place
     :refused => not has_way and not has_place
-    :gave_way => has_way and not request.is_viewers and old @waiting.size > 0
+    :gave_way => not request.is_viewers
+      and result.plan.route() is some(route)
+      and (old self).would_hold_up(route)
   }
+
+  claim request.is_viewers or fills_no_wanted_belt(old self, self)
 
   claim @journeys.has(result.journey) == (result.verdict == :accepted)
   claim @waiting.has(result.journey) == (result.verdict == :waiting)
@@ -225,6 +229,7 @@ fn Airport.start(edit self, number: Int, journey: Journey, route: [Belt]) {
     and open.sent == journey.sent
   claim @sorter.route_of(number) == route and keeps_others(old self, self, number)
   claim opens_no_way(old self, self) and keeps_meanings(old @sorter.tables, @sorter.tables)
+  claim only_fills_for(route, old @sorter.tables, @sorter.tables)
 
   _ = @waiting.swap_remove(number)
   open(edit @sorter, number, route)

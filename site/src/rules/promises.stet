@@ -128,6 +128,27 @@ spec fn Airport.starts_what_it_can(self) -> Bool {
   every _, journey in @waiting { not @has_way_for(journey.request) }
 }
 
+// The belts of the ways that the waiting journeys want now, which are drawn as pale lines.
+spec fn Airport.is_wanted(self, belt: Belt) -> Bool {
+  any _, journey in @waiting {
+    @plan_for(journey.request).obstacle() is some(obstacle) and obstacle.wanted.has(belt)
+  }
+}
+
+spec fn Airport.would_hold_up(self, route: [Belt]) -> Bool {
+  any belt: Belt {
+    @is_wanted(belt) and takes_last_color(route, belt, @sorter.tables)
+  }
+}
+
+spec fn fills_no_wanted_belt(before: Airport, after: Airport) -> Bool {
+  every belt: Belt {
+    if before.is_wanted(belt) and after.sorter.tables.is_full(belt) {
+      before.sorter.tables.is_full(belt)
+    }
+  }
+}
+
 // Taking colors never opens a way for a journey that had none.
 spec fn opens_no_way(before: Airport, after: Airport) -> Bool {
   every request: Request {

@@ -1,7 +1,7 @@
 // The journeys that are open and the suitcases that are on the belts. Nothing else can change the
 // tables that they rely on, so the rules here hold whatever the viewer or the timetable asks for.
 import ./grid { Belt, is_joined_up }
-import ./tables { Meaning, Sticker, Tables, keeps_meanings, keeps_other_belts }
+import ./tables { Meaning, Sticker, Tables, keeps_meanings, keeps_other_belts, only_fills_for }
 
 // `layers` has every sticker that it's been given, with the top one last. `ticket` is the route
 // that it was promised at its desk, which no junction ever reads.
@@ -123,6 +123,7 @@ pub fn Sorter.open(edit self, journey: Int, route: [Belt]) -> Bool {
   claim result == old @tables.can_write(route)
   claim if result { @route_of(journey) == route } else { identical(self, old self) }
   claim keeps_other_journeys(old self, self, journey) and keeps_meanings(old @tables, @tables)
+  claim only_fills_for(route, old @tables, @tables)
   claim if wastes_no_color(old self) and not old @starts.has(journey) { wastes_no_color(self) }
 
   @starts[journey] = @tables.write(route) else return false

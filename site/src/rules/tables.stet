@@ -94,6 +94,55 @@ spec fn only_adds_what_follows(before: Tables, after: Tables, first: Sticker?) -
   }
 }
 
+// Whether the route needs a color of its own on this belt, which has just one left.
+pub spec fn takes_last_color(route: [Belt], belt: Belt, tables: Tables) -> Bool {
+  any k in 0..route.size {
+    route[k] == belt and starts_on_last_color(route[k..], tables)
+  }
+}
+
+spec fn starts_on_last_color(route: [Belt], tables: Tables) -> Bool {
+  route.size > 0
+    and Color.all.count(color => not tables.meanings.has(Sticker { belt: route[0], color })) == 1
+    and every _, meaning in tables.meanings { meaning.route != route }
+}
+
+// No belt has become full, unless the route took its last color.
+pub spec fn only_fills_for(route: [Belt], before: Tables, after: Tables) -> Bool {
+  every belt: Belt {
+    if after.is_full(belt) {
+      before.is_full(belt) or takes_last_color(route, belt, before)
+    }
+  }
+}
+
+// Every sticker that's new means the rest of this route.
+spec fn only_adds_route(before: Tables, after: Tables, route: [Belt]) -> Bool {
+  every sticker, meaning in after.meanings {
+    before.meanings.has(sticker)
+      or any k in 0..route.size { route[k] == sticker.belt and meaning.route == route[k..] }
+  }
+}
+
+// A route has no belt twice, so it takes at most one color on each.
+proof fn takes_one_color(route: [Belt], belt: Belt, before: Tables, after: Tables) {
+  require has_no_repeats(route)
+    and keeps_meanings(before, after)
+    and only_adds_route(before, after, route)
+  require after.is_full(belt) and not before.is_full(belt)
+  claim takes_last_color(route, belt, before)
+
+  if Color.all.first_where(color => not before.meanings.has(Sticker { belt, color }))
+      is some(last) {
+    prove after.meanings.has(Sticker { belt, color: last })
+    prove every color: Color {
+      color == last or before.meanings.has(Sticker { belt, color })
+    } by {
+      prove after.meanings.has(Sticker { belt, color })
+    }
+  }
+}
+
 // No belt but this one has come or gone.
 pub spec fn keeps_other_belts(before: Tables, after: Tables, belt: Belt) -> Bool {
   every other: Belt {
@@ -162,13 +211,28 @@ pub fn Tables.needs_seventh_color(self, route: [Belt]) -> Bool {
 
 // The belts on which writing this route would take the last free color.
 pub fn Tables.filled_by(self, route: [Belt]) -> List<Belt> {
+  claim every belt: Belt { result.has(belt) == takes_last_color(route, belt, self) }
+
   var filled = List<Belt>()
   for k, belt in route {
-    free = Color.all.count(color => not @meanings.has(Sticker { belt, color }))
-    if free == 1 and @sticker_for(route[k..]) is none { filled.push(belt) }
+    invariant every other: Belt {
+      filled.has(other) == any done in 0..k {
+        route[done] == other and starts_on_last_color(route[done..], self)
+      }
+    }
+
+    if @needs_last_color(route[k..]) { filled.push(belt) }
   }
 
   filled
+}
+
+fn Tables.needs_last_color(self, route: [Belt]) -> Bool {
+  claim result == starts_on_last_color(route, self)
+
+  belt = route.first() else return false
+  Color.all.count(color => not @meanings.has(Sticker { belt, color })) == 1
+    and @sticker_for(route) is none
 }
 
 // Whether the route is an unbroken run of belts, with none twice, and a color to be had on each.
@@ -193,13 +257,14 @@ pub fn Tables.write(edit self, route: [Belt]) -> Sticker? {
   }
 
   claim keeps_meanings(old self, self) and identical(@belts, old @belts)
-  claim only_adds_what_follows(old self, self, result)
+  claim only_adds_what_follows(old self, self, result) and only_fills_for(route, old self, self)
 
   if not @can_write(route) { return none }
   var next: Sticker? = none
   for k in reverse 0..route.size {
     invariant keeps_meanings(old self, self) and identical(@belts, old @belts)
     invariant only_adds_what_follows(old self, self, next)
+      and only_adds_route(old self, self, route)
     invariant match next {
       none => k == route.size
       some(after) => @meanings.get(after) is some(rest) and rest.route == route[k..]
@@ -211,6 +276,12 @@ pub fn Tables.write(edit self, route: [Belt]) -> Sticker? {
     }
 
     next = @sticker_for(route[k..]) else @assign(route[k..], next)
+  }
+
+  prove every belt: Belt {
+    if @is_full(belt) and not (old self).is_full(belt) { takes_last_color(route, belt, old self) }
+  } by {
+    takes_one_color(route, belt, old self, self)
   }
 
   next

@@ -73,6 +73,8 @@ fn Airport.try_again(edit self, number: Int) -> Answer {
 
 // The timetable leaves the last free color on each belt of a way that's being waited for.
 fn Airport.must_give_way(self, request: Request, route: [Belt]) -> Bool {
+  claim result == (not request.is_viewers and @would_hold_up(route))
+
   if request.is_viewers or @waiting.is_empty() { return false }
   filled = @sorter.tables.filled_by(route)
   not filled.is_empty() and @waiting.any((_, journey) => {

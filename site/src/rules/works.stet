@@ -298,7 +298,11 @@ fn Airport.review_some(edit self) {
     // A journey can share every color with itself, which would outweigh a shortcut that's far off.
     route = @plan_for(request, aim: :fewest_belts).route() else continue
     if route.size < @route_of(journey).size and not @must_give_way(request, route) {
+      spec before = self
       open(edit @sorter, journey, route)
+
+      // This is what giving way is for.
+      prove request.is_viewers or fills_no_wanted_belt(before, self)
       @settle()
     }
   }
