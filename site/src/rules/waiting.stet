@@ -3,7 +3,7 @@
 part of airport
 
 // This only turns new requests away. A journey that's cut off always gets a place.
-pub const max_waiting = 12
+const max_waiting = 12
 
 // Call this whenever a color may have come free, before anything else can take it.
 fn Airport.settle(edit self) {

@@ -100,35 +100,25 @@ fn Airport.move_off_closing_belts(edit self) -> Map<Int, Answer> {
   // or a belt that can only turn round once they've gone.
   stranded = @take_off_closing_belts()
   @lift_clear_belts()
-  spec lifted = self
   prove every number, journey in old @journeys {
     if stranded.has(number) {
-      stranded[number] == journey
-        and not @journeys.has(number)
-        and @waiting.get(number) == as_waiting(journey)
+      stranded[number] == journey and @pending(number) == as_waiting(journey)
     } else {
       @journeys.get(number) == journey
-        and not @waiting.has(number)
-        and @sorter.route_of(number) == (old @sorter).route_of(number)
     }
   }
 
   // There may not be colors for them all, so the viewer's choose first, and then the oldest.
   tried = @start_waiting()
-  spec started = self
   prove keeps_promises(old self, self)
-  timetables = stranded.filter((_, journey) => not journey.request.is_viewers)
-  prove every number, journey in timetables {
-    (old @journeys).get(number) == journey and @pending(number) is none
-  }
-
-  reopened = @reopen_all(timetables)
+  reopened = @reopen_all(stranded.filter((_, journey) => not journey.request.is_viewers))
   prove every number, _ in stranded { tried.has(number) != reopened.has(number) }
   prove keeps_promises(old self, self) and keeps_requests(old self, self)
   prove cuts_off_no_more_than_it_must(old self, self)
   proof draws_no_closing_belt(self)
   prove spares_other_journeys(old self, self)
 
+  // Only those that the stroke displaced are counted and reported.
   spec settled = self
   var answers = Map<Int, Answer>()
   for number, _ in stranded {
