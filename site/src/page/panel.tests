@@ -206,6 +206,12 @@ test "a city can be typed, and a refusal says how many belts were full" {
   expect tab.has_text(css("aside"), "The waiting list is full")
   tab.click("Ask again")
   expect tab.texts(css(".refused dd")) == ["{airport.refused + 13}"]
+
+  // A stroke doesn't ask again for it, or count those that go on waiting.
+  for key in ["d", "c", "right", "c", "right", "c"] { tab.press(key) }
+  expect tab.is_visible("1 belt laid.")
+  expect tab.texts(css(".refused dd")) == ["{airport.refused + 13}"]
+  expect tab.is_visible("Your journeys 12 waiting")
 }
 
 fn open_journey_panel() -> BrowserTab {
