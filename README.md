@@ -47,9 +47,17 @@ No other code can write the airport's fields, so these hold whatever the viewer 
 
 **Journeys,** in `rules/router.stet` and `rules/airport.stet`:
 - Every suitcase starts at the desk that was asked for, moves at the belts' speed, and is delivered at the gate that was asked for.
-- A request is accepted just when some route, however long, keeps off the closing belts and needs no seventh color. The router never proposes a route that the tables won't take.
+- A request is accepted just when some route, however long, keeps off the closing belts and needs no seventh color, unless it's the timetable's and gives way. The router never proposes a route that the tables won't take.
 - A journey is only called rerouted, or refused for want of a color, if there's a real route that would need a seventh. The belts that are blamed are on that route, and are full.
 - No two suitcases are at a desk, a junction or a gate in the same tick. The bookings that ensure it are in `rules/spacing.stet`.
+
+**Waiting,** in `rules/waiting.stet` and `rules/airport.stet`:
+- A request that has no way waits just when it's yours and fewer than 12 are waiting.
+- Unless it's cancelled, a journey of yours owes one suitcase fewer for each that leaves its desk, and otherwise owes the same, whatever is drawn. It's open or waiting until it owes none. One that has ended or been cancelled never sends again.
+- After every tick, request, stroke and cancellation, no waiting journey has a way. None is started while an older one has a way, counting those of yours that a stroke has displaced. The timetable's displaced journeys, and all shortcuts, come after them.
+- A waiting journey has no route, so no color is kept for it, apart from those that its suitcases still need.
+- The timetable's new journeys and shortcuts never fill a belt of a way that's wanted at that moment. A request only gives way if the route that was found for it would.
+- Only a tick moves a suitcase, so no request, stroke or cancellation touches one. No tick or cancellation changes "refused", "rerouted" or "accepted lately".
 
 **Belts,** in `rules/works.stet`:
 - Counting those that are waiting to go or to turn, the belts are just as the viewer last drew or erased them. None runs into a desk, out of a gate or against another.
@@ -62,9 +70,12 @@ The proofs stop at the edge of the airport. They start from a request or a list 
 
 ### Only tested
 - The route is the best one. A new journey goes up to a tenth further to share colors, and one that moves to a shortcut takes the fewest belts. That's compared with trying every route, on small networks that have loops, and full and closed belts.
-- Where a closure leaves too few colors for its journeys, the viewer's get them first.
+- The list: its states, its counts and which rows stay. Generated requests, strokes and cancellations are compared with a count of the suitcases on the belts.
+- That your requests are for 16 suitcases, and that the timetable never cancels one.
+- A waiting journey calls no aircraft and flashes nothing, and a stroke doesn't count it again. Giving way leaves all three figures alone.
+- At Busy, nine in ten of those that wait start within a minute. Over 1,000 airports it was 554 of 593, and half took under 19 seconds. The slowest took 136.
 - Journeys do move to shortcuts, including a belt that has turned round.
-- A journey sends as many suitcases as were asked for, and the viewer's go first. So it does end, and erased belts do go. That's tried with generated requests and strokes.
+- An open journey keeps sending until it has sent all that were asked for, and the viewer's go first. So it does end, and erased belts do go. That's tried with generated requests and strokes.
 - The counts, the aircraft and the flashes on full belts. A suitcase doesn't wait for its aircraft, so on a short route it can go in before that has landed.
 - A city's name or its code picks that city. All 210 are tried.
 - The first belts lead from every desk to every gate. The timetable reaches all 210 gates within ten minutes, and over a hundred at once.
@@ -74,11 +85,12 @@ The proofs stop at the edge of the airport. They start from a request or a list 
 - **A reload starts afresh.** Nothing is saved, so it brings back the first airport, without your belts or journeys.
 - **A journey looks once for a shortcut,** after a belt is laid or turns round, and needs a spare color on each belt before the shortcut too. So of four journeys on the bridge two move, and of six none does.
 - **Suitcases may overlap on sharp turns.** They never share a junction, but their middles come within 0.25 of a belt, and they're 0.29 wide.
+- **Each waiting journey is searched for in every tick,** and there's no limit on how many a stroke can cut off. Natively, 12 add about 1 ms to a tick, and 200 add about 25.
 
 ## The code
 It's in site/src, in three folders.
-- **rules/** is the airport, in whole numbers. Read tables.stet, sorter.stet, router.stet and then airport.stet. The router only proposes a route, and the tables decide. promises.stet has the terms that the airport's claims use, and proofs/ has the router's lemmas.
+- **rules/** is the airport, in whole numbers. Read tables.stet, sorter.stet, router.stet and then airport.stet. The router only proposes a route, and the tables decide. waiting.stet has the viewer's waiting journeys, and logbook.stet their list. promises.stet has the terms that the airport's claims use, and proofs/ has the router's lemmas.
 - **picture/** draws it, starting from scene.stet. The scene is rebuilt once a tick, which is 0.6 seconds, and shaders move everything in between.
-- **page/** has the page's state, the pointer, the keys' cursor and the panels.
+- **page/** has the page's state, the pointer, the keys' cursor, the panels and the list of journeys.
 
 The page uses Stet's look, icons, data_table, gestures, combobox, dialog, shortcuts, toasts and tooltips. It leaves out extra/zoomable, which scales markup. The picture here has to be redrawn by the GPU at each zoom, so it uses extra/gestures, as that guide advises for a canvas.
