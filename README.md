@@ -8,8 +8,8 @@ An airport at night, drawn in the browser by WebGPU. Suitcases ride from 24 desk
 
 ## What you can do
 - **Tap a suitcase** to peel it. Each sticker flies back to the belt where it was on top.
-- **Tap a junction** to read its table.
-- **Tap a desk and a gate,** or type a city or its code, to request a journey. You're shown what it shares, or which full belts made it go round or be refused. A city that's typed before a desk is brought into view, with any journeys that go there.
+- **Tap a junction** to read its table. Press a sticker under Reads to repaint that line with any color that's free on its belt, and see how little else changes.
+- **Tap a desk and a gate,** or type a city or its code, to request a journey. You're shown what it shares, or which full belts made it go round or be refused. A city that's typed before a desk is brought into view, with any journeys that go there, and the panel says if that's none, one or several.
 - **Press Your journeys, or Y,** to list yours, oldest first. Choose a row to see that journey, or cancel one that's waiting or sending.
 - **Draw belts,** erase them, or draw against one to turn it round. Journeys move off your closures at once, and within a few seconds to any shortcut that has colors to spare just then. A belt flashes when it's asked for a seventh color, so draw round those and watch "accepted lately" rise.
 - Drag and zoom, pause or hurry, and set how much traffic the airport's own timetable asks for. With none, you have the belts to yourself.
@@ -26,12 +26,23 @@ By the way that the tables are kept, as one map from a belt and one of six color
 - It counts as refused once, each time that it begins to wait. Later tries and its start count for nothing, and flash nothing.
 - While one waits for colors, the timetable drops any new journey or shortcut that would take the last free color on a belt of the way now wanted. It doesn't look for a way round, and that isn't a refusal. A journey that a stroke displaces may still take such a color, since none is cut off while it has a way.
 - A cancelled journey sends no more, and reads Arriving until its suitcases are in. The five that finished last stay in the list.
-- One that waits for colors shows the full belts that block it now. One that waits for belts has none to show, so its desk and gate are ringed.
+- One that waits for colors shows the full belts that block it now. One that waits for belts has none to show, so its desk and gate are ringed. With the list open, each shows its pale line and full belts, or else its rings.
 
 These must always hold:
 - Unless you cancel it, a journey of yours that was accepted or is waiting is never dropped before 16 suitcases have left, and never sends more.
 - No journey is left waiting while it has a way, and the oldest chooses first.
 - Waiting, starting and cancelling never disturb a suitcase on the belts.
+
+### Repainting
+- Any line can be repainted, whether it's yours, the timetable's or draining. It reads the new color, and keeps its exit, what it pastes and where it leads. It may read and paste the same color.
+- The lines that pasted the old color onto its belt paste the new one, and so does the desk on a first belt. The old color is free at once.
+- **A pick is refused while a suitcase on that belt has the old color on top,** and the notice says so. The ticket doesn't make that exception, but the spec never lets a color go while a suitcase depends on it. The pick isn't remembered, so make it again once the suitcase has passed. Suitcases that are further back don't stand in the way, and are given the new color.
+- The choice goes when its line does. A journey that a stroke displaces lets go of its whole route, so it only keeps the lines that a suitcase or another journey still needs.
+
+These must always hold:
+- Repainting changes no journey's route or state, and none of the figures in the heading.
+- Only the line that was picked reads another color, and journeys that shared it still do.
+- Repainting never changes a suitcase's stickers, or frees the color that one has on top.
 
 ### Proved
 No other code can write the airport's fields, so these hold whatever the viewer or the timetable does.
