@@ -3,9 +3,9 @@
 import ./grid { Belt, Place, runs_between }
 import ./logbook { Logbook }
 import ./router { Aim, Plan, is_way }
-import ./sorter { Sorter, Suitcase, keeps_other_journeys, wastes_no_color }
+import ./sorter { Repaint, Sorter, Suitcase, follows_pick, keeps_other_journeys, wastes_no_color }
 import ./spacing { Booking, Bookings, junction_after, ticks_per_belt }
-import ./tables { has_colors, keeps_meanings, only_fills_for, takes_last_color }
+import ./tables { Color, Sticker, has_colors, keeps_meanings, only_fills_for, takes_last_color }
 import ./terminal
 
 part promises
@@ -313,6 +313,21 @@ fn Airport.end(edit self, journey: Int) {
   closed = @journeys.swap_remove(journey) else return
   @sorter.close(journey)
   @stands[closed.request.gate].expected -= 1
+}
+
+// ## Colors
+
+// A belt has as many free colors afterward, so no waiting journey needs to be tried again.
+pub fn Airport.repaint(edit self, line: Sticker, color: Color) -> Repaint {
+  claim follows_pick(old @sorter, @sorter, line, color, result)
+
+  // No journey changes its route or its state, and nothing that's counted changes.
+  claim identical(self, Airport { ..old self, sorter: @sorter })
+  claim every number: Int { @sorter.route_of(number) == (old @sorter).route_of(number) }
+  claim every request: Request { @has_way_for(request) == (old self).has_way_for(request) }
+  claim @sorter.delivered == old @sorter.delivered
+
+  @sorter.repaint(line, color)
 }
 
 // ## Time

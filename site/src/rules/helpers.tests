@@ -24,6 +24,9 @@ pub fn east_along(row: Int, from: Int, to: Int) -> List<Belt> {
 // This is in the middle of the only lane from the west hall to the east.
 pub const bridge = Belt { from: place(0, 1), to: place(1, 1) }
 
+// The belt that ends at Junction 31·`column`, on the way east over the bridge.
+pub fn belt_to(column: Int) -> Belt { east_along(1, column - 51, column - 50)[0] }
+
 // The viewer's request, as the page makes it.
 pub fn viewers_request(desk: Str, city: Str) -> Request {
   choice = Choice {

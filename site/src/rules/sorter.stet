@@ -1,7 +1,10 @@
 // The journeys that are open and the suitcases that are on the belts. Nothing else can change the
 // tables that they rely on, so the rules here hold whatever the viewer or the timetable asks for.
 import ./grid { Belt, is_joined_up }
-import ./tables { Meaning, Sticker, Tables, keeps_meanings, keeps_other_belts, only_fills_for }
+import ./tables {
+  Color, Meaning, Sticker, Tables, keeps_meanings, keeps_other_belts, only_fills_for, only_repaints,
+  repainted,
+}
 
 // `layers` has every sticker that it's been given, with the top one last. `ticket` is the route
 // that it was promised at its desk, which no junction ever reads.
@@ -28,9 +31,15 @@ pub type Sorter {
   claim every number, _ in @suitcases { number < @checked_in }
   claim every method { @checked_in >= old @checked_in }
   // A color never goes straight from one meaning to another. It has to be freed in between.
-  claim every method {
+  claim every method except [repaint] {
     every sticker, meaning in old @tables.meanings {
       not @tables.meanings.has(sticker) or @tables.meanings.get(sticker) == meaning
+    }
+  }
+  // Repainting may change what a line pastes, but never where it leads.
+  claim every method {
+    every sticker, meaning in old @tables.meanings {
+      not @tables.meanings.has(sticker) or @tables.meanings[sticker].route == meaning.route
     }
   }
   // A suitcase's ticket is never rewritten, and no sticker ever comes off it.
@@ -49,10 +58,12 @@ pub type Sorter {
   }
   // Each kind of thing is only changed by its own methods.
   claim every method except [lay, lift] { identical(@tables.belts, old @tables.belts) }
-  claim every method except [open, sweep] { identical(@tables.meanings, old @tables.meanings) }
+  claim every method except [open, sweep, repaint] {
+    identical(@tables.meanings, old @tables.meanings)
+  }
+  claim every method except [open, close, repaint] { identical(@starts, old @starts) }
   claim every method except [open, close] {
-    identical(@starts, old @starts)
-      and every journey: Int { @route_of(journey) == (old self).route_of(journey) }
+    every journey: Int { @route_of(journey) == (old self).route_of(journey) }
   }
   claim every method except [check_in, pass_junction] { identical(@suitcases, old @suitcases) }
 
@@ -144,6 +155,56 @@ pub fn Sorter.sweep(edit self) {
   claim wastes_no_color(self) and keeps_meanings(@tables, old @tables)
 
   @tables.sweep(@starts.values() + @suitcases.values().map(suitcase => suitcase.top()))
+}
+
+// ## Repainting
+
+// What came of picking another color for a line.
+pub type Repaint = done | no_such_line | color_taken | worn_by_a_suitcase
+
+// Whether a pick had this outcome, and changed just what it should.
+pub spec fn follows_pick(
+  before: Sorter,
+  after: Sorter,
+  from: Sticker,
+  color: Color,
+  outcome: Repaint,
+) -> Bool {
+  to = Sticker { belt: from.belt, color }
+  (is_there, is_free) = (before.tables.meanings.has(from), not before.tables.meanings.has(to))
+  is_worn = any _, suitcase in before.suitcases { suitcase.top() == from }
+  match outcome {
+    :done => is_there
+      and is_free
+      and not is_worn
+      and only_repaints(before.tables, after.tables, from, to)
+      and every journey: Int {
+        after.starts.get(journey) == repainted(before.starts.get(journey), from, to)
+      }
+    :no_such_line => not is_there and identical(after, before)
+    :color_taken => not is_free and identical(after, before)
+    :worn_by_a_suitcase => is_worn and identical(after, before)
+  }
+}
+
+// Has the line that reads `from` read another color. A suitcase that's wearing the old one would be
+// left with a sticker that means nothing, or comes to mean something else, so then it's refused.
+pub fn Sorter.repaint(edit self, from: Sticker, color: Color) -> Repaint {
+  claim follows_pick(old self, self, from, color, result)
+  claim if wastes_no_color(old self) { wastes_no_color(self) }
+  claim @delivered == old @delivered
+
+  to = Sticker { ..from, color }
+  if not @tables.meanings.has(from) { return :no_such_line }
+  if @tables.meanings.has(to) { return :color_taken }
+  if @suitcases.any((_, suitcase) => suitcase.top() == from) { return :worn_by_a_suitcase }
+
+  @tables.repaint(from, to)
+  for _, edit first in @starts {
+    if first == from { first = to }
+  }
+
+  :done
 }
 
 // ## Suitcases

@@ -143,6 +143,24 @@ proof fn takes_one_color(route: [Belt], belt: Belt, before: Tables, after: Table
   }
 }
 
+// A sticker as it is once the line that read `from` reads `to`.
+pub spec fn repainted(sticker: Sticker?, from: Sticker, to: Sticker) -> Sticker? {
+  if sticker == from { to } else { sticker }
+}
+
+// The line that read `from` reads `to`, and those that pasted `from` paste `to`. Nothing else
+// differs.
+pub spec fn only_repaints(before: Tables, after: Tables, from: Sticker, to: Sticker) -> Bool {
+  not after.meanings.has(from) and every sticker: Sticker {
+    sticker == from or match before.meanings.get(if sticker == to { from } else { sticker }) {
+      some(was) => after.meanings.get(sticker) is some(line)
+        and line.route == was.route
+        and line.next == repainted(was.next, from, to)
+      none => not after.meanings.has(sticker)
+    }
+  }
+}
+
 // No belt but this one has come or gone.
 pub spec fn keeps_other_belts(before: Tables, after: Tables, belt: Belt) -> Bool {
   every other: Belt {
@@ -177,6 +195,14 @@ pub fn Tables.is_full(self, belt: Belt) -> Bool {
   claim result == every color: Color { @meanings.has(Sticker { belt, color }) }
 
   Color.all.all(color => @meanings.has(Sticker { belt, color }))
+}
+
+pub fn Tables.free_colors(self, belt: Belt) -> List<Color> {
+  claim every color: Color {
+    result.has(color) == not @meanings.has(Sticker { belt, color })
+  }
+
+  Color.all.filter(color => not @meanings.has(Sticker { belt, color }))
 }
 
 // The sticker that already means this route, if there is one.
@@ -322,11 +348,23 @@ fn Tables.free_sticker(self, belt: Belt, next: Sticker?) -> Sticker {
     }
   }
 
-  free = Color.all.filter(color => not @meanings.has(Sticker { belt, color }))
+  free = @free_colors(belt)
   scatter = @meanings.size % 101 * 37 % 101
   color = free.min_by(color => (color == next?.color, (Int(color) + scatter) % 6))
     else panic("a belt that isn't full has a free color")
   Sticker { belt, color }
+}
+
+// Moves a line to a free color on its belt. Whoever holds the old sticker has to take the new one.
+pub fn Tables.repaint(edit self, from: Sticker, to: Sticker) {
+  proved require from.belt == to.belt and @meanings.has(from) and not @meanings.has(to)
+  claim only_repaints(old self, self, from, to) and identical(@belts, old @belts)
+
+  line = @meanings.swap_remove(from) else panic("the line is there")
+  @meanings[to] = line
+  for _, edit other in @meanings {
+    if other.next == from { other.next = to }
+  }
 }
 
 // Frees each color that isn't held, and that no held one leads on to.
