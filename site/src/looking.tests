@@ -136,3 +136,9 @@ pub fn type_request(tab: BrowserTab, desk: Str, city: Str) {
   tab.type("Destination", city)
   tab.press("enter")
 }
+
+// Each request would move the view, so it's held where the page opened.
+pub fn ask_in_place(tab: BrowserTab, desk: Str, city: Str) {
+  type_request(tab, desk, city)
+  hold_still(tab)
+}

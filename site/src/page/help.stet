@@ -12,6 +12,10 @@ pub view Help() {
     <ul>
       <li>"Each thread on a belt is one color in use. Zoom in to see it change at a junction."</li>
       <li>"Threads merge where journeys share the rest of their way."</li>
+      <li>
+        "Tap a junction, and press a sticker under Reads to repaint that line with a free color. "
+        "Only what's pasted just before it changes too. A color that a suitcase is wearing stays."
+      </li>
       <li>"A dashed thread's journey has closed, but a suitcase still needs its color."</li>
       <li>
         "A belt that's asked for a seventh color flashes amber if there's a way round, and red if "

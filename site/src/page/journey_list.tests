@@ -1,7 +1,7 @@
 import test_tabs { BrowserTab, becomes_true, css, open_tab, wait }
 import ../looking {
-  brightness, framed, hold_still, ink_of, look, open_empty_page, pixel, spot_of, spot_on,
-  type_request,
+  ask_in_place, brightness, framed, hold_still, ink_of, look, open_empty_page, pixel, spot_of,
+  spot_on, type_request,
 }
 import ../rules/airport { Airport }
 import ../rules/grid { Belt, place }
@@ -82,12 +82,6 @@ test "on a phone the rows fit, with their Cancel buttons" {
 
   tab.click("Cancel A to Ho Chi Minh City")
   expect rows(tab)[1] == "A to Ho Chi Minh City, 0, 0, Cancelled"
-}
-
-// Each request would move the view, so it's held where the page opened.
-fn ask_in_place(tab: BrowserTab, desk: Str, city: Str) {
-  type_request(tab, desk, city)
-  hold_still(tab)
 }
 
 test "choosing a row brings its journey into view, and lights it" {

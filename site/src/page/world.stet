@@ -6,6 +6,7 @@ import ../rules/grid { Belt }
 import ../rules/names
 import ../rules/sorter { Suitcase }
 import ../rules/spacing { tick_seconds }
+import ../rules/tables { Color, Sticker }
 import ../rules/timetable { Timetable, Traffic }
 
 pub table Pace | speed: F64 {
@@ -59,6 +60,18 @@ pub fn erase(belts: [Belt]) -> Report {
   report = @current.erase(belts)
   announce_starts(were_waiting)
   report
+}
+
+pub fn repaint(line: Sticker, color: Color) {
+  touch()
+  (was, wanted) = (line.color.name, color.name)
+  toasts.show(match @current.repaint(line, color) {
+    :done => "The line now reads {wanted}, and {was} is free on its belt."
+    :worn_by_a_suitcase =>
+      "Not repainted. A suitcase on that belt still needs {was}, so try again once it has passed."
+    :color_taken => "Not repainted. Another line has just taken {wanted}."
+    :no_such_line => "Not repainted. That line has gone."
+  })
 }
 
 fn announce_starts(were_waiting: Map<Int, Journey>) {

@@ -3,9 +3,11 @@ import ./grid { Belt, Place }
 import ./sorter { Sorter }
 import ./tables { Color, Sticker }
 
-// The junction reads `sticker` and pastes on `next`. It doesn't know the rest, which is that this
-// ends at `gate`, and how many `journeys` share the line. With none, the line is only draining.
-pub data Line { sticker: Sticker, next: Sticker?, gate: Place, journeys: Int }
+// The junction reads `sticker` and pastes on `next`. It doesn't know the rest, which is the `route`
+// that follows, and how many `journeys` share the line. With none, the line is only draining.
+pub data Line { sticker: Sticker, next: Sticker?, route: List<Belt>, journeys: Int }
+
+pub fn Line.gate(self) -> Place { @route[@route.size - 1].to }
 
 pub fn is_at(sorter: Sorter, at: Place) -> Bool {
   sorter.tables.belts.any(belt => belt.from == at or belt.to == at)
@@ -21,7 +23,7 @@ pub fn lines_at(sorter: Sorter, at: Place) -> List<Line> {
     Line {
       sticker,
       next: meaning.next,
-      gate: meaning.route[meaning.route.size - 1].to,
+      route: meaning.route,
       journeys: users.count(other => other == sticker),
     }
   }))

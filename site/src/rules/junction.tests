@@ -7,7 +7,7 @@ test "two lines merge into one where journeys join, and a closed journey's line 
   expect sorter.open(1, branch(0)) and sorter.open(2, joining(0))
 
   [first, second] = lines_at(sorter, place(1, 0)) else panic("not two lines")
-  expect first.next == second.next and first.gate == place(3, 0) and first.journeys == 1
+  expect first.next == second.next and first.gate() == place(3, 0) and first.journeys == 1
   expect lines_at(sorter, place(2, 0)).map(line => line.journeys) == [2]
 
   sorter.close(1)

@@ -1,0 +1,177 @@
+// Repainting a line from its junction's table.
+import test_tabs { BrowserTab, css, wait }
+import ../looking {
+  Spot, ask_in_place, brightness, first_airport, hold_still, ink_of, lane_of, look, open_empty_page,
+  open_page, pixel, spot_of, tap,
+}
+import ../rules/grid { place }
+import ../rules/helpers { bridge, the_six }
+import ../rules/names
+import ../rules/tables { Color, Sticker }
+
+with test_tabs
+
+// The first airport with these journeys, and its view moved east to the middle of the bridge.
+fn open_bridge(journeys: [(Text, Text)]) -> BrowserTab {
+  tab = open_empty_page()
+  for (desk, city) in journeys { ask_in_place(tab, desk, city) }
+  tab.click("Close")
+  for _ in 0..7 { tab.press("right") }
+  tab
+}
+
+fn moved(spot: Spot) -> Spot { spot.plus(-700.0, 0.0) }
+
+// Opens the table of Junction 31·`column`.
+fn tap_junction(tab: BrowserTab, column: Int) {
+  tap(tab, moved(spot_of(place(column - 50, 1))))
+  expect tab.texts(css("aside h2")) == ["Junction 31·{column}"]
+}
+
+// The colors of the stickers that a selector finds, which are all children of one element.
+fn stickers_in(tab: BrowserTab, parent: Str) -> List<Text> {
+  List.filled_by(
+    tab.count(css("{parent} > .sticker")),
+    k => color_of(tab, "{parent} > :nth-child({k + 1})"),
+  )
+}
+
+fn color_of(tab: BrowserTab, selector: Str) -> Text {
+  tab.attribute(css(selector), "aria-label") else "none"
+}
+
+// What each line reads and pastes, and where it leads.
+fn lines(tab: BrowserTab) -> List<Text> {
+  List.filled_by(tab.count(css("aside tbody tr")), k => {
+    cell = "aside tbody tr:nth-child({k + 1}) td"
+    reads = color_of(tab, "{cell}:nth-child(2) .sticker[role=img]:not([aria-hidden])")
+    pastes = color_of(tab, "{cell}:nth-child(4) .sticker")
+    "{reads} to {pastes}, {tab.texts(css("{cell}:nth-child(5)"))[0]}"
+  })
+}
+
+fn open_menu(tab: BrowserTab, color: Str) { tab.click("Repaint {color}, going east") }
+
+fn offered(tab: BrowserTab) -> List<Text> { tab.texts(css("[role=menuitem]")) }
+
+fn pick(tab: BrowserTab, color: Str) { tab.click(css("[role=menuitem]", text: color)) }
+
+fn journeys_stickers(tab: BrowserTab, journey: Str) -> List<Text> {
+  tab.click(css(".yours"))
+  tab.click(journey)
+  hold_still(tab)
+  stickers_in(tab, ".stickers")
+}
+
+fn has_thread(tab: BrowserTab, color: Color) -> Bool {
+  seen = pixel(tab, moved(lane_of(Sticker { belt: bridge, color })))
+  ink_of(seen) == color and brightness(seen) > 190
+}
+
+test "a line is repainted while paused, and so are its thread and one sticker of its journey" {
+  set_time_limit(8m)
+  tab = open_bridge([("A", "Phuket")])
+  var stickers = journeys_stickers(tab, "A to Phuket")
+  heading = tab.texts(css("header dd"))
+  tap_junction(tab, 51)
+  expect lines(tab) == ["red to yellow, Phuket"]
+  tab.set_frame_rate(30)
+  wait(600ms)
+  look(tab)
+  expect has_thread(tab, :red) and not has_thread(tab, :blue)
+
+  open_menu(tab, "red")
+  expect offered(tab) == ["orange", "yellow", "green", "blue", "violet"]
+  for color in offered(tab) {
+    expect tab.texts(css("[role=menuitem]:has(.sticker-{color})")) == [color]
+  }
+
+  pick(tab, "blue")
+  expect tab.is_visible("The line now reads blue, and red is free on its belt.")
+  expect lines(tab) == ["blue to yellow, Phuket"] and tab.texts(css("header dd")) == heading
+  look(tab)
+  expect has_thread(tab, :blue) and not has_thread(tab, :red)
+
+  tap_junction(tab, 50)
+  expect lines(tab) == ["violet to blue, Phuket"]
+  tap_junction(tab, 49)
+  expect lines(tab) == ["blue to violet, Phuket"]
+  expect stickers.size == 33 and stickers[10] == "red"
+  stickers[10] = "blue"
+  expect journeys_stickers(tab, "A to Phuket") == stickers
+}
+
+test "a shared line is repainted for both of its journeys" {
+  set_time_limit(8m)
+  tab = open_bridge([("A", "Phuket"), ("H", "Phuket")])
+  tap_junction(tab, 42)
+  expect lines(tab).sorted() == ["green to yellow, Phuket", "red to yellow, Phuket"]
+  tap_junction(tab, 43)
+  open_menu(tab, "yellow")
+  pick(tab, "blue")
+  expect lines(tab).size == 1
+    and lines(tab)[0].starts_with("blue")
+    and lines(tab)[0].ends_with("shared by 2")
+  tap_junction(tab, 42)
+  expect lines(tab).sorted() == ["green to blue, Phuket", "red to blue, Phuket"]
+}
+
+test "a color that one line has left is offered to another" {
+  set_time_limit(8m)
+  tab = open_bridge([("A", "Phuket"), ("A", "Beirut")])
+  tap_junction(tab, 51)
+  open_menu(tab, "red")
+  expect offered(tab) == ["orange", "green", "blue", "violet"]
+  pick(tab, "violet")
+  open_menu(tab, "yellow")
+  expect offered(tab) == ["red", "orange", "green", "blue"]
+  pick(tab, "red")
+  expect lines(tab)[0].starts_with("red") and lines(tab)[0].ends_with("Beirut")
+  tap_junction(tab, 50)
+  expect lines(tab).has("violet to violet, Phuket")
+}
+
+test "on a full belt each line says that no color is free" {
+  set_time_limit(8m)
+  tab = open_bridge(the_six + [("H", "Brunei")])
+  tap_junction(tab, 51)
+  before = lines(tab)
+  for color in Color.all {
+    open_menu(tab, color.name)
+    expect offered(tab) == ["No color is free on this belt."]
+    tab.press("enter")
+    tab.press("escape")
+  }
+
+  expect before.size == 6 and lines(tab) == before and tab.count(css(".toast")) == 0
+}
+
+test "the timetable's lines are repainted too, unless a suitcase is wearing the color" {
+  set_time_limit(8m)
+  sorter = first_airport().sorter
+  tops = sorter.suitcases.values().map(suitcase => suitcase.top())
+  is_worn = each(false, true)
+
+  // A tap on the junction mustn't catch a suitcase that's just leaving it.
+  line = sorter.tables.meanings.keys().first_where(sticker => {
+    spot_of(sticker.belt.to).is_in_window()
+      and sorter.tables.meanings[sticker].next is not none
+      and not sorter.tables.is_full(sticker.belt)
+      and not tops.any(top => top.belt.from == sticker.belt.to)
+      and tops.has(sticker) == is_worn
+  }) else panic("no such line")
+
+  (was, wanted) = (line.color.name, sorter.tables.free_colors(line.belt)[0].name)
+  way = names.heading_of(line.belt).name
+
+  tab = open_page()
+  tab.click("Pause")
+  tap(tab, spot_of(line.belt.to))
+  tab.click("Repaint {was}, going {way}")
+  pick(tab, wanted)
+  expect tab.is_visible("Repaint {was}, going {way}") == is_worn
+  expect tab.is_visible("Repaint {wanted}, going {way}") != is_worn
+  expect tab.is_visible(
+    "Not repainted. A suitcase on that belt still needs {was}, so try again once it has passed."
+  ) == is_worn
+}
