@@ -1,7 +1,7 @@
 import test_tabs { BrowserTab, TestColor, becomes_true, css, open_tab, wait }
 import ./looking {
   airport_after, brightness, drag, first_airport, hold_still, ink_of, lane_of, look, open_page,
-  pixel, pixels_across, spot_of, spot_on, tap,
+  pixel, pixels_across, press_each, spot_of, spot_on, tap,
 }
 import ./rules/airport { Airport, Answer, Request }
 import ./rules/grid { Belt, place }
@@ -279,10 +279,6 @@ test "the keys pick tools, pause, and open the help" {
   expect tab.is_visible("How six colors reach 210 cities")
   tab.click("Back to the belts")
   expect not tab.is_visible("How six colors reach 210 cities")
-}
-
-fn press_each(tab: BrowserTab, keys: Str) {
-  for key in keys.split(' ') { tab.press(key) }
 }
 
 // The cursor appears in the middle of the window, two steps west of the hall's empty center.

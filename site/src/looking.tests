@@ -108,6 +108,10 @@ pub fn tap(tab: BrowserTab, spot: Spot) {
   tab.pointer_up()
 }
 
+pub fn press_each(tab: BrowserTab, keys: Str) {
+  for key in keys.split(' ') { tab.press(key) }
+}
+
 // A turn of the wheel that goes nowhere stops the view from gliding, so that spots stay put.
 pub fn hold_still(tab: BrowserTab) { tab.scroll_by(css("canvas"), 1.0, 0.0) }
 

@@ -76,7 +76,9 @@ pub fn peel_the_thickest() {
 pub fn choose(at: Place) {
   if terminal.desk_at(at) is some(desk) { return choose_desk(desk) }
   if terminal.gate_at(at) is some(gate) { return choose_gate(gate) }
-  if junction.is_at(world.current.sorter, at) { turn_to(:junction(at)) } else { clear() }
+  if not junction.is_at(world.current.sorter, at) { return clear() }
+  turn_to(:junction(at))
+  Window.focus("details")
 }
 
 // ## Journeys

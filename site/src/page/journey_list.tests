@@ -1,7 +1,7 @@
 import test_tabs { BrowserTab, becomes_true, css, open_tab, wait }
 import ../looking {
-  ask_in_place, brightness, framed, hold_still, ink_of, look, open_empty_page, pixel, spot_of,
-  spot_on, type_request,
+  ask_in_place, brightness, framed, hold_still, ink_of, look, open_empty_page, pixel, press_each,
+  spot_of, spot_on, type_request,
 }
 import ../rules/airport { Airport }
 import ../rules/grid { Belt, place }
@@ -45,10 +45,6 @@ test "rows are cancelled, and the oldest that's waiting starts, while the airpor
   expect rows(tab)[1].ends_with("Arriving") and not rows(tab)[1].contains("16, 16")
   wait(40s)
   expect rows(tab).size == 5 and rows(tab).all(row => row.ends_with(", 16, 16, Delivered"))
-}
-
-fn press_each(tab: BrowserTab, keys: Str) {
-  for key in keys.split(' ') { tab.press(key) }
 }
 
 test "the keys alone can list the journeys, cancel one and open another" {

@@ -1,8 +1,8 @@
 // Repainting a line from its junction's table.
-import test_tabs { BrowserTab, css, wait }
+import test_tabs { BrowserTab, becomes_true, css, wait }
 import ../looking {
   Spot, ask_in_place, brightness, first_airport, hold_still, ink_of, lane_of, look, open_empty_page,
-  open_page, pixel, spot_of, tap,
+  open_page, pixel, press_each, spot_of, tap, type_request,
 }
 import ../rules/grid { place }
 import ../rules/helpers { bridge, the_six }
@@ -174,4 +174,86 @@ test "the timetable's lines are repainted too, unless a suitcase is wearing the 
   expect tab.is_visible(
     "Not repainted. A suitcase on that belt still needs {was}, so try again once it has passed."
   ) == is_worn
+}
+
+// Lets time run after A to Phuket's 11th sticker has been made blue.
+fn expect_blue_deliveries(tab: BrowserTab) {
+  press_each(tab, "escape f")
+  wait(8s)
+  tab.press("p")
+  layers = tab.texts(css("aside li")).reversed()
+  expect layers[10].trim().starts_with("blue, going east")
+    and layers[10].ends_with("Junction 31·50")
+
+  tab.press("y")
+  expect becomes_true(40s, () => tab.has_text(css("aside"), "Delivered"))
+  expect tab.texts(css("aside tbody td"))[..3] == ["A to Phuket", "16", "16"]
+}
+
+test "the keys alone can repaint a line, and those that work its menu do nothing else" {
+  set_time_limit(8m)
+  tab = open_empty_page()
+  press_each(tab, "j tab tab tab tab tab down tab")
+  expect tab.is_focused("Destination")
+  press_each(tab, "p h u k e t enter")
+  hold_still(tab)
+  press_each(tab, "shift+tab shift+tab enter c down")
+  for _ in 0..15 { tab.press("right") }
+
+  // Close and the table itself come before the first row.
+  press_each(tab, "c tab tab tab")
+  expect tab.texts(css("aside h2")) == ["Junction 31·51"]
+    and tab.is_focused("Repaint red, going east")
+
+  // Outside the menu, Y would open the list and Escape would close the table.
+  press_each(tab, "enter y")
+  expect tab.texts(css("[role=menuitem]:focus")) == ["yellow"]
+  press_each(tab, "escape")
+  expect lines(tab) == ["red to yellow, Phuket"] and offered(tab).is_empty()
+  press_each(tab, "enter down down down enter")
+  expect lines(tab) == ["blue to yellow, Phuket"] and tab.is_focused("Repaint blue, going east")
+  press_each(tab, "left c")
+  expect lines(tab) == ["violet to blue, Phuket"]
+  expect_blue_deliveries(tab)
+}
+
+test "on a phone the colors fit in the window, and a finger can pick one" {
+  set_time_limit(8m)
+  tab = open_empty_page()
+  tab.resize(390, 800)
+  type_request(tab, "A", "Phuket")
+  tab.click("Close")
+  tab.click("See the whole airport")
+  wait(3s)
+
+  // A belt is now 6 pixels long, and the middle of the bridge is the middle of the window.
+  tab.finger_down(css("canvas"), 204.0, 405.0)
+  tab.finger_up()
+  expect tab.texts(css("aside h2")) == ["Junction 31·51"]
+    and not tab.overflows_horizontally(css("aside"))
+  tab.tap("Repaint red, going east")
+  expect offered(tab).size == 5
+  for box in tab.bounding_boxes(css("[role=menuitem], aside tbody button")) {
+    expect box.x >= 0.0 and box.x + box.width <= 390.0 and box.y + box.height <= 800.0
+    expect box.width >= 24.0 and box.height >= 24.0
+  }
+
+  tab.tap(css("[role=menuitem]", text: "blue"))
+  expect lines(tab) == ["blue to yellow, Phuket"]
+  expect not tab.bounding_box(css(".toast")).overlaps(tab.bounding_box(css("aside")))
+  expect_blue_deliveries(tab)
+}
+
+test "a menu stays open as time runs, and goes when its line does" {
+  set_time_limit(8m)
+  tab = open_bridge([("A", "Phuket")])
+  tap_junction(tab, 51)
+  tab.click("Fast forward")
+  open_menu(tab, "red")
+  wait(10s)
+  expect offered(tab).size == 5
+  expect becomes_true(20s, () => tab.is_visible("No color means anything here yet."))
+  expect offered(tab).is_empty()
+  tab.press("escape")
+  expect tab.count(css("aside")) == 0
 }
