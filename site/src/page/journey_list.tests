@@ -1,11 +1,11 @@
 import test_tabs { BrowserTab, becomes_true, css, open_tab, wait }
 import ../looking {
-  ask_in_place, brightness, framed, hold_still, ink_of, look, open_empty_page, pixel, press_each,
-  spot_of, spot_on, type_request,
+  ask_in_place, brightness, framed, hold_still, ink_of, look, open_empty_page, pixel, pixels_across,
+  press_each, spot_of, spot_on, tap, type_request,
 }
 import ../rules/airport { Airport }
-import ../rules/grid { Belt, place }
-import ../rules/helpers { ask, the_six }
+import ../rules/grid { Belt, Place, place }
+import ../rules/helpers { ask, belt_to, the_six, viewers_request, with_the_six }
 import ../rules/terminal
 
 with test_tabs
@@ -134,4 +134,63 @@ test "a waiting journey shows the belts that block it now, and the view stays pu
   wait(1s)
   look(tab)
   expect pixel(tab, spot_of(terminal.desks[7].at).plus(-13.0, 0.0)).r == 206
+}
+
+fn show_list(tab: BrowserTab) {
+  tab.click(css(".yours"))
+  tab.set_frame_rate(30)
+  wait(600ms)
+  look(tab)
+}
+
+fn is_ringed(tab: BrowserTab, at: Place) -> Bool {
+  pixels_across(tab, spot_of(at).plus(25.2, 0.0), 1)
+    .any(seen => brightness(seen) > 220 and ink_of(seen) is none)
+}
+
+test "the list shows the pale line of a journey that waits for colors, until it's cancelled" {
+  set_time_limit(8m)
+  var airport = with_the_six()
+  obstacle =
+    airport.request(viewers_request("H", "Brunei")).plan.obstacle() else panic("it has a way")
+  used = airport.sorter.tables.meanings.keys().map(sticker => sticker.belt)
+  spots = obstacle.wanted.filter(belt => not used.has(belt)).map(belt => spot_on(belt, 0.5))
+  (west, east) = (
+    spots.filter(spot => spot.is_in_window()),
+    spots.map(spot => spot.plus(-1200.0, -448.0)).filter(spot => spot.is_in_window()),
+  )
+  expect west.size > 2 and east.size > 2
+
+  tab = open_empty_page()
+  for (desk, city) in the_six { ask_in_place(tab, desk, city) }
+  ask_in_place(tab, "H", "Brunei")
+  show_list(tab)
+  expect west
+    .map(spot => pixel(tab, spot))
+    .all(seen => brightness(seen) > 130 and ink_of(seen) is none)
+  expect is_outlined(tab, belt_to(43)) and not is_ringed(tab, terminal.desks[7].at)
+
+  for _ in 0..12 { tab.press("right") }
+  for _ in 0..7 { tab.press("down") }
+  look(tab)
+  expect east
+    .map(spot => pixel(tab, spot))
+    .all(seen => brightness(seen) > 130 and ink_of(seen) is none)
+  tab.click("Cancel H to Brunei")
+  look(tab)
+  expect east.all(spot => brightness(pixel(tab, spot)) < 80)
+}
+
+test "the list rings the desk and gate of a journey that waits for belts, and no others" {
+  set_time_limit(8m)
+  gate = terminal.gates[62]
+  tab = open_empty_page()
+  tab.click("Erase")
+  tap(tab, spot_on(Belt { from: gate.at.plus(place(0, 1)), to: gate.at }, 0.5))
+  ask_in_place(tab, "H", gate.city)
+  ask_in_place(tab, "G", "Vancouver")
+  show_list(tab)
+  expect rows(tab) == ["H to Anchorage, 0, 0, Waiting for belts", "G to Vancouver, 0, 0, Sending"]
+  expect is_ringed(tab, terminal.desks[7].at) and is_ringed(tab, gate.at)
+  expect not is_ringed(tab, terminal.desks[6].at)
 }

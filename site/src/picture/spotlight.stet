@@ -67,7 +67,32 @@ pub fn on_viewers_journeys(airport: Airport) -> Spotlight {
   out = airport.rides.keys().filter(number => airport.rides[number].request.is_viewers)
   starts = open.map(number => airport.sorter.starts[number])
   tops = out.map(number => airport.sorter.suitcases[number].top())
-  Spotlight { ..onward(airport, starts + tops), suitcases: out }
+  moving = onward(airport, starts + tops)
+
+  // A full belt's six threads are faint, so the viewer's own are drawn over them.
+  var spotlight = on_waiting_journeys(airport)
+  spotlight.threads.extend(moving.threads)
+  spotlight.places.extend(moving.places.keys())
+  Spotlight { ..spotlight, suitcases: out }
+}
+
+// Each has its pale line, or else rings. Marks add up, so one that several want is only drawn once.
+fn on_waiting_journeys(airport: Airport) -> Spotlight {
+  var spotlight = Spotlight {}, wanted = Set<Belt>(), full = Set<Belt>(), ringed = Set<Place>()
+  for _, journey in airport.waiting {
+    ends = [terminal.desks[journey.request.desk].at, terminal.gates[journey.request.gate].at]
+    spotlight.places.extend(ends)
+    if airport.plan_for(journey.request).obstacle() is some(obstacle) {
+      wanted.extend(obstacle.wanted)
+      full.extend(obstacle.full)
+    } else {
+      ringed.extend(ends)
+    }
+  }
+
+  spotlight.add_obstacle(airport, Obstacle { wanted: wanted.keys(), full: full.keys() })
+  spotlight.marks.extend(ringed.keys().map(at => marks.around_place(at, white)))
+  spotlight
 }
 
 // Every desk and gate is lit, since the viewer may be about to tap one.
