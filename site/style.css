@@ -42,7 +42,8 @@ canvas.tool-draw, canvas.tool-erase { cursor: crosshair; }
 
 .panel table { font-size: 13px; }
 .panel :is(th, td) { height: auto; padding: 3px 5px; background: none; }
-.panel tr:has(.row-link):hover td { background: var(--row-background); }
+.panel tr:has(.row-link):hover td, .panel tr:has([aria-haspopup]):is(:hover, :has([aria-expanded="true"])) td { background: var(--row-background); }
 
-dialog, .toast, .floating-panel { background: #141a2c; }
+dialog, .toast, .floating-panel, [role="menu"] { background: #141a2c; }
+[role="menuitem"][aria-disabled="true"] { color: var(--foreground); opacity: 1; }
 .toasts { --toasts-inset: 116px auto auto 12px; }
