@@ -10,11 +10,11 @@ import ./sticker_icon { StickerIcon }
 import ./world
 
 pub view JourneyPanel(choice: Choice) {
-  live has_journeys = not choice.similar(world.current).is_empty()
+  live journeys = choice.similar(world.current).size
 
   <hgroup>
     <h2>"Request a journey"</h2>
-    <p>{prompt_for(choice.desk is not none, choice.gate is not none, @has_journeys)}</p>
+    <p>{prompt_for(choice.desk is not none, choice.gate is not none, @journeys)}</p>
   </hgroup>
   <div class="ends">
     <select aria-label="Desk" value={choice.desk else -1} on.change={focus.choose_desk(value)}>
@@ -30,11 +30,12 @@ pub view JourneyPanel(choice: Choice) {
   </div>
 }
 
-table prompt_for(has_desk: Bool, has_gate: Bool, has_journeys: Bool) -> Str {
+table prompt_for(has_desk: Bool, has_gate: Bool, journeys: Int) -> Str {
   false | false | _     => "Tap a lettered desk, and then a gate."
   true  | false | _     => "These are the desk's journeys so far. Tap a gate to add one."
-  false | true  | true  => "These journeys share a color from wherever they meet. Tap a desk to join them."
-  false | true  | false => "No journey goes there now. Choose a desk to start one."
+  false | true  | 0 => "No journey goes there now. Choose a desk to start one."
+  false | true  | 1 => "One journey goes there. Tap a desk to join it."
+  false | true  | _ => "These journeys share a color from wherever they meet. Tap a desk to join them."
   true  | true  | _     => "Tap another gate to send more from the same desk."
 }
 

@@ -148,7 +148,7 @@ test "tapping a desk and a gate opens a journey, which is lit and goes round the
   tab = open_page()
   tab.click("Pause")
   tap(tab, spot_of(terminal.gates[gate].at))
-  expect tab.has_text(css("aside"), "Tap a desk to join them.")
+  expect tab.has_text(css("aside"), "One journey goes there. Tap a desk to join it.")
   tap(tab, spot_of(terminal.desks[desk].at))
   hold_still(tab)
   expect tab.has_text(css("aside"), "Rerouted.")
@@ -313,11 +313,26 @@ test "a city that's typed with no desk is brought into view, with its journeys o
   tab.type("Destination", city)
   tab.press("enter")
   expect tab.has_text(css("aside"), "No journey goes there now.") == bound.is_empty()
-  expect tab.has_text(css("aside"), "These journeys share a color") != bound.is_empty()
+  expect tab.has_text(css("aside"), "One journey goes there.") == (bound.size == 1)
+  expect tab.has_text(css("aside"), "These journeys share a color") == (bound.size > 1)
 
   // The gate has a white ring round it.
   wait(3s)
   look(tab)
   ring = pixels_across(tab, framed(spot_of(places[0]).plus(25.2, 0.0), places), 1)
   expect ring.any(seen => brightness(seen) > 220 and ink_of(seen) is none)
+}
+
+test "the panel says that one journey goes to a typed city, and that two share a color" {
+  set_time_limit(8m)
+  tab = open_empty_page()
+  for desk in ["A", "H"] {
+    type_request(tab, desk, "Phuket")
+    tab.click("Close")
+    tab.click("Journey")
+    tab.type("Destination", "Phuket")
+    tab.press("enter")
+    expect tab.has_text(css("aside"), "One journey goes there.") == (desk == "A")
+    expect tab.has_text(css("aside"), "These journeys share a color") == (desk == "H")
+  }
 }
