@@ -31,12 +31,12 @@ pub view JourneyPanel(choice: Choice) {
 }
 
 table prompt_for(has_desk: Bool, has_gate: Bool, journeys: Int) -> Str {
-  false | false | _     => "Tap a lettered desk, and then a gate."
-  true  | false | _     => "These are the desk's journeys so far. Tap a gate to add one."
+  false | false | _ => "Tap a lettered desk, and then a gate."
+  true  | false | _ => "These are the desk's journeys so far. Tap a gate to add one."
   false | true  | 0 => "No journey goes there now. Choose a desk to start one."
   false | true  | 1 => "One journey goes there. Tap a desk to join it."
   false | true  | _ => "These journeys share a color from wherever they meet. Tap a desk to join them."
-  true  | true  | _     => "Tap another gate to send more from the same desk."
+  true  | true  | _ => "Tap another gate to send more from the same desk."
 }
 
 view CityField(gate: Int?) {

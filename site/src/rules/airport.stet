@@ -327,7 +327,12 @@ pub fn Airport.repaint(edit self, line: Sticker, color: Color) -> Repaint {
   claim every request: Request { @has_way_for(request) == (old self).has_way_for(request) }
   claim @sorter.delivered == old @sorter.delivered
 
-  @sorter.repaint(line, color)
+  outcome = @sorter.repaint(line, color)
+  if outcome == :done {
+    proof tables.keeps_room(old @sorter.tables, @sorter.tables, line, Sticker { ..line, color })
+  }
+
+  outcome
 }
 
 // ## Time

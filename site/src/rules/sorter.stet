@@ -204,6 +204,15 @@ pub fn Sorter.repaint(edit self, from: Sticker, color: Color) -> Repaint {
     if first == from { first = to }
   }
 
+  // Whatever held or pasted a sticker still does, in its new color.
+  prove every _, was in old @starts {
+    any _, first in @starts { first == repainted(was, from, to) }
+  }
+
+  prove every _, was in old @tables.meanings {
+    any _, line in @tables.meanings { line.next == repainted(was.next, from, to) }
+  }
+
   :done
 }
 

@@ -161,6 +161,23 @@ pub spec fn only_repaints(before: Tables, after: Tables, from: Sticker, to: Stic
   }
 }
 
+// Repainting neither makes room for a route nor takes any away.
+pub proof fn keeps_room(before: Tables, after: Tables, from: Sticker, to: Sticker) {
+  require from.belt == to.belt and before.meanings.has(from) and not before.meanings.has(to)
+  require only_repaints(before, after, from, to)
+  claim every route: List<Belt> { has_colors(route, after) == has_colors(route, before) }
+
+  prove after.meanings.has(to) and after.meanings[to].route == before.meanings[from].route
+  prove every belt: Belt { after.is_full(belt) == before.is_full(belt) }
+  prove every _, was in before.meanings {
+    any _, line in after.meanings { line.route == was.route }
+  }
+
+  prove every _, line in after.meanings {
+    any _, was in before.meanings { line.route == was.route }
+  }
+}
+
 // No belt but this one has come or gone.
 pub spec fn keeps_other_belts(before: Tables, after: Tables, belt: Belt) -> Bool {
   every other: Belt {
