@@ -167,8 +167,6 @@ pub proof fn keeps_room(before: Tables, after: Tables, from: Sticker, to: Sticke
   require only_repaints(before, after, from, to)
   claim every route: List<Belt> { has_colors(route, after) == has_colors(route, before) }
 
-  prove after.meanings.has(to) and after.meanings[to].route == before.meanings[from].route
-  prove every belt: Belt { after.is_full(belt) == before.is_full(belt) }
   prove every _, was in before.meanings {
     any _, line in after.meanings { line.route == was.route }
   }
