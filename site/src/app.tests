@@ -277,6 +277,7 @@ test "the keys pick tools, pause, and open the help" {
 
   tab.press("?")
   expect tab.is_visible("How six colors reach 210 cities")
+  expect tab.has_text(css("dialog"), "press a sticker under Reads to repaint that line")
   tab.click("Back to the belts")
   expect not tab.is_visible("How six colors reach 210 cities")
 }

@@ -127,6 +127,23 @@ test "a choice lasts while any journey has the line, and a later line is colored
   expect table_at(airport, 51) == [(:red, :yellow)]
 }
 
+test "a choice outlasts a move to a shortcut, and a stroke while a suitcase still needs its line" {
+  var airport = Airport()
+  detour = grid.belts_through([place(-3, 1), place(-3, 2), place(-2, 1)])
+  _ = airport.lay(detour)
+  _ = airport.erase([belt_to(48)])
+  journey = ask(edit airport, "A", "Phuket")
+  line = airport.sorter.stickers_of(journey)[11]
+  chosen = Sticker { belt: bridge, color: airport.sorter.tables.free_colors(bridge)[0] }
+  expect airport.repaint(line, chosen.color) == :done
+
+  _ = airport.lay([belt_to(48)])
+  airport.tick()
+  expect airport.sorter.stickers_of(journey)[10] == chosen
+  expect airport.erase([belt_to(48)]).moved() == 1
+  expect airport.sorter.stickers_of(journey)[11] == chosen
+}
+
 // The heading's figures, and each listed journey's state.
 fn account_of(airport: Airport) -> Text {
   states = logbook.entries(airport).map(entry => "{entry.state.name} {entry.sent} {entry.arrived}")
