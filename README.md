@@ -13,7 +13,7 @@ An airport at night, drawn in the browser by WebGPU. Suitcases ride from 24 desk
 - **Press Your journeys, or Y,** to list yours, oldest first. Choose a row to see that journey, or cancel one that's waiting or sending.
 - **Draw belts,** erase them, or draw against one to turn it round. Journeys move off your closures at once, and within a few seconds to any shortcut that has colors to spare just then. A belt flashes when it's asked for a seventh color, so draw round those and watch "accepted lately" rise.
 - Drag and zoom, pause or hurry, and set how much traffic the airport's own timetable asks for. With none, you have the belts to yourself.
-- **With only a keyboard,** press C for a cursor. The arrows move it, and C uses the tool there. `?` lists the keys.
+- **With only a keyboard,** press C for a cursor. The arrows move it, and C uses the tool there. From a junction, Tab goes on to its stickers. `?` lists the keys.
 
 ## The rules
 By the way that the tables are kept, as one map from a belt and one of six colors, a sticker on a given belt has at most one meaning, and there is no seventh color.
@@ -48,9 +48,9 @@ These must always hold:
 No other code can write the airport's fields, so these hold whatever the viewer or the timetable does.
 
 **Stickers,** in `rules/tables.stet` and `rules/sorter.stet`:
-- A suitcase's top sticker always has a meaning, and obeying the tables from there follows the rest of the route that it was promised at its desk. So no color is freed or reassigned while a suitcase depends on it, now or further on.
-- A color never goes from one meaning to another without being freed in between.
-- A color is freed as soon as no journey and no suitcase depends on it. After every tick, request and stroke, the tables hold no other, which is claimed in `rules/airport.stet`.
+- A suitcase's top sticker always has a meaning, and obeying the tables from there follows the rest of the route that it was promised at its desk. So no color is freed or reassigned while a suitcase has it on top, or while the tables would still paste it on one.
+- A color never comes to lead anywhere else without being freed in between. Only repainting changes what its line pastes.
+- A color is freed as soon as no journey and no suitcase depends on it. After every tick, request, stroke and repainting, the tables hold no other, which is claimed in `rules/airport.stet`.
 - Journeys that share their remaining path share a color. Two colors on a belt never mean the same.
 - A route is written just when it's an unbroken run of belts, with none twice, and each has a color that's free or can be shared. Otherwise it's refused, and the tables don't change.
 - No suitcase is lost. Each gains one sticker at each junction, never loses one, and only leaves the belts from the last one of its route.
@@ -68,7 +68,13 @@ No other code can write the airport's fields, so these hold whatever the viewer 
 - After every tick, request, stroke and cancellation, no waiting journey has a way. None is started while an older one has a way, counting those of yours that a stroke has displaced. The timetable's displaced journeys, and all shortcuts, come after them.
 - A waiting journey has no route, so no color is kept for it, apart from those that its suitcases still need.
 - The timetable's new journeys and shortcuts never fill a belt of a way that's wanted at that moment. A request only gives way if the route that was found for it would.
-- Only a tick moves a suitcase, so no request, stroke or cancellation touches one. No tick or cancellation changes "refused", "rerouted" or "accepted lately".
+- Only a tick moves a suitcase, so no request, stroke, cancellation or repainting touches one. No tick or cancellation changes "refused", "rerouted" or "accepted lately".
+
+**Repainting,** in `rules/sorter.stet` and `rules/airport.stet`:
+- A pick is taken just when its line is there, the color is free on that belt, and no suitcase has the old one on top. Otherwise nothing changes, and the reason that's given is true.
+- The line keeps its exit, what it pastes and where it leads, and its old color is free. The lines and desks that pasted the old color paste the new one. No other line changes, so journeys that shared it still do.
+- Every journey keeps its route and what it owes, and is open or waiting as it was. No request gains or loses a way, and nothing changes that the heading's figures are worked out from.
+- A belt's free colors are just those that mean nothing on it.
 
 **Belts,** in `rules/works.stet`:
 - Counting those that are waiting to go or to turn, the belts are just as the viewer last drew or erased them. None runs into a desk, out of a gate or against another.
@@ -77,7 +83,7 @@ No other code can write the airport's fields, so these hold whatever the viewer 
 - A stroke reports a new answer for each journey that it moves or cuts off, and the answer gives its route.
 - Otherwise a journey only ever moves to a shorter route.
 
-The proofs stop at the edge of the airport. They start from a request or a list of belts, and not from the viewer's taps, and they end before anything is drawn. They're about calls that return, so they don't show that a search ends, or that nothing panics. Indexes and sums are checked as the page runs.
+The proofs stop at the edge of the airport. They start from a request, a list of belts or a line and a color, and not from the viewer's taps, and they end before anything is drawn. They're about calls that return, so they don't show that a search ends, or that nothing panics. Indexes and sums are checked as the page runs.
 
 ### Only tested
 - The route is the best one. A new journey goes up to a tenth further to share colors, and one that moves to a shortcut takes the fewest belts. That's compared with trying every route, on small networks that have loops, and full and closed belts.
@@ -87,6 +93,7 @@ The proofs stop at the edge of the airport. They start from a request or a list 
 - At Busy, nine in ten of those that wait start within a minute. Over 1,000 airports it was 554 of 593, and half took under 19 seconds. The slowest took 136.
 - Journeys do move to shortcuts, including a belt that has turned round.
 - An open journey keeps sending until it has sent all that were asked for, and the viewer's go first. So it does end, and erased belts do go. That's tried with generated requests and strokes.
+- Repainting leaves a waiting journey waiting for the same thing, colors or belts. A choice outlasts a move to a shortcut, and later lines take no notice of it.
 - The counts, the aircraft and the flashes on full belts. A suitcase doesn't wait for its aircraft, so on a short route it can go in before that has landed.
 - A city's name or its code picks that city. All 210 are tried.
 - The first belts lead from every desk to every gate. The timetable reaches all 210 gates within ten minutes, and over a hundred at once.
@@ -96,7 +103,8 @@ The proofs stop at the edge of the airport. They start from a request or a list 
 - **A reload starts afresh.** Nothing is saved, so it brings back the first airport, without your belts or journeys.
 - **A journey looks once for a shortcut,** after a belt is laid or turns round, and needs a spare color on each belt before the shortcut too. So of four journeys on the bridge two move, and of six none does.
 - **Suitcases may overlap on sharp turns.** They never share a junction, but their middles come within 0.25 of a belt, and they're 0.29 wide.
-- **Each waiting journey is searched for in every tick,** and there's no limit on how many a stroke can cut off. Natively, 12 add about 1 ms to a tick, and 200 add about 25.
+- **Each waiting journey is searched for in every tick,** and there's no limit on how many a stroke can cut off. Natively, 12 add about 1 ms to a tick, and 200 add about 25. With the list open, it and the picture each search again.
+- **A pick may have to be made twice.** At Rush, about one line in seven has a suitcase wearing its color at any moment. While the airport is paused, that suitcase stays where it is.
 
 ## The code
 It's in site/src, in three folders.
@@ -104,4 +112,4 @@ It's in site/src, in three folders.
 - **picture/** draws it, starting from scene.stet. The scene is rebuilt once a tick, which is 0.6 seconds, and shaders move everything in between.
 - **page/** has the page's state, the pointer, the keys' cursor, the panels and the list of journeys.
 
-The page uses Stet's look, icons, data_table, gestures, combobox, dialog, shortcuts, toasts and tooltips. It leaves out extra/zoomable, which scales markup. The picture here has to be redrawn by the GPU at each zoom, so it uses extra/gestures, as that guide advises for a canvas.
+The page uses Stet's look, icons, data_table, gestures, combobox, dialog, menus, shortcuts, toasts and tooltips. It leaves out extra/zoomable, which scales markup. The picture here has to be redrawn by the GPU at each zoom, so it uses extra/gestures, as that guide advises for a canvas.
