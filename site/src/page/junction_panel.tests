@@ -122,7 +122,11 @@ test "a color that one line has left is offered to another" {
   tap_junction(tab, 51)
   open_menu(tab, "red")
   expect offered(tab) == ["orange", "green", "blue", "violet"]
-  pick(tab, "violet")
+  press_each(tab, "end enter")
+
+  // Its row has moved below Beirut's, and has taken the focus with it.
+  expect lines(tab)[1] == "violet to yellow, Phuket"
+    and tab.is_focused("Repaint violet, going east")
   open_menu(tab, "yellow")
   expect offered(tab) == ["red", "orange", "green", "blue"]
   pick(tab, "red")
