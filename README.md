@@ -45,30 +45,33 @@ These must always hold:
 - Repainting never changes a suitcase's stickers, or frees the color that one has on top.
 
 ### Proved
-No other code can write the airport's fields, so these hold whatever the viewer or the timetable does.
+These hold whatever the viewer or the timetable asks of the airport, since no other code can write its fields.
+
+The proofs stop at the edge of the airport. Turning a tap or a key into a request, a stroke or a pick is only tested, and so is all that's drawn or said in a panel. Nor do they show that a search ends, or that nothing panics. Indexes and sums are checked as the page runs.
 
 **Stickers,** in `rules/tables.stet` and `rules/sorter.stet`:
 - A suitcase's top sticker always has a meaning, and obeying the tables from there follows the rest of the route that it was promised at its desk. So no color is freed or reassigned while a suitcase has it on top, or while the tables would still paste it on one.
 - A color never comes to lead anywhere else without being freed in between. Only repainting changes what its line pastes.
-- A color is freed as soon as no journey and no suitcase depends on it. After every tick, request, stroke and repainting, the tables hold no other, which is claimed in `rules/airport.stet`.
-- Journeys that share their remaining path share a color. Two colors on a belt never mean the same.
-- A route is written just when it's an unbroken run of belts, with none twice, and each has a color that's free or can be shared. Otherwise it's refused, and the tables don't change.
+- A color is freed as soon as no journey and no suitcase depends on it. That's claimed in `rules/airport.stet`.
+- Journeys that share all of their remaining path share a color. Two that go to one city may still meet, part, and use different colors until they join for good.
+- The tables take a route just when it's an unbroken run of belts, with none twice, and each has a color that's free or can be shared. Otherwise it's refused, and the tables don't change.
 - No suitcase is lost. Each gains one sticker at each junction, never loses one, and only leaves the belts from the last one of its route.
-- Opening or closing a journey, moving a suitcase, and laying or lifting a belt each leave all the others alone.
+- Opening or closing a journey changes no other open journey's stickers. Moving a suitcase moves no other, and laying or lifting a belt lays or lifts no other.
 
 **Journeys,** in `rules/router.stet` and `rules/airport.stet`:
 - Every suitcase starts at the desk that was asked for, moves at the belts' speed, and is delivered at the gate that was asked for.
-- A request is accepted just when some route, however long, keeps off the closing belts and needs no seventh color, unless it's the timetable's and gives way. The router never proposes a route that the tables won't take.
-- A journey is only called rerouted, or refused for want of a color, if there's a real route that would need a seventh. The belts that are blamed are on that route, and are full.
+- A request is accepted just when it has a way: some route, however long, that keeps off the closing belts and needs no seventh color. The one exception is a request of the timetable's that gives way. The router never proposes a route that the tables won't take.
+- A journey is only called rerouted, or refused for want of a color, if there's a real route that would need a seventh. The belts that are blamed are on that route, and are full. It's only tested that this is the route it would otherwise have taken, and that just the belts that block it are blamed.
 - No two suitcases are at a desk, a junction or a gate in the same tick. The bookings that ensure it are in `rules/spacing.stet`.
 
 **Waiting,** in `rules/waiting.stet` and `rules/airport.stet`:
 - A request that has no way waits just when it's yours and fewer than 12 are waiting.
-- Unless it's cancelled, a journey of yours owes one suitcase fewer for each that leaves its desk, and otherwise owes the same, whatever is drawn. It's open or waiting until it owes none. One that has ended or been cancelled never sends again.
+- Unless it's cancelled, a journey of yours owes one suitcase fewer for each that leaves its desk, and otherwise owes the same, whatever is drawn. It's open or waiting until it owes none, though it's only tested that an open one keeps sending. One that has ended or been cancelled never sends again.
 - After every tick, request, stroke and cancellation, no waiting journey has a way. None is started while an older one has a way, counting those of yours that a stroke has displaced. The timetable's displaced journeys, and all shortcuts, come after them.
 - A waiting journey has no route, so no color is kept for it, apart from those that its suitcases still need.
-- The timetable's new journeys and shortcuts never fill a belt of a way that's wanted at that moment. A request only gives way if the route that was found for it would.
-- Only a tick moves a suitcase, so no request, stroke, cancellation or repainting touches one. No tick or cancellation changes "refused", "rerouted" or "accepted lately".
+- The timetable's new journeys and shortcuts never take the last free color on the way that a waiting journey wants just then, which is its pale line. The timetable's requests give way for no other reason. Nothing limits how long a journey may wait.
+- Only a tick moves a suitcase, so no request, stroke, cancellation or repainting touches one.
+- Only requests and strokes change "refused", "rerouted" and "accepted lately". They move as time passes because the timetable makes requests too.
 
 **Repainting,** in `rules/sorter.stet` and `rules/airport.stet`:
 - A pick is taken just when its line is there, the color is free on that belt, and no suitcase has the old one on top. Otherwise nothing changes, and the reason that's given is true.
@@ -77,13 +80,11 @@ No other code can write the airport's fields, so these hold whatever the viewer 
 - A belt's free colors are just those that mean nothing on it.
 
 **Belts,** in `rules/works.stet`:
-- Counting those that are waiting to go or to turn, the belts are just as the viewer last drew or erased them. None runs into a desk, out of a gate or against another.
+- The belts are just as the viewer last drew or erased them, except that one may still be waiting to go or to turn round. None runs into a desk, out of a gate or against another.
 - A belt is never lifted while a color means something on it, and so never from under a suitcase. A closing belt goes in the tick that its last color comes free.
 - No journey is left on a closing belt. It's moved, and is only cut off if it would be refused straight after the stroke. Colors that its suitcases still need count as taken, and a belt that's still waiting to turn round doesn't count as a way.
-- A stroke reports a new answer for each journey that it moves or cuts off, and the answer gives its route.
-- Otherwise a journey only ever moves to a shorter route.
-
-The proofs stop at the edge of the airport. They start from a request, a list of belts or a line and a color, and not from the viewer's taps, and they end before anything is drawn. They're about calls that return, so they don't show that a search ends, or that nothing panics. Indexes and sums are checked as the page runs.
+- Each journey that a stroke moves or cuts off gets a new answer, which gives its new route or says that it has none.
+- Unless one of its belts is closed, an open journey only ever moves to a shorter route.
 
 ### Only tested
 - The route is the best one. A new journey goes up to a tenth further to share colors, and one that moves to a shortcut takes the fewest belts. That's compared with trying every route, on small networks that have loops, and full and closed belts.
