@@ -1,5 +1,6 @@
 // Which journeys the panel's two fields ask for, and when.
-import test_tabs { BrowserTab, css, wait }
+import random
+import test_tabs { BrowserTab, css, open_tab, wait }
 import ../looking { Spot, open_empty_page, spot_of, tap, type_request }
 import ../rules/grid { Place }
 import ../rules/helpers { viewers_request }
@@ -71,4 +72,51 @@ test "typing over a city takes its answer off the panel, but keeps the desk and 
   tab.press("enter")
   expect listed(tab) == ["A to Tokyo", "A to Paris"]
   expect tab.texts(css("aside .state")) == ["Sending", "Sending"]
+}
+
+// ## Anything at all
+
+type Step = write | enter | choose | start_again
+
+test "whatever is done in the panel, the journeys are just those that it showed as they were asked for" {
+  set_time_limit(8m)
+  var rng = random.new(each(0..3)), asked = List<Text>()
+  tab = open_tab("/")
+  tab.click("Journey")
+
+  // Twelve are sure of a place in the list, even if they all have to wait.
+  while asked.size < 12 {
+    // There are few of each, so that a step often repeats an earlier one.
+    (desk, city) = (["A", "B", "C"][rng.below(3)], ["Tokyo", "Paris", "Lima"][rng.below(3)])
+    (had_desk, had_city, had_answer) = shown(tab)
+    match Step.all[rng.below(Step.all.size)] {
+      :write => {
+        tab.type("Destination", city)
+        expect shown(tab) == (had_desk, city, "")
+      }
+      :enter => {
+        tab.type("Destination", city)
+        tab.press("enter")
+        expect shown(tab).0 == had_desk and shown(tab).1.starts_with("{city} (")
+        expect shown(tab).2.is_empty() == had_desk.is_empty()
+      }
+      :choose => {
+        if desk == had_desk { continue }
+        tab.type("Desk", "Desk {desk}")
+
+        // Only a city that has been picked has its code after it.
+        asks = had_city.ends_with(")") and had_answer.is_empty()
+        expect shown(tab).0 == desk and shown(tab).2.is_empty() != asks
+      }
+      :start_again => {
+        tab.click("Journey")
+        expect shown(tab) == ("", "", "")
+      }
+    }
+
+    (from, to, answer) = shown(tab)
+    if not answer.is_empty() { asked.push("{from} to {to.cut('(').0.trim()}") }
+  }
+
+  expect listed(tab) == asked
 }
