@@ -18,6 +18,12 @@ An airport at night, drawn in the browser by WebGPU. Suitcases ride from 24 desk
 ## The rules
 By the way that the tables are kept, as one map from a belt and one of six colors, a sticker on a given belt has at most one meaning, and there is no seventh color.
 
+### Asking for a journey
+- Typing over a city unpicks it, and takes any answer off the panel. Nothing is asked for until you pick a city again, or tap a gate. The desk is kept, and a journey that you've already asked for carries on.
+
+This must always hold:
+- Suitcases are only sent from the desk and to the city that the panel shows, and only when you've asked.
+
 ### Your journeys
 - One that has no way is refused, and then waits. So does one that a stroke cuts off, which later sends only what it still owes. The timetable's never wait.
 - With 12 or more waiting, a new request that has no way is refused outright, and is only tried again by Ask again. One that's cut off always gets a place.

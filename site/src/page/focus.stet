@@ -93,9 +93,13 @@ pub fn choose_desk(desk: Int) { ask(choice_so_far().with_desk(desk)) }
 
 pub fn choose_gate(gate: Int) { ask(choice_so_far().with_gate(gate)) }
 
-// A gate that's typed may be out of sight, unlike one that's tapped.
+pub fn type_city(typed: Str) { turn_to(:journey(choice_so_far().with_typed(typed))) }
+
+// A gate that's typed may be out of sight, unlike one that's tapped. The field gives up the focus,
+// so that the shortcuts work again and a phone puts its keyboard away.
 pub fn find_gate(gate: Int) {
   choose_gate(gate)
+  Window.focus("details")
   choice = choice_so_far()
   if choice.desk is not none { return }
   stickers =

@@ -23,7 +23,7 @@ pub view JourneyPanel(choice: Choice) {
         <option value={number}>"Desk {desk.name}"</option>
       }
     </select>
-    <CityField key={choice.gate} gate={choice.gate}/>
+    <CityField city={choice.city()}/>
   </div>
   <div class="stack" role="status">
     if choice.answer is some(answer) { <Outcome answer={answer}/> }
@@ -39,18 +39,17 @@ table prompt_for(has_desk: Bool, has_gate: Bool, journeys: Int) -> Str {
   true  | true  | _ => "Tap another gate to send more from the same desk."
 }
 
-view CityField(gate: Int?) {
-  var typed = gate.map(names.of_gate) else ""
-  live matches = names.gates_matching(@typed)
+view CityField(city: Str) {
+  live matches = names.gates_matching(city)
 
   <combobox.Combobox
     aria-label="Destination"
     placeholder="City or code"
-    text={@typed}
+    text={city}
     options={@matches}
     mode={:auto_highlight}
     no_options="No flights go there."
-    on.input={@typed = value}
+    on.input={focus.type_city(value)}
     on.pick={focus.find_gate(value)}
   >
     view row(number) { {names.of_gate(number)} }

@@ -1,20 +1,30 @@
 // A journey that the viewer is putting together, from a desk and a gate that come in either order.
 import ./airport { Airport, Answer, Request }
 import ./grid { Place }
+import ./names
 import ./terminal
 
 const suitcases = 16
 const pause = 3
 
-pub data Choice { desk: Int? = none, gate: Int? = none, answer: Answer? = none }
+// `typed` is what has been typed for a city that's still to be picked. So a city is never picked
+// while there are other words in its place, and an answer only stays with its own desk and city.
+pub data Choice { desk: Int? = none, gate: Int? = none, typed: Text = "", answer: Answer? = none }
+  where (gate is none or typed.is_empty())
+    and (answer is none or (answer?.request.desk == desk and answer?.request.gate == gate))
 
 // A new desk starts afresh once there's been an answer.
 pub fn Choice.with_desk(self, desk: Int) -> Choice {
-  Choice { desk, gate: if @answer is none { @gate } else { none } }
+  if @answer is none { Choice { ..self, desk } } else { Choice { desk } }
 }
 
 // The desk is kept, so that the viewer can send to one gate after another until its belts are full.
 pub fn Choice.with_gate(self, gate: Int) -> Choice { Choice { desk: @desk, gate } }
+
+pub fn Choice.with_typed(self, typed: Str) -> Choice { Choice { desk: @desk, typed } }
+
+// What the city's field says.
+pub fn Choice.city(self) -> Text { @gate.map(names.of_gate) else @typed }
 
 pub fn Choice.request(self) -> Request? {
   Request { desk: try @desk, gate: try @gate, suitcases, pause, is_viewers: true }
