@@ -1,7 +1,7 @@
 // Which journeys the panel's two fields ask for, and when.
 import random
 import test_tabs { BrowserTab, css, open_tab, wait }
-import ../looking { Spot, open_empty_page, spot_of, tap, type_request }
+import ../looking { Spot, open_empty_page, press_each, spot_of, tap, type_request }
 import ../rules/grid { Place }
 import ../rules/helpers { viewers_request }
 
@@ -72,6 +72,26 @@ test "typing over a city takes its answer off the panel, but keeps the desk and 
   tab.press("enter")
   expect listed(tab) == ["A to Tokyo", "A to Paris"]
   expect tab.texts(css("aside .state")) == ["Sending", "Sending"]
+}
+
+test "passing over desks by the keys asks for nothing, and then Enter asks for the one that's shown" {
+  set_time_limit(8m)
+  keys = each("down down down down down down down down", "d e s k space h")
+  tab = open_empty_page()
+  tab.press("j")
+  tab.type("Destination", "Tokyo")
+
+  // The panel has the focus once a city is picked, and Close comes before Desk.
+  press_each(tab, "enter tab tab")
+  expect tab.is_focused("Desk")
+
+  press_each(tab, keys)
+  expect shown(tab) == ("H", "Tokyo (HND)", "") and tab.has_text(css("aside"), "Press Enter")
+  tab.press("enter")
+  expect shown(tab) == ("H", "Tokyo (HND)", "Accepted.")
+  expect tab.has_text(css("aside"), "Of its 35 stickers")
+  expect not tab.has_text(css("aside"), "Press Enter")
+  expect listed(tab) == ["H to Tokyo"]
 }
 
 // ## Anything at all
