@@ -96,7 +96,7 @@ test "passing over desks by the keys asks for nothing, and then Enter asks for t
 
 // ## Anything at all
 
-type Step = write | enter | choose | start_again
+type Step = write | enter | choose | pass_over | confirm | start_again
 
 test "whatever is done in the panel, the journeys are just those that it showed as they were asked for" {
   set_time_limit(8m)
@@ -109,6 +109,11 @@ test "whatever is done in the panel, the journeys are just those that it showed 
     // There are few of each, so that a step often repeats an earlier one.
     (desk, city) = (["A", "B", "C"][rng.below(3)], ["Tokyo", "Paris", "Lima"][rng.below(3)])
     (had_desk, had_city, had_answer) = shown(tab)
+
+    // Only a city that has been picked has its code after it.
+    is_picked = had_city.ends_with(")")
+    is_ready = is_picked and not had_desk.is_empty() and had_answer.is_empty()
+    expect tab.has_text(css("aside"), "Press Enter") == is_ready
     match Step.all[rng.below(Step.all.size)] {
       :write => {
         tab.type("Destination", city)
@@ -123,10 +128,20 @@ test "whatever is done in the panel, the journeys are just those that it showed 
       :choose => {
         if desk == had_desk { continue }
         tab.type("Desk", "Desk {desk}")
-
-        // Only a city that has been picked has its code after it.
-        asks = had_city.ends_with(")") and had_answer.is_empty()
+        asks = is_picked and had_answer.is_empty()
         expect shown(tab).0 == desk and shown(tab).2.is_empty() != asks
+      }
+      :pass_over => {
+        tab.press_in("Desk", if had_desk == "C" { "up" } else { "down" })
+        expect shown(tab).0 != had_desk and shown(tab).1 == had_city and shown(tab).2.is_empty()
+      }
+      :confirm => {
+        tab.press_in(["Desk", "Destination"][rng.below(2)], "enter")
+        if not is_ready and shown(tab) == (had_desk, had_city, had_answer) { continue }
+
+        // In the city's field, Enter may pick a city that has only been typed.
+        expect had_answer.is_empty() and shown(tab).1.starts_with(had_city)
+        expect shown(tab).0 == had_desk and shown(tab).2.is_empty() == had_desk.is_empty()
       }
       :start_again => {
         tab.click("Journey")
