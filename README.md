@@ -20,6 +20,7 @@ By the way that the tables are kept, as one map from a belt and one of six color
 
 ### Asking for a journey
 - Typing over a city unpicks it, and takes any answer off the panel. Nothing is asked for until you pick a city again, or tap a gate. The desk is kept, and a journey that you've already asked for carries on.
+- Passing over desks, by the arrows or by typing a name, asks for nothing. It keeps the city, and takes any answer off the panel. Enter then asks for the journey, as the panel says. A desk that's chosen by pointer or finger asks at once, or starts afresh if there's been an answer.
 
 This must always hold:
 - Suitcases are only sent from the desk and to the city that the panel shows, and only when you've asked.
@@ -108,6 +109,7 @@ The proofs stop at the edge of the airport. Turning a tap or a key into a reques
 
 ## Limits
 - **A reload starts afresh.** Nothing is saved, so it brings back the first airport, without your belts or journeys.
+- **Escape doesn't back out of a list of desks that the pointer opened.** If the arrows have moved in that list, Chromium reports the desk that they reached as chosen, and the page can't tell that from a click.
 - **A journey looks once for a shortcut,** after a belt is laid or turns round, and needs a spare color on each belt before the shortcut too. So of four journeys on the bridge two move, and of six none does.
 - **Suitcases may overlap on sharp turns.** They never share a junction, but their middles come within 0.25 of a belt, and they're 0.29 wide.
 - **Each waiting journey is searched for in every tick,** and there's no limit on how many a stroke can cut off. Natively, 12 add about 1 ms to a tick, and 200 add about 25. With the list open, it and the picture each search again.

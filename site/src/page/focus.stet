@@ -91,6 +91,15 @@ pub fn start_journey() { turn_to(:journey(Choice {})) }
 
 pub fn choose_desk(desk: Int) { ask(choice_so_far().with_desk(desk)) }
 
+pub fn pass_over_desk(desk: Int) { turn_to(:journey(choice_so_far().passing(desk))) }
+
+// Asks for the journey that's in the panel. Returns false if there's none to ask for.
+pub fn confirm() -> Bool {
+  choice = choice_so_far()
+  if choice.is_ready() { ask(choice) }
+  choice.is_ready()
+}
+
 pub fn choose_gate(gate: Int) { ask(choice_so_far().with_gate(gate)) }
 
 pub fn type_city(typed: Str) { turn_to(:journey(choice_so_far().with_typed(typed))) }

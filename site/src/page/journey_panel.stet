@@ -14,29 +14,49 @@ pub view JourneyPanel(choice: Choice) {
 
   <hgroup>
     <h2>"Request a journey"</h2>
-    <p>{prompt_for(choice.desk is not none, choice.gate is not none, @journeys)}</p>
+    <p>
+      {prompt_for(choice.desk is not none, choice.gate is not none, choice.is_ready(), @journeys)}
+    </p>
   </hgroup>
-  <div class="ends">
-    <select aria-label="Desk" value={choice.desk else -1} on.change={focus.choose_desk(value)}>
-      <option value="-1" disabled>"Desk…"</option>
-      for number, desk in terminal.desks key number {
-        <option value={number}>"Desk {desk.name}"</option>
-      }
-    </select>
+  <div class="ends" on.keydown.enter={if focus.confirm() { event.prevent_default() }}>
+    <DeskField desk={choice.desk}/>
     <CityField city={choice.city()}/>
   </div>
   <div class="stack" role="status">
+    if choice.is_ready() { <p>"Press Enter in either field to ask for it."</p> }
     if choice.answer is some(answer) { <Outcome answer={answer}/> }
   </div>
 }
 
-table prompt_for(has_desk: Bool, has_gate: Bool, journeys: Int) -> Str {
-  false | false | _ => "Tap a lettered desk, and then a gate."
-  true  | false | _ => "These are the desk's journeys so far. Tap a gate to add one."
-  false | true  | 0 => "No journey goes there now. Choose a desk to start one."
-  false | true  | 1 => "One journey goes there. Tap a desk to join it."
-  false | true  | _ => "These journeys share a color from wherever they meet. Tap a desk to join them."
-  true  | true  | _ => "Tap another gate to send more from the same desk."
+table prompt_for(has_desk: Bool, has_gate: Bool, is_ready: Bool, journeys: Int) -> Str {
+  false | false | _     | _ => "Tap a lettered desk, and then a gate."
+  true  | false | _     | _ => "These are the desk's journeys so far. Tap a gate to add one."
+  false | true  | _     | 0 => "No journey goes there now. Choose a desk to start one."
+  false | true  | _     | 1 => "One journey goes there. Tap a desk to join it."
+  false | true  | _     | _ => "These journeys share a color from wherever they meet. Tap a desk to join them."
+  true  | true  | true  | _ => "This one hasn't been asked for yet."
+  true  | true  | false | _ => "Tap another gate to send more from the same desk."
+}
+
+// A browser reports a change at each desk that a key passes over, just as if it had been chosen.
+// A key that opens the list isn't heard to come up, so whatever is done in there counts as keyed.
+view DeskField(desk: Int?) {
+  var is_keyed = false
+
+  <select
+    aria-label="Desk"
+    value={desk else -1}
+    on.keydown={@is_keyed = true}
+    on.keyup={@is_keyed = false}
+    on.pointerdown={@is_keyed = false}
+    on.blur={@is_keyed = false}
+    on.change={if @is_keyed { focus.pass_over_desk(value) } else { focus.choose_desk(value) }}
+  >
+    <option value="-1" disabled>"Desk…"</option>
+    for number, option in terminal.desks key number {
+      <option value={number}>"Desk {option.name}"</option>
+    }
+  </select>
 }
 
 view CityField(city: Str) {

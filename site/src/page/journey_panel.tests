@@ -94,6 +94,19 @@ test "passing over desks by the keys asks for nothing, and then Enter asks for t
   expect listed(tab) == ["H to Tokyo"]
 }
 
+test "leaving a list of desks that a key opened asks for nothing, and the pointer still asks at once" {
+  set_time_limit(8m)
+  tab = open_tab("/")
+  tab.click("Journey")
+  tab.type("Destination", "Tokyo")
+  press_each(tab, "enter tab tab space down down escape")
+  expect shown(tab) == ("B", "Tokyo (HND)", "")
+
+  tab.click("Desk")
+  tab.type("Desk", "Desk H")
+  expect listed(tab) == ["H to Tokyo"]
+}
+
 // ## Anything at all
 
 type Step = write | enter | choose | pass_over | confirm | start_again
@@ -137,6 +150,9 @@ test "whatever is done in the panel, the journeys are just those that it showed 
       }
       :confirm => {
         tab.press_in(["Desk", "Destination"][rng.below(2)], "enter")
+
+        // With nothing to ask for, Enter opens the list of desks.
+        if tab.count(css("select:open")) > 0 { tab.press("escape") }
         if not is_ready and shown(tab) == (had_desk, had_city, had_answer) { continue }
 
         // In the city's field, Enter may pick a city that has only been typed.

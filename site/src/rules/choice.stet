@@ -18,6 +18,9 @@ pub fn Choice.with_desk(self, desk: Int) -> Choice {
   if @answer is none { Choice { ..self, desk } } else { Choice { desk } }
 }
 
+// A desk that's only being passed over keeps the city.
+pub fn Choice.passing(self, desk: Int) -> Choice { Choice { ..self, desk, answer: none } }
+
 // The desk is kept, so that the viewer can send to one gate after another until its belts are full.
 pub fn Choice.with_gate(self, gate: Int) -> Choice { Choice { desk: @desk, gate } }
 
@@ -29,6 +32,9 @@ pub fn Choice.city(self) -> Text { @gate.map(names.of_gate) else @typed }
 pub fn Choice.request(self) -> Request? {
   Request { desk: try @desk, gate: try @gate, suitcases, pause, is_viewers: true }
 }
+
+// Whether it has both ends, but hasn't been asked for.
+pub fn Choice.is_ready(self) -> Bool { @request() is not none and @answer is none }
 
 pub fn Choice.ends(self) -> List<Place> {
   var ends = List<Place>()
