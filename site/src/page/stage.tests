@@ -1,8 +1,8 @@
 // Drawing, erasing and moving the view.
 import test_tabs { BrowserTab, TestColor, css, wait }
 import ../looking {
-  brightness, drag, first_airport, ink_of, look, open_page, pixel, pixels_across, spot_of, spot_on,
-  tap,
+  Spot, brightness, drag, first_airport, ink_of, look, open_page, pixel, pixels_across, spot_of,
+  spot_on, tap,
 }
 import ../rules/grid { Belt, place }
 import ../rules/terminal
@@ -123,6 +123,39 @@ test "a drag moves the view, and so do two fingers while drawing, which lay noth
   for finger in 1..=2 { tab.finger_up(finger: finger) }
   look(tab)
   expect pixel(tab, plate.plus(102.0, 110.0)).r == 206 and tab.count(css(".toast")) == 0
+}
+
+// Whether the white ring round a chosen gate has its middle here, at 70 pixels to a belt.
+fn is_ringed(tab: BrowserTab, middle: Spot) -> Bool {
+  [(31.5, 0.0), (-31.5, 0.0), (0.0, 31.5), (0.0, -31.5)].all(((right, down)) => {
+    seen = pixel(tab, middle.plus(right, down))
+    brightness(seen) > 200 and ink_of(seen) is none
+  })
+}
+
+test "a city at the edge that's been brought into view stops against a drag, and follows one back" {
+  set_time_limit(8m)
+  tab = open_page()
+  tab.resize(1280, 800)
+  tab.click("Pause")
+  tab.click("Journey")
+  tab.type("Destination", "Sharjah")
+  tab.press("enter")
+  wait(3s)
+  expect tab.has_text(css("aside"), "No journey goes there now.")
+
+  // It's in the middle of what the panel leaves clear.
+  sharjah = Spot { x: 458.0, y: 400.0 }
+  look(tab)
+  expect is_ringed(tab, sharjah)
+  for (pull, moved) in [(-10.0, 0.0), (10.0, 10.0)] {
+    tab.point_at(css("canvas"), 300.0, 300.0)
+    tab.pointer_down()
+    tab.point_at(css("canvas"), 300.0 + pull, 300.0)
+    tab.pointer_up()
+    look(tab)
+    expect is_ringed(tab, sharjah.plus(moved, 0.0))
+  }
 }
 
 test "the arrows still move the view after a button has been pressed" {
