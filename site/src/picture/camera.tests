@@ -39,3 +39,92 @@ test "a gate at the far edge that's been shown doesn't jump when it's dragged" {
   expect -10.01 < drag(edit camera, -10.0, 0.0).x < 0.01
   expect (drag(edit camera, 10.0, 0.0) - vec2(10, 0)).length() < 0.01
 }
+
+// ## Anything at all
+
+const windows: List<Vec2> = [
+  vec2(1280, 800), vec2(390, 800), vec2(360, 640), vec2(667, 375), vec2(844, 390), vec2(2560, 1300),
+]
+
+type Shape = Int where 0 <= it < 6
+type GateNumber = Int where 0 <= it < 210
+
+// A glide lasts so many hundredths of a second, so it's often cut short.
+type Step =
+  | drag(i16, i16)
+  | zoom(across: u8, down: u8, amount: i8)
+  | show(GateNumber, GateNumber, glide: u8)
+  | show_everything(glide: u8)
+
+fn take_step(edit camera: Camera, step: Step) {
+  match step {
+    :drag(right, down) => drag(edit camera, F64(right), F64(down))
+    :zoom(across, down, amount) => camera.follow(Motion {
+      x: F64(camera.window.x) * F64(across) / 255.0,
+      y: F64(camera.window.y) * F64(down) / 255.0,
+      scale: (F64(amount) / 30.0).exp(),
+    })
+    :show(a, b, glide) => {
+      goal = camera.showing([a, b].map(gate => position(terminal.gates[gate].at)))
+      camera.approach(goal, F32(glide) / 100)
+    }
+    :show_everything(glide) => camera.approach(camera.showing_everything(), F32(glide) / 100)
+  }
+}
+
+fn after(shape: Shape, steps: [Step]) -> Camera {
+  var camera = opening(windows[shape].x, windows[shape].y)
+  for step in steps { take_step(edit camera, step) }
+  camera
+}
+
+// Along one axis, given where the floor's two edges end up in a window of that size.
+fn expect_to_follow(pull: F32, moved: F32, near_edge: F32, far_edge: F32, size: F32) {
+  expect min(pull, 0) - 0.05 < moved < max(pull, 0) + 0.05
+  if moved < pull - 0.05 { expect near_edge > 0 }
+  if moved > pull + 0.05 { expect far_edge < size }
+}
+
+test "from any view, even if the window has changed, the picture follows a drag or stops at an edge" (
+  shape: Shape,
+  steps: List<Step>,
+  resized: Shape?,
+  right: i16,
+  down: i16,
+) {
+  var camera = Camera { ..after(shape, steps), window: windows[resized else shape] }
+  moved = drag(edit camera, F64(right), F64(down))
+  (near, far) = (spot(camera, extent * -1), spot(camera, extent))
+  expect_to_follow(F32(right), moved.x, near.x, far.x, camera.window.x)
+  expect_to_follow(F32(down), moved.y, near.y, far.y, camera.window.y)
+}
+
+// This is the most that the panel can cover, as style.css has it.
+fn is_clear_of_the_panel(at: Vec2, window: Vec2) -> Bool {
+  limit = if window.x > 800 { window - vec2(352, 0) } else { vec2(window.x, window.y * 0.65 - 68) }
+  0 < at.x < limit.x and 0 < at.y < limit.y
+}
+
+test "from any view, each gate can be dragged clear of the panel" (
+  shape: Shape,
+  steps: List<Step>,
+) {
+  start = after(shape, steps)
+  for gate in terminal.gates {
+    var camera = copy start
+    pull = vec2(180, 120) - spot(camera, position(gate.at))
+    drag(edit camera, F64(pull.x), F64(pull.y))
+    expect is_clear_of_the_panel(spot(camera, position(gate.at)), camera.window)
+  }
+}
+
+test "the floor always fills a third of the window each way, unless it's all in view" (
+  shape: Shape,
+  steps: List<Step>,
+) {
+  camera = after(shape, steps)
+  (near, far) = (spot(camera, extent * -1), spot(camera, extent))
+  in_view = far.min(camera.window) - near.max(Vec2.zero())
+  least = (far - near).min(camera.window / 3) - 0.05
+  expect in_view.x > least.x and in_view.y > least.y
+}
