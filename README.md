@@ -51,6 +51,13 @@ These must always hold:
 - Only the line that was picked reads another color, and journeys that shared it still do.
 - Repainting never changes a suitcase's stickers, or frees the color that one has on top.
 
+### The view
+- The picture follows a drag, or stops at an edge. A drag never moves it further than your finger went, or changes the zoom.
+- The floor's edges can be dragged in as far as the panel's, so any gate can be brought clear of that, and the airport can't be lost. If the page has moved the view further to show something, a drag can bring it back, but not take it out there again.
+
+This must always hold:
+- The picture never moves against your drag.
+
 ### Proved
 These hold whatever the viewer or the timetable asks of the airport, since no other code can write its fields.
 

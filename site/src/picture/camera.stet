@@ -18,17 +18,28 @@ pub fn Camera.point_under(self, x: F64, y: F64) -> Vec2 {
   @view().top_left + vec2(F32(x), F32(y)) / @zoom
 }
 
+fn Camera.in_window(self, point: Vec2) -> Vec2 { (point - @view().top_left) * @zoom }
+
 fn Camera.widest_zoom(self) -> F32 {
   min(min(@window.x / extent.x, @window.y / extent.y) * 0.45, closest_zoom)
 }
 
-// What was under the fingers stays under them, until the airport would be lost from sight.
+// What was under the fingers stays under them, until the airport would be lost from sight. The page
+// may have moved the view past these limits to show something, so they give way to where it is.
 pub fn Camera.follow(edit self, motion: Motion) {
+  // The floor's edges can come in as far as the clearing's, which brings any gate into that.
+  (top_left, bottom_right) = @clearing()
+  near_edge = top_left.max(@window * 0.05).max(@in_window(extent * -1))
+  far_edge = bottom_right.min(@window * 0.95).min(@in_window(extent))
+
   held = @point_under(motion.x - motion.dx, motion.y - motion.dy)
-  @zoom = clamp(@zoom * F32(motion.scale), @widest_zoom(), closest_zoom)
+  @zoom = clamp(@zoom * F32(motion.scale), min(@zoom, @widest_zoom()), closest_zoom)
   @center += held - @point_under(motion.x, motion.y)
-  leeway = (extent - @view().size * 0.45).max(Vec2.zero())
-  @center = @center.max(leeway * -1).min(leeway)
+
+  // A floor that's too small to reach those edges can still be put in the middle.
+  least = ((@window / 2 - near_edge) / @zoom - extent).min(Vec2.zero())
+  most = ((@window / 2 - far_edge) / @zoom + extent).max(Vec2.zero())
+  @center = @center.max(least).min(most)
 }
 
 pub fn Camera.showing_everything(self) -> Camera {
@@ -36,15 +47,16 @@ pub fn Camera.showing_everything(self) -> Camera {
 }
 
 // The corners of the part of the window that's left clear. On a wide window the panel is on the
-// right, and on a narrow one it's at the bottom.
+// right. On a narrow one it's above the tools, and up to 35% of the height.
 fn Camera.clearing(self) -> (Vec2, Vec2) {
-  (vec2(0, 100), if @window.x > 800 { @window - vec2(364, 100) } else { @window * vec2(1, 0.56) })
+  above_panel = vec2(@window.x, min(@window.y * 0.56, @window.y * 0.65 - 72))
+  (vec2(0, 100), if @window.x > 800 { @window - vec2(364, 100) } else { above_panel })
 }
 
 pub fn Camera.shows(self, point: Vec2) -> Bool {
   (top_left, bottom_right) = @clearing()
-  in_window = (point - @view().top_left) * @zoom
-  in_window.max(top_left).min(bottom_right) == in_window
+  at = @in_window(point)
+  at.max(top_left).min(bottom_right) == at
 }
 
 // A view that shows all of these points.

@@ -105,17 +105,24 @@ fn is_clear_of_the_panel(at: Vec2, window: Vec2) -> Bool {
   0 < at.x < limit.x and 0 < at.y < limit.y
 }
 
-test "from any view, each gate can be dragged clear of the panel" (
-  shape: Shape,
-  steps: List<Step>,
-) {
-  start = after(shape, steps)
+fn expect_to_reach_each_gate(start: Camera) {
   for gate in terminal.gates {
     var camera = copy start
     pull = vec2(180, 120) - spot(camera, position(gate.at))
     drag(edit camera, F64(pull.x), F64(pull.y))
     expect is_clear_of_the_panel(spot(camera, position(gate.at)), camera.window)
   }
+}
+
+test "from any view, each gate can be dragged clear of the panel" (
+  shape: Shape,
+  steps: List<Step>,
+) {
+  expect_to_reach_each_gate(after(shape, steps))
+}
+
+test "so it can on a phone that's on its side, where the panel comes over halfway up" {
+  expect_to_reach_each_gate(after(3, [:show(0, 64, glide: 73)]))
 }
 
 test "the floor always fills a third of the window each way, unless it's all in view" (
