@@ -20,6 +20,17 @@ test "six colors reach over a hundred gates at once, and all 210 in ten minutes"
   expect airport.rerouted > 0 and airport.refused > 0
 }
 
+test "left at Rush for three hours, it keeps over 100 destinations and over 250 suitcases" {
+  set_time_limit(8m)
+  var timetable = Timetable(each(1, 2, 3))
+  var airport = timetable.open_airport()
+  timetable.traffic = :rush
+  for _ in 0..18 {
+    run(edit timetable, edit airport, 600)
+    expect airport.stands.count(stand => stand.expected > 0) > 100 and airport.rides.size > 250
+  }
+}
+
 test "with no traffic, everything is delivered and every color comes free" {
   var timetable = Timetable(2)
   var airport = timetable.open_airport()
