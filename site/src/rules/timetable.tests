@@ -31,6 +31,41 @@ test "left at Rush for three hours, it keeps over 100 destinations and over 250 
   }
 }
 
+// The fewest destinations and suitcases that each level of traffic should have.
+table liveliness(traffic: Traffic) -> (Int, Int) {
+  :empty         => (0, 0)
+  :quiet         => (45, 110)
+  :busy or :rush => (101, 251)
+}
+
+test "whatever came before, the traffic spreads out again, and some journeys still share colors" {
+  set_time_limit(8m)
+  traffic = each(Traffic.quiet, :busy, :rush)
+  var rng = random.new(10 * Int(traffic) + each(0..3))
+  var timetable = Timetable(rng.below(1000))
+  var airport = timetable.open_airport()
+  for _ in 0..3 {
+    // The viewer crowds one city, at any level of traffic.
+    timetable.traffic = Traffic.all[rng.below(Traffic.all.size)]
+    gate = rng.below(terminal.gates.size)
+    for _ in 0..rng.below(60) {
+      choice = Choice { desk: rng.below(terminal.desks.size), gate }
+      _ = airport.request(choice.request() else panic("both ends were chosen"))
+    }
+
+    run(edit timetable, edit airport, rng.below(300))
+  }
+
+  timetable.traffic = traffic
+  run(edit timetable, edit airport, 1800)
+  (destinations, suitcases) = liveliness(traffic)
+  expect airport.stands.count(stand => stand.expected > 0) >= destinations
+  expect airport.rides.size >= suitcases
+
+  stickers = airport.journeys.keys().sum(number => airport.sorter.stickers_of(number).size)
+  expect airport.sorter.stickers_in_service().size < stickers
+}
+
 test "with no traffic, everything is delivered and every color comes free" {
   var timetable = Timetable(2)
   var airport = timetable.open_airport()
