@@ -51,6 +51,10 @@ These must always hold:
 - Only the line that was picked reads another color, and journeys that shared it still do.
 - Repainting never changes a suitcase's stickers, or frees the color that one has on top.
 
+### The timetable
+- Some of its journeys join a city that's already loading, so that they can share colors. That stops while the city has six open journeys, counting yours, or three at Rush. The city still gets its turn with the rest.
+- So Rush keeps over 100 destinations and over 250 suitcases for as long as it runs, and no level of traffic stays crowded onto a few cities.
+
 ### The view
 - The picture follows a drag, or stops at an edge. A drag never moves it further than your finger went, or changes the zoom.
 - The floor's edges can be dragged in as far as the panel's, so any gate can be brought clear of that, and the airport can't be lost. If the page has moved the view further to show something, a drag can bring it back, but not take it out there again.
@@ -105,13 +109,14 @@ The proofs stop at the edge of the airport. Turning a tap or a key into a reques
 - The list: its states, its counts and which rows stay. Generated requests, strokes and cancellations are compared with a count of the suitcases on the belts.
 - That your requests are for 16 suitcases, and that the timetable never cancels one.
 - A waiting journey calls no aircraft and flashes nothing, and a stroke doesn't count it again. Giving way leaves all three figures alone.
-- At Busy, nine in ten of those that wait start within a minute. Over 1,000 airports it was 554 of 593, and half took under 19 seconds. The slowest took 136.
+- At Busy, nine in ten of those that wait start within a minute. Over 1,000 airports it was 559 of 593, and half took under 17 seconds. The slowest took 113.
 - Journeys do move to shortcuts, including a belt that has turned round.
 - An open journey keeps sending until it has sent all that were asked for, and the viewer's go first. So it does end, and erased belts do go. That's tried with generated requests and strokes.
 - Repainting leaves a waiting journey waiting for the same thing, colors or belts. A choice outlasts a move to a shortcut, and later lines take no notice of it.
 - The counts, the aircraft and the flashes on full belts. A suitcase doesn't wait for its aircraft, so on a short route it can go in before that has landed.
 - A city's name or its code picks that city. All 210 are tried.
 - The first belts lead from every desk to every gate. The timetable reaches all 210 gates within ten minutes, and over a hundred at once.
+- Rush's figures, every ten minutes for three hours, with three timetables. Run natively with 60 more, the lowest at any tick after the first two minutes were 121 destinations and 274 suitcases. Each level also recovers after you've crowded a few cities.
 - All that's shown, and what the pointer and the keys do. Tests open the page with a GPU, look in the picture for each kind of thing, and read the panels. That GPU is software, so the frame rate on a real one hasn't been measured.
 
 ## Limits

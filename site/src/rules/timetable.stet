@@ -3,12 +3,13 @@ import random
 import ./airport { Airport, Request }
 import ./terminal
 
-// It tries to keep `journeys` open, and makes at most `requests` in a tick.
-pub table Traffic | label: Str   | journeys: Int | requests: Int {
-  empty           | "No traffic" | 0             | 0
-  quiet           | "Quiet"      | 60            | 1
-  busy            | "Busy"       | 190           | 2
-  rush            | "Rush"       | 300           | 5
+// It tries to keep `journeys` open, and makes at most `requests` in a tick. A gate that has a
+// `crowd` of open journeys only gets another in its turn.
+pub table Traffic | label: Str   | journeys: Int | requests: Int | crowd: Int {
+  empty           | "No traffic" | 0             | 0             | 0
+  quiet           | "Quiet"      | 60            | 1             | 6
+  busy            | "Busy"       | 190           | 2             | 6
+  rush            | "Rush"       | 300           | 5             | 3
 }
 
 // `deck` has the gates that haven't yet had their turn in this round.
@@ -67,9 +68,13 @@ fn Timetable.pick_request(edit self, airport: Airport) -> Request {
 }
 
 // Some journeys go to an aircraft that's already loading, and those are the ones that can share.
+// They're seldom refused, and they last longer for queueing at one gate, so without a limit a few
+// gates would come to have them all. That's quickest at Rush, where most others are refused.
 fn Timetable.pick_gate(edit self, airport: Airport) -> Int {
   if not airport.journeys.is_empty() and @rng.chance(0.22) {
-    return airport.journeys.value_at(@rng.below(airport.journeys.size)).request.gate
+    loading = airport.journeys.value_at(@rng.below(airport.journeys.size)).request.gate
+    bound_there = airport.journeys.count((_, journey) => journey.request.gate == loading)
+    if bound_there < @traffic.crowd { return loading }
   }
 
   if @deck.is_empty() {

@@ -98,15 +98,25 @@ fn viewers(seed: Int) -> Request {
   Request { desk: seed % 24, gate: seed * 37 % 210, suitcases: 2, pause: 3, is_viewers: true }
 }
 
-test "the viewer's first suitcase leaves within five seconds, however busy it is" {
+test "the viewer's first suitcase leaves within five seconds of its start, however busy it is" {
   var timetable = Timetable(5)
   var airport = timetable.open_airport()
   timetable.traffic = :rush
+  var started_at = Map<Int, Int>()
   for seed in 0..40 {
     answer = airport.request(viewers(seed))
-    run(edit timetable, edit airport, 5)
-    has_left = airport.journeys.get(answer.journey)?.sent != 0
-    expect has_left
+    if answer.verdict == :accepted { started_at[answer.journey] = airport.now }
+
+    // Five seconds are eight ticks.
+    for _ in 0..8 {
+      timetable.step(edit airport)
+      airport.tick()
+      for number, journey in airport.journeys {
+        if journey.request.is_viewers and journey.sent == 0 {
+          expect airport.now - started_at.get_or_insert(number, airport.now) < 8
+        }
+      }
+    }
   }
 }
 
