@@ -1,0 +1,33 @@
+// How many of a journey's stickers its answer says that it could share.
+import ./airport { Airport }
+import ./grid { place }
+import ./helpers { ask, belt_to, wait_ticks }
+
+// The stickers that could be shared, and how many there are in all.
+fn sharing_of(airport: Airport, journey: Int) -> (Int, Int) {
+  answer = airport.logbook.answers[journey]
+  (answer.shared, answer.plan.route()?.size else 0)
+}
+
+test "a journey that's alone shares nothing with its own suitcases, when it starts again or moves" {
+  has_detour = each(false, true)
+  var airport = Airport()
+  journey = ask(edit airport, "A", "Phuket")
+  wait_ticks(edit airport, 8)
+  if has_detour {
+    _ = airport.lay(grid.belts_through([place(-3, 1), place(-3, 2), place(-2, 1)]))
+  }
+
+  _ = airport.erase([belt_to(48)])
+  if not has_detour { _ = airport.lay([belt_to(48)]) }
+  expect sharing_of(airport, journey) == (0, if has_detour { 34 } else { 33 })
+}
+
+test "of two that start again, the older has nothing to share yet, and the younger shares as before" {
+  var airport = Airport()
+  (older, younger) = (ask(edit airport, "A", "Phuket"), ask(edit airport, "H", "Phuket"))
+  expect sharing_of(airport, younger) == (31, 41)
+  _ = airport.erase([belt_to(48)])
+  _ = airport.lay([belt_to(48)])
+  expect sharing_of(airport, older) == (0, 33) and sharing_of(airport, younger) == (31, 41)
+}
