@@ -241,6 +241,13 @@ fn Airport.start(edit self, number: Int, journey: Journey, route: [Belt]) {
 
 // Decides on a route, but leaves it to the caller to count the outcome and to open the journey.
 fn Airport.answer(self, journey: Int, request: Request) -> Answer {
+  // The stickers that are said to be shared are the last ones, and just those that others use.
+  claim if result.plan.route() is some(route) {
+    0 <= result.shared <= route.size and every k in 0..route.size {
+      (k >= route.size - result.shared) == @is_used_by_others(route[k..], journey)
+    }
+  }
+
   plan = @plan_for(request)
   route = plan.route() else return Answer { journey, request, verdict: :refused, plan }
   var shared = 0

@@ -25,6 +25,19 @@ spec fn has_arrived(suitcase: Suitcase, request: Request) -> Bool {
     and suitcase.top().belt.to == terminal.gates.get(request.gate)?.at
 }
 
+// Whether another journey, or another journey's suitcase, has still to take this way to its gate.
+// Just one sticker means each such way, so then it uses that sticker.
+spec fn Airport.is_used_by_others(self, way: [Belt], journey: Int) -> Bool {
+  (any other, _ in @journeys {
+    other != journey and @sorter.route_of(other) is some(route) and route.ends_with(way)
+  })
+    or any number, ride in @rides {
+      ride.journey != journey
+        and @sorter.suitcases.get(number) is some(suitcase)
+        and suitcase.ticket[suitcase.layers.size - 1..].ends_with(way)
+    }
+}
+
 // A journey that has suitcases to send, whether it's open or waiting.
 spec fn Airport.pending(self, number: Int) -> Journey? {
   if @journeys.has(number) { @journeys.get(number) } else { @waiting.get(number) }

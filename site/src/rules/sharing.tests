@@ -1,4 +1,5 @@
 // How many of a journey's stickers its answer says that it could share.
+import random
 import ./airport { Airport }
 import ./grid { place }
 import ./helpers { ask, belt_to, wait_ticks }
@@ -30,4 +31,36 @@ test "of two that start again, the older has nothing to share yet, and the young
   _ = airport.erase([belt_to(48)])
   _ = airport.lay([belt_to(48)])
   expect sharing_of(airport, older) == (0, 33) and sharing_of(airport, younger) == (31, 41)
+}
+
+// This follows the tables from each sticker that's held by another journey or its suitcases.
+fn stickers_shared(airport: Airport, journey: Int) -> Int {
+  sorter = airport.sorter
+  starts = sorter.starts.filter((number, _) => number != journey).values()
+  tops = sorter.suitcases
+    .filter((number, _) => airport.rides[number].journey != journey)
+    .map((_, suitcase) => suitcase.top())
+  used = Set.of((starts + tops).flat_map(first => sorter.tables.stickers_from(first)))
+  sorter.stickers_of(journey).count(sticker => used.has(sticker))
+}
+
+test "whatever has been sent or cancelled, the count is of the stickers that others are using" (
+  seed: u32,
+) {
+  var airport = Airport(), rng = random.new(seed)
+  for _ in 0..4 {
+    journey = ask(edit airport, ["A", "H", "C"][rng.below(3)], ["Phuket", "Dili"][rng.below(2)])
+    expect sharing_of(airport, journey).0 == stickers_shared(airport, journey)
+
+    // It's the youngest, so no other journey starts after it has had its new answer.
+    wait_ticks(edit airport, rng.below(40))
+    _ = airport.erase([belt_to(48)])
+    _ = airport.lay([belt_to(48)])
+    if airport.journeys.has(journey) {
+      expect sharing_of(airport, journey).0 == stickers_shared(airport, journey)
+    }
+
+    if rng.chance(0.5) { airport.close(journey) }
+    wait_ticks(edit airport, rng.below(40))
+  }
 }
