@@ -21,9 +21,11 @@ By the way that the tables are kept, as one map from a belt and one of six color
 ### Asking for a journey
 - Typing over a city unpicks it, and takes any answer off the panel. Nothing is asked for until you pick a city again, or tap a gate. The desk is kept, and a journey that you've already asked for carries on.
 - Passing over desks, by the arrows or by typing a name, asks for nothing. It keeps the city, and takes any answer off the panel. Enter then asks for the journey, as the panel says. A desk that's chosen by pointer or finger asks at once, or starts afresh if there's been an answer.
+- The stickers that "could be shared" are those that another journey, or another journey's suitcases, used when the answer was given. A suitcase uses its top sticker and those that it has still to be given.
 
-This must always hold:
+These must always hold:
 - Suitcases are only sent from the desk and to the city that the panel shows, and only when you've asked.
+- What the panel says about sharing is true.
 
 ### Your journeys
 - One that has no way is refused, and then waits. So does one that a stroke cuts off, which later sends only what it still owes. The timetable's never wait.

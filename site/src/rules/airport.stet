@@ -41,7 +41,7 @@ pub data Overflow { belt: Belt, at: Int, was_refused: Bool }
 pub type Verdict = accepted | waiting | refused | gave_way
 
 // The reply to a request. The journey's number is only in use if it was accepted or is waiting, and
-// `shared` is how many of its route's stickers were in the tables already.
+// `shared` is how many of its route's stickers other journeys, or their suitcases, were using.
 pub data Answer { journey: Int, request: Request, verdict: Verdict, plan: Plan, shared: Int = 0 }
 
 const long_ago = -1000
@@ -250,12 +250,29 @@ fn Airport.answer(self, journey: Int, request: Request) -> Answer {
 
   plan = @plan_for(request)
   route = plan.route() else return Answer { journey, request, verdict: :refused, plan }
-  var shared = 0
-  for k in 0..route.size {
-    if @sorter.tables.sticker_for(route[k..]) is not none { shared += 1 }
+  Answer { journey, request, verdict: :accepted, plan, shared: @stickers_shared(route, journey) }
+}
+
+// The tables can't say, since a line may only be there for this journey's own suitcases.
+fn Airport.stickers_shared(self, route: [Belt], journey: Int) -> Int {
+  claim 0 <= result <= route.size and every k in 0..route.size {
+    (k >= route.size - result) == @is_used_by_others(route[k..], journey)
   }
 
-  Answer { journey, request, verdict: :accepted, plan, shared }
+  var shared = 0
+  for other, _ in @journeys {
+    if other != journey and @sorter.route_of(other) is some(way) {
+      shared = max(shared, grid.common_ending(route, way))
+    }
+  }
+
+  for number, ride in @rides {
+    if ride.journey == journey { continue }
+    suitcase = @sorter.suitcases[number]
+    shared = max(shared, grid.common_ending(route, suitcase.ticket[suitcase.layers.size - 1..]))
+  }
+
+  shared
 }
 
 pub fn Airport.plan_for(self, request: Request, aim: Aim = :sharing) -> Plan {

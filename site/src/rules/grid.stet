@@ -57,6 +57,21 @@ pub spec fn runs_between(route: [Belt], from: Place, to: Place) -> Bool {
   route.size > 0 and route[0].from == from and route[route.size - 1].to == to
 }
 
+// How many belts two routes have in common at their ends.
+pub fn common_ending(route: [Belt], other: [Belt]) -> Int {
+  claim 0 <= result <= route.size and every k in 0..route.size {
+    (k >= route.size - result) == other.ends_with(route[k..])
+  }
+
+  var count = 0
+  while count < min(route.size, other.size)
+      and route[route.size - 1 - count] == other[other.size - 1 - count] {
+    count += 1
+  }
+
+  count
+}
+
 // The belts that join each place to the one after it.
 pub fn belts_through(places: [Place]) -> List<Belt> {
   var belts = List<Belt>()
