@@ -1,7 +1,10 @@
 // Which journeys the panel's two fields ask for, and when.
 import random
 import test_tabs { BrowserTab, css, open_tab, wait }
-import ../looking { Spot, open_empty_page, press_each, spot_of, tap, type_request }
+import ../looking {
+  Spot, airport_after, open_empty_page, open_page, press_each, spot_of, tap, type_request,
+}
+import ../rules/airport { Airport }
 import ../rules/grid { Place }
 import ../rules/helpers { viewers_request }
 
@@ -105,6 +108,30 @@ test "leaving a list of desks that a key opened asks for nothing, and the pointe
   tab.click("Desk")
   tab.type("Desk", "Desk H")
   expect listed(tab) == ["H to Tokyo"]
+}
+
+// A gate that two colors lead to from one belt, so that its journeys meet there and part later.
+fn reached_two_ways(airport: Airport) -> Place? {
+  ways = airport.sorter.stickers_in_service()
+    .keys()
+    .map(sticker => (sticker.belt, airport.sorter.tables.meanings[sticker].route.last()?.to))
+  ways.first_where(way => ways.count(other => other == way) > 1)?.1
+}
+
+test "journeys to a city that meet and then part aren't said to share a color from there" {
+  set_time_limit(8m)
+  var ticks = 0
+  while reached_two_ways(airport_after(ticks)) is none { ticks += 5 }
+  gate = reached_two_ways(airport_after(ticks)) else panic("it was just found")
+
+  tab = open_page()
+  tab.set_frame_rate(5)
+  wait(600ms * ticks + 200ms)
+  tab.click("Pause")
+  tab.click("Journey")
+  tab.type("Destination", names.of_place(gate))
+  tab.press("enter")
+  expect tab.has_text(css("aside"), "share a color once the rest of their way is the same.")
 }
 
 // ## Anything at all
