@@ -33,7 +33,7 @@ table prompt_for(has_desk: Bool, has_gate: Bool, is_ready: Bool, journeys: Int) 
   true  | false | _     | _ => "These are the desk's journeys so far. Tap a gate to add one."
   false | true  | _     | 0 => "No journey goes there now. Choose a desk to start one."
   false | true  | _     | 1 => "One journey goes there. Tap a desk to join it."
-  false | true  | _     | _ => "These journeys share a color from wherever they meet. Tap a desk to join them."
+  false | true  | _     | _ => "These journeys share a color once the rest of their way is the same. Tap a desk to join them."
   true  | true  | true  | _ => "This one hasn't been asked for yet."
   true  | true  | false | _ => "Tap another gate to send more from the same desk."
 }
