@@ -43,10 +43,10 @@ These must always hold:
 - Waiting, starting and cancelling never disturb a suitcase on the belts.
 
 ### Repainting
-- Any line can be repainted, whether it's yours, the timetable's or draining. It reads the new color, and keeps its exit, what it pastes and where it leads. It may read and paste the same color.
+- Any line in a junction's table can be repainted, whether it's yours, the timetable's or draining. It reads the new color, and keeps its exit, what it pastes and where it leads. It may read and paste the same color.
 - The lines that pasted the old color onto its belt paste the new one, and so does the desk on a first belt. The old color is free at once.
 - **A pick is refused while a suitcase on that belt has the old color on top,** and the notice says so. The ticket doesn't make that exception, but the spec never lets a color go while a suitcase depends on it. The pick isn't remembered, so make it again once the suitcase has passed. Suitcases that are further back don't stand in the way, and are given the new color.
-- The choice goes when its line does. A journey that a stroke displaces lets go of its whole route, so it only keeps the lines that a suitcase or another journey still needs.
+- The choice goes when its line does. A journey that a stroke displaces lets go of its whole route, so it only keeps the lines that a suitcase or another journey still needs. A move to a shortcut may lose the choice too.
 
 These must always hold:
 - Repainting changes no journey's route or state, and none of the figures in the heading.
@@ -114,7 +114,7 @@ The proofs stop at the edge of the airport. Turning a tap or a key into a reques
 - At Busy, nine in ten of those that wait start within a minute. Over 1,000 airports it was 559 of 593, and half took under 17 seconds. The slowest took 113.
 - Journeys do move to shortcuts, including a belt that has turned round.
 - An open journey keeps sending until it has sent all that were asked for, and the viewer's go first. So it does end, and erased belts do go. That's tried with generated requests and strokes.
-- Repainting leaves a waiting journey waiting for the same thing, colors or belts. A choice outlasts a move to a shortcut, and later lines take no notice of it.
+- Repainting leaves a waiting journey waiting for the same thing, colors or belts. A choice outlasts a move to a shortcut that comes before its line, and later lines take no notice of it.
 - The counts, the aircraft and the flashes on full belts. A suitcase doesn't wait for its aircraft, so on a short route it can go in before that has landed.
 - A city's name or its code picks that city. All 210 are tried.
 - The first belts lead from every desk to every gate. The timetable reaches all 210 gates within ten minutes, and over a hundred at once.
@@ -127,6 +127,8 @@ The proofs stop at the edge of the airport. Turning a tap or a key into a reques
 - **A journey looks once for a shortcut,** after a belt is laid or turns round, and needs a spare color on each belt before the shortcut too. So of four journeys on the bridge two move, and of six none does.
 - **Suitcases may overlap on sharp turns.** They never share a junction, but their middles come within 0.25 of a belt, and they're 0.29 wide.
 - **Each waiting journey is searched for in every tick,** and there's no limit on how many a stroke can cut off. Natively, 12 add about 1 ms to a tick, and 200 add about 25. With the list open, it and the picture each search again.
+- **A shortcut may undo a repainting.** One that comes after the line gives the journey a new way from there, and so a new line, whose color is chosen afresh.
+- **A journey's last sticker can't be repainted.** It's read at the gate, which shows no table.
 - **A pick may have to be made twice.** At Rush, about one line in seven has a suitcase wearing its color at any moment. While the airport is paused, that suitcase stays where it is.
 
 ## The code

@@ -127,7 +127,7 @@ test "a choice lasts while any journey has the line, and a later line is colored
   expect table_at(airport, 51) == [(:red, :yellow)]
 }
 
-test "a choice outlasts a move to a shortcut, and a stroke while a suitcase still needs its line" {
+test "a choice outlasts a shortcut before its line, and a stroke while a suitcase still needs it" {
   var airport = Airport()
   detour = grid.belts_through([place(-3, 1), place(-3, 2), place(-2, 1)])
   _ = airport.lay(detour)
