@@ -82,6 +82,7 @@ The proofs stop at the edge of the airport. Turning a tap or a key into a reques
 - Every suitcase starts at the desk that was asked for, moves at the belts' speed, and is delivered at the gate that was asked for.
 - A request is accepted just when it has a way: some route, however long, that keeps off the closing belts and needs no seventh color. The one exception is a request of the timetable's that gives way. The router never proposes a route that the tables won't take.
 - A journey is only called rerouted, or refused for want of a color, if there's a real route that would need a seventh. The belts that are blamed are on that route, and are full. It's only tested that this is the route it would otherwise have taken, and that just the belts that block it are blamed.
+- When an answer is worked out, the stickers that it counts as shared are just those that another journey, or another journey's suitcase, has still to use. It's only tested that the panel is given that count.
 - No two suitcases are at a desk, a junction or a gate in the same tick. The bookings that ensure it are in `rules/spacing.stet`.
 
 **Waiting,** in `rules/waiting.stet` and `rules/airport.stet`:
@@ -116,6 +117,8 @@ The proofs stop at the edge of the airport. Turning a tap or a key into a reques
 - An open journey keeps sending until it has sent all that were asked for, and the viewer's go first. So it does end, and erased belts do go. That's tried with generated requests and strokes.
 - Repainting leaves a waiting journey waiting for the same thing, colors or belts. A choice outlasts a move to a shortcut that comes before its line, and later lines take no notice of it.
 - The counts, the aircraft and the flashes on full belts. A suitcase doesn't wait for its aircraft, so on a short route it can go in before that has landed.
+- That the journeys are just those that the panel showed as they were asked for, over drawn steps in its two fields. That an answer stays with its own desk and city, and that a picked city has no other words in its place, are also checked as the page runs.
+- That the picture follows a drag, any gate comes clear of the panel and the floor stays in sight, from generated views in six windows. Close up, a corner of the floor may have no belts in it.
 - A city's name or its code picks that city. All 210 are tried.
 - The first belts lead from every desk to every gate. The timetable reaches all 210 gates within ten minutes, and over a hundred at once.
 - Rush's figures, every ten minutes for three hours, with three timetables. Run natively with 60 more, the lowest at any tick after the first two minutes were 121 destinations and 274 suitcases. Each level also recovers after you've crowded a few cities.
