@@ -59,9 +59,8 @@ pub spec fn runs_between(route: [Belt], from: Place, to: Place) -> Bool {
 
 // How many belts two routes have in common at their ends.
 pub fn common_ending(route: [Belt], other: [Belt]) -> Int {
-  claim 0 <= result <= route.size and every k in 0..route.size {
-    (k >= route.size - result) == other.ends_with(route[k..])
-  }
+  claim 0 <= result <= route.size
+    and every k in 0..route.size { (k >= route.size - result) == other.ends_with(route[k..]) }
 
   var count = 0
   while count < min(route.size, other.size)
