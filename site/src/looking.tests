@@ -146,3 +146,40 @@ pub fn ask_in_place(tab: BrowserTab, desk: Str, city: Str) {
   type_request(tab, desk, city)
   hold_still(tab)
 }
+
+// Moves the view east from where it opened, to the middle of the bridge. A spot is then
+// `on_bridge`.
+pub fn go_to_bridge(tab: BrowserTab) {
+  for _ in 0..7 { tab.press("right") }
+}
+
+pub fn on_bridge(spot: Spot) -> Spot { spot.plus(-700.0, 0.0) }
+
+// Takes up a tool, and drags it through these spots.
+pub fn stroke(tab: BrowserTab, tool: Str, spots: [Spot]) {
+  tab.click(tool)
+  tab.point_at(css("canvas"), spots[0].x, spots[0].y)
+  tab.pointer_down()
+  for spot in spots[1..] { tab.point_at(css("canvas"), spot.x, spot.y) }
+  tab.pointer_up()
+}
+
+// The same along these belts, while the view is of the bridge.
+pub fn stroke_on_bridge(tab: BrowserTab, tool: Str, belts: [Belt]) {
+  stroke(tab, tool, ([belts[0].from] + belts.map(belt => belt.to)).map(spot_of).map(on_bridge))
+}
+
+// Oldest first, and without their close buttons.
+pub fn notices(tab: BrowserTab) -> List<Text> {
+  tab.texts(css(".toast")).reversed().map(notice => notice.replace(" ×", ""))
+}
+
+// This puts the list of journeys in place of the panel, and returns what its rows say.
+pub fn list_journeys(tab: BrowserTab) -> List<Text> {
+  tab.click(css(".yours"))
+  rows(tab)
+}
+
+pub fn rows(tab: BrowserTab) -> List<Text> {
+  tab.texts(css("aside tbody td")).chunks(5).map(cells => cells[..4].join(", "))
+}

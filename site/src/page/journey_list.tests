@@ -1,7 +1,7 @@
 import test_tabs { BrowserTab, becomes_true, css, open_tab, wait }
 import ../looking {
   ask_in_place, brightness, framed, hold_still, ink_of, look, open_empty_page, pixel, pixels_across,
-  press_each, spot_of, spot_on, tap, type_request,
+  press_each, rows, spot_of, spot_on, tap, type_request,
 }
 import ../rules/airport { Airport }
 import ../rules/grid { Belt, Place, place }
@@ -9,10 +9,6 @@ import ../rules/helpers { ask, belt_to, the_six, viewers_request, with_the_six }
 import ../rules/terminal
 
 with test_tabs
-
-fn rows(tab: BrowserTab) -> List<Text> {
-  tab.texts(css("aside tbody td")).chunks(5).map(cells => cells[..4].join(", "))
-}
 
 test "the list begins empty, and its button has no count" {
   tab = open_tab("/")

@@ -2,11 +2,12 @@
 import random
 import test_tabs { BrowserTab, css, open_tab, wait }
 import ../looking {
-  Spot, airport_after, open_empty_page, open_page, press_each, spot_of, tap, type_request,
+  Spot, airport_after, ask_in_place, go_to_bridge, list_journeys, notices, open_empty_page,
+  open_page, press_each, spot_of, stroke_on_bridge, tap, type_request,
 }
 import ../rules/airport { Airport }
 import ../rules/grid { Place }
-import ../rules/helpers { viewers_request }
+import ../rules/helpers { belt_to, viewers_request }
 
 with test_tabs
 
@@ -108,6 +109,61 @@ test "leaving a list of desks that a key opened asks for nothing, and the pointe
   tab.click("Desk")
   tab.type("Desk", "Desk H")
   expect listed(tab) == ["H to Tokyo"]
+}
+
+test "a city with no flights asks for nothing, and a desk that's chosen after an answer starts afresh" {
+  set_time_limit(8m)
+  tab = open_empty_page()
+  tab.click("Journey")
+  tab.type("Desk", "Desk A")
+  tab.type("Destination", "Atlantis")
+  expect tab.is_visible("No flights go there.")
+  tab.press("enter")
+  expect shown(tab) == ("A", "Atlantis", "")
+
+  tab.type("Destination", "Tokyo")
+  tab.press("enter")
+  tab.click("Desk")
+  tab.type("Desk", "Desk H")
+  expect shown(tab) == ("H", "", "")
+  expect tab.is_visible("These are the desk's journeys so far. Tap a gate to add one.")
+  expect listed(tab) == ["A to Tokyo"]
+}
+
+test "a journey's panel says when it's been delivered, and then when it has left the list" {
+  set_time_limit(8m)
+  tab = open_empty_page()
+  for _ in 0..5 { type_request(tab, "A", "Phuket") }
+  type_request(tab, "G", "Vancouver")
+  tab.click("Fast forward")
+  wait(15s)
+  expect tab.is_visible("Delivered.")
+  wait(45s)
+  expect tab.texts(css("aside [role=status] p"))
+    == ["The journey has finished, and is no longer in your list."]
+  expect list_journeys(tab) == List<Text>.filled(5, "A to Phuket, 16, 16, Delivered")
+}
+
+test "a request that finds the waiting list full stays refused until it's asked for again" {
+  set_time_limit(8m)
+  tab = open_empty_page()
+  go_to_bridge(tab)
+  stroke_on_bridge(tab, "Erase", [belt_to(45)])
+  for _ in 0..13 {
+    expect not tab.is_visible("Ask again")
+    ask_in_place(tab, "A", "Phuket")
+  }
+
+  expect tab.is_visible("The waiting list is full, so this one won't start by itself.")
+  wait(4s)
+  stroke_on_bridge(tab, "Draw", [belt_to(45)])
+  expect notices(tab) == ["12 waiting journeys have started.", "1 belt laid."]
+  expect shown(tab) == ("A", "Phuket (HKT)", "Refused.")
+
+  tab.click("Ask again")
+  expect shown(tab) == ("A", "Phuket (HKT)", "Accepted.")
+  expect tab.is_visible("Of its 33 stickers, 33 could be shared with other journeys.")
+  expect list_journeys(tab).size == 13
 }
 
 // A gate that two colors lead to from one belt, so that its journeys meet there and part later.

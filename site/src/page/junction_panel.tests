@@ -1,8 +1,8 @@
-// Repainting a line from its junction's table.
+// Reading a junction's table, and repainting its lines.
 import test_tabs { BrowserTab, becomes_true, css, wait }
 import ../looking {
-  Spot, ask_in_place, brightness, first_airport, hold_still, ink_of, lane_of, look, open_empty_page,
-  open_page, pixel, press_each, spot_of, tap, type_request,
+  ask_in_place, brightness, first_airport, go_to_bridge, hold_still, ink_of, lane_of, look,
+  on_bridge, open_empty_page, open_page, pixel, press_each, spot_of, tap, type_request,
 }
 import ../rules/grid { place }
 import ../rules/helpers { bridge, the_six }
@@ -16,15 +16,13 @@ fn open_bridge(journeys: [(Text, Text)]) -> BrowserTab {
   tab = open_empty_page()
   for (desk, city) in journeys { ask_in_place(tab, desk, city) }
   tab.click("Close")
-  for _ in 0..7 { tab.press("right") }
+  go_to_bridge(tab)
   tab
 }
 
-fn moved(spot: Spot) -> Spot { spot.plus(-700.0, 0.0) }
-
 // Opens the table of Junction 31·`column`.
 fn tap_junction(tab: BrowserTab, column: Int) {
-  tap(tab, moved(spot_of(place(column - 50, 1))))
+  tap(tab, on_bridge(spot_of(place(column - 50, 1))))
   expect tab.texts(css("aside h2")) == ["Junction 31·{column}"]
 }
 
@@ -64,8 +62,29 @@ fn journeys_stickers(tab: BrowserTab, journey: Str) -> List<Text> {
 }
 
 fn has_thread(tab: BrowserTab, color: Color) -> Bool {
-  seen = pixel(tab, moved(lane_of(Sticker { belt: bridge, color })))
+  seen = pixel(tab, on_bridge(lane_of(Sticker { belt: bridge, color })))
   ink_of(seen) == color and brightness(seen) > 190
+}
+
+test "an arriving journey's line is draining, and a tap where there's no belt closes the table" {
+  set_time_limit(8m)
+  tab = open_empty_page()
+  ask_in_place(tab, "A", "Phuket")
+  tab.click("Pause")
+  wait(30s)
+  tab.click("Pause")
+  expect tab.is_visible("Arriving.")
+    and tab.has_text(
+      css("aside"),
+      "Its colors come free behind its last suitcase. "
+        + "16 of your 16 white suitcases have left the desk, and 0 arrived.",
+    )
+
+  go_to_bridge(tab)
+  tap_junction(tab, 44)
+  expect tab.texts(css("aside tbody td:nth-child(5)")) == ["Phuket draining"]
+  tap(tab, on_bridge(spot_of(place(-6, 2))))
+  expect tab.count(css("aside")) == 0
 }
 
 test "a line is repainted while paused, and so are its thread and one sticker of its journey" {
