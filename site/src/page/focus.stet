@@ -121,7 +121,8 @@ pub fn find_gate(gate: Int) {
 // Repeats the request that's in the panel, if the waiting list had no room for it.
 pub fn ask_again() {
   choice = choice_so_far()
-  if choice.answer?.verdict == :refused { ask(choice) }
+  asked = choice.asked else return
+  if logbook.standing(world.current, asked.journey) is :turned_away(_) { ask(choice) }
 }
 
 fn ask(choice: Choice) {
@@ -129,7 +130,7 @@ fn ask(choice: Choice) {
   answer = world.request(request)
   belts = (answer.plan.route() else []) + (answer.plan.obstacle()?.wanted else [])
   viewport.show_if_hidden((choice.ends() + belts.map(belt => belt.to)).map(position))
-  turn_to(:journey(Choice { ..choice, answer }))
+  turn_to(:journey(Choice.asked_for(answer.journey, request)))
 }
 
 // The panel takes the keyboard's focus, so that Tab goes straight to what's in it.
@@ -140,8 +141,7 @@ pub fn list_journeys() {
 
 pub fn show_journey(number: Int) {
   entry = logbook.entry(world.current, number) else return
-  request = entry.answer.request
-  choice = Choice { desk: request.desk, gate: request.gate, answer: entry.answer }
+  choice = Choice.asked_for(number, entry.request)
   viewport.show((choice.ends() + entry.belts(world.current).map(belt => belt.to)).map(position))
   turn_to(:journey(choice))
   Window.focus("details")

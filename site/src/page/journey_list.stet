@@ -12,8 +12,8 @@ Row is fields.Fields
 
 fn row_for(entry: Entry) -> Row {
   Row {
-    number: entry.answer.journey,
-    name: names.of_journey(entry.answer.request),
+    number: entry.journey,
+    name: names.of_journey(entry.request),
     sent: entry.sent,
     arrived: entry.arrived,
     state: entry.state,

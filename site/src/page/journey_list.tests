@@ -147,8 +147,8 @@ fn is_ringed(tab: BrowserTab, at: Place) -> Bool {
 test "the list shows the pale line of a journey that waits for colors, until it's cancelled" {
   set_time_limit(8m)
   var airport = with_the_six()
-  obstacle =
-    airport.request(viewers_request("H", "Brunei")).plan.obstacle() else panic("it has a way")
+  obstacle = airport.request(viewers_request("H", "Brunei")).answer.plan.obstacle()
+    else panic("it has a way")
   used = airport.sorter.tables.meanings.keys().map(sticker => sticker.belt)
   spots = obstacle.wanted.filter(belt => not used.has(belt)).map(belt => spot_on(belt, 0.5))
   (west, east) = (

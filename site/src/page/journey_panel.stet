@@ -24,7 +24,7 @@ pub view JourneyPanel(choice: Choice) {
   </div>
   <div class="stack" role="status">
     if choice.is_ready() { <p>"Press Enter in either field to ask for it."</p> }
-    if choice.answer is some(answer) { <Outcome answer={answer}/> }
+    if choice.asked is some(asked) { <Outcome journey={asked.journey}/> }
   </div>
 }
 
@@ -76,19 +76,17 @@ view CityField(city: Str) {
   </combobox.Combobox>
 }
 
-// `answer` is the one that the panel opened with, and the logbook has what's happened since.
-view Outcome(answer: Answer) {
-  live listed = logbook.entry(world.current, answer.journey)
+view Outcome(journey: Int) {
+  live standing = logbook.standing(world.current, journey)
 
-  if answer.verdict == :refused {
-    <Reason answer={answer}/>
-    <p>"The waiting list is full, so this one won't start by itself."</p>
-    <button on.click={focus.ask_again()}>"Ask again"</button>
-  } else if @listed is some(entry) {
-    if entry.standing_answer() is some(latest) { <Reason answer={latest}/> }
-    <Progress entry={entry}/>
-  } else {
-    <p class="muted">"The journey has finished, and is no longer in your list."</p>
+  if @standing.answer() is some(answer) { <Reason answer={answer}/> }
+  match @standing {
+    :turned_away(_) => {
+      <p>"The waiting list is full, so this one won't start by itself."</p>
+      <button on.click={focus.ask_again()}>"Ask again"</button>
+    }
+    :listed(entry) => <Progress entry={entry}/>
+    :forgotten => <p class="muted">"The journey has finished, and is no longer in your list."</p>
   }
 }
 
@@ -103,7 +101,7 @@ view Reason(answer: Answer) {
       <strong class="rerouted">"Rerouted. "</strong>
       "The way that it wanted would need a seventh color on {full}."
     </p>
-    :refused(_) => <p>
+    :no_color(_) => <p>
       <strong class="refused">"Refused. "</strong>
       "It would need a seventh color on {full}, and there's no way round. Draw one, or wait for a color to come free."
     </p>
@@ -137,7 +135,7 @@ view Progress(entry: Entry) {
   <div class="state">
     <strong>"{entry.state.label}."</strong>
     if entry.state.can_cancel {
-      <button class="small" on.click={world.cancel(entry.answer.journey)}>"Cancel journey"</button>
+      <button class="small" on.click={world.cancel(entry.journey)}>"Cancel journey"</button>
     }
   </div>
   <p class="muted">
@@ -146,7 +144,7 @@ view Progress(entry: Entry) {
       :arriving => "Its colors come free behind its last suitcase. "
       :sending | :delivered | :cancelled => {}
     }
-    "{entry.sent} of your {entry.answer.request.suitcases} white suitcases have left the desk, and "
+    "{entry.sent} of your {entry.request.suitcases} white suitcases have left the desk, and "
     "{entry.arrived} arrived."
   </p>
 }

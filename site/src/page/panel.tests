@@ -119,7 +119,7 @@ test "tapping a junction shows its table, and lights the threads that leave it" 
 // Plays out a request of the viewer's on a copy of the page's first airport.
 fn answer_to(desk: Int, gate: Int) -> (Airport, Answer) {
   var airport = first_airport()
-  answer = airport.request(Request { desk, gate, suitcases: 16, pause: 3, is_viewers: true })
+  answer = airport.request(Request { desk, gate, suitcases: 16, pause: 3, is_viewers: true }).answer
   (airport, answer)
 }
 
@@ -130,7 +130,7 @@ fn pair_in_view(is_wanted: fn(Answer) -> Bool) -> (Int, Int) {
     for gate, place in terminal.gates {
       if not spot_of(place.at).is_in_window() or spot_of(place.at).x > 600.0 { continue }
       var trial = copy airport
-      if is_wanted(trial.request(Request { desk, gate, suitcases: 1, pause: 1 })) {
+      if is_wanted(trial.request(Request { desk, gate, suitcases: 1, pause: 1 }).answer) {
         return (desk, gate)
       }
     }
@@ -178,7 +178,7 @@ test "tapping a desk and a gate opens a journey, which is lit and goes round the
 test "a city can be typed, and a refusal says how many belts were full" {
   set_time_limit(8m)
   tokyo = terminal.gates.find_where(gate => gate.city == "Tokyo") else panic("no Tokyo")
-  desk = List.filled_by(12, k => k).first_where(k => answer_to(k, tokyo).1.plan is :refused(_))
+  desk = List.filled_by(12, k => k).first_where(k => answer_to(k, tokyo).1.plan is :no_color(_))
     else panic("every desk can reach Tokyo")
   (airport, answer) = answer_to(desk, tokyo)
 

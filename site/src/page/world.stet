@@ -37,7 +37,7 @@ pub fn toggle(wanted: Pace) {
 
 pub fn set_traffic(wanted: Traffic) { @schedule.traffic = wanted }
 
-pub fn request(wanted: Request) -> Answer { @current.request(wanted) }
+pub fn request(wanted: Request) -> Answer { @current.request(wanted).answer }
 
 pub fn cancel(journey: Int) {
   touch()

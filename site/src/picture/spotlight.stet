@@ -1,6 +1,6 @@
 // What the viewer has picked out. The rest of the airport is dimmed, and these are drawn again.
 import shading { Vec2, white }
-import ../rules/airport { Airport, Answer }
+import ../rules/airport { Airport }
 import ../rules/choice { Choice }
 import ../rules/grid { Belt, Place }
 import ../rules/junction
@@ -97,8 +97,8 @@ fn on_waiting_journeys(airport: Airport) -> Spotlight {
 
 // Every desk and gate is lit, since the viewer may be about to tap one.
 pub fn on_choice(airport: Airport, choice: Choice) -> Spotlight {
-  var spotlight = if choice.answer is some(answer) {
-    on_answer(airport, answer)
+  var spotlight = if choice.asked is some(asked) {
+    on_journey(airport, asked.journey)
   } else {
     onward(airport, choice.similar(airport).map(number => airport.sorter.starts[number]))
   }
@@ -109,21 +109,16 @@ pub fn on_choice(airport: Airport, choice: Choice) -> Spotlight {
 }
 
 // The way ahead of its suitcases stays lit after the journey has moved or closed.
-fn on_answer(airport: Airport, answer: Answer) -> Spotlight {
-  suitcases = airport.rides.keys().filter(number => airport.rides[number].journey == answer.journey)
+fn on_journey(airport: Airport, journey: Int) -> Spotlight {
+  suitcases = airport.rides.keys().filter(number => airport.rides[number].journey == journey)
   tops = suitcases.map(number => airport.sorter.suitcases[number].top())
   var spotlight = Spotlight { ..onward(airport, tops), suitcases, suitcase_size: 1.3 }
-  stickers = airport.sorter.stickers_of(answer.journey)
+  stickers = airport.sorter.stickers_of(journey)
   for k, sticker in stickers { spotlight.add(sticker, stickers.get(k + 1), 1, 0.03) }
 
-  latest = if answer.verdict == :refused {
-    some(copy answer)
-  } else {
-    logbook.entry(airport, answer.journey)?.standing_answer()
-  }
-
-  if latest?.plan is some(plan) and plan.obstacle() is some(obstacle) {
-    spotlight.add_obstacle(airport, obstacle, taken: plan.route())
+  standing = logbook.standing(airport, journey)
+  if standing.answer() is some(answer) and answer.plan.obstacle() is some(obstacle) {
+    spotlight.add_obstacle(airport, obstacle, taken: answer.plan.route())
   }
 
   spotlight

@@ -37,12 +37,15 @@ pub data Stand {
 // A belt that was asked for a seventh color.
 pub data Overflow { belt: Belt, at: Int, was_refused: Bool }
 
-// Only the viewer's journeys wait, and only the timetable's give way.
-pub type Verdict = accepted | waiting | refused | gave_way
+// What a search found for a journey. `shared` is how many of its route's stickers other journeys,
+// or their suitcases, were using.
+pub data Answer { journey: Int, request: Request, plan: Plan, shared: Int = 0 }
 
-// The reply to a request. The journey's number is only in use if it was accepted or is waiting, and
-// `shared` is how many of its route's stickers other journeys, or their suitcases, were using.
-pub data Answer { journey: Int, request: Request, verdict: Verdict, plan: Plan, shared: Int = 0 }
+// What was done with a new request. One that has no way is waiting, or else is turned away. Only
+// the viewer's journeys wait, and only the timetable's give way.
+pub type Verdict = accepted | waiting | turned_away | gave_way
+
+pub data Reply { verdict: Verdict, answer: Answer }
 
 const long_ago = -1000
 
@@ -164,32 +167,32 @@ pub fn Airport.new() -> Airport {
 
 // ## Journeys
 
-pub fn Airport.request(edit self, request: Request) -> Answer {
+pub fn Airport.request(edit self, request: Request) -> Reply {
   spec has_way = (old self).has_way_for(request)
   spec has_place = request.is_viewers and old @waiting.size < 12
 
-  claim result.request == request and result.journey == old @requests
+  claim result.answer.request == request and result.answer.journey == old @requests
   claim match result.verdict {
     :accepted => has_way
     :waiting => not has_way and has_place
-    :refused => not has_way and not has_place
+    :turned_away => not has_way and not has_place
     :gave_way => not request.is_viewers
-      and result.plan.route() is some(route)
+      and result.answer.plan.route() is some(route)
       and (old self).would_hold_up(route)
   }
 
   claim request.is_viewers or fills_no_wanted_belt(old self, self)
 
-  claim @journeys.has(result.journey) == (result.verdict == :accepted)
-  claim @waiting.has(result.journey) == (result.verdict == :waiting)
-  claim (result.plan.route() is not none) == has_way
+  claim @journeys.has(result.answer.journey) == (result.verdict == :accepted)
+  claim @waiting.has(result.answer.journey) == (result.verdict == :waiting)
+  claim (result.answer.plan.route() is not none) == has_way
   claim if result.verdict == :accepted {
-    @sorter.route_of(result.journey) == result.plan.route()
+    @sorter.route_of(result.answer.journey) == result.answer.plan.route()
   } else {
     identical(@sorter, old @sorter)
   }
 
-  claim if @pending(result.journey) is some(journey) {
+  claim if @pending(result.answer.journey) is some(journey) {
     journey.request == request and journey.sent == 0
   }
 
@@ -200,24 +203,25 @@ pub fn Airport.request(edit self, request: Request) -> Answer {
 
   number = @requests
   @requests += 1
-  var answer = @answer(number, request)
+  answer = @answer(number, request)
   if @must_give_way(request, answer.plan.route() else []) {
-    return Answer { ..answer, verdict: :gave_way }
+    return Reply { verdict: :gave_way, answer }
   }
 
   @record(answer)
   booking = Booking { journey: number, departure: @now + 1, is_urgent: request.is_viewers }
-  if answer.plan.route() is some(route) {
+  verdict = if answer.plan.route() is some(route) {
     @start(number, Journey { request, booking }, route)
+    Verdict.accepted
   } else if request.is_viewers and @waiting.size < max_waiting {
     @waiting[number] = Journey { request, booking }
-    answer.verdict = :waiting
+    :waiting
   } else {
-    return answer
+    :turned_away
   }
 
-  @logbook.note(answer)
-  answer
+  if verdict == :turned_away { @logbook.note_turned_away(answer) } else { @logbook.note(answer) }
+  Reply { verdict, answer }
 }
 
 // Opens a journey that's new or has been waiting, and books its next suitcase.
@@ -249,8 +253,8 @@ fn Airport.answer(self, journey: Int, request: Request) -> Answer {
   }
 
   plan = @plan_for(request)
-  route = plan.route() else return Answer { journey, request, verdict: :refused, plan }
-  Answer { journey, request, verdict: :accepted, plan, shared: @stickers_shared(route, journey) }
+  route = plan.route() else return Answer { journey, request, plan }
+  Answer { journey, request, plan, shared: @stickers_shared(route, journey) }
 }
 
 // The tables can't say, since a line may only be there for this journey's own suitcases.

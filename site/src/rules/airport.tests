@@ -8,7 +8,7 @@ fn three_to(desk: Int, gate: Int) -> Request { Request { desk, gate, suitcases: 
 
 test "a journey delivers its suitcases to its gate, and then leaves nothing behind" {
   var airport = Airport()
-  expect airport.request(three_to(0, 10)).plan is :direct(_)
+  expect airport.request(three_to(0, 10)).answer.plan is :direct(_)
   expect run(edit airport, 12).is_empty()
   expect airport.stands[10].is_occupied and airport.rides.size == 3
 
@@ -22,31 +22,34 @@ test "a journey delivers its suitcases to its gate, and then leaves nothing behi
 test "the bridge carries six destinations, refuses a seventh, and takes it once one has gone" {
   var airport = Airport()
   for k in 0..6 {
-    expect airport.request(three_to(k, 105 + 15 * k)).plan.route() is not none
+    expect airport.request(three_to(k, 105 + 15 * k)).answer.plan.route() is not none
   }
 
-  expect airport.request(three_to(7, 200)).plan is :refused(_)
+  expect airport.request(three_to(7, 200)).answer.plan is :no_color(_)
   expect airport.refused == 1 and airport.overflows.all(overflow => overflow.was_refused)
   expect airport.overflows.size >= 14 and airport.stands[200].refused_at == 0
 
   // A second journey to one of those six shares its color.
-  joined = airport.request(three_to(9, 120))
+  joined = airport.request(three_to(9, 120)).answer
   expect 14 < joined.shared < (joined.plan.route()?.size else 0)
   expect run(edit airport, 120).size == 21
-  expect airport.request(three_to(7, 200)).plan is :direct(_)
+  expect airport.request(three_to(7, 200)).answer.plan is :direct(_)
 }
 
 test "a journey isn't refused for the sake of one that closed before it sent anything" {
   var airport = Airport()
   for k in 0..6 { _ = airport.request(three_to(k, 105 + 15 * k)) }
   airport.close(0)
-  expect airport.request(three_to(7, 200)).plan.route() is not none
+  expect airport.request(three_to(7, 200)).answer.plan.route() is not none
 }
 
 test "a desk whose nearer belt is full reroutes a journey by its other one" {
   var airport = Airport()
-  for gate in 0..6 { expect airport.request(three_to(2, gate)).plan is :direct(_) }
-  expect airport.request(three_to(2, 6)).plan is :rerouted(_, _)
+  for gate in 0..6 {
+    expect airport.request(three_to(2, gate)).answer.plan is :direct(_)
+  }
+
+  expect airport.request(three_to(2, 6)).answer.plan is :rerouted(_, _)
   expect airport.rerouted == 1 and airport.refused == 0
 
   // The full belt flashes for a while, and not as a refusal.

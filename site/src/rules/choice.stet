@@ -1,5 +1,5 @@
 // A journey that the viewer is putting together, from a desk and a gate that come in either order.
-import ./airport { Airport, Answer, Request }
+import ./airport { Airport, Request }
 import ./grid { Place }
 import ./names
 import ./terminal
@@ -7,19 +7,26 @@ import ./terminal
 const suitcases = 16
 const pause = 3
 
+// A request that has been made. The logbook has its answer, under the journey's number.
+pub data Asked { journey: Int, request: Request }
+
 // `typed` is what has been typed for a city that's still to be picked. So a city is never picked
 // while there are other words in its place, and an answer only stays with its own desk and city.
-pub data Choice { desk: Int? = none, gate: Int? = none, typed: Text = "", answer: Answer? = none }
+pub data Choice { desk: Int? = none, gate: Int? = none, typed: Text = "", asked: Asked? = none }
   where (gate is none or typed.is_empty())
-    and (answer is none or (answer?.request.desk == desk and answer?.request.gate == gate))
+    and (asked is none or (asked?.request.desk == desk and asked?.request.gate == gate))
+
+pub fn Choice.asked_for(journey: Int, request: Request) -> Choice {
+  Choice { desk: request.desk, gate: request.gate, asked: Asked { journey, request } }
+}
 
 // A new desk starts afresh once there's been an answer.
 pub fn Choice.with_desk(self, desk: Int) -> Choice {
-  if @answer is none { Choice { ..self, desk } } else { Choice { desk } }
+  if @asked is none { Choice { ..self, desk } } else { Choice { desk } }
 }
 
 // A desk that's only being passed over keeps the city.
-pub fn Choice.passing(self, desk: Int) -> Choice { Choice { ..self, desk, answer: none } }
+pub fn Choice.passing(self, desk: Int) -> Choice { Choice { ..self, desk, asked: none } }
 
 // The desk is kept, so that the viewer can send to one gate after another until its belts are full.
 pub fn Choice.with_gate(self, gate: Int) -> Choice { Choice { desk: @desk, gate } }
@@ -34,7 +41,7 @@ pub fn Choice.request(self) -> Request? {
 }
 
 // Whether it has both ends, but hasn't been asked for.
-pub fn Choice.is_ready(self) -> Bool { @request() is not none and @answer is none }
+pub fn Choice.is_ready(self) -> Bool { @request() is not none and @asked is none }
 
 pub fn Choice.ends(self) -> List<Place> {
   var ends = List<Place>()
@@ -58,8 +65,7 @@ test "a request takes a desk and a gate, in either order" {
   expect request.desk == 3 and request.gate == 9 and request.is_viewers
   expect Choice { desk: 3, gate: 9 }.ends() == [terminal.desks[3].at, terminal.gates[9].at]
 
-  answer = Answer { journey: 0, request, verdict: :waiting, plan: :unreachable }
-  answered = Choice { desk: 3, gate: 9, answer }
+  answered = Choice.asked_for(0, request)
   expect answered.with_gate(10) == Choice { desk: 3, gate: 10 }
   expect answered.with_desk(4) == Choice { desk: 4 }
 }

@@ -39,7 +39,7 @@ pub fn viewers_request(desk: Str, city: Str) -> Request {
 
 // Returns the journey's number.
 pub fn ask(edit airport: Airport, desk: Str, city: Str) -> ignorable Int {
-  airport.request(viewers_request(desk, city)).journey
+  airport.request(viewers_request(desk, city)).answer.journey
 }
 
 pub fn wait_ticks(edit airport: Airport, ticks: Int) {

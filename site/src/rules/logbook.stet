@@ -1,14 +1,17 @@
-// The list of the viewer's journeys, and how each is getting on.
-import ./airport { Airport, Answer, Ride }
+// The viewer's journeys, and how each is getting on. This is the only place that keeps their
+// answers, and `standing` gives the one that holds now.
+import ./airport { Airport, Answer, Request, Ride }
 import ./grid { Belt }
 
 const finished_kept = 5
 
-// Journeys are known by their numbers. `answers` has the latest for each that's listed, and
-// `totals` has how many suitcases were sent by those that will send no more. `finished` is in the
-// order that they finished.
+// Journeys are known by their numbers. `answers` has the one that each listed journey got when it
+// was asked for or last started. `turned_away` has the answer to the latest request that found the
+// waiting list full, which isn't listed. `totals` has how many suitcases were sent by those that
+// will send no more, and `finished` is in the order that they finished.
 pub type Logbook {
   pub readonly answers: Map<Int, Answer> = Map(),
+  turned_away: Answer? = none,
   totals: Map<Int, Int> = Map(),
   finished: List<Int> = [],
 }
@@ -17,6 +20,10 @@ pub fn Logbook.new() -> Logbook { Logbook {} }
 
 pub fn Logbook.note(edit self, answer: Answer) {
   if answer.request.is_viewers { @answers[answer.journey] = answer }
+}
+
+pub fn Logbook.note_turned_away(edit self, answer: Answer) {
+  if answer.request.is_viewers { @turned_away = answer }
 }
 
 pub fn Logbook.close(edit self, journey: Int, sent: Int) {
@@ -51,8 +58,35 @@ pub table State      | label: Str           | can_cancel: Bool {
   cancelled          | "Cancelled"          | false
 }
 
-// A waiting journey's `answer` is the one that it would get now, with the belts that block it.
-pub data Entry { answer: Answer, state: State, sent: Int, arrived: Int }
+// `answer` says which way the journey took. While it waits, that's the one that it would get now,
+// with the belts that block it. One that was cancelled before it ever started has none.
+pub data Entry {
+  journey: Int,
+  request: Request,
+  answer: Answer?,
+  state: State,
+  sent: Int,
+  arrived: Int,
+}
+
+// What has become of a request of the viewer's. A journey is forgotten once it has left the list.
+pub type Standing = turned_away(Answer) | listed(Entry) | forgotten
+
+pub fn standing(airport: Airport, journey: Int) -> Standing {
+  if airport.logbook.turned_away is some(answer) and answer.journey == journey {
+    return :turned_away(answer)
+  }
+
+  :listed(entry(airport, journey) else return :forgotten)
+}
+
+pub fn Standing.answer(self) -> read Answer? {
+  match self {
+    :turned_away(answer) => answer
+    :listed(entry) => entry.answer
+    :forgotten => none
+  }
+}
 
 // Oldest first.
 pub fn entries(airport: Airport) -> List<Entry> {
@@ -61,28 +95,22 @@ pub fn entries(airport: Airport) -> List<Entry> {
 
 // This is none if the journey isn't listed.
 pub fn entry(airport: Airport, journey: Int) -> Entry? {
-  var answer = copy try airport.logbook.answers.get(journey)
+  noted = try airport.logbook.answers.get(journey)
+  request = noted.request
   out = riding(airport.rides, journey)
-  (state, sent) = if airport.journeys.get(journey) is some(open) {
-    (State.sending, open.sent)
+  (answer, state, sent) = if airport.journeys.get(journey) is some(open) {
+    (some(copy noted), State.sending, open.sent)
   } else if airport.waiting.get(journey) is some(held) {
-    answer = Answer {
-      journey,
-      request: held.request,
-      verdict: :waiting,
-      plan: airport.plan_for(held.request),
-    }
-
-    (
-      if answer.plan is :unreachable { State.waiting_for_belts } else { :waiting_for_colors },
-      held.sent,
-    )
+    plan = airport.plan_for(request)
+    waits_for = if plan is :unreachable { State.waiting_for_belts } else { :waiting_for_colors }
+    (some(Answer { journey, request, plan }), waits_for, held.sent)
   } else {
     total = airport.logbook.totals[journey]
-    (state_once_closed(out > 0, total < answer.request.suitcases), total)
+    taken = if noted.plan.route() is none { none } else { some(copy noted) }
+    (taken, state_once_closed(out > 0, total < request.suitcases), total)
   }
 
-  Entry { answer, state, sent, arrived: sent - out }
+  Entry { journey, request, answer, state, sent, arrived: sent - out }
 }
 
 table state_once_closed(has_suitcases_out: Bool, stopped_short: Bool) -> State {
@@ -91,18 +119,12 @@ table state_once_closed(has_suitcases_out: Bool, stopped_short: Bool) -> State {
   false | false => :delivered
 }
 
-// The answer that says why a journey waits, or which way it took. One that was cancelled while it
-// waited has none.
-pub fn Entry.standing_answer(self) -> Answer? {
-  if @answer.verdict == :waiting and not @state.can_cancel { none } else { @answer }
-}
-
 // The belts that the journey takes or wants, and those that its suitcases were promised.
 pub fn Entry.belts(self, airport: Airport) -> List<Belt> {
-  var belts = copy airport.sorter.route_of(@answer.journey) else []
-  belts.extend(@standing_answer()?.plan.obstacle()?.wanted else [])
+  var belts = copy airport.sorter.route_of(@journey) else []
+  belts.extend(@answer?.plan.obstacle()?.wanted else [])
   for number, ride in airport.rides {
-    if ride.journey == @answer.journey { belts.extend(airport.sorter.suitcases[number].ticket) }
+    if ride.journey == @journey { belts.extend(airport.sorter.suitcases[number].ticket) }
   }
 
   belts

@@ -1,7 +1,7 @@
 import ./airport { Request }
-import ./helpers { ask, row_of, wait_ticks }
+import ./helpers { ask, bridge, row_of, wait_ticks }
 
-fn numbers(airport: Airport) -> List<Int> { entries(airport).map(entry => entry.answer.journey) }
+fn numbers(airport: Airport) -> List<Int> { entries(airport).map(entry => entry.journey) }
 
 test "a journey is listed as Sending, then Arriving, and then Delivered" {
   var airport = Airport()
@@ -59,4 +59,21 @@ test "the timetable's journeys aren't listed" {
   airport.close(0)
   wait_ticks(edit airport, 60)
   expect entries(airport).is_empty() and airport.logbook == Logbook()
+}
+
+test "a journey's answer keeps up with its belts, unless it was turned away" {
+  var airport = Airport()
+  _ = airport.erase([bridge])
+  journeys = List.filled_by(13, _ => ask(edit airport, "A", "Phuket"))
+  (started, cancelled, last) = (journeys[0], journeys[1], journeys[12])
+  expect journeys.all(journey => standing(airport, journey).answer()?.plan == :unreachable)
+
+  airport.close(cancelled)
+  _ = airport.lay([bridge])
+  expect standing(airport, started).answer()?.plan is some(:direct(_))
+  expect standing(airport, cancelled) is :listed(entry) and entry.answer is none
+  expect standing(airport, last) is :turned_away(answer) and answer.plan == :unreachable
+
+  wait_ticks(edit airport, 400)
+  expect standing(airport, cancelled) == :forgotten and standing(airport, last) is :turned_away(_)
 }

@@ -9,10 +9,11 @@ part proofs/router
 // The best route, and those of its belts on which it would have needed a seventh color.
 pub data Obstacle { wanted: List<Belt>, full: List<Belt> }
 
+// The last two have no route, and the viewer is told that either is refused.
 pub type Plan =
   | direct(route: List<Belt>)
   | rerouted(route: List<Belt>, obstacle: Obstacle)
-  | refused(Obstacle)
+  | no_color(Obstacle)
   | unreachable
 
 pub fn Plan.route(self) -> List<Belt>? {
@@ -24,7 +25,7 @@ pub fn Plan.route(self) -> List<Belt>? {
 
 pub fn Plan.obstacle(self) -> Obstacle? {
   match self {
-    :rerouted(_, obstacle) | :refused(obstacle) => obstacle
+    :rerouted(_, obstacle) | :no_color(obstacle) => obstacle
     else => none
   }
 }
@@ -92,7 +93,7 @@ pub fn plan(
   if full.is_empty() { return :direct(best) }
   obstacle = Obstacle { wanted: best, full }
   detour = search(tables, closed, from, Goal { ..goal, may_overfill: false })
-    else return :refused(obstacle)
+    else return :no_color(obstacle)
   :rerouted(detour, obstacle)
 }
 

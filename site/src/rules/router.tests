@@ -20,7 +20,7 @@ test "a journey that needs a seventh color is refused, and one that can share is
   tables = crowded_line()
   wanted = grid.belts_through(List.filled_by(8, k => place(k, 0)))
   expect plan(tables, Set(), place(0, 0), place(7, 0))
-    == :refused(Obstacle { wanted, full: [trunk] })
+    == :no_color(Obstacle { wanted, full: [trunk] })
   expect plan(tables, Set(), place(0, 0), place(6, 0)) is :direct(_)
   expect plan(tables, Set(), place(1, 0), place(7, 0)) is :direct(_)
 }
@@ -178,6 +178,6 @@ test "those tangles lead to every kind of plan" {
   plans = List.filled_by(10, seed => compared_plans(seed)).flat_map(some_plans => some_plans)
   expect plans.count(found => found is :direct(_)) > 100
   expect plans.count(found => found is :rerouted(_, _)) > 10
-  expect plans.count(found => found is :refused(_)) > 10
+  expect plans.count(found => found is :no_color(_)) > 10
   expect plans.count(found => found is :unreachable) > 10
 }

@@ -34,9 +34,10 @@ pub fn Timetable.open_airport(edit self) -> Airport {
 pub fn Timetable.step(edit self, edit airport: Airport) {
   own = airport.journeys.keys().filter(number => not airport.journeys[number].request.is_viewers)
   for _ in 0..min(@traffic.journeys - own.size, @traffic.requests) {
-    answer = airport.request(@pick_request(airport))
-    if answer.plan is :refused(_) or answer.verdict == :gave_way {
-      @ask_again_soon(answer.request.gate)
+    request = @pick_request(airport)
+    reply = airport.request(request)
+    if reply.answer.plan is :no_color(_) or reply.verdict == :gave_way {
+      @ask_again_soon(request.gate)
     }
   }
 

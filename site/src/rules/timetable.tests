@@ -104,8 +104,8 @@ test "the viewer's first suitcase leaves within five seconds of its start, howev
   timetable.traffic = :rush
   var started_at = Map<Int, Int>()
   for seed in 0..40 {
-    answer = airport.request(viewers(seed))
-    if answer.verdict == :accepted { started_at[answer.journey] = airport.now }
+    reply = airport.request(viewers(seed))
+    if reply.verdict == :accepted { started_at[reply.answer.journey] = airport.now }
 
     // Five seconds are eight ticks.
     for _ in 0..8 {
@@ -162,8 +162,8 @@ test "at Busy, the timetable fills no belt that's wanted, and nine in ten start 
     var airport = timetable.open_airport()
     run(edit timetable, edit airport, rng.between(60, 180))
     choice = Choice { desk: rng.below(terminal.desks.size), gate: rng.below(terminal.gates.size) }
-    answer = airport.request(choice.request() else panic("both ends were chosen"))
-    if answer.verdict == :accepted { continue }
+    reply = airport.request(choice.request() else panic("both ends were chosen"))
+    if reply.verdict == :accepted { continue }
 
     waited += 1
     for _ in 0..100 {

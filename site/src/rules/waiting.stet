@@ -65,7 +65,7 @@ fn Airport.try_again(edit self, number: Int) -> Answer {
 
   journey = copy @waiting[number]
   answer = @answer(number, journey.request)
-  route = answer.plan.route() else return Answer { ..answer, verdict: :waiting }
+  route = answer.plan.route() else return answer
   @start(number, journey, route)
   @logbook.note(answer)
   answer

@@ -16,8 +16,8 @@ fn counts(airport: Airport) -> (Int, Int, Int) {
 test "a journey that's refused waits, starts by itself, and only counts as refused once" {
   var airport = with_the_six()
   colors = copy airport.sorter.tables.meanings
-  answer = airport.request(viewers_request("H", "Brunei"))
-  expect answer.plan is :refused(_) and state_of(airport, answer.journey) == :waiting_for_colors
+  answer = airport.request(viewers_request("H", "Brunei")).answer
+  expect answer.plan is :no_color(_) and state_of(airport, answer.journey) == :waiting_for_colors
   expect airport.refused == 1 and airport.sorter.tables.meanings == colors
 
   (counted, gate) = (counts(airport), answer.request.gate)
@@ -103,7 +103,7 @@ test "twelve can wait, and a journey that's cut off gets a place all the same" {
   way_in = airport.route_of(vancouver).last() else panic("no route")
   _ = airport.erase([bridge])
   verdicts = List.filled_by(13, _ => airport.request(viewers_request("A", "Phuket")).verdict)
-  expect verdicts == List.filled(12, Verdict.waiting) + [Verdict.refused]
+  expect verdicts == List.filled(12, Verdict.waiting) + [Verdict.turned_away]
   expect airport.refused == 13 and logbook.entries(airport).size == 13
 
   _ = airport.erase([way_in])
@@ -198,14 +198,14 @@ test "the timetable gives way just where it would fill a wanted belt, and that i
     otherwise = unhindered.request(request)
 
     before = copy airport
-    answer = airport.request(request)
-    verdicts.add(answer.verdict)
+    reply = airport.request(request)
+    verdicts.add(reply.verdict)
     if room.any(belt => unhindered.sorter.tables.is_full(belt)) {
-      expect answer.verdict == :gave_way and airport.sorter == before.sorter
+      expect reply.verdict == :gave_way and airport.sorter == before.sorter
       expect counts(airport) == counts(before) and airport.overflows == before.overflows
       expect airport.stands == before.stands
     } else {
-      expect answer == otherwise
+      expect reply == otherwise
     }
   }
 
@@ -217,7 +217,7 @@ test "the timetable takes no shortcut that would fill a wanted belt, though the 
   var airport = Airport()
   _ = airport.lay(grid.belts_through([bridge.from, place(0, 2), bridge.to]))
   _ = airport.erase([bridge])
-  detoured = airport.request(Request { ..timetables(0, 150), is_viewers }).journey
+  detoured = airport.request(Request { ..timetables(0, 150), is_viewers }).answer.journey
 
   // Desk H's own belts are filled, so that its journey waits while the bridge has one color left.
   for gate in 0..12 { _ = airport.request(timetables(7, 9 * gate)) }
@@ -296,8 +296,8 @@ test "whatever the viewer does, each journey waits its turn, and the list tells 
     (desk, gate, line) = (rng.below(12), 105 + 7 * rng.below(14), lines[rng.below(lines.size)])
     match rng.below(10) {
       0..=2 => {
-        answer = airport.request(Choice { desk, gate }.request() else panic("both were chosen"))
-        if answer.verdict != :refused { accounts[answer.journey] = Account {} }
+        reply = airport.request(Choice { desk, gate }.request() else panic("both were chosen"))
+        if reply.verdict != :turned_away { accounts[reply.answer.journey] = Account {} }
       }
       3 => _ = airport.request(timetables(desk, gate))
       4 if not accounts.is_empty() => {

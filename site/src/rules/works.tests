@@ -15,9 +15,9 @@ fn tally(report: Report) -> Tally {
 test "a second bridge takes the journey that the first refused" {
   var airport = Airport()
   for k in 0..6 { _ = airport.request(across(k, 105 + 15 * k)) }
-  expect airport.request(across(7, 160)).plan is :refused(_)
+  expect airport.request(across(7, 160)).answer.plan is :no_color(_)
   expect airport.lay(east_along(2, -9, 8)) == Report { changed: 17 }
-  expect airport.request(across(7, 160)).plan.route()?.has(east_along(2, 0, 1)[0]) == true
+  expect airport.request(across(7, 160)).answer.plan.route()?.has(east_along(2, 0, 1)[0]) == true
 }
 
 test "a belt can't run into a desk, out of a gate or across a gap" {
@@ -40,7 +40,7 @@ test "an erased belt carries the suitcases that were promised it, and only then 
   wait_ticks(edit airport, 6)
   expect tally(airport.erase([bridge.reversed()])) == Tally { changed: 1, cut_off: 1 }
   expect airport.refused == 1 and airport.stands[150].refused_at == airport.now
-  expect airport.journeys.is_empty() and airport.request(across(0, 150)).plan == :unreachable
+  expect airport.journeys.is_empty() and airport.request(across(0, 150)).answer.plan == :unreachable
 
   wait_ticks(edit airport, 10)
   expect airport.sorter.tables.belts.has(bridge)
@@ -50,7 +50,7 @@ test "an erased belt carries the suitcases that were promised it, and only then 
 
 test "a journey moves to a detour when its belt is erased, and back when that's laid again" {
   var airport = Airport()
-  answer = airport.request(across(0, 150))
+  answer = airport.request(across(0, 150)).answer
   _ = airport.lay(grid.belts_through([bridge.from, place(0, 2), bridge.to]))
   wait_ticks(edit airport, 4)
   expect tally(airport.erase([bridge])) == Tally { changed: 1, moved: 1 }
@@ -77,7 +77,7 @@ test "journeys that have no suitcases out don't need a seventh color to move to 
 test "when a detour hasn't colors for all, the viewer's journey isn't the one that's cut off" {
   var airport = Airport()
   for k in 0..3 { _ = airport.request(across(k, 105 + 15 * k)) }
-  viewers = airport.request(Request { ..across(4, 170), is_viewers: true }).journey
+  viewers = airport.request(Request { ..across(4, 170), is_viewers: true }).answer.journey
 
   // The suitcases that have left need four of the bridge's colors, which leaves two.
   wait_ticks(edit airport, 20)
@@ -126,7 +126,7 @@ fn with_detour() -> Airport {
 
 test "every journey moves to a shortcut, even a small one that's far off, and the viewer's first" {
   var airport = with_detour()
-  viewers = airport.request(Request { ..endless(0, 150), is_viewers: true }).journey
+  viewers = airport.request(Request { ..endless(0, 150), is_viewers: true }).answer.journey
   for k in 0..2 * reviews_per_tick { _ = airport.request(endless(k % 12, 150)) }
   _ = airport.lay([bridge])
   wait_ticks(edit airport, 1)
@@ -146,15 +146,15 @@ test "journeys that close while they wait to be reviewed don't hold up the rest"
 
 test "a new journey goes a little further to share its colors" {
   var airport = with_detour()
-  first = airport.request(endless(0, 150))
+  first = airport.request(endless(0, 150)).answer
   _ = airport.lay([bridge])
-  second = airport.request(endless(0, 150))
+  second = airport.request(endless(0, 150)).answer
   expect second.plan == first.plan and second.shared == airport.route_of(second.journey).size
 }
 
 test "a journey stays where it is if the new way is longer, or only as short" {
   var airport = with_detour()
-  journey = airport.request(endless(0, 150)).journey
+  journey = airport.request(endless(0, 150)).answer.journey
   route = copy airport.route_of(journey)
   ways: List<List<Place>> = [[place(1, 0), place(2, 0)], [place(1, 0)]]
   for way in ways {
@@ -171,8 +171,8 @@ test "a journey moves to a belt that has turned round into a shortcut" {
   westward = [place(2, -1), place(1, 0), bridge.to, bridge.from, place(0, 0), place(0, -1)]
   _ = airport.lay(grid.belts_through(westward))
   _ = airport.erase(east_along(-1, 0, 1))
-  expect airport.request(across(12, 10)).plan.route()?.has(bridge.reversed()) == true
-  journey = airport.request(endless(0, 150)).journey
+  expect airport.request(across(12, 10)).answer.plan.route()?.has(bridge.reversed()) == true
+  journey = airport.request(endless(0, 150)).answer.journey
   wait_ticks(edit airport, 4)
 
   expect tally(airport.lay([bridge])) == Tally { changed: 1, cut_off: 1 }
@@ -195,7 +195,7 @@ test "a belt that's drawn backward turns round once it's clear" {
 
 test "a journey isn't cut off if the stroke that closes its belt also turns idle ones into a way round" {
   var airport = Airport()
-  journey = airport.request(across(0, 150)).journey
+  journey = airport.request(across(0, 150)).answer.journey
   _ = airport.lay(grid.belts_through([bridge.to, place(0, 2), bridge.from]))
   stroke = grid.belts_through([bridge.to, bridge.from, place(0, 2), bridge.to])
   expect tally(airport.lay(stroke)) == Tally { changed: 3, moved: 1 }
@@ -311,8 +311,8 @@ test "whatever is asked for and drawn, each journey sends all that it should, an
           is_viewers,
         }
 
-        answer = airport.request(request)
-        if answer.verdict != :refused { owed[answer.journey] = request.suitcases }
+        reply = airport.request(request)
+        if reply.verdict != :turned_away { owed[reply.answer.journey] = request.suitcases }
       }
       :lay(a, b, c) => _ = airport.lay(grid.belts_through([a, b, c].map(k => near_bridge[k])))
       :erase(a, b) => _ = airport.erase([Belt { from: near_bridge[a], to: near_bridge[b] }])
@@ -339,7 +339,7 @@ test "once the viewer stops drawing, journeys with colors to spare are on their 
   var airport = Airport(), rng = random.new(each(1, 2, 3)), belts_saved = 0
   for _ in 0..20 {
     for journey in airport.journeys.keys() { airport.close(journey) }
-    answers = List.filled_by(3, _ => airport.request(endless(rng.below(24), rng.below(210))))
+    answers = List.filled_by(3, _ => airport.request(endless(rng.below(24), rng.below(210))).answer)
     for _ in 0..4 { _ = airport.lay(scribble(edit rng)) }
     wait_ticks(edit airport, 100)
     belts = airport.sorter.tables.belts.difference(airport.closing)
