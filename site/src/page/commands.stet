@@ -2,8 +2,10 @@
 import extra/gestures
 import widgets/shortcuts { Command }
 import ./cursor
-import ./focus
 import ./hand { Tool }
+import ./journey_form
+import ./peeling
+import ./subject
 import ./viewport
 import ./world
 
@@ -44,15 +46,15 @@ pub fn run(action: Action) {
   match action {
     :pick_up(tool) => hand.pick_up(tool)
     :cursor => hand.press_cursor()
-    :journey => focus.start_journey()
-    :journey_list => focus.list_journeys()
+    :journey => journey_form.start()
+    :journey_list => subject.enter(:journey_list)
     :peel => if cursor.at is some(at) {
-      focus.peel_the_nearest(at)
+      peeling.start_on_the_nearest(at)
     } else {
-      focus.peel_the_thickest()
+      peeling.start_on_the_thickest()
     }
     :put_away => {
-      focus.clear()
+      subject.clear()
       cursor.hide()
     }
     :pause => world.toggle(:paused)

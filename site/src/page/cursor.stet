@@ -23,7 +23,7 @@ pub fn follow(key: Str) -> Bool {
 
 fn move_to(next: Place) {
   @at = next
-  viewport.show_if_hidden([position(next)])
+  viewport.show_if_hidden(places: [next])
   world.touch()
 }
 

@@ -10,7 +10,10 @@ import ../rules/airport { Report }
 import ../rules/grid { Belt, Place }
 import ../rules/stroke { Stroke }
 import ./cursor
-import ./focus
+import ./journey_form
+import ./peeling
+import ./subject
+import ./taps
 import ./viewport
 import ./world
 
@@ -51,7 +54,7 @@ fn on_the_grid(event: PointerEvent) -> Vec2 { point_of(event).max(extent * -1).m
 pub fn press(event: PointerEvent) {
   @pointers.press(event)
   cursor.hide()
-  @touched = focus.suitcase_near(point_of(event))
+  @touched = taps.suitcase_near(point_of(event))
   drop_line()
   if @tool != :look and event.button == 0 and @pointers.count() == 1 {
     viewport.hold_still()
@@ -98,7 +101,7 @@ pub fn cancel(event: PointerEvent) {
 // The first press shows the cursor, and later ones do there what the pointer would.
 pub fn press_cursor() {
   at = cursor.at else return cursor.show()
-  if @tool == :look { return focus.choose(at) }
+  if @tool == :look { return choose(at) }
   world.touch()
   if @line.take() is some(drawn) { build(drawn.belts()) } else { @line = Stroke(at) }
 }
@@ -127,7 +130,16 @@ fn drop_line() {
 }
 
 fn inspect(at: Vec2) {
-  if @touched is some(number) { focus.peel(number) } else { focus.choose(nearest_place(at)) }
+  if @touched is some(number) { peeling.start(number) } else { choose(nearest_place(at)) }
+}
+
+fn choose(at: Place) {
+  match taps.target_at(at) {
+    :desk(desk) => journey_form.choose_desk(desk)
+    :gate(gate) => journey_form.choose_gate(gate)
+    :junction => subject.enter(:junction(at))
+    :floor => subject.clear()
+  }
 }
 
 fn announce(report: Report, verb: Str) {

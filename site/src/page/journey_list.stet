@@ -4,7 +4,7 @@ import icons { Icon }
 import extra/data_table
 import ../rules/logbook { Entry, State }
 import ../rules/names
-import ./focus
+import ./journey_form
 import ./world
 
 data Row { number: Int, name: Text, sent: Int, arrived: Int, state: State }
@@ -50,7 +50,7 @@ pub view JourneyList() {
         "name" => <button
           class="link row-link"
           id="journey-{row.number}"
-          on.click={focus.show_journey(row.number)}
+          on.click={journey_form.recall(row.number)}
         >
           {row.name}
         </button>

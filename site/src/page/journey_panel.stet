@@ -5,7 +5,7 @@ import ../rules/choice { Choice }
 import ../rules/logbook { Entry }
 import ../rules/names
 import ../rules/terminal
-import ./focus
+import ./journey_form
 import ./sticker_icon { StickerIcon }
 import ./world
 
@@ -18,7 +18,7 @@ pub view JourneyPanel(choice: Choice) {
       {prompt_for(choice.desk is not none, choice.gate is not none, choice.is_ready(), @journeys)}
     </p>
   </hgroup>
-  <div class="ends" on.keydown.enter={if focus.confirm() { event.prevent_default() }}>
+  <div class="ends" on.keydown.enter={if journey_form.confirm() { event.prevent_default() }}>
     <DeskField desk={choice.desk}/>
     <CityField city={choice.city()}/>
   </div>
@@ -50,7 +50,9 @@ view DeskField(desk: Int?) {
     on.keyup={@is_keyed = false}
     on.pointerdown={@is_keyed = false}
     on.blur={@is_keyed = false}
-    on.change={if @is_keyed { focus.pass_over_desk(value) } else { focus.choose_desk(value) }}
+    on.change={
+      if @is_keyed { journey_form.pass_over_desk(value) } else { journey_form.choose_desk(value) }
+    }
   >
     <option value="-1" disabled>"Desk…"</option>
     for number, option in terminal.desks key number {
@@ -69,8 +71,8 @@ view CityField(city: Str) {
     options={@matches}
     mode={:auto_highlight}
     no_options="No flights go there."
-    on.input={focus.type_city(value)}
-    on.pick={focus.find_gate(value)}
+    on.input={journey_form.type_city(value)}
+    on.pick={journey_form.find_gate(value)}
   >
     view row(number) { {names.of_gate(number)} }
   </combobox.Combobox>
@@ -83,7 +85,7 @@ view Outcome(journey: Int) {
   match @standing {
     :turned_away(_) => {
       <p>"The waiting list is full, so this one won't start by itself."</p>
-      <button on.click={focus.ask_again()}>"Ask again"</button>
+      <button on.click={journey_form.ask_again()}>"Ask again"</button>
     }
     :listed(entry) => <Progress entry={entry}/>
     :forgotten => <p class="muted">"The journey has finished, and is no longer in your list."</p>

@@ -5,8 +5,10 @@ import graphics
 import extra/gestures
 import ../picture/scene { Props, Scene }
 import ../picture/shapes { Lens }
-import ./focus
 import ./hand
+import ./lighting
+import ./peeling
+import ./subject
 import ./viewport
 import ./world
 
@@ -48,12 +50,13 @@ task play {
 }
 
 fn advance(seconds: F64) {
-  world.pass_time(seconds * focus.slowness())
-  while world.tick() is some(delivered) { focus.catch_up(delivered) }
-  focus.step(seconds, is_building: hand.tool != :look)
+  world.pass_time(seconds * peeling.slowness())
+  while world.tick() is some(delivered) { subject.catch_up(delivered) }
+  subject.pass_time(seconds)
+  lighting.step(seconds, is_building: hand.tool != :look)
 }
 
-fn build_scene() -> Scene { Scene(world.current, focus.lit(), hand.sketch()) }
+fn build_scene() -> Scene { Scene(world.current, lighting.lit(), hand.sketch()) }
 
 fn lens_for(canvas: HTMLCanvasElement) -> Lens {
   camera = viewport.eye.view()
@@ -61,8 +64,8 @@ fn lens_for(canvas: HTMLCanvasElement) -> Lens {
     camera,
     pixel: camera.size.y / F32(max(canvas.height, 1)),
     fraction: F32(world.fraction),
-    since_tap: F32(focus.seconds_since_tap),
-    dimming: F32(focus.dimming),
+    since_tap: F32(subject.seconds_since_tap),
+    dimming: F32(lighting.dimming),
     shows_grid: hand.tool != :look,
   }
 }

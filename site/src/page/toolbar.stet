@@ -3,12 +3,12 @@ import icons { Icon }
 import ../rules/timetable { Traffic }
 import ./commands { Action }
 import ./cursor
-import ./focus
 import ./hand { Tool }
+import ./subject
 import ./world
 
 pub view Toolbar() {
-  <footer class.crowded={focus.subject is not :everything}>
+  <footer class.crowded={subject.current is not :everything}>
     <p class="hint">
       <span>
         {if cursor.at is none { hand.tool.hint } else { hand.hint_for_keys(hand.tool) }}

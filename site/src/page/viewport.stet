@@ -2,6 +2,8 @@
 import shading { Vec2, vec2 }
 import extra/gestures { Motion }
 import ../picture/camera { Camera }
+import ../picture/shapes { position }
+import ../rules/grid { Belt, Place }
 
 pub var eye = Camera { center: vec2(-13.5, 0), zoom: 56, window: vec2(1280, 800) }
 
@@ -20,10 +22,17 @@ pub fn follow(motion: Motion) {
   @eye.follow(motion)
 }
 
-pub fn show(points: [Vec2]) { @goal = @eye.showing(points) }
+pub fn show(places: [Place] = [], belts: [Belt] = []) {
+  @goal = @eye.showing(points_of(places, belts))
+}
 
-pub fn show_if_hidden(points: [Vec2]) {
-  if not points.all(point => @eye.shows(point)) { show(points) }
+pub fn show_if_hidden(places: [Place] = [], belts: [Belt] = []) {
+  points = points_of(places, belts)
+  if not points.all(point => @eye.shows(point)) { @goal = @eye.showing(points) }
+}
+
+fn points_of(places: [Place], belts: [Belt]) -> List<Vec2> {
+  places.map(position) + belts.flat_map(belt => [position(belt.from), position(belt.to)])
 }
 
 pub fn show_everything() { @goal = @eye.showing_everything() }

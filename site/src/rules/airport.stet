@@ -296,7 +296,7 @@ fn open(edit sorter: Sorter, journey: Int, route: [Belt]) {
   _ = sorter.open(journey, route)
 }
 
-fn Airport.route_of(self, journey: Int) -> List<Belt> {
+pub fn Airport.route_of(self, journey: Int) -> List<Belt> {
   @sorter.route_of(journey) else panic("an open journey has a route")
 }
 
