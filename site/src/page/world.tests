@@ -5,7 +5,7 @@ import ../looking {
   stroke_on_bridge,
 }
 import ../rules/grid { place }
-import ../rules/helpers { belt_to }
+import ../rules/helpers { belt_to, detour_round }
 
 with test_tabs
 
@@ -33,7 +33,7 @@ test "a journey that has a way round an erased belt is said to have moved, and n
   tab = open_empty_page()
   ask_in_place(tab, "A", "Phuket")
   go_to_bridge(tab)
-  stroke_on_bridge(tab, "Draw", grid.belts_through([belt.from, place(-6, 2), belt.to]))
+  stroke_on_bridge(tab, "Draw", detour_round(belt))
   expect notices(tab) == ["2 belts laid."]
 
   wait(4s)

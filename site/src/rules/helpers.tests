@@ -27,6 +27,50 @@ pub const bridge = Belt { from: place(0, 1), to: place(1, 1) }
 // The belt that ends at Junction 31·`column`, on the way east over the bridge.
 pub fn belt_to(column: Int) -> Belt { east_along(1, column - 51, column - 50)[0] }
 
+// A way round a belt that runs east, which is one belt longer.
+pub fn detour_round(belt: Belt) -> List<Belt> {
+  grid.belts_through([belt.from, belt.from.plus(place(0, 1)), belt.to])
+}
+
+// An airport whose bridge has a gap, and a detour round that.
+pub fn with_detour() -> Airport {
+  var airport = Airport()
+  _ = airport.erase([bridge])
+  _ = airport.lay(detour_round(bridge))
+  airport
+}
+
+// Leads suitcases from the east hall west over the place of `bridge`, which then runs that way.
+pub fn divert_westward(edit airport: Airport) {
+  westward = [place(2, -1), place(1, 0), bridge.to, bridge.from, place(0, 0), place(0, -1)]
+  _ = airport.lay(grid.belts_through(westward))
+  _ = airport.erase(east_along(-1, 0, 1))
+}
+
+// Another lane from the west hall to the east.
+pub const second_bridge: List<Belt> = east_along(2, -9, 8)
+
+// How much a journey sends, and how fast.
+pub table Load | suitcases: Int | pause: Int {
+  single       | 1              | 1
+  short        | 3              | 2
+  slow         | 9              | 9
+  long         | 30             | 2
+  endless      | 1000           | 40
+}
+
+// A request with this load, which is the timetable's unless it says otherwise.
+pub fn sending(load: Load, desk: Int, gate: Int, is_viewers: Bool = false) -> Request {
+  Request { desk, gate, suitcases: load.suitcases, pause: load.pause, is_viewers }
+}
+
+// Each of these journeys has a desk and a gate of its own, so six of them fill the eastward bridge.
+pub fn load_the_bridge(edit airport: Airport, load: Load, journeys: Int) {
+  for k in 0..journeys {
+    expect airport.request(sending(load, k, 105 + 15 * k)).answer.plan.route() is not none
+  }
+}
+
 // The viewer's request, as the page makes it.
 pub fn viewers_request(desk: Str, city: Str) -> Request {
   choice = Choice {

@@ -1,5 +1,4 @@
-import ./airport { Request }
-import ./helpers { ask, bridge, row_of, wait_ticks }
+import ./helpers { ask, bridge, row_of, sending, wait_ticks }
 
 fn numbers(airport: Airport) -> List<Int> { entries(airport).map(entry => entry.journey) }
 
@@ -52,10 +51,7 @@ test "the five that finished last stay, however old they are, and all are listed
 
 test "the timetable's journeys aren't listed" {
   var airport = Airport()
-  for _ in 0..2 {
-    _ = airport.request(Request { desk: 0, gate: 3, suitcases: 1, pause: 1 })
-  }
-
+  for _ in 0..2 { _ = airport.request(sending(:single, 0, 3)) }
   airport.close(0)
   wait_ticks(edit airport, 60)
   expect entries(airport).is_empty() and airport.logbook == Logbook()

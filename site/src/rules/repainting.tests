@@ -1,7 +1,7 @@
 import random
 import ./airport { Airport }
 import ./grid { Place, place }
-import ./helpers { ask, belt_to, bridge, row_of, wait_ticks, with_the_six }
+import ./helpers { ask, belt_to, bridge, detour_round, row_of, wait_ticks, with_the_six }
 import ./junction
 import ./logbook
 import ./names
@@ -129,8 +129,7 @@ test "a choice lasts while any journey has the line, and a later line is colored
 
 test "a choice outlasts a shortcut before its line, and a stroke while a suitcase still needs it" {
   var airport = Airport()
-  detour = grid.belts_through([place(-3, 1), place(-3, 2), place(-2, 1)])
-  _ = airport.lay(detour)
+  _ = airport.lay(detour_round(belt_to(48)))
   _ = airport.erase([belt_to(48)])
   journey = ask(edit airport, "A", "Phuket")
   line = airport.sorter.stickers_of(journey)[11]

@@ -1,8 +1,7 @@
 // How many of a journey's stickers its answer says that it could share.
 import random
 import ./airport { Airport }
-import ./grid { place }
-import ./helpers { ask, belt_to, wait_ticks }
+import ./helpers { ask, belt_to, detour_round, wait_ticks }
 
 // The stickers that could be shared, and how many there are in all.
 fn sharing_of(airport: Airport, journey: Int) -> (Int, Int) {
@@ -15,10 +14,7 @@ test "a journey that's alone shares nothing with its own suitcases, when it star
   var airport = Airport()
   journey = ask(edit airport, "A", "Phuket")
   wait_ticks(edit airport, 8)
-  if has_detour {
-    _ = airport.lay(grid.belts_through([place(-3, 1), place(-3, 2), place(-2, 1)]))
-  }
-
+  if has_detour { _ = airport.lay(detour_round(belt_to(48))) }
   _ = airport.erase([belt_to(48)])
   if not has_detour { _ = airport.lay([belt_to(48)]) }
   expect sharing_of(airport, journey) == (0, if has_detour { 34 } else { 33 })

@@ -1,8 +1,8 @@
 import random
 import ./choice { Choice }
-import ./grid { place }
 import ./helpers {
-  ask, bridge, east_along, row_of, the_six, wait_ticks, viewers_request, with_the_six,
+  ask, bridge, divert_westward, row_of, second_bridge, sending, the_six, viewers_request,
+  wait_ticks, with_detour, with_the_six,
 }
 import ./logbook { State }
 
@@ -73,7 +73,7 @@ test "a second bridge starts both of the journeys that were waiting, once each" 
   ask(edit airport, "H", "Brunei")
   ask(edit airport, "G", "Singapore")
   counted = counts(airport)
-  expect airport.lay(east_along(2, -9, 8)) == Report { changed: 17 }
+  expect airport.lay(second_bridge) == Report { changed: 17 }
   expect logbook.entries(airport).map(entry => entry.state) == List.filled(8, State.sending)
   expect counts(airport) == counted
 }
@@ -116,11 +116,9 @@ test "twelve can wait, and a journey that's cut off gets a place all the same" {
 
 // ## Who chooses first
 
-const second_bridge: List<Belt> = east_along(2, -9, 8)
-
 test "after a stroke the viewer's choose oldest first, waiting or displaced, and then the timetable's" {
   var airport = Airport()
-  _ = airport.request(timetables(0, 190))
+  _ = airport.request(sending(:slow, 0, 190))
   for (desk, city) in the_six[..5] { ask(edit airport, desk, city) }
   brunei = ask(edit airport, "H", "Brunei")
   singapore = ask(edit airport, "G", "Singapore")
@@ -143,11 +141,9 @@ test "a journey that's cut off keeps its age, and goes before those that have wa
 }
 
 test "a waiting journey has a freed color before one that could use it for a shortcut" {
-  var airport = Airport()
-  _ = airport.lay(grid.belts_through([bridge.from, place(0, 2), bridge.to]))
-  _ = airport.erase([bridge])
+  var airport = with_detour()
   for (desk, city) in the_six[..5] { ask(edit airport, desk, city) }
-  _ = airport.request(Request { ..timetables(5, 180), suitcases: 1 })
+  _ = airport.request(Request { ..sending(:slow, 5, 180), suitcases: 1 })
   brunei = ask(edit airport, "H", "Brunei")
 
   // Drawing the belt again has them all look for it in the next tick.
@@ -166,10 +162,8 @@ test "a waiting journey has a freed color before one that could use it for a sho
 test "a journey starts in the tick that its belt turns round" {
   var airport = Airport()
   _ = airport.lay([bridge.reversed()])
-  westward = [place(2, -1), place(1, 0), bridge.to, bridge.from, place(0, 0), place(0, -1)]
-  _ = airport.lay(grid.belts_through(westward))
-  _ = airport.erase(east_along(-1, 0, 1))
-  _ = airport.request(timetables(12, 10))
+  divert_westward(edit airport)
+  _ = airport.request(sending(:slow, 12, 10))
   airport.tick()
 
   _ = airport.lay([bridge])
@@ -184,13 +178,11 @@ test "a journey starts in the tick that its belt turns round" {
 
 // ## Giving way
 
-fn timetables(desk: Int, gate: Int) -> Request { Request { desk, gate, suitcases: 9, pause: 9 } }
-
 test "the timetable gives way just where it would fill a wanted belt, and that isn't counted" {
   var airport = with_the_six(), verdicts = Set<Verdict>()
   brunei = ask(edit airport, "H", "Brunei")
   for k in 0..60 {
-    request = timetables(12 + k % 12, 147 + k * 5 % 21)
+    request = sending(:slow, 12 + k % 12, 147 + k * 5 % 21)
     wanted = airport.plan_for(viewers_request("H", "Brunei")).obstacle()?.wanted else []
     room = wanted.filter(belt => not airport.sorter.tables.is_full(belt))
     var unhindered = copy airport
@@ -214,15 +206,13 @@ test "the timetable gives way just where it would fill a wanted belt, and that i
 
 test "the timetable takes no shortcut that would fill a wanted belt, though the viewer may" {
   (is_viewers, is_wanted) = (each(false, true), each(false, true))
-  var airport = Airport()
-  _ = airport.lay(grid.belts_through([bridge.from, place(0, 2), bridge.to]))
-  _ = airport.erase([bridge])
-  detoured = airport.request(Request { ..timetables(0, 150), is_viewers }).answer.journey
+  var airport = with_detour()
+  detoured = airport.request(sending(:slow, 0, 150, is_viewers: is_viewers)).answer.journey
 
   // Desk H's own belts are filled, so that its journey waits while the bridge has one color left.
-  for gate in 0..12 { _ = airport.request(timetables(7, 9 * gate)) }
+  for gate in 0..12 { _ = airport.request(sending(:slow, 7, 9 * gate)) }
   _ = airport.lay([bridge])
-  for k in 1..5 { _ = airport.request(timetables(k, 100 + 20 * k)) }
+  for k in 1..5 { _ = airport.request(sending(:slow, k, 100 + 20 * k)) }
   if is_wanted { ask(edit airport, "H", "Brunei") }
 
   airport.tick()
@@ -299,7 +289,7 @@ test "whatever the viewer does, each journey waits its turn, and the list tells 
         reply = airport.request(Choice { desk, gate }.request() else panic("both were chosen"))
         if reply.verdict != :turned_away { accounts[reply.answer.journey] = Account {} }
       }
-      3 => _ = airport.request(timetables(desk, gate))
+      3 => _ = airport.request(sending(:slow, desk, gate))
       4 if not accounts.is_empty() => {
         number = accounts.key_at(rng.below(accounts.size))
         change_in_turn(edit airport, (edit it) => it.close(number))

@@ -1,9 +1,10 @@
 import random
 import ./grid { Place, place }
-import ./helpers { bridge, east_along, wait_ticks }
+import ./helpers {
+  bridge, detour_round, divert_westward, east_along, load_the_bridge, second_bridge, sending,
+  wait_ticks, with_detour,
+}
 import ./timetable { Timetable }
-
-fn across(desk: Int, gate: Int) -> Request { Request { desk, gate, suitcases: 30, pause: 2 } }
 
 data Tally { changed: Int, skipped: Int = 0, moved: Int = 0, cut_off: Int = 0 }
 
@@ -14,10 +15,11 @@ fn tally(report: Report) -> Tally {
 
 test "a second bridge takes the journey that the first refused" {
   var airport = Airport()
-  for k in 0..6 { _ = airport.request(across(k, 105 + 15 * k)) }
-  expect airport.request(across(7, 160)).answer.plan is :no_color(_)
-  expect airport.lay(east_along(2, -9, 8)) == Report { changed: 17 }
-  expect airport.request(across(7, 160)).answer.plan.route()?.has(east_along(2, 0, 1)[0]) == true
+  load_the_bridge(edit airport, :long, 6)
+  expect airport.request(sending(:long, 7, 160)).answer.plan is :no_color(_)
+  expect airport.lay(second_bridge) == Report { changed: 17 }
+  expect airport.request(sending(:long, 7, 160)).answer.plan.route()?.has(east_along(2, 0, 1)[0])
+    == true
 }
 
 test "a belt can't run into a desk, out of a gate or across a gap" {
@@ -36,11 +38,12 @@ test "a belt can't run into a desk, out of a gate or across a gap" {
 
 test "an erased belt carries the suitcases that were promised it, and only then goes" {
   var airport = Airport()
-  _ = airport.request(across(0, 150))
+  _ = airport.request(sending(:long, 0, 150))
   wait_ticks(edit airport, 6)
   expect tally(airport.erase([bridge.reversed()])) == Tally { changed: 1, cut_off: 1 }
   expect airport.refused == 1 and airport.stands[150].refused_at == airport.now
-  expect airport.journeys.is_empty() and airport.request(across(0, 150)).answer.plan == :unreachable
+  expect airport.journeys.is_empty()
+    and airport.request(sending(:long, 0, 150)).answer.plan == :unreachable
 
   wait_ticks(edit airport, 10)
   expect airport.sorter.tables.belts.has(bridge)
@@ -50,8 +53,8 @@ test "an erased belt carries the suitcases that were promised it, and only then 
 
 test "a journey moves to a detour when its belt is erased, and back when that's laid again" {
   var airport = Airport()
-  answer = airport.request(across(0, 150)).answer
-  _ = airport.lay(grid.belts_through([bridge.from, place(0, 2), bridge.to]))
+  answer = airport.request(sending(:long, 0, 150)).answer
+  _ = airport.lay(detour_round(bridge))
   wait_ticks(edit airport, 4)
   expect tally(airport.erase([bridge])) == Tally { changed: 1, moved: 1 }
   expect not airport.route_of(answer.journey).has(bridge)
@@ -66,22 +69,22 @@ test "a journey moves to a detour when its belt is erased, and back when that's 
 
 test "journeys that have no suitcases out don't need a seventh color to move to a detour" {
   var airport = Airport()
-  for k in 0..6 { _ = airport.request(across(k, 105 + 15 * k)) }
+  load_the_bridge(edit airport, :long, 6)
 
   // This one shares its color on the bridge, so that isn't free until both have let go of it.
-  _ = airport.request(across(7, 105))
-  _ = airport.lay(grid.belts_through([bridge.from, place(0, 2), bridge.to]))
+  _ = airport.request(sending(:long, 7, 105))
+  _ = airport.lay(detour_round(bridge))
   expect tally(airport.erase([bridge])) == Tally { changed: 1, moved: 7 }
 }
 
 test "when a detour hasn't colors for all, the viewer's journey isn't the one that's cut off" {
   var airport = Airport()
-  for k in 0..3 { _ = airport.request(across(k, 105 + 15 * k)) }
-  viewers = airport.request(Request { ..across(4, 170), is_viewers: true }).answer.journey
+  load_the_bridge(edit airport, :long, 3)
+  viewers = airport.request(sending(:long, 4, 170, is_viewers: true)).answer.journey
 
   // The suitcases that have left need four of the bridge's colors, which leaves two.
   wait_ticks(edit airport, 20)
-  _ = airport.lay(grid.belts_through([bridge.from, place(0, 2), bridge.to]))
+  _ = airport.lay(detour_round(bridge))
   expect tally(airport.erase([bridge])) == Tally { changed: 1, moved: 2, cut_off: 2 }
   expect airport.journeys.has(viewers)
 }
@@ -91,12 +94,12 @@ test "the viewer's journeys fare the same in a closure as if the timetable's had
 ) {
   var airport = Airport(), rng = random.new(seed)
   for _ in 0..8 {
-    request = across(rng.below(12), 105 + 20 * rng.below(5))
+    request = sending(:long, rng.below(12), 105 + 20 * rng.below(5))
     _ = airport.request(Request { ..request, is_viewers: rng.chance(0.4) })
   }
 
   wait_ticks(edit airport, rng.below(24))
-  _ = airport.lay(grid.belts_through([bridge.from, place(0, 2), bridge.to]))
+  _ = airport.lay(detour_round(bridge))
   var alone = copy airport
   for number, journey in airport.journeys {
     if not journey.request.is_viewers { alone.close(number) }
@@ -109,25 +112,15 @@ test "the viewer's journeys fare the same in a closure as if the timetable's had
 
 test "a belt that no suitcase was promised turns round at once" {
   var airport = Airport()
-  _ = airport.request(across(0, 150))
+  _ = airport.request(sending(:long, 0, 150))
   _ = airport.lay([bridge.reversed()])
   expect airport.sorter.tables.belts.has(bridge.reversed())
 }
 
-fn endless(desk: Int, gate: Int) -> Request { Request { desk, gate, suitcases: 1000, pause: 40 } }
-
-// An airport whose bridge has a gap, with a way round it that's one belt longer.
-fn with_detour() -> Airport {
-  var airport = Airport()
-  _ = airport.erase([bridge])
-  _ = airport.lay(grid.belts_through([bridge.from, place(0, 2), bridge.to]))
-  airport
-}
-
 test "every journey moves to a shortcut, even a small one that's far off, and the viewer's first" {
   var airport = with_detour()
-  viewers = airport.request(Request { ..endless(0, 150), is_viewers: true }).answer.journey
-  for k in 0..2 * reviews_per_tick { _ = airport.request(endless(k % 12, 150)) }
+  viewers = airport.request(sending(:endless, 0, 150, is_viewers: true)).answer.journey
+  for k in 0..2 * reviews_per_tick { _ = airport.request(sending(:endless, k % 12, 150)) }
   _ = airport.lay([bridge])
   wait_ticks(edit airport, 1)
   expect airport.route_of(viewers).has(bridge)
@@ -137,7 +130,7 @@ test "every journey moves to a shortcut, even a small one that's far off, and th
 
 test "journeys that close while they wait to be reviewed don't hold up the rest" {
   var airport = with_detour()
-  for k in 0..8 { _ = airport.request(endless(k, 150)) }
+  for k in 0..8 { _ = airport.request(sending(:endless, k, 150)) }
   _ = airport.lay([bridge])
   for journey in 1..8 { airport.close(journey) }
   wait_ticks(edit airport, 1)
@@ -146,15 +139,15 @@ test "journeys that close while they wait to be reviewed don't hold up the rest"
 
 test "a new journey goes a little further to share its colors" {
   var airport = with_detour()
-  first = airport.request(endless(0, 150)).answer
+  first = airport.request(sending(:endless, 0, 150)).answer
   _ = airport.lay([bridge])
-  second = airport.request(endless(0, 150)).answer
+  second = airport.request(sending(:endless, 0, 150)).answer
   expect second.plan == first.plan and second.shared == airport.route_of(second.journey).size
 }
 
 test "a journey stays where it is if the new way is longer, or only as short" {
   var airport = with_detour()
-  journey = airport.request(endless(0, 150)).answer.journey
+  journey = airport.request(sending(:endless, 0, 150)).answer.journey
   route = copy airport.route_of(journey)
   ways: List<List<Place>> = [[place(1, 0), place(2, 0)], [place(1, 0)]]
   for way in ways {
@@ -168,11 +161,9 @@ test "a journey moves to a belt that has turned round into a shortcut" {
   var airport = with_detour()
 
   // Suitcases from the east hall are led over the gap, going west, so that belt can't turn at once.
-  westward = [place(2, -1), place(1, 0), bridge.to, bridge.from, place(0, 0), place(0, -1)]
-  _ = airport.lay(grid.belts_through(westward))
-  _ = airport.erase(east_along(-1, 0, 1))
-  expect airport.request(across(12, 10)).answer.plan.route()?.has(bridge.reversed()) == true
-  journey = airport.request(endless(0, 150)).answer.journey
+  divert_westward(edit airport)
+  expect airport.request(sending(:long, 12, 10)).answer.plan.route()?.has(bridge.reversed()) == true
+  journey = airport.request(sending(:endless, 0, 150)).answer.journey
   wait_ticks(edit airport, 4)
 
   expect tally(airport.lay([bridge])) == Tally { changed: 1, cut_off: 1 }
@@ -184,7 +175,7 @@ test "a journey moves to a belt that has turned round into a shortcut" {
 
 test "a belt that's drawn backward turns round once it's clear" {
   var airport = Airport()
-  _ = airport.request(across(0, 150))
+  _ = airport.request(sending(:long, 0, 150))
   wait_ticks(edit airport, 2)
   expect tally(airport.lay([bridge.reversed()])) == Tally { changed: 1, cut_off: 1 }
   expect not airport.sorter.tables.belts.has(bridge.reversed())
@@ -195,7 +186,7 @@ test "a belt that's drawn backward turns round once it's clear" {
 
 test "a journey isn't cut off if the stroke that closes its belt also turns idle ones into a way round" {
   var airport = Airport()
-  journey = airport.request(across(0, 150)).answer.journey
+  journey = airport.request(sending(:long, 0, 150)).answer.journey
   _ = airport.lay(grid.belts_through([bridge.to, place(0, 2), bridge.from]))
   stroke = grid.belts_through([bridge.to, bridge.from, place(0, 2), bridge.to])
   expect tally(airport.lay(stroke)) == Tally { changed: 3, moved: 1 }
@@ -204,7 +195,7 @@ test "a journey isn't cut off if the stroke that closes its belt also turns idle
 
 test "a belt that's erased while it waits to turn round doesn't come back" {
   var airport = Airport()
-  _ = airport.request(across(0, 150))
+  _ = airport.request(sending(:long, 0, 150))
   wait_ticks(edit airport, 2)
   _ = airport.lay([bridge.reversed()])
   expect airport.erase([each(bridge, bridge.reversed())]) == Report { changed: 1 }
@@ -216,7 +207,7 @@ test "a belt that's erased while it waits to turn round doesn't come back" {
 
 test "a belt that's drawn its own way again while it waits to turn round stays as it is" {
   var airport = Airport()
-  _ = airport.request(across(0, 150))
+  _ = airport.request(sending(:long, 0, 150))
   wait_ticks(edit airport, 2)
   _ = airport.lay([bridge.reversed()])
   expect airport.lay([bridge]) == Report { changed: 1 }
@@ -339,7 +330,10 @@ test "once the viewer stops drawing, journeys with colors to spare are on their 
   var airport = Airport(), rng = random.new(each(1, 2, 3)), belts_saved = 0
   for _ in 0..20 {
     for journey in airport.journeys.keys() { airport.close(journey) }
-    answers = List.filled_by(3, _ => airport.request(endless(rng.below(24), rng.below(210))).answer)
+    answers = List.filled_by(
+      3,
+      _ => airport.request(sending(:endless, rng.below(24), rng.below(210))).answer,
+    )
     for _ in 0..4 { _ = airport.lay(scribble(edit rng)) }
     wait_ticks(edit airport, 100)
     belts = airport.sorter.tables.belts.difference(airport.closing)
