@@ -1,10 +1,11 @@
-import test_tabs { BrowserTab, TestColor, becomes_true, css, open_tab, wait }
+import test_tabs { css, open_tab, wait }
 import ./looking {
-  airport_after, brightness, drag, first_airport, hold_still, ink_of, lane_of, look, open_page,
-  pixel, pixels_across, press_each, spot_of, spot_on, tap,
+  airport_after, brightness, first_airport, ink_of, lane_of, look, open_page, pixel, pixels_across,
+  plate_of, press_each, spot_of, spot_on,
 }
-import ./rules/airport { Airport, Answer, Request }
+import ./rules/airport { Airport }
 import ./rules/grid { Belt, place }
+import ./rules/helpers { desk_h }
 import ./rules/tables { Meaning, Sticker }
 import ./rules/terminal
 
@@ -170,9 +171,9 @@ test "a suitcase glides between ticks, with its older stickers showing under the
 test "a desk is a bright plate with a dark letter" {
   set_time_limit(8m)
   tab = open_page()
-  desk = spot_of(terminal.desks[7].at)
-  expect brightness(pixel(tab, desk.plus(-13.0, 0.0))) > 180
-  expect pixels_across(tab, desk, 3).all(seen => brightness(seen) < 90)  // It's the bar of the H.
+  expect brightness(pixel(tab, plate_of(desk_h))) > 180
+  bar_of_the_h = pixels_across(tab, spot_of(desk_h), 3)
+  expect bar_of_the_h.all(seen => brightness(seen) < 90)
 }
 
 test "a gate's code is lit if suitcases are expected there, and gray if not" {
@@ -261,7 +262,7 @@ test "the airport goes on from where it was when a lost GPU comes back" {
   tab.set_frame_rate(1)
   wait(6s)
   expect tab.texts(css("header dd")) == counts(airport_after(2))
-  expect brightness(pixel(tab, spot_of(terminal.desks[7].at).plus(-13.0, 0.0))) > 180
+  expect brightness(pixel(tab, plate_of(desk_h))) > 180
 }
 
 test "the keys pick tools, pause, and open the help" {

@@ -35,15 +35,27 @@ pub fn lane_of(sticker: Sticker, along: F64 = 0.5) -> Spot {
   spot_on(sticker.belt, along, right: (F64(Int(sticker.color)) - 2.5) * 0.047)
 }
 
-// Where a spot is once the view has moved to show these places, with a belt's length round them, in
-// the part of the window that the controls leave clear.
-pub fn framed(spot: Spot, places: [Place]) -> Spot {
+// How far the spots of these places reach, as the top left and the bottom right.
+fn bounds_of(places: [Place]) -> (Spot, Spot) {
   (xs, ys) = (places.map(at => spot_of(at).x).sorted(), places.map(at => spot_of(at).y).sorted())
-  (width, height) = (xs[xs.size - 1] - xs[0], ys[ys.size - 1] - ys[0])
-  scale = min(min(636.0 / (width + 2.0 * zoom), 440.0 / (height + 2.0 * zoom)), 70.0 / zoom)
+  (Spot { x: xs[0], y: ys[0] }, Spot { x: xs[xs.size - 1], y: ys[ys.size - 1] })
+}
+
+// How many pixels long a belt is once the view has moved to show these places, with a belt's length
+// round them, in the part of the window that the controls leave clear.
+pub fn framed_zoom(places: [Place]) -> F64 {
+  (low, high) = bounds_of(places)
+  (width, height) = ((high.x - low.x) / zoom, (high.y - low.y) / zoom)
+  min(min(636.0 / (width + 2.0), 440.0 / (height + 2.0)), 70.0)
+}
+
+// Where a spot is then.
+pub fn framed(spot: Spot, places: [Place]) -> Spot {
+  (low, high) = bounds_of(places)
+  scale = framed_zoom(places) / zoom
   Spot { x: 318.0, y: 320.0 }.plus(
-    (spot.x - xs[0] - width / 2.0) * scale,
-    (spot.y - ys[0] - height / 2.0) * scale,
+    (spot.x - (low.x + high.x) / 2.0) * scale,
+    (spot.y - (low.y + high.y) / 2.0) * scale,
   )
 }
 
@@ -100,6 +112,26 @@ pub fn ink_of(seen: TestColor) -> Color? {
 // The pixels in a row that's centered on a spot.
 pub fn pixels_across(tab: BrowserTab, spot: Spot, half_width: Int) -> List<TestColor> {
   List.filled_by(2 * half_width + 1, k => pixel(tab, spot.plus(F64(k - half_width), 0.0)))
+}
+
+// A spot on a desk's bright plate, to the left of its letter.
+pub fn plate_of(desk: Place) -> Spot { spot_of(desk).plus(-13.0, 0.0) }
+
+// A plate has exactly this much red, so finding one shows just where the view is.
+pub fn is_plate(tab: BrowserTab, spot: Spot) -> Bool { pixel(tab, spot).r == 206 }
+
+// On how many of its four sides a spot has the white ring that goes round a chosen place, while a
+// belt is `belt_pixels` long.
+pub fn ringed_sides(tab: BrowserTab, middle: Spot, belt_pixels: F64 = zoom) -> Int {
+  radius = 0.45 * belt_pixels
+  [(radius, 0.0), (-radius, 0.0), (0.0, radius), (0.0, -radius)].count(((right, down)) => {
+    seen = pixel(tab, middle.plus(right, down))
+    brightness(seen) > 220 and ink_of(seen) is none
+  })
+}
+
+pub fn is_ringed(tab: BrowserTab, middle: Spot, belt_pixels: F64 = zoom) -> Bool {
+  ringed_sides(tab, middle, belt_pixels: belt_pixels) == 4
 }
 
 pub fn tap(tab: BrowserTab, spot: Spot) {

@@ -1,12 +1,14 @@
 import test_tabs { BrowserTab, becomes_true, css, open_tab, wait }
 import ../looking {
-  ask_in_place, brightness, framed, hold_still, ink_of, look, open_empty_page, pixel, pixels_across,
-  press_each, rows, spot_of, spot_on, tap, type_request,
+  ask_in_place, brightness, framed, hold_still, ink_of, is_plate, is_ringed, look, open_empty_page,
+  pixel, plate_of, press_each, ringed_sides, rows, spot_of, spot_on, tap, type_request,
 }
 import ../rules/airport { Airport }
-import ../rules/grid { Belt, Place, place }
-import ../rules/helpers { ask, belt_to, the_six, viewers_request, with_the_six }
-import ../rules/terminal
+import ../rules/grid { Belt, place }
+import ../rules/helpers {
+  anchorage, ask, belt_to, belt_to_anchorage, desk_h, place_of_desk, the_six, viewers_request,
+  with_the_six,
+}
 
 with test_tabs
 
@@ -129,7 +131,7 @@ test "a waiting journey shows the belts that block it now, and the view stays pu
   expect becomes_true(30s, () => tab.is_visible("Desk H to Brunei has started."))
   wait(1s)
   look(tab)
-  expect pixel(tab, spot_of(terminal.desks[7].at).plus(-13.0, 0.0)).r == 206
+  expect is_plate(tab, plate_of(desk_h))
 }
 
 fn show_list(tab: BrowserTab) {
@@ -137,11 +139,6 @@ fn show_list(tab: BrowserTab) {
   tab.set_frame_rate(30)
   wait(600ms)
   look(tab)
-}
-
-fn is_ringed(tab: BrowserTab, at: Place) -> Bool {
-  pixels_across(tab, spot_of(at).plus(25.2, 0.0), 1)
-    .any(seen => brightness(seen) > 220 and ink_of(seen) is none)
 }
 
 test "the list shows the pale line of a journey that waits for colors, until it's cancelled" {
@@ -164,7 +161,7 @@ test "the list shows the pale line of a journey that waits for colors, until it'
   expect west
     .map(spot => pixel(tab, spot))
     .all(seen => brightness(seen) > 130 and ink_of(seen) is none)
-  expect is_outlined(tab, belt_to(43)) and not is_ringed(tab, terminal.desks[7].at)
+  expect is_outlined(tab, belt_to(43)) and ringed_sides(tab, spot_of(desk_h)) == 0
 
   for _ in 0..12 { tab.press("right") }
   for _ in 0..7 { tab.press("down") }
@@ -179,14 +176,13 @@ test "the list shows the pale line of a journey that waits for colors, until it'
 
 test "the list rings the desk and gate of a journey that waits for belts, and no others" {
   set_time_limit(8m)
-  gate = terminal.gates[62]
   tab = open_empty_page()
   tab.click("Erase")
-  tap(tab, spot_on(Belt { from: gate.at.plus(place(0, 1)), to: gate.at }, 0.5))
-  ask_in_place(tab, "H", gate.city)
+  tap(tab, spot_on(belt_to_anchorage, 0.5))
+  ask_in_place(tab, "H", "Anchorage")
   ask_in_place(tab, "G", "Vancouver")
   show_list(tab)
   expect rows(tab) == ["H to Anchorage, 0, 0, Waiting for belts", "G to Vancouver, 0, 0, Sending"]
-  expect is_ringed(tab, terminal.desks[7].at) and is_ringed(tab, gate.at)
-  expect not is_ringed(tab, terminal.desks[6].at)
+  expect is_ringed(tab, spot_of(desk_h)) and is_ringed(tab, spot_of(anchorage))
+  expect ringed_sides(tab, spot_of(place_of_desk("G"))) == 0
 }

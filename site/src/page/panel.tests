@@ -1,12 +1,12 @@
 // What a tap shows, in the panel and in the picture.
 import test_tabs { BrowserTab, becomes_true, css, open_tab, wait }
 import ../looking {
-  brightness, drag, first_airport, framed, hold_still, ink_of, lane_of, look, open_empty_page,
-  open_page, pixel, pixels_across, spot_of, spot_on, tap, type_request,
+  brightness, drag, first_airport, framed, framed_zoom, hold_still, ink_of, is_ringed, lane_of,
+  look, open_empty_page, open_page, pixel, spot_of, spot_on, tap, type_request,
 }
 import ../rules/airport { Airport, Answer, Request }
 import ../rules/grid { Belt, place }
-import ../rules/helpers { the_six }
+import ../rules/helpers { anchorage, belt_to_anchorage, desk_h, gate_for, the_six }
 import ../rules/terminal
 
 with test_tabs
@@ -177,7 +177,7 @@ test "tapping a desk and a gate opens a journey, which is lit and goes round the
 
 test "a city can be typed, and a refusal says how many belts were full" {
   set_time_limit(8m)
-  tokyo = terminal.gates.find_where(gate => gate.city == "Tokyo") else panic("no Tokyo")
+  tokyo = gate_for("Tokyo")
   desk = List.filled_by(12, k => k).first_where(k => answer_to(k, tokyo).1.plan is :no_color(_))
     else panic("every desk can reach Tokyo")
   (airport, answer) = answer_to(desk, tokyo)
@@ -230,28 +230,25 @@ test "a code that's typed picks its own city, and not one that has those letters
 
 test "a journey that's cut off is shown as refused, and starts again once there's a way" {
   set_time_limit(8m)
-  gate = terminal.gates[62]
-  way_in = Belt { from: gate.at.plus(place(0, 1)), to: gate.at }
-
   tab = open_page()
   tab.click("Pause")
   tab.click("Draw")
-  drag(tab, terminal.desks[7].at, gate.at)
+  drag(tab, desk_h, anchorage)
   tab.pointer_up()
   tab.click("Look")
-  tap(tab, spot_of(terminal.desks[7].at))
-  tap(tab, spot_of(gate.at))
+  tap(tab, spot_of(desk_h))
+  tap(tab, spot_of(anchorage))
   expect tab.has_text(css("aside"), "Accepted.")
 
   tab.click("Erase")
-  tap(tab, spot_on(way_in, 0.5))
-  drag(tab, terminal.desks[7].at, gate.at)
+  tap(tab, spot_on(belt_to_anchorage, 0.5))
+  drag(tab, desk_h, anchorage)
   tab.pointer_up()
   expect tab.has_text(css("aside"), "Refused. No belts lead there.")
   expect tab.has_text(css("aside"), "Waiting for belts.")
 
   tab.click("Draw")
-  drag(tab, terminal.desks[7].at, gate.at)
+  drag(tab, desk_h, anchorage)
   tab.pointer_up()
   expect tab.has_text(css("aside"), "Accepted.") and tab.has_text(css("aside"), "Sending.")
   expect tab.has_text(css("aside"), "0 of your 16 white suitcases")
@@ -259,16 +256,15 @@ test "a journey that's cut off is shown as refused, and starts again once there'
 
 test "the panel says when its journey has taken a shortcut" {
   set_time_limit(8m)
-  (desk, gate) = (terminal.desks[7].at, terminal.gates[62].at)
   tab = open_page()
   tab.type("Traffic", "No traffic")
-  tap(tab, spot_of(desk))
-  tap(tab, spot_of(gate))
+  tap(tab, spot_of(desk_h))
+  tap(tab, spot_of(anchorage))
   hold_still(tab)
   expect tab.count(css("aside .sticker")) > 4 and not tab.has_text(css("aside"), "shortcut")
 
   tab.click("Draw")
-  drag(tab, desk, gate)
+  drag(tab, desk_h, anchorage)
   tab.pointer_up()
   wait(700ms)
   expect tab.has_text(css("aside"), "It has since taken a shortcut, and needs 4.")
@@ -301,7 +297,7 @@ test "a city that's typed with no desk is brought into view, with its journeys o
   set_time_limit(8m)
   airport = first_airport()
   city = each("Tokyo", "Seoul")
-  gate = terminal.gates.find_where(gate => gate.city == city) else panic("no such city")
+  gate = gate_for(city)
   bound = airport.journeys.keys().filter(number => airport.journeys[number].request.gate == gate)
   stickers = bound.flat_map(number => airport.sorter.stickers_of(number))
   places = [terminal.gates[gate].at] + stickers.map(sticker => sticker.belt.from)
@@ -316,11 +312,9 @@ test "a city that's typed with no desk is brought into view, with its journeys o
   expect tab.has_text(css("aside"), "One journey goes there.") == (bound.size == 1)
   expect tab.has_text(css("aside"), "These journeys share a color") == (bound.size > 1)
 
-  // The gate has a white ring round it.
   wait(3s)
   look(tab)
-  ring = pixels_across(tab, framed(spot_of(places[0]).plus(25.2, 0.0), places), 1)
-  expect ring.any(seen => brightness(seen) > 220 and ink_of(seen) is none)
+  expect is_ringed(tab, framed(spot_of(places[0]), places), belt_pixels: framed_zoom(places))
 }
 
 test "the panel says that one journey goes to a typed city, and that two share a color" {

@@ -1,11 +1,11 @@
 // Drawing, erasing and moving the view.
 import test_tabs { BrowserTab, TestColor, css, wait }
 import ../looking {
-  Spot, brightness, drag, first_airport, ink_of, look, open_page, pixel, pixels_across, spot_of,
-  spot_on, tap,
+  Spot, brightness, drag, first_airport, ink_of, is_plate, is_ringed, look, open_page, pixel,
+  pixels_across, plate_of, spot_of, spot_on, tap,
 }
 import ../rules/grid { Belt, place }
-import ../rules/terminal
+import ../rules/helpers { anchorage, belt_to_anchorage, desk_h, place_of_desk }
 
 with test_tabs
 
@@ -73,22 +73,21 @@ test "a busy belt that's erased runs red, and the viewer is told what became of 
 
 test "drawing a way for a refused journey gets it accepted" {
   set_time_limit(8m)
-  gate = terminal.gates[62]
-  way_in = Belt { from: gate.at.plus(place(0, 1)), to: gate.at }
-  expect first_airport().sorter.tables.belts.has(way_in)
+  expect first_airport().sorter.tables.belts.has(belt_to_anchorage)
 
   tab = open_page()
   tab.click("Erase")
-  tap(tab, spot_on(way_in, 0.5))
+  tap(tab, spot_on(belt_to_anchorage, 0.5))
   tab.click("Look")
-  tap(tab, spot_of(terminal.desks[7].at))
-  tap(tab, spot_of(gate.at))
+  tap(tab, spot_of(desk_h))
+  tap(tab, spot_of(anchorage))
   expect tab.has_text(css("aside"), "Refused. No belts lead there.")
   look(tab)
-  expect pixels_across(tab, spot_of(gate.at), 8).any(seen => ink_of(seen) == :red and seen.r > 200)
+  expect pixels_across(tab, spot_of(anchorage), 8)
+    .any(seen => ink_of(seen) == :red and seen.r > 200)
 
   tab.click("Draw")
-  drag(tab, terminal.desks[7].at, gate.at)
+  drag(tab, desk_h, anchorage)
   tab.pointer_up()
   expect tab.has_text(css("aside"), "Accepted.")
   expect tab.is_visible("Desk H to Anchorage has started.")
@@ -104,12 +103,12 @@ test "drawing a way for a refused journey gets it accepted" {
 
 test "a drag moves the view, and so do two fingers while drawing, which lay nothing" {
   set_time_limit(8m)
-  plate = spot_of(terminal.desks[7].at).plus(-13.0, 0.0)
+  plate = plate_of(desk_h)
   tab = open_page()
   drag(tab, place(-12, 0), place(-10, 0))
   tab.pointer_up()
   look(tab)
-  expect pixel(tab, plate.plus(102.0, 10.0)).r == 206
+  expect is_plate(tab, plate.plus(102.0, 10.0))
 
   tab.click("Draw")
   for finger in 1..=2 {
@@ -122,15 +121,7 @@ test "a drag moves the view, and so do two fingers while drawing, which lay noth
 
   for finger in 1..=2 { tab.finger_up(finger: finger) }
   look(tab)
-  expect pixel(tab, plate.plus(102.0, 110.0)).r == 206 and tab.count(css(".toast")) == 0
-}
-
-// Whether the white ring round a chosen gate has its middle here, at 70 pixels to a belt.
-fn is_ringed(tab: BrowserTab, middle: Spot) -> Bool {
-  [(31.5, 0.0), (-31.5, 0.0), (0.0, 31.5), (0.0, -31.5)].all(((right, down)) => {
-    seen = pixel(tab, middle.plus(right, down))
-    brightness(seen) > 200 and ink_of(seen) is none
-  })
+  expect is_plate(tab, plate.plus(102.0, 110.0)) and tab.count(css(".toast")) == 0
 }
 
 test "a city at the edge that's been brought into view stops against a drag, and follows one back" {
@@ -147,25 +138,25 @@ test "a city at the edge that's been brought into view stops against a drag, and
   // It's in the middle of what the panel leaves clear.
   sharjah = Spot { x: 458.0, y: 400.0 }
   look(tab)
-  expect is_ringed(tab, sharjah)
+  expect is_ringed(tab, sharjah, belt_pixels: 70.0)
   for (pull, moved) in [(-10.0, 0.0), (10.0, 10.0)] {
     tab.point_at(css("canvas"), 300.0, 300.0)
     tab.pointer_down()
     tab.point_at(css("canvas"), 300.0 + pull, 300.0)
     tab.pointer_up()
     look(tab)
-    expect is_ringed(tab, sharjah.plus(moved, 0.0))
+    expect is_ringed(tab, sharjah.plus(moved, 0.0), belt_pixels: 70.0)
   }
 }
 
 test "the arrows still move the view after a button has been pressed" {
   set_time_limit(8m)
-  plate = spot_of(terminal.desks[7].at).plus(-13.0, 0.0)
+  plate = plate_of(desk_h)
   tab = open_page()
   tab.click("Pause")
   tab.press("left")
   look(tab)
-  expect pixel(tab, plate.plus(100.0, 0.0)).r == 206
+  expect is_plate(tab, plate.plus(100.0, 0.0))
 }
 
 test "an arrow moves the view whichever button has the focus, but not from a field" {
@@ -183,8 +174,8 @@ test "an arrow moves the view whichever button has the focus, but not from a fie
 
   // Each press is a tenth of the window, which brings the east hall into view.
   look(tab)
-  plate = spot_of(terminal.desks[19].at).plus(-13.0 - 100.0 * F64(buttons), 0.0)
-  expect buttons == tab.count(css("button")) and pixel(tab, plate).r == 206
+  plate = plate_of(place_of_desk("T")).plus(-100.0 * F64(buttons), 0.0)
+  expect buttons == tab.count(css("button")) and is_plate(tab, plate)
 }
 
 test "the cursor is a ring, whose line is sketched, and Escape takes both away" {

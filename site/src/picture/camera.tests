@@ -1,5 +1,5 @@
 import ../rules/airport { Airport }
-import ../rules/helpers { viewers_request }
+import ../rules/helpers { place_of_gate, viewers_request }
 import ../rules/terminal
 import ./shapes { position }
 
@@ -34,8 +34,7 @@ test "on a phone, a route that's been shown stays clear of the panel as it's dra
 }
 
 test "a gate at the far edge that's been shown doesn't jump when it's dragged" {
-  sharjah = terminal.gates[viewers_request("A", "Sharjah").gate]
-  var camera = opening(1280, 800).showing([position(sharjah.at)])
+  var camera = opening(1280, 800).showing([position(place_of_gate("Sharjah"))])
   expect -10.01 < drag(edit camera, -10.0, 0.0).x < 0.01
   expect (drag(edit camera, 10.0, 0.0) - vec2(10, 0)).length() < 0.01
 }

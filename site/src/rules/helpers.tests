@@ -1,8 +1,25 @@
-import ./airport { Airport, Answer, Request }
+import ./airport { Airport, Request }
 import ./choice { Choice }
-import ./grid { Belt, place }
+import ./grid { Belt, Place, place }
 import ./logbook { State }
 import ./terminal
+
+pub fn desk_named(name: Str) -> Int {
+  terminal.desks.find_where(desk => desk.name == name) else panic("no such desk")
+}
+
+pub fn gate_for(city: Str) -> Int {
+  terminal.gates.find_where(gate => gate.city == city) else panic("no such city")
+}
+
+pub fn place_of_desk(name: Str) -> Place { terminal.desks[desk_named(name)].at }
+
+pub fn place_of_gate(city: Str) -> Place { terminal.gates[gate_for(city)].at }
+
+// These are four steps apart, and are both in view when the page opens. One belt leads to the gate.
+pub const desk_h: Place = place_of_desk("H")
+pub const anchorage: Place = place_of_gate("Anchorage")
+pub const belt_to_anchorage = Belt { from: anchorage.plus(place(0, 1)), to: anchorage }
 
 // Each of these routes begins with the same belt, the trunk, and then leaves for a gate of its
 // own. So no two of them can share a color there.
@@ -73,12 +90,7 @@ pub fn load_the_bridge(edit airport: Airport, load: Load, journeys: Int) {
 
 // The viewer's request, as the page makes it.
 pub fn viewers_request(desk: Str, city: Str) -> Request {
-  choice = Choice {
-    desk: terminal.desks.find_where(other => other.name == desk),
-    gate: terminal.gates.find_where(gate => gate.city == city),
-  }
-
-  choice.request() else panic("no such desk or city")
+  Choice { desk: desk_named(desk), gate: gate_for(city) }.request() else panic("both were chosen")
 }
 
 // Returns the journey's number.

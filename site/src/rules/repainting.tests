@@ -1,6 +1,6 @@
 import random
 import ./airport { Airport }
-import ./grid { Place, place }
+import ./grid { place }
 import ./helpers { ask, belt_to, bridge, detour_round, row_of, wait_ticks, with_the_six }
 import ./junction
 import ./logbook
