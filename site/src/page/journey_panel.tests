@@ -1,133 +1,178 @@
-// Which journeys the panel's two fields ask for, and when.
-import random
-import test_tabs { BrowserTab, css, open_tab, wait }
+// What a journey's panel says, and what the picture shows beside it.
+import test_tabs { becomes_true, css, wait }
 import ../looking {
-  Spot, airport_after, ask_in_place, go_to_bridge, list_journeys, notices, open_empty_page,
-  open_page, press_each, spot_of, stroke_on_bridge, tap, type_request,
+  airport_after, brightness, drag, first_airport, framed, framed_zoom, hold_still, ink_of,
+  is_ringed, lane_of, list_journeys, look, open_empty_page, open_page, pixel, spot_of, spot_on, tap,
+  type_request,
 }
-import ../rules/airport { Airport }
+import ../rules/airport { Airport, Answer, Request }
 import ../rules/grid { Place }
-import ../rules/helpers { belt_to, viewers_request }
+import ../rules/helpers { anchorage, belt_to_anchorage, desk_h, gate_for, the_six }
+import ../rules/terminal
 
 with test_tabs
 
-// The desk, the city, and the first word of any answer.
-fn shown(tab: BrowserTab) -> (Text, Text, Text) {
-  desk = tab.value("Desk").to_int() else panic("a desk's value is its number")
-  (
-    terminal.desks.get(desk)?.name else "",
-    tab.value("Destination"),
-    tab.texts(css("aside [role=status] strong")).first() else "",
-  )
+// Plays out a request of the viewer's on a copy of the page's first airport.
+fn answer_to(desk: Int, gate: Int) -> (Airport, Answer) {
+  var airport = first_airport()
+  answer = airport.request(Request { desk, gate, suitcases: 16, pause: 3, is_viewers: true }).answer
+  (airport, answer)
 }
 
-// This puts the list in place of the panel.
-fn listed(tab: BrowserTab) -> List<Text> {
-  tab.click(css(".yours"))
-  tab.texts(css("aside .row-link"))
+// The first desk and gate in view for which a request gets an answer of this kind.
+fn pair_in_view(is_wanted: fn(Answer) -> Bool) -> (Int, Int) {
+  airport = first_airport()
+  for desk in 2..9 {
+    for gate, place in terminal.gates {
+      if not spot_of(place.at).is_in_window() or spot_of(place.at).x > 600.0 { continue }
+      var trial = copy airport
+      if is_wanted(trial.request(Request { desk, gate, suitcases: 1, pause: 1 }).answer) {
+        return (desk, gate)
+      }
+    }
+  }
+
+  panic("no request gets such an answer")
 }
 
-// Where a place is while the whole airport is in view.
-fn from_afar(at: Place) -> Spot {
-  scale = 0.45 * 1000.0 / 29.0 / 56.0
-  Spot { x: 500.0, y: 320.0 }.plus(
-    (spot_of(at).x - 1256.0) * scale,
-    (spot_of(at).y - 320.0) * scale,
-  )
-}
-
-test "a city that's typed over is unpicked, so a desk asks for nothing until another is picked" {
+test "tapping a desk and a gate opens a journey, which is lit and goes round the full belts" {
   set_time_limit(8m)
-  (is_tapped, request) = (each(false, true), viewers_request("H", "Tokyo"))
-  tab = open_empty_page()
-  if is_tapped {
-    tab.click("See the whole airport")
-    wait(3s)
-    tap(tab, from_afar(terminal.gates[request.gate].at))
-  } else {
-    tab.click("Journey")
-    tab.type("Destination", "Tokyo")
+  (desk, gate) = pair_in_view(answer => answer.plan is :rerouted(_, _) and answer.shared > 0)
+  (airport, answer) = answer_to(desk, gate)
+  stickers = airport.sorter.stickers_of(answer.journey)
+
+  tab = open_page()
+  tab.click("Pause")
+  tap(tab, spot_of(terminal.gates[gate].at))
+  expect tab.has_text(css("aside"), "One journey goes there. Tap a desk to join it.")
+  tap(tab, spot_of(terminal.desks[desk].at))
+  hold_still(tab)
+  expect tab.has_text(css("aside"), "Rerouted.")
+  expect tab.has_text(
+    css("aside"),
+    "Of its {stickers.size} stickers, {answer.shared} could be shared",
+  )
+  expect tab.count(css("aside .sticker")) == stickers.size
+
+  wait(250ms)
+  look(tab)
+  for sticker in stickers.filter(sticker => lane_of(sticker).is_in_window()) {
+    seen = pixel(tab, lane_of(sticker))
+    expect ink_of(seen) == sticker.color and brightness(seen) > 210
+  }
+
+  edge = pixel(tab, spot_on(answer.plan.full_belts()[0], 0.5, right: 0.22))
+  expect ink_of(edge) is some(:orange | :yellow) and brightness(edge) > 200
+
+  :rerouted(route, obstacle) = answer.plan else panic("not rerouted")
+  passed_over =
+    obstacle.wanted.first_where(belt => not route.has(belt) and not obstacle.full.has(belt))
+  pale = pixel(tab, spot_on(passed_over else panic("every belt was full"), 0.5))
+  expect brightness(pale) > 130 and ink_of(pale) is none
+}
+
+test "a city can be typed, and a refusal says how many belts were full" {
+  set_time_limit(8m)
+  tokyo = gate_for("Tokyo")
+  desk = List.filled_by(12, k => k).first_where(k => answer_to(k, tokyo).1.plan is :no_color(_))
+    else panic("every desk can reach Tokyo")
+  (airport, answer) = answer_to(desk, tokyo)
+
+  tab = open_page()
+  tab.click("Journey")
+  tab.type("Desk", "Desk {terminal.desks[desk].name}")
+  tab.type("Destination", "hnd")
+  tab.press("enter")
+  expect tab.value("Destination") == "Tokyo (HND)"
+  expect tab.has_text(
+    css("aside"),
+    "Refused. It would need a seventh color on {answer.plan.full_belts().size} belt",
+  )
+  expect tab.texts(css(".refused dd")) == ["{airport.refused}"]
+  expect tab.has_text(css("aside"), "Waiting for colors.") and not tab.is_visible("Ask again")
+
+  // Twelve can wait, and the next has to be asked for again.
+  for _ in 0..12 {
+    expect not tab.has_text(css("aside"), "The waiting list is full")
+    tab.type("Destination", "hnd")
     tab.press("enter")
   }
 
-  expect shown(tab) == ("", "Tokyo (HND)", "")
-  tab.type("Destination", "Paris")
-  if is_tapped {
-    tap(tab, from_afar(terminal.desks[request.desk].at))
-  } else {
-    tab.type("Desk", "Desk H")
-  }
+  expect tab.has_text(css("aside"), "Refused. It would need a seventh color")
+  expect tab.has_text(css("aside"), "The waiting list is full")
+  tab.click("Ask again")
+  expect tab.texts(css(".refused dd")) == ["{airport.refused + 13}"]
 
-  expect shown(tab) == ("H", "Paris", "")
-  tab.click("Destination")
-  tab.press("down")
-  tab.press("enter")
-  expect shown(tab) == ("H", "Paris (CDG)", "Accepted.")
-  expect listed(tab) == ["H to Paris"]
+  // A stroke doesn't ask again for it, or count those that go on waiting.
+  for key in ["d", "c", "right", "c", "right", "c"] { tab.press(key) }
+  expect tab.is_visible("1 belt laid.")
+  expect tab.texts(css(".refused dd")) == ["{airport.refused + 13}"]
+  expect tab.is_visible("Your journeys 12 waiting")
 }
 
-test "typing over a city takes its answer off the panel, but keeps the desk and the journey" {
+test "a journey that's cut off is shown as refused, and starts again once there's a way" {
+  set_time_limit(8m)
+  tab = open_page()
+  tab.click("Pause")
+  tab.click("Draw")
+  drag(tab, desk_h, anchorage)
+  tab.pointer_up()
+  tab.click("Look")
+  tap(tab, spot_of(desk_h))
+  tap(tab, spot_of(anchorage))
+  expect tab.has_text(css("aside"), "Accepted.")
+
+  tab.click("Erase")
+  tap(tab, spot_on(belt_to_anchorage, 0.5))
+  drag(tab, desk_h, anchorage)
+  tab.pointer_up()
+  expect tab.has_text(css("aside"), "Refused. No belts lead there.")
+  expect tab.has_text(css("aside"), "Waiting for belts.")
+
+  tab.click("Draw")
+  drag(tab, desk_h, anchorage)
+  tab.pointer_up()
+  expect tab.has_text(css("aside"), "Accepted.") and tab.has_text(css("aside"), "Sending.")
+  expect tab.has_text(css("aside"), "0 of your 16 white suitcases")
+}
+
+test "the panel says when its journey has taken a shortcut" {
+  set_time_limit(8m)
+  tab = open_page()
+  tab.type("Traffic", "No traffic")
+  tap(tab, spot_of(desk_h))
+  tap(tab, spot_of(anchorage))
+  hold_still(tab)
+  expect tab.count(css("aside .sticker")) > 4 and not tab.has_text(css("aside"), "shortcut")
+
+  tab.click("Draw")
+  drag(tab, desk_h, anchorage)
+  tab.pointer_up()
+  wait(700ms)
+  expect tab.has_text(css("aside"), "It has since taken a shortcut, and needs 4.")
+  expect tab.count(css("aside .sticker")) == 4
+}
+
+test "a journey is cancelled from its panel, and a notice says when a waiting one starts" {
   set_time_limit(8m)
   tab = open_empty_page()
-  type_request(tab, "A", "Tokyo")
-  expect shown(tab) == ("A", "Tokyo (HND)", "Accepted.")
-  tab.type("Destination", "Paris")
-  expect shown(tab) == ("A", "Paris", "")
-  tab.press("enter")
-  expect listed(tab) == ["A to Tokyo", "A to Paris"]
-  expect tab.texts(css("aside .state")) == ["Sending", "Sending"]
-}
+  for (desk, city) in the_six { type_request(tab, desk, city) }
+  tab.click("Cancel journey")
+  expect tab.has_text(css("aside"), "Cancelled.") and not tab.is_visible("Cancel journey")
+  expect tab.count(css(".toast")) == 0
 
-test "passing over desks by the keys asks for nothing, and then Enter asks for the one that's shown" {
-  set_time_limit(8m)
-  keys = each("down down down down down down down down", "d e s k space h")
-  tab = open_empty_page()
-  tab.press("j")
-  tab.type("Destination", "Tokyo")
+  // One that's cancelled as it waits hasn't started, and is no longer refused for anything.
+  type_request(tab, "F", "Taipei")
+  type_request(tab, "G", "Singapore")
+  expect tab.has_text(css("aside"), "Refused.")
+  tab.click("Cancel journey")
+  expect tab.has_text(css("aside"), "Cancelled.") and not tab.has_text(css("aside"), "Refused.")
+  expect tab.count(css(".toast")) == 0
 
-  // The panel has the focus once a city is picked, and Close comes before Desk.
-  press_each(tab, "enter tab tab")
-  expect tab.is_focused("Desk")
-
-  press_each(tab, keys)
-  expect shown(tab) == ("H", "Tokyo (HND)", "") and tab.has_text(css("aside"), "Press Enter")
-  tab.press("enter")
-  expect shown(tab) == ("H", "Tokyo (HND)", "Accepted.")
-  expect tab.has_text(css("aside"), "Of its 35 stickers")
-  expect not tab.has_text(css("aside"), "Press Enter")
-  expect listed(tab) == ["H to Tokyo"]
-}
-
-test "leaving a list of desks that a key opened asks for nothing, and the pointer still asks at once" {
-  set_time_limit(8m)
-  tab = open_tab("/")
-  tab.click("Journey")
-  tab.type("Destination", "Tokyo")
-  press_each(tab, "enter tab tab space down down escape")
-  expect shown(tab) == ("B", "Tokyo (HND)", "")
-
-  tab.click("Desk")
-  tab.type("Desk", "Desk H")
-  expect listed(tab) == ["H to Tokyo"]
-}
-
-test "a city with no flights asks for nothing, and a desk that's chosen after an answer starts afresh" {
-  set_time_limit(8m)
-  tab = open_empty_page()
-  tab.click("Journey")
-  tab.type("Desk", "Desk A")
-  tab.type("Destination", "Atlantis")
-  expect tab.is_visible("No flights go there.")
-  tab.press("enter")
-  expect shown(tab) == ("A", "Atlantis", "")
-
-  tab.type("Destination", "Tokyo")
-  tab.press("enter")
-  tab.click("Desk")
-  tab.type("Desk", "Desk H")
-  expect shown(tab) == ("H", "", "")
-  expect tab.is_visible("These are the desk's journeys so far. Tap a gate to add one.")
-  expect listed(tab) == ["A to Tokyo"]
+  type_request(tab, "H", "Brunei")
+  tab.click("Fast forward")
+  expect becomes_true(40s, () => tab.is_visible("Desk H to Brunei has started."))
+  expect tab.has_text(css("aside"), "Accepted.") and tab.has_text(css("aside"), "Sending.")
 }
 
 test "a journey's panel says when it's been delivered, and then when it has left the list" {
@@ -144,26 +189,42 @@ test "a journey's panel says when it's been delivered, and then when it has left
   expect list_journeys(tab) == List<Text>.filled(5, "A to Phuket, 16, 16, Delivered")
 }
 
-test "a request that finds the waiting list full stays refused until it's asked for again" {
+test "a city that's typed with no desk is brought into view, with its journeys or word of none" {
+  set_time_limit(8m)
+  airport = first_airport()
+  city = each("Tokyo", "Seoul")
+  gate = gate_for(city)
+  bound = airport.journeys.keys().filter(number => airport.journeys[number].request.gate == gate)
+  stickers = bound.flat_map(number => airport.sorter.stickers_of(number))
+  places = [terminal.gates[gate].at] + stickers.map(sticker => sticker.belt.from)
+  expect bound.is_empty() == (city == "Seoul") and not spot_of(places[0]).is_in_window()
+
+  tab = open_page()
+  tab.click("Pause")
+  tab.click("Journey")
+  tab.type("Destination", city)
+  tab.press("enter")
+  expect tab.has_text(css("aside"), "No journey goes there now.") == bound.is_empty()
+  expect tab.has_text(css("aside"), "One journey goes there.") == (bound.size == 1)
+  expect tab.has_text(css("aside"), "These journeys share a color") == (bound.size > 1)
+
+  wait(3s)
+  look(tab)
+  expect is_ringed(tab, framed(spot_of(places[0]), places), belt_pixels: framed_zoom(places))
+}
+
+test "the panel says that one journey goes to a typed city, and that two share a color" {
   set_time_limit(8m)
   tab = open_empty_page()
-  go_to_bridge(tab)
-  stroke_on_bridge(tab, "Erase", [belt_to(45)])
-  for _ in 0..13 {
-    expect not tab.is_visible("Ask again")
-    ask_in_place(tab, "A", "Phuket")
+  for desk in ["A", "H"] {
+    type_request(tab, desk, "Phuket")
+    tab.click("Close")
+    tab.click("Journey")
+    tab.type("Destination", "Phuket")
+    tab.press("enter")
+    expect tab.has_text(css("aside"), "One journey goes there.") == (desk == "A")
+    expect tab.has_text(css("aside"), "These journeys share a color") == (desk == "H")
   }
-
-  expect tab.is_visible("The waiting list is full, so this one won't start by itself.")
-  wait(4s)
-  stroke_on_bridge(tab, "Draw", [belt_to(45)])
-  expect notices(tab) == ["12 waiting journeys have started.", "1 belt laid."]
-  expect shown(tab) == ("A", "Phuket (HKT)", "Refused.")
-
-  tab.click("Ask again")
-  expect shown(tab) == ("A", "Phuket (HKT)", "Accepted.")
-  expect tab.is_visible("Of its 33 stickers, 33 could be shared with other journeys.")
-  expect list_journeys(tab).size == 13
 }
 
 // A gate that two colors lead to from one belt, so that its journeys meet there and part later.
@@ -188,69 +249,4 @@ test "journeys to a city that meet and then part aren't said to share a color fr
   tab.type("Destination", names.of_place(gate))
   tab.press("enter")
   expect tab.has_text(css("aside"), "share a color once the rest of their way is the same.")
-}
-
-// ## Anything at all
-
-type Step = write | enter | choose | pass_over | confirm | start_again
-
-test "whatever is done in the panel, the journeys are just those that it showed as they were asked for" {
-  set_time_limit(8m)
-  var rng = random.new(each(0..3)), asked = List<Text>()
-  tab = open_tab("/")
-  tab.click("Journey")
-
-  // Twelve are sure of a place in the list, even if they all have to wait.
-  while asked.size < 12 {
-    // There are few of each, so that a step often repeats an earlier one.
-    (desk, city) = (["A", "B", "C"][rng.below(3)], ["Tokyo", "Paris", "Lima"][rng.below(3)])
-    (had_desk, had_city, had_answer) = shown(tab)
-
-    // Only a city that has been picked has its code after it.
-    is_picked = had_city.ends_with(")")
-    is_ready = is_picked and not had_desk.is_empty() and had_answer.is_empty()
-    expect tab.has_text(css("aside"), "Press Enter") == is_ready
-    match Step.all[rng.below(Step.all.size)] {
-      :write => {
-        tab.type("Destination", city)
-        expect shown(tab) == (had_desk, city, "")
-      }
-      :enter => {
-        tab.type("Destination", city)
-        tab.press("enter")
-        expect shown(tab).0 == had_desk and shown(tab).1.starts_with("{city} (")
-        expect shown(tab).2.is_empty() == had_desk.is_empty()
-      }
-      :choose => {
-        if desk == had_desk { continue }
-        tab.type("Desk", "Desk {desk}")
-        asks = is_picked and had_answer.is_empty()
-        expect shown(tab).0 == desk and shown(tab).2.is_empty() != asks
-      }
-      :pass_over => {
-        tab.press_in("Desk", if had_desk == "C" { "up" } else { "down" })
-        expect shown(tab).0 != had_desk and shown(tab).1 == had_city and shown(tab).2.is_empty()
-      }
-      :confirm => {
-        tab.press_in(["Desk", "Destination"][rng.below(2)], "enter")
-
-        // With nothing to ask for, Enter opens the list of desks.
-        if tab.count(css("select:open")) > 0 { tab.press("escape") }
-        if not is_ready and shown(tab) == (had_desk, had_city, had_answer) { continue }
-
-        // In the city's field, Enter may pick a city that has only been typed.
-        expect had_answer.is_empty() and shown(tab).1.starts_with(had_city)
-        expect shown(tab).0 == had_desk and shown(tab).2.is_empty() == had_desk.is_empty()
-      }
-      :start_again => {
-        tab.click("Journey")
-        expect shown(tab) == ("", "", "")
-      }
-    }
-
-    (from, to, answer) = shown(tab)
-    if not answer.is_empty() { asked.push("{from} to {to.cut('(').0.trim()}") }
-  }
-
-  expect listed(tab) == asked
 }

@@ -4,10 +4,11 @@ import ../looking {
   ask_in_place, brightness, first_airport, go_to_bridge, hold_still, ink_of, lane_of, look,
   on_bridge, open_empty_page, open_page, pixel, press_each, spot_of, tap, type_request,
 }
-import ../rules/grid { place }
+import ../rules/grid { Belt, place }
 import ../rules/helpers { bridge, the_six }
 import ../rules/names
 import ../rules/tables { Color, Sticker }
+import ../rules/terminal
 
 with test_tabs
 
@@ -64,6 +65,48 @@ fn journeys_stickers(tab: BrowserTab, journey: Str) -> List<Text> {
 fn has_thread(tab: BrowserTab, color: Color) -> Bool {
   seen = pixel(tab, on_bridge(lane_of(Sticker { belt: bridge, color })))
   ink_of(seen) == color and brightness(seen) > 190
+}
+
+test "tapping a junction shows its table, and lights the threads that leave it" {
+  set_time_limit(8m)
+  sorter = first_airport().sorter
+  at = place(-19, 0)
+  (east, lines) = (place(-18, 0), sorter.tables.meanings.entry_list())
+  from_hall = lines
+    .filter(line => line.key.belt == Belt { from: east, to: at })
+    .sorted_by(line => Int(line.key.color))
+  expect from_hall.size > 2
+
+  tab = open_page()
+  tap(tab, spot_of(at))
+  expect tab.texts(css("aside h2")) == ["Junction 30·31"]
+  expect tab.count(css("aside tbody tr")) == lines.count(line => line.key.belt.to == at)
+  for k, line in from_hall {
+    next = line.value.next else panic("a junction isn't a gate")
+    row = "aside tbody tr:nth-child({k + 1})"
+    expect tab.attribute(css("{row} td:nth-child(2) span"), "aria-label") == line.key.color.name
+    expect tab.attribute(css("{row} td:nth-child(4) span"), "aria-label") == next.color.name
+    arrow = match next.belt.to.row {
+      0 => "←"
+      1 => "↙"
+      else => "↖"
+    }
+
+    expect tab.texts(css("{row} td:nth-child(1), {row} td:nth-child(3)")) == ["←", arrow]
+    gate = terminal.gates.first_where(gate => gate.at == line.value.route.last()?.to)
+    expect tab.has_text(css(row), gate?.city else "no gate")
+  }
+
+  wait(250ms)
+  look(tab)
+  expect brightness(pixel(tab, spot_of(at).plus(0.0, -25.0))) > 200
+  covered = sorter.suitcases.values().map(suitcase => suitcase.top().belt)
+  exits = from_hall.filter_map(line => line.value.next).filter(next => not covered.has(next.belt))
+  expect exits.size > 1
+  for next in exits {
+    seen = pixel(tab, lane_of(next))
+    expect ink_of(seen) == next.color and brightness(seen) > 190
+  }
 }
 
 test "an arriving journey's line is draining, and a tap where there's no belt closes the table" {

@@ -21,6 +21,24 @@ fn drag(edit camera: Camera, right: F64, down: F64) -> ignorable Vec2 {
   (before.center - camera.center) * camera.zoom
 }
 
+test "a zoom keeps its point under the pointer, and a drag can't lose the airport" {
+  var camera = Camera { center: vec2(-12, 0), zoom: 50, window: vec2(1000, 600) }
+  before = camera.point_under(700.0, 100.0)
+  camera.follow(Motion { x: 700.0, y: 100.0, scale: 2.0 })
+  expect camera.zoom == 100 and (camera.point_under(700.0, 100.0) - before).length() < 0.001
+
+  camera.follow(Motion { x: 0.0, y: 0.0, dx: 90000.0 })
+  expect camera.view().top_left.x < -extent.x < camera.center.x
+}
+
+test "what's framed is clear of the panel, on a wide window and on a phone" {
+  (west, east) = (vec2(-20, -3), vec2(14, 9))
+  wide = Camera { center: vec2(0, 0), zoom: 200, window: vec2(1200, 700) }.showing([west, east])
+  expect wide.point_under(0.0, 100.0).x < west.x and wide.point_under(836.0, 600.0).x > east.x
+  phone = Camera { ..wide, window: vec2(390, 800) }.showing([east, west])
+  expect phone.point_under(0.0, 100.0).y < west.y and phone.point_under(390.0, 450.0).y > east.y
+}
+
 test "on a phone, a route that's been shown stays clear of the panel as it's dragged upward" {
   route = Airport().plan_for(viewers_request("C", "Munich")).route() else panic("there's a way")
   munich = position(route[route.size - 1].to)
