@@ -93,7 +93,9 @@ pub type Airport {
     @sorter.suitcases.get(number) is some(suitcase) and serves(suitcase.ticket, ride.request)
   }
   // What was asked for never changes, and a suitcase is given its own journey's request.
-  claim every method except [request, start, reopen_all, reopen] { keeps_requests(old self, self) }
+  claim every method except [request, start, open, reopen_all, reopen] {
+    keeps_requests(old self, self)
+  }
   claim every method { keeps_rides(old self, self) }
   // The viewer's journeys owe as many suitcases as they did. `close` and `tick` say when they
   // don't.
@@ -140,6 +142,7 @@ pub type Airport {
     erase,
     move_off_closing_belts,
     start,
+    open,
     reopen_all,
     reopen,
   ] { lengthens_no_route(old self, self) }
@@ -224,7 +227,8 @@ pub fn Airport.request(edit self, request: Request) -> Reply {
   Reply { verdict, answer }
 }
 
-// Opens a journey that's new or has been waiting, and books its next suitcase.
+// Opens a journey that's new or has been waiting. It has no departure yet, or one that may have
+// gone by, so this books its next suitcase.
 fn Airport.start(edit self, number: Int, journey: Journey, route: [Belt]) {
   proved require @may_open(number, journey) and serves(route, journey.request)
   proved require @sorter.tables.can_write(route) and keeps_off(route, @closing)
@@ -236,10 +240,23 @@ fn Airport.start(edit self, number: Int, journey: Journey, route: [Belt]) {
   claim only_fills_for(route, old @sorter.tables, @sorter.tables)
 
   _ = @waiting.swap_remove(number)
-  open(edit @sorter, number, route)
-  proof tables.makes_no_room(old @sorter.tables, @sorter.tables)
   wanted = Booking { ..journey.booking, departure: max(journey.booking.departure, @now + 1) }
-  @journeys[number] = Journey { ..journey, booking: @bookings.book(route, wanted) }
+  @open(number, Journey { ..journey, booking: @bookings.book(route, wanted) }, route)
+}
+
+// Gives a journey its colors, and calls its aircraft. `end` undoes this.
+fn Airport.open(edit self, number: Int, journey: Journey, route: [Belt]) {
+  proved require @may_open(number, journey) and not @waiting.has(number)
+  proved require serves(route, journey.request)
+  proved require @sorter.tables.can_write(route) and keeps_off(route, @closing)
+  claim @journeys.get(number) == journey and not @waiting.has(number)
+  claim @sorter.route_of(number) == route and keeps_others(old self, self, number)
+  claim opens_no_way(old self, self) and keeps_meanings(old @sorter.tables, @sorter.tables)
+  claim only_fills_for(route, old @sorter.tables, @sorter.tables)
+
+  put_on_route(edit @sorter, number, route)
+  proof tables.makes_no_room(old @sorter.tables, @sorter.tables)
+  @journeys[number] = journey
   @stands[journey.request.gate].expected += 1
 }
 
@@ -289,7 +306,7 @@ pub fn Airport.plan_for(self, request: Request, aim: Aim = :sharing) -> Plan {
   router.plan(@sorter.tables, @closing, desk.at, gate.at, aim: aim)
 }
 
-fn open(edit sorter: Sorter, journey: Int, route: [Belt]) {
+fn put_on_route(edit sorter: Sorter, journey: Int, route: [Belt]) {
   // The router never proposes a route that the tables won't take.
   proved require sorter.tables.can_write(route)
 

@@ -214,6 +214,8 @@ fn Airport.reopen_all(edit self, stranded: Map<Int, Journey>) -> Map<Int, Answer
   answers
 }
 
+// Unlike `start`, this needn't book a departure. The journey was open a moment ago, so it has one
+// that's still to come, and `send` books another if that doesn't suit the new route.
 fn Airport.reopen(edit self, number: Int, journey: Journey) -> Answer {
   proved require @may_open(number, journey) and not @waiting.has(number)
   claim @journeys.get(number)
@@ -223,13 +225,7 @@ fn Airport.reopen(edit self, number: Int, journey: Journey) -> Answer {
   claim keeps_others(old self, self, number) and opens_no_way(old self, self)
 
   answer = @answer(number, journey.request)
-  if answer.plan.route() is some(route) {
-    open(edit @sorter, number, route)
-    proof tables.makes_no_room(old @sorter.tables, @sorter.tables)
-    @journeys[number] = journey
-    @stands[journey.request.gate].expected += 1
-  }
-
+  if answer.plan.route() is some(route) { @open(number, journey, route) }
   answer
 }
 
@@ -289,7 +285,7 @@ fn Airport.review_some(edit self) {
     route = @plan_for(request, aim: :fewest_belts).route() else continue
     if route.size < @route_of(journey).size and not @must_give_way(request, route) {
       spec before = self
-      open(edit @sorter, journey, route)
+      put_on_route(edit @sorter, journey, route)
 
       // This is what giving way is for.
       prove request.is_viewers or fills_no_wanted_belt(before, self)
