@@ -42,7 +42,7 @@ pub fn request(wanted: Request) -> Answer { @current.request(wanted).answer }
 pub fn cancel(journey: Int) {
   touch()
   others = @current.waiting.filter((number, _) => number != journey)
-  @current.close(journey)
+  @current.cancel(journey)
   announce_starts(others)
 }
 

@@ -108,7 +108,7 @@ pub fn on_choice(airport: Airport, choice: Choice) -> Spotlight {
   spotlight
 }
 
-// The way ahead of its suitcases stays lit after the journey has moved or closed.
+// The way ahead of its suitcases stays lit after the journey has moved or ended.
 fn on_journey(airport: Airport, journey: Int) -> Spotlight {
   suitcases = airport.rides.keys().filter(number => airport.rides[number].journey == journey)
   tops = suitcases.map(number => airport.sorter.suitcases[number].top())

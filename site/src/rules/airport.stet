@@ -55,8 +55,8 @@ pub const overflow_ticks = 8
 
 // Journeys are numbered in the order that they were asked for, and `journeys` has those that are
 // open. Belts that are `closing` take no new journeys, and those of them that are `turning` will be
-// laid again the other way. `unreviewed` has the journeys that haven't yet looked at the newest
-// belts.
+// laid again the other way. `shortcut_queue` has the journeys that haven't yet looked for a
+// shortcut over the newest belts.
 pub type Airport {
   pub readonly sorter: Sorter,
   pub readonly now: Int = 0,
@@ -70,7 +70,7 @@ pub type Airport {
   pub readonly closing: Set<Belt> = Set(),
   pub readonly logbook: Logbook = Logbook(),
   turning: Set<Belt> = Set(),
-  unreviewed: List<Int> = [],
+  shortcut_queue: List<Int> = [],
   requests: Int = 0,
   latest_accepted: List<Bool> = [],
   bookings: Bookings = Bookings(),
@@ -97,9 +97,9 @@ pub type Airport {
     keeps_requests(old self, self)
   }
   claim every method { keeps_rides(old self, self) }
-  // The viewer's journeys owe as many suitcases as they did. `close` and `tick` say when they
+  // The viewer's journeys owe as many suitcases as they did. `cancel` and `tick` say when they
   // don't.
-  claim every method except [close, end, start, tick, send_all_due, send] {
+  claim every method except [cancel, end, start, tick, send_all_due, send] {
     keeps_promises(old self, self)
   }
   // No journey is left waiting while it has a way, so a new request never gets ahead of one.
@@ -342,12 +342,12 @@ pub fn Airport.percent_accepted(self) -> Int {
 
 // Cancels a journey that's open or waiting. Its desk sends no more suitcases, and those that have
 // started still arrive.
-pub fn Airport.close(edit self, journey: Int) {
+pub fn Airport.cancel(edit self, journey: Int) {
   claim @pending(journey) is none
   claim every other: Int { other == journey or @owed(other) == (old self).owed(other) }
 
-  closed = @waiting.swap_remove(journey) else copy @journeys.get(journey) else return
-  @logbook.close(journey, closed.sent)
+  cancelled = @waiting.swap_remove(journey) else copy @journeys.get(journey) else return
+  @logbook.note_total(journey, cancelled.sent)
   @end(journey)
   @settle()
   @logbook.forget_old_journeys(@rides)
@@ -355,9 +355,9 @@ pub fn Airport.close(edit self, journey: Int) {
 
 // The caller has to sweep up its colors.
 fn Airport.end(edit self, journey: Int) {
-  closed = @journeys.swap_remove(journey) else return
-  @sorter.close(journey)
-  @stands[closed.request.gate].expected -= 1
+  ended = @journeys.swap_remove(journey) else return
+  @sorter.end(journey)
+  @stands[ended.request.gate].expected -= 1
 }
 
 // ## Colors
@@ -398,7 +398,7 @@ pub fn Airport.tick(edit self) -> ignorable Map<Int, Suitcase> {
   delivered = @run_belts()
   @send_all_due()
   @settle()
-  @review_some()
+  @look_for_shortcuts()
   @move_aircraft()
   @logbook.forget_old_journeys(@rides)
   now = @now
@@ -496,7 +496,7 @@ fn Airport.send(edit self, number: Int) {
 
   @journeys[number].booking.departure = @now + pause
   if journey.sent >= journey.request.suitcases {
-    @logbook.close(number, journey.sent)
+    @logbook.note_total(number, journey.sent)
     return @end(number)
   }
 

@@ -33,10 +33,10 @@ test "the bridge carries six destinations, refuses a seventh, and takes it once 
   expect airport.request(sending(:short, 7, 200)).answer.plan is :direct(_)
 }
 
-test "a journey isn't refused for the sake of one that closed before it sent anything" {
+test "a journey isn't refused for the sake of one that was cancelled before it sent anything" {
   var airport = Airport()
   load_the_bridge(edit airport, :short, 6)
-  airport.close(0)
+  airport.cancel(0)
   expect airport.request(sending(:short, 7, 200)).answer.plan.route() is not none
 }
 

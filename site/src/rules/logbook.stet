@@ -26,11 +26,12 @@ pub fn Logbook.note_turned_away(edit self, answer: Answer) {
   if answer.request.is_viewers { @turned_away = answer }
 }
 
-pub fn Logbook.close(edit self, journey: Int, sent: Int) {
+// Call this when a journey will send no more.
+pub fn Logbook.note_total(edit self, journey: Int, sent: Int) {
   if @answers.has(journey) { @totals[journey] = sent }
 }
 
-// A journey has finished once it's closed and has no suitcase on the belts.
+// A journey has finished once it has ended and has no suitcase on the belts.
 pub fn Logbook.forget_old_journeys(edit self, rides: Map<Int, Ride>) {
   for journey, _ in @totals {
     if not @finished.has(journey) and riding(rides, journey) == 0 { @finished.push(journey) }
@@ -107,13 +108,13 @@ pub fn entry(airport: Airport, journey: Int) -> Entry? {
   } else {
     total = airport.logbook.totals[journey]
     taken = if noted.plan.route() is none { none } else { some(copy noted) }
-    (taken, state_once_closed(out > 0, total < request.suitcases), total)
+    (taken, state_once_ended(out > 0, total < request.suitcases), total)
   }
 
   Entry { journey, request, answer, state, sent, arrived: sent - out }
 }
 
-table state_once_closed(has_suitcases_out: Bool, stopped_short: Bool) -> State {
+table state_once_ended(has_suitcases_out: Bool, stopped_short: Bool) -> State {
   true  | _     => :arriving
   false | true  => :cancelled
   false | false => :delivered

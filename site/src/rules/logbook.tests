@@ -21,7 +21,7 @@ test "a journey that's cancelled reads Arriving until its suitcases are in, and 
   var airport = Airport()
   journey = ask(edit airport, "A", "Phuket")
   wait_ticks(edit airport, 8)
-  airport.close(journey)
+  airport.cancel(journey)
   while airport.sorter.delivered < 3 {
     expect row_of(airport, journey) == (:arriving, 3, airport.sorter.delivered)
     airport.tick()
@@ -35,7 +35,7 @@ test "it's too late to cancel a journey once its last suitcase has left" {
   var airport = Airport()
   journey = ask(edit airport, "A", "Phuket")
   wait_ticks(edit airport, 46)
-  airport.close(journey)
+  airport.cancel(journey)
   wait_ticks(edit airport, 100)
   expect row_of(airport, journey) == (:delivered, 16, 16)
 }
@@ -43,16 +43,16 @@ test "it's too late to cancel a journey once its last suitcase has left" {
 test "the five that finished last stay, however old they are, and all are listed oldest first" {
   var airport = Airport()
   for _ in 0..9 { ask(edit airport, "A", "Phuket") }
-  for journey in [8, 3, 7, 6, 5] { airport.close(journey) }
+  for journey in [8, 3, 7, 6, 5] { airport.cancel(journey) }
   expect numbers(airport).size == 9
-  for journey in [4, 0] { airport.close(journey) }
+  for journey in [4, 0] { airport.cancel(journey) }
   expect numbers(airport) == [0, 1, 2, 4, 5, 6, 7]
 }
 
 test "the timetable's journeys aren't listed" {
   var airport = Airport()
   for _ in 0..2 { _ = airport.request(sending(:single, 0, 3)) }
-  airport.close(0)
+  airport.cancel(0)
   wait_ticks(edit airport, 60)
   expect entries(airport).is_empty() and airport.logbook == Logbook()
 }
@@ -64,7 +64,7 @@ test "a journey's answer keeps up with its belts, unless it was turned away" {
   (started, cancelled, last) = (journeys[0], journeys[1], journeys[12])
   expect journeys.all(journey => standing(airport, journey).answer()?.plan == :unreachable)
 
-  airport.close(cancelled)
+  airport.cancel(cancelled)
   _ = airport.lay([bridge])
   expect standing(airport, started).answer()?.plan is some(:direct(_))
   expect standing(airport, cancelled) is :listed(entry) and entry.answer is none

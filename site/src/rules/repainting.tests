@@ -119,10 +119,10 @@ test "a choice lasts while any journey has the line, and a later line is colored
   ask(edit airport, "A", "Phuket")
   expect airport.repaint(line_at(51, :red), :blue) == :done
   ask(edit airport, "H", "Phuket")
-  airport.close(0)
+  airport.cancel(0)
   expect table_at(airport, 51) == [(:blue, :yellow)]
 
-  airport.close(1)
+  airport.cancel(1)
   ask(edit airport, "A", "Phuket")
   expect table_at(airport, 51) == [(:red, :yellow)]
 }

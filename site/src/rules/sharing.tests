@@ -56,7 +56,7 @@ test "whatever has been sent or cancelled, the count is of the stickers that oth
       expect sharing_of(airport, journey).0 == stickers_shared(airport, journey)
     }
 
-    if rng.chance(0.5) { airport.close(journey) }
+    if rng.chance(0.5) { airport.cancel(journey) }
     wait_ticks(edit airport, rng.below(40))
   }
 }

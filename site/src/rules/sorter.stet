@@ -61,8 +61,8 @@ pub type Sorter {
   claim every method except [open, sweep, repaint] {
     identical(@tables.meanings, old @tables.meanings)
   }
-  claim every method except [open, close, repaint] { identical(@starts, old @starts) }
-  claim every method except [open, close] {
+  claim every method except [open, end, repaint] { identical(@starts, old @starts) }
+  claim every method except [open, end] {
     every journey: Int { @route_of(journey) == (old self).route_of(journey) }
   }
   claim every method except [check_in, pass_junction] { identical(@suitcases, old @suitcases) }
@@ -141,7 +141,7 @@ pub fn Sorter.open(edit self, journey: Int, route: [Belt]) -> Bool {
   true
 }
 
-pub fn Sorter.close(edit self, journey: Int) {
+pub fn Sorter.end(edit self, journey: Int) {
   claim not @starts.has(journey) and keeps_other_journeys(old self, self, journey)
 
   _ = @starts.swap_remove(journey)

@@ -27,11 +27,11 @@ test "a suitcase collects a sticker for each belt of its journey" {
   expect sorter.delivered == 1 and sorter.suitcases.is_empty()
 }
 
-test "a closed journey's color isn't reassigned until its last suitcase has left the belt" {
+test "an ended journey's color isn't reassigned until its last suitcase has left the belt" {
   var sorter = with_belts()
   for gate in 0..6 { expect sorter.open(gate, branch(gate)) }
   straggler = sorter.check_in(0) else panic("refused")
-  sorter.close(0)
+  sorter.end(0)
   sorter.sweep()
   expect not sorter.open(6, branch(6))
 
@@ -54,7 +54,7 @@ test "a journey that moves leaves its earlier suitcases on the old route" {
   expect deliver(edit sorter, late) == joining(2)
 }
 
-type Step = open(u8, Bool) | close(u8) | check_in(u8) | move(u8) | sweep
+type Step = open(u8, Bool) | end(u8) | check_in(u8) | move(u8) | sweep
 
 test "whatever happens, the belts can be emptied and every color comes free" (steps: List<Step>) {
   var sorter = with_belts()
@@ -62,14 +62,14 @@ test "whatever happens, the belts can be emptied and every color comes free" (st
     match step {
       :open(n, true) => _ = sorter.open(n % 8, branch(n % 8))
       :open(n, false) => _ = sorter.open(n % 8, joining(n % 8))
-      :close(n) => sorter.close(n % 8)
+      :end(n) => sorter.end(n % 8)
       :check_in(n) => _ = sorter.check_in(n % 8)
       :move(n) => if sorter.suitcases.has(n % 8) { _ = sorter.pass_junction(n % 8) }
       :sweep => sorter.sweep()
     }
   }
 
-  for journey in 0..8 { sorter.close(journey) }
+  for journey in 0..8 { sorter.end(journey) }
   for number, suitcase in copy sorter.suitcases {
     expect deliver(edit sorter, number) == suitcase.ticket
   }

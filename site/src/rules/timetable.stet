@@ -44,7 +44,7 @@ pub fn Timetable.step(edit self, edit airport: Airport) {
   // When the traffic is turned down, the oldest journeys end early.
   if own.size > @traffic.journeys {
     for number in own.sorted()[..(own.size - @traffic.journeys).ceil_div(4)] {
-      airport.close(number)
+      airport.cancel(number)
     }
   }
 }

@@ -86,7 +86,7 @@ test "when the traffic is turned down, the oldest journeys end, and no more than
   expect airport.journeys.keys().sorted() == newest
 }
 
-test "the timetable never closes one of the viewer's journeys" {
+test "the timetable never cancels one of the viewer's journeys" {
   var timetable = Timetable(3), airport = Airport()
   timetable.traffic = :empty
   _ = airport.request(Request { desk: 0, gate: 3, suitcases: 20, pause: 3, is_viewers: true })

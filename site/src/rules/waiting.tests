@@ -45,18 +45,18 @@ test "a journey that's refused waits, starts by itself, and only counts as refus
 test "a cancellation gives its color to the oldest that's waiting, with no tick between" {
   var airport = with_the_six()
   (brunei, singapore) = (ask(edit airport, "H", "Brunei"), ask(edit airport, "G", "Singapore"))
-  airport.close(3)
+  airport.cancel(3)
   expect state_of(airport, 3) == :cancelled and state_of(airport, brunei) == :sending
   expect state_of(airport, singapore) == :waiting_for_colors
-  airport.close(0)
+  airport.cancel(0)
   expect state_of(airport, singapore) == :sending
 }
 
 test "a waiting journey that's cancelled never starts" {
   var airport = with_the_six()
   brunei = ask(edit airport, "H", "Brunei")
-  airport.close(brunei)
-  airport.close(0)
+  airport.cancel(brunei)
+  airport.cancel(0)
   expect row_of(airport, brunei) == (:cancelled, 0, 0) and airport.journeys.size == 5
 }
 
@@ -186,7 +186,7 @@ test "the timetable gives way just where it would fill a wanted belt, and that i
     wanted = airport.plan_for(viewers_request("H", "Brunei")).obstacle()?.wanted else []
     room = wanted.filter(belt => not airport.sorter.tables.is_full(belt))
     var unhindered = copy airport
-    unhindered.close(brunei)
+    unhindered.cancel(brunei)
     otherwise = unhindered.request(request)
 
     before = copy airport
@@ -267,7 +267,7 @@ fn tick_and_watch(edit airport: Airport, edit accounts: Map<Int, Account>) {
 fn change_in_turn(edit airport: Airport, change: fn(edit Airport)) {
   var without_younger = copy airport
   queue = airport.waiting.keys().sorted()
-  for number in queue[queue.size / 2..] { without_younger.close(number) }
+  for number in queue[queue.size / 2..] { without_younger.cancel(number) }
   change(edit without_younger)
 
   suitcases = copy airport.sorter.suitcases
@@ -292,7 +292,7 @@ test "whatever the viewer does, each journey waits its turn, and the list tells 
       3 => _ = airport.request(sending(:slow, desk, gate))
       4 if not accounts.is_empty() => {
         number = accounts.key_at(rng.below(accounts.size))
-        change_in_turn(edit airport, (edit it) => it.close(number))
+        change_in_turn(edit airport, (edit it) => it.cancel(number))
         if accounts[number].left < 16 { accounts[number].is_cancelled = true }
       }
       5 => change_in_turn(edit airport, (edit it) => { _ = it.lay(line) })

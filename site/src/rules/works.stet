@@ -9,8 +9,8 @@ pub fn Report.cut_off(self) -> Int { @answers.count((_, answer) => answer.plan.r
 
 pub fn Report.moved(self) -> Int { @answers.size - @cut_off() }
 
-// Reviewing a journey takes a search, so only this many are done in a tick.
-const reviews_per_tick = 24
+// A search takes time, so only this many journeys look for a shortcut in a tick.
+const shortcut_searches_per_tick = 24
 
 pub fn can_lay(belt: Belt) -> Bool {
   claim result == is_allowed(belt)
@@ -35,7 +35,7 @@ pub fn Airport.lay(edit self, belts: [Belt]) -> Report {
   }
 
   report.answers = @move_off_closing_belts()
-  @review_all()
+  @queue_for_shortcuts()
   report
 }
 
@@ -256,29 +256,29 @@ fn Airport.lift_if_clear(edit self, belt: Belt) {
   @closing.swap_remove(belt)
   if @turning.swap_remove(belt) {
     @sorter.lay(belt.reversed())
-    @review_all()
+    @queue_for_shortcuts()
   }
 }
 
 // A new belt may be a shortcut for any journey. The viewer's are put last, so they're seen to
 // first.
-fn Airport.review_all(edit self) {
-  @unreviewed = @journeys.keys().sorted_by(number => @journeys[number].request.is_viewers)
+fn Airport.queue_for_shortcuts(edit self) {
+  @shortcut_queue = @journeys.keys().sorted_by(number => @journeys[number].request.is_viewers)
 }
 
-fn Airport.review_some(edit self) {
+fn Airport.look_for_shortcuts(edit self) {
   proved require @starts_what_it_can() and @lifts_what_it_can()
   claim @starts_what_it_can() and @lifts_what_it_can()
   claim every number: Int { @owed(number) == (old self).owed(number) }
 
-  for _ in 0..reviews_per_tick {
+  for _ in 0..shortcut_searches_per_tick {
     // The waiting journeys have had their turn before each move.
     invariant @starts_what_it_can() and @lifts_what_it_can()
     invariant every number: Int { @owed(number) == (old self).owed(number) }
     invariant every number, _ in @waiting { (old @waiting).has(number) }
     invariant keeps_requests(old self, self) and lengthens_no_route(old self, self)
 
-    journey = @unreviewed.pop() else return
+    journey = @shortcut_queue.pop() else return
     request = @journeys.get(journey)?.request else continue
 
     // A journey can share every color with itself, which would outweigh a shortcut that's far off.

@@ -102,7 +102,7 @@ test "the viewer's journeys fare the same in a closure as if the timetable's had
   _ = airport.lay(detour_round(bridge))
   var alone = copy airport
   for number, journey in airport.journeys {
-    if not journey.request.is_viewers { alone.close(number) }
+    if not journey.request.is_viewers { alone.cancel(number) }
   }
 
   _ = airport.erase([bridge])
@@ -120,7 +120,7 @@ test "a belt that no suitcase was promised turns round at once" {
 test "every journey moves to a shortcut, even a small one that's far off, and the viewer's first" {
   var airport = with_detour()
   viewers = airport.request(sending(:endless, 0, 150, is_viewers: true)).answer.journey
-  for k in 0..2 * reviews_per_tick { _ = airport.request(sending(:endless, k % 12, 150)) }
+  for k in 0..2 * shortcut_searches_per_tick { _ = airport.request(sending(:endless, k % 12, 150)) }
   _ = airport.lay([bridge])
   wait_ticks(edit airport, 1)
   expect airport.route_of(viewers).has(bridge)
@@ -128,11 +128,11 @@ test "every journey moves to a shortcut, even a small one that's far off, and th
   expect airport.journeys.keys().count(journey => airport.route_of(journey).has(bridge)) == 49
 }
 
-test "journeys that close while they wait to be reviewed don't hold up the rest" {
+test "journeys that are cancelled while they queue for shortcuts don't hold up the rest" {
   var airport = with_detour()
   for k in 0..8 { _ = airport.request(sending(:endless, k, 150)) }
   _ = airport.lay([bridge])
-  for journey in 1..8 { airport.close(journey) }
+  for journey in 1..8 { airport.cancel(journey) }
   wait_ticks(edit airport, 1)
   expect airport.route_of(0).has(bridge)
 }
@@ -329,7 +329,7 @@ test "whatever is asked for and drawn, each journey sends all that it should, an
 test "once the viewer stops drawing, journeys with colors to spare are on their shortest routes" {
   var airport = Airport(), rng = random.new(each(1, 2, 3)), belts_saved = 0
   for _ in 0..20 {
-    for journey in airport.journeys.keys() { airport.close(journey) }
+    for journey in airport.journeys.keys() { airport.cancel(journey) }
     answers = List.filled_by(
       3,
       _ => airport.request(sending(:endless, rng.below(24), rng.below(210))).answer,
