@@ -27,8 +27,7 @@ pub var revision = 0
 pub var fraction = 0.0
 
 task open {
-  @current = @schedule.open_airport()
-  touch()
+  change((edit it) => { it = @schedule.open_airport() })
 }
 
 pub fn toggle(wanted: Pace) {
@@ -37,35 +36,27 @@ pub fn toggle(wanted: Pace) {
 
 pub fn set_traffic(wanted: Traffic) { @schedule.traffic = wanted }
 
-pub fn request(wanted: Request) -> Answer { @current.request(wanted).answer }
-
-pub fn cancel(journey: Int) {
+// Every change to the airport comes through here. That keeps the picture up to date, and announces
+// the journeys that have started, which are all that stop waiting unless one is `cancelled`.
+fn change<T>(step: fn(edit Airport) -> T, cancelled: Int? = none) -> T {
   touch()
-  others = @current.waiting.filter((number, _) => number != journey)
-  @current.cancel(journey)
-  announce_starts(others)
-}
-
-pub fn lay(belts: [Belt]) -> Report {
-  touch()
-  were_waiting = copy @current.waiting
-  report = @current.lay(belts)
+  were_waiting = @current.waiting.filter((number, _) => number != cancelled)
+  outcome = step(edit @current)
   announce_starts(were_waiting)
-  report
+  outcome
 }
 
-pub fn erase(belts: [Belt]) -> Report {
-  touch()
-  were_waiting = copy @current.waiting
-  report = @current.erase(belts)
-  announce_starts(were_waiting)
-  report
-}
+pub fn request(wanted: Request) -> Answer { change((edit it) => it.request(wanted)).answer }
+
+pub fn cancel(journey: Int) { change((edit it) => it.cancel(journey), cancelled: journey) }
+
+pub fn lay(belts: [Belt]) -> Report { change((edit it) => it.lay(belts)) }
+
+pub fn erase(belts: [Belt]) -> Report { change((edit it) => it.erase(belts)) }
 
 pub fn repaint(line: Sticker, color: Color) {
-  touch()
   (was, wanted) = (line.color.name, color.name)
-  toasts.show(match @current.repaint(line, color) {
+  toasts.show(match change((edit it) => it.repaint(line, color)) {
     :done => "The line now reads {wanted}, and {was} is free on its belt."
     :worn_by_a_suitcase =>
       "Not repainted. A suitcase on that belt still needs {was}, so try again once it has passed."
@@ -91,10 +82,8 @@ pub fn pass_time(seconds: F64) { @fraction += seconds * @pace.speed / tick_secon
 pub fn tick() -> Map<Int, Suitcase>? {
   if @fraction < 1.0 { return none }
   @fraction -= 1.0
-  touch()
-  were_waiting = copy @current.waiting
-  @schedule.step(edit @current)
-  delivered = @current.tick()
-  announce_starts(were_waiting)
-  delivered
+  change((edit it) => {
+    @schedule.step(edit it)
+    it.tick()
+  })
 }
