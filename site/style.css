@@ -26,7 +26,8 @@ canvas.tool-draw, canvas.tool-erase { cursor: crosshair; }
 .sticker-blue { --ink: #3fb0ff; --shape: polygon(27% 0, 73% 0, 73% 27%, 100% 27%, 100% 73%, 73% 73%, 73% 100%, 27% 100%, 27% 73%, 0 73%, 0 27%, 27% 27%); }
 .sticker-violet { --ink: #b87bff; --shape: polygon(25% 6%, 75% 6%, 100% 50%, 75% 94%, 25% 94%, 0 50%); }
 
-/* picture/camera.stet keeps what it frames clear of the panel. */
+/* picture/camera.stet keeps what it frames clear of the panel, so its constants have to match this
+   width and margin, and the three figures for a narrow window below. */
 .panel {
   position: fixed; top: 12px; right: 12px; width: 340px; max-height: calc(100% - 130px); overflow: auto;
   display: flex; flex-direction: column; gap: 12px; padding: 16px;
