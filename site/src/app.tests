@@ -1,7 +1,7 @@
-import test_tabs { css, open_tab, wait }
+import test_tabs { becomes_true, css, open_tab, wait }
 import ./looking {
   airport_after, brightness, first_airport, ink_of, lane_of, look, open_page, pixel, pixels_across,
-  plate_of, press_each, spot_of, spot_on,
+  plate_of, press_each, spot_of, spot_on, type_request,
 }
 import ./rules/airport { Airport }
 import ./rules/grid { Belt, place }
@@ -14,6 +14,27 @@ with test_tabs
 test "without a GPU, the page says what it needs" {
   tab = open_tab("/")
   expect tab.is_visible("This page needs WebGPU.")
+}
+
+test "the example in README.md runs as it's shown" {
+  set_time_limit(8m)
+  tab = open_page()
+  tab.set_frame_rate(4)
+  tab.type("Traffic", "No traffic")
+  tab.click("Fast forward")
+  expect becomes_true(30s, () => tab.texts(css("header dd"))[0] == "0/210")
+  tab.click("Fast forward")
+
+  type_request(tab, "A", "Phuket")
+  expect tab.has_text(css("aside"), "Accepted. Every belt has a color for it.")
+  expect tab.is_visible("Of its 33 stickers, 0 could be shared with other journeys.")
+
+  wait(15s)
+  tab.click("Peel")
+  expect tab.texts(css("aside h2")) == ["Desk A to Phuket"]
+  layers = tab.texts(css("aside li"))
+  expect 10 <= layers.size <= 14
+  expect layers.last()?.trim() == "violet, going east Desk A"
 }
 
 test "belts lie on a lit floor, with the dark apron outside" {
