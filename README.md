@@ -11,7 +11,7 @@ An airport at night, drawn in the browser by WebGPU. Suitcases ride from 24 desk
 - **Tap a junction** to read its table. Press a sticker under Reads to repaint that line with any color that's free on its belt, and see how little else changes.
 - **Tap a desk and a gate,** or type a city or its code, to request a journey. You're shown what it shares, or which full belts made it go round or be refused. A city that's typed before a desk is brought into view, with any journeys that go there, and the panel says if that's none, one or several.
 - **Press Your journeys, or Y,** to list yours, oldest first. Choose a row to see that journey, or cancel one that's waiting or sending.
-- **Draw belts,** erase them, or draw against one to turn it round. Journeys move off your closures at once, and within a few seconds to any shortcut that has colors to spare just then. A belt flashes when it's asked for a seventh color, so draw round those and watch "accepted lately" rise.
+- **Draw belts,** erase them, or draw against one to turn it round. Journeys move off your closures at once, and within a few seconds to any shortcut that has colors to spare just then. A belt flashes when it's asked for a seventh color.
 - Drag and zoom, pause or hurry, and set how much traffic the airport's own timetable asks for. With none, you have the belts to yourself.
 - **With only a keyboard,** press C for a cursor. The arrows move it, and C uses the tool there. From a junction, Tab goes on to its stickers. `?` lists the keys.
 
@@ -125,14 +125,29 @@ The proofs stop at the edge of the airport. Turning a tap or a key into a reques
 - All that's shown, and what the pointer and the keys do. Tests open the page with a GPU, look in the picture for each kind of thing, and read the panels. That GPU is software, so the frame rate on a real one hasn't been measured.
 
 ## Limits
-- **A reload starts afresh.** Nothing is saved, so it brings back the first airport, without your belts or journeys.
-- **Escape doesn't back out of a list of desks that the pointer opened.** If the arrows have moved in that list, Chromium reports the desk that they reached as chosen, and the page can't tell that from a click.
-- **A journey looks once for a shortcut,** after a belt is laid or turns round, and needs a spare color on each belt before the shortcut too. So of four journeys on the bridge two move, and of six none does.
-- **Suitcases may overlap on sharp turns.** They never share a junction, but their middles come within 0.25 of a belt, and they're 0.29 wide.
-- **Each waiting journey is searched for in every tick,** and there's no limit on how many a stroke can cut off. Natively, 12 add about 1 ms to a tick, and 200 add about 25. With the list open, it and the picture each search again.
-- **A shortcut may undo a repainting.** One that comes after the line gives the journey a new way from there, and so a new line, whose color is chosen afresh.
-- **A journey's last sticker can't be repainted.** It's read at the gate, which shows no table.
-- **A pick may have to be made twice.** At Rush, about one line in seven has a suitcase wearing its color at any moment. While the airport is paused, that suitcase stays where it is.
+Asking for a journey:
+- A city is only found without its accents, so "Sao Paulo" works and "São Paulo" doesn't. Nor does "Xi’an" with a curly apostrophe.
+- Unless you type a code, Enter picks the first city in the alphabet that contains what you typed. So "Lon" picks Barcelona.
+- Enter takes the focus out of the city's field, so any letters that you type next are shortcuts.
+- Each repeated click or key press on a gate asks for another journey, and a right click asks for one too.
+- Escape doesn't back out of a list of desks that the pointer opened. If the arrows have moved in it, Chromium reports the desk that they reached as chosen, and the page can't tell that from a click.
+- Cancelling a journey that was cut off brings back its old "Accepted", above "Cancelled".
+- The panel says "No journey goes there now" of a city even while a journey there is Arriving.
+
+Tapping and repainting:
+- A tap on a busy junction often peels a suitcase instead. A tap on the heading goes through it, so Erase can close a belt that's hidden there.
+- A pick may have to be made many times. A shared line can refuse picks for 20 seconds on end, and while the airport is paused, the suitcase that's in the way stays there.
+- A repainting can be undone by a shortcut further on, or by closing any belt of the journey's route, since the journey then gets new lines.
+- A journey's last sticker can't be repainted. It's read at the gate, which shows no table.
+- In a high-contrast theme, the stickers in a junction's table can't be seen.
+
+The airport:
+- Nothing is saved, so a reload brings back the first airport, without your belts or journeys.
+- Drawing belts may not raise "accepted lately". A second bridge each way doesn't.
+- Nothing limits how long a journey may wait. At Rush, 14 of 120 requests waited over a minute, and the slowest took three.
+- A journey looks just once for a shortcut, after a belt is laid or turns round, and needs a spare color on each belt before the shortcut too. So of four journeys on the bridge two move, and of six none does.
+- Suitcases may overlap a little on sharp turns.
+- Each waiting journey is searched for in every tick, and a stroke can cut off any number. Natively, 12 add about 1 ms to a tick, and 200 add about 25. With your list open, it and the picture each search again.
 
 ## The code
 It's in site/src, in three folders.
